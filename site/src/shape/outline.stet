@@ -1,0 +1,112 @@
+// Turns a freehand stroke into a closed outline that never crosses itself.
+import ./plane { Bounds, Point, after }
+
+// An outline has a corner about this often, within the two limits below.
+const corner_spacing = 9.0
+const fewest_corners = 20
+const most_corners = 500
+
+// A part that's smaller or thinner than this would be too hard to see and to pick.
+const least_area = 60.0
+const least_width = 4.0
+
+pub type Unfit = too_small | too_thin
+
+// The corners are snapped, are on the table, and run clockwise.
+pub type Outline { pub readonly corners: List<Point> }
+
+// Closes the stroke and smooths it. Where it crosses itself, only the larger loop is kept.
+pub fn Outline.trace(stroke: [Point]) -> Outline fails Unfit {
+  on_table = stroke.map(plane.onto_table)
+  if plane.perimeter(on_table) < 3.0 * corner_spacing { fail Unfit.too_small }
+  rough = untangled(evenly_spaced(on_table))
+  var corners = untangled(smoothed(evenly_spaced(rough)))
+  if plane.area(corners) < 0.0 { corners.reverse() }
+  if unfitness(corners) is some(reason) { fail reason }
+  Outline { corners }
+}
+
+// Takes back the corners of an outline that was saved, if they still make one.
+pub fn Outline.of(take corners: List<Point>) -> Outline? {
+  is_sound = corners.size <= most_corners
+    and corners.all(at => at == plane.snapped(plane.onto_table(at)))
+    and unfitness(corners) is none
+    and first_crossing(corners) is none
+  if is_sound { Outline { corners } } else { none }
+}
+
+// Slides the outline as far toward `offset` as the table's edges allow.
+pub fn Outline.moved(self, offset: Point) -> Outline {
+  bounds = Bounds.of(@corners)
+  far_corner = plane.point(plane.table_width, plane.table_height)
+  step = plane.snapped(offset).max(-bounds.low).min(far_corner - bounds.high)
+  Outline { corners: @corners.map(at => at + step) }
+}
+
+// Whether the two have any point in common, on their edges or inside them.
+pub fn Outline.overlaps(self, other: Outline) -> Bool {
+  if not Bounds.of(@corners).meets(Bounds.of(other.corners)) { return false }
+  for i, a in @corners {
+    for j, c in other.corners {
+      if plane.segments_touch(a, after(@corners, i), c, after(other.corners, j)) { return true }
+    }
+  }
+
+  plane.is_inside(@corners, other.corners[0]) or plane.is_inside(other.corners, @corners[0])
+}
+
+fn unfitness(corners: [Point]) -> Unfit? {
+  area = plane.area(corners)
+  if 2.0 * area <= least_width * plane.perimeter(corners) { return :too_thin }
+  if area < least_area { :too_small } else { none }
+}
+
+fn evenly_spaced(ring: [Point]) -> List<Point> {
+  length = plane.perimeter(ring)
+  count = (length / corner_spacing).to_int_clamped(fewest_corners, most_corners)
+  var spaced = List<Point>(), ahead = 0.0
+  for i, from in ring {
+    to = after(ring, i)
+    span = plane.distance(from, to)
+    while ahead < span and spaced.size < count {
+      spaced.push(plane.snapped(from.mix(to, ahead / span)))
+      ahead += length / F64(count)
+    }
+
+    ahead -= span
+  }
+
+  spaced
+}
+
+fn smoothed(ring: [Point]) -> List<Point> {
+  List.filled_by(ring.size, i => {
+    before = ring[(i - 1).floor_mod(ring.size)]
+    plane.snapped((before + ring[i] * 2.0 + after(ring, i)) / 4.0)
+  })
+}
+
+// Each cut leaves fewer corners, so this ends.
+fn untangled(take tangle: List<Point>) -> List<Point> {
+  var ring = tangle
+  while first_crossing(ring) is some((i, j)) {
+    inner: List<Point> = ring[i + 1..j + 1]
+    outer = ring[..i + 1] + ring[j + 1..]
+    ring = if plane.area(inner).abs() > plane.area(outer).abs() { inner } else { outer }
+  }
+
+  ring
+}
+
+// Finds two edges that touch though they aren't neighbors.
+fn first_crossing(ring: [Point]) -> (Int, Int)? {
+  for i, from in ring {
+    to = after(ring, i)
+    end = if i == 0 { ring.size - 1 } else { ring.size }
+    for j in i + 2..end {
+      if plane.segments_touch(from, to, ring[j], after(ring, j)) { return (i, j) }
+    }
+  }
+
+  none
+}

@@ -1,0 +1,55 @@
+import ./plane { point }
+import ./strokes { box, circle, scribble, traced }
+
+test "a circle keeps its area, whichever way it's drawn, and even if it's drawn twice" {
+  ring = circle(400.0, 280.0, 100.0)
+  for stroke in [ring, ring.reversed(), ring + ring] {
+    expect plane.area(traced(stroke).corners).is_near(31_416.0, 400.0)
+  }
+}
+
+test "an open stroke is closed by a straight line" {
+  outline = traced([point(100.0, 100.0), point(300.0, 100.0), point(300.0, 300.0)])
+  expect plane.area(outline.corners).is_near(20_000.0, 400.0)
+}
+
+test "a figure of eight keeps its larger loop" {
+  outline =
+    traced([point(100.0, 250.0), point(500.0, 450.0), point(500.0, 150.0), point(100.0, 350.0)])
+  expect plane.is_inside(outline.corners, point(400.0, 300.0))
+  expect not plane.is_inside(outline.corners, point(120.0, 300.0))
+}
+
+test "dots and lines are refused" {
+  expect Outline.trace([]) fails Unfit.too_small
+  expect Outline.trace(circle(50.0, 50.0, 3.0)) fails Unfit.too_small
+  expect Outline.trace([point(10.0, 10.0), point(500.0, 300.0)]) fails Unfit.too_thin
+  expect Outline.trace(box(10.0, 10.0, 500.0, 13.0)) fails Unfit.too_thin
+}
+
+test "any stroke that's accepted gives a sound outline" (seed: u32) {
+  outline = Outline.trace(scribble(seed)) catch _ { return }
+  expect Outline.of(outline.corners) == outline
+}
+
+test "saved corners that cross, run backward or leave the table are refused" {
+  square = box(0.0, 0.0, 100.0, 100.0)
+  expect Outline.of(square) is not none
+  expect Outline.of(square + [point(50.0, 120.0), point(20.0, 50.0)]) is none
+  expect Outline.of(square.reversed()) is none
+  expect Outline.of(box(700.0, 0.0, 801.0, 100.0)) is none
+  expect Outline.of([]) is none
+}
+
+test "a moved outline stops at the table's edge" {
+  moved = traced(box(100.0, 100.0, 200.0, 200.0)).moved(point(900.0, -900.0))
+  expect Bounds.of(moved.corners) == Bounds { low: point(700.0, 0.0), high: point(800.0, 100.0) }
+}
+
+test "outlines overlap if they cross or one holds the other" {
+  big = traced(circle(300.0, 300.0, 100.0))
+  held = traced(circle(300.0, 300.0, 20.0))
+  expect big.overlaps(held) and held.overlaps(big)
+  expect big.overlaps(traced(circle(440.0, 300.0, 50.0)))
+  expect not big.overlaps(traced(circle(420.0, 420.0, 50.0)))
+}

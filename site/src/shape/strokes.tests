@@ -1,0 +1,29 @@
+// Strokes for other tests to draw.
+import math { tau }
+import random
+import ./outline { Outline }
+import ./plane { Point, point }
+
+pub fn circle(x: F64, y: F64, radius: F64) -> List<Point> {
+  List.filled_by(90, i => {
+    angle = tau * F64(i) / 90.0
+    point(x + radius * angle.cos(), y + radius * angle.sin())
+  })
+}
+
+pub fn box(left: F64, top: F64, right: F64, bottom: F64) -> List<Point> {
+  [point(left, top), point(right, top), point(right, bottom), point(left, bottom)]
+}
+
+// A jagged stroke of any size, which usually crosses itself and may run off the table.
+pub fn scribble(seed: Int) -> List<Point> {
+  var rng = random.new(seed)
+  reach = 20.0 + 900.0 * rng.float() * rng.float()
+  middle = point(300.0 + 200.0 * rng.float(), 200.0 + 160.0 * rng.float())
+  count = rng.between(3, 12)
+  List.filled_by(count, _ => middle + point(rng.float() - 0.5, rng.float() - 0.5) * reach)
+}
+
+pub fn traced(stroke: [Point]) -> Outline {
+  Outline.trace(stroke) catch _ { panic("the stroke should make an outline") }
+}
