@@ -1,0 +1,78 @@
+// Finds the middle line of an outline, and the circles that fit along it. The circle through a
+// triangle's corners touches the outline in three places, so its center is on that line.
+import math { tau }
+import ./outline { Outline }
+import ./plane { Circle, Point }
+import ./surface { Triangle }
+
+// A cut that takes off a bulge is ignored unless the way round is this many times the way across.
+// Otherwise each wobble of the hand would grow a branch.
+const least_detour = 1.7
+
+// There's a circle for each triangle. Each link is a piece of the line, between two of them.
+pub data MiddleLine { circles: List<Circle>, links: List<(Int, Int)>, largest: Circle }
+
+pub fn MiddleLine.find(outline: Outline, triangles: [Triangle]) -> MiddleLine {
+  ring = outline.corners
+  circles = triangles.map(triangle => circle_in(ring, triangle))
+  MiddleLine {
+    links: links_between(ring, triangles),
+    largest: largest_circle(ring, circles),
+    circles,
+  }
+}
+
+fn circle_at(ring: [Point], center: Point) -> Circle {
+  Circle { center, radius: plane.clearance(ring, center) }
+}
+
+// In a sharp tip, the center of a triangle's circle can be outside the outline.
+fn circle_in(ring: [Point], triangle: Triangle) -> Circle {
+  (a, b, c) = (ring[triangle.a], ring[triangle.b], ring[triangle.c])
+  around = circle_at(ring, Circle.through(a, b, c).center)
+  if around.radius > 0.0 { around } else { circle_at(ring, (a + b + c) / 3.0) }
+}
+
+fn links_between(ring: [Point], triangles: [Triangle]) -> List<(Int, Int)> {
+  spacing = plane.perimeter(ring) / F64(ring.size)
+  var owners = Map<(Int, Int), Int>(), links = List<(Int, Int)>()
+  for index, triangle in triangles {
+    for (from, to) in triangle.edges() {
+      owners[(from, to)] = index
+      neighbor = owners.get((to, from)) else continue
+      steps = min((to - from).abs(), ring.size - (to - from).abs())
+      if F64(steps - 1) * spacing > least_detour * plane.distance(ring[from], ring[to]) {
+        links.push((neighbor, index))
+      }
+    }
+  }
+
+  links
+}
+
+// The triangles' circles go by the outline's corners, so the true largest is a little way off.
+fn largest_circle(ring: [Point], circles: [Circle]) -> Circle {
+  var largest = circles.max_by(circle => circle.radius) else panic("an outline has triangles")
+  promising = largest.radius - 2.0
+  for circle in circles {
+    if circle.radius < promising { continue }
+    candidate = grown(ring, circle)
+    if candidate.radius > largest.radius { largest = candidate }
+  }
+
+  largest
+}
+
+// Nudges the circle by ever smaller steps, to wherever it has more room.
+fn grown(ring: [Point], circle: Circle) -> Circle {
+  var best = circle
+  for step in [2.0, 1.0, 0.5, 0.25] {
+    for eighth in 0..8 {
+      angle = tau * F64(eighth) / 8.0
+      nudged = circle_at(ring, best.center + plane.point(angle.cos(), angle.sin()) * step)
+      if nudged.radius > best.radius { best = nudged }
+    }
+  }
+
+  best
+}

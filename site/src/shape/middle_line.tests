@@ -1,0 +1,40 @@
+import ./mesh { Mesh }
+import ./plane { Bounds, point }
+import ./strokes { box, scribble, traced }
+
+fn middle_of(outline: Outline) -> MiddleLine {
+  MiddleLine.find(outline, Mesh.cut(outline).triangles())
+}
+
+test "the middle line of a strip runs all along its middle" {
+  middle = middle_of(traced(box(100.0, 200.0, 500.0, 260.0)))
+  var length = 0.0
+  for (a, b) in middle.links {
+    (from, to) = (middle.circles[a].center, middle.circles[b].center)
+    if 135.0 < from.x < 465.0 { expect from.y.is_near(230.0, 0.5) }
+    length += plane.distance(from, to)
+  }
+
+  expect length.is_near(340.0, 10.0)
+  expect middle.largest.radius.is_near(30.0, 0.2)
+}
+
+test "the largest circle in a 3-4-5 triangle has a radius of 1" {
+  corners = [point(100.0, 100.0), point(500.0, 100.0), point(100.0, 400.0)]
+  largest = middle_of(traced(corners)).largest
+  expect largest.radius.is_near(100.0, 0.2)
+  expect plane.distance(largest.center, point(200.0, 200.0)) < 0.5
+}
+
+test "the largest circle fits, and a search of a grid finds none larger" (seed: u32) {
+  outline = Outline.trace(scribble(seed)) catch _ { return }
+  largest = middle_of(outline).largest
+  expect plane.is_inside(outline.corners, largest.center)
+  expect outline.corners.all(at => plane.distance(at, largest.center) > largest.radius - 0.001)
+  bounds = Bounds.of(outline.corners)
+  for cell in 0..900 {
+    share = point(F64(cell % 30), F64(cell / 30)) / 30.0
+    at = bounds.low + (bounds.high - bounds.low).times(share)
+    expect plane.clearance(outline.corners, at) < largest.radius + 0.5
+  }
+}
