@@ -33,6 +33,61 @@ pub fn Mesh.triangles(self) -> List<Triangle> {
   triangles
 }
 
+// Adds each point that's inside the outline, unless it would crowd a corner of its triangle.
+pub fn Mesh.refine(edit self, candidates: [Point], least_gap: F64) {
+  var start = (0, 1)
+  for candidate in candidates {
+    at = plane.snapped(candidate)
+    around = @locate(at, start) else continue
+    edges = around.edges()
+    if edges.any(((a, _)) => plane.distance(@points[a], at) < least_gap) { continue }
+    if edges.first_where(((a, b)) => turn(@points[a], @points[b], at) == 0.0) is some((a, b)) {
+      @split_edge(a, b, at)
+    } else {
+      @fan_out(at, edges)
+    }
+
+    start = (around.a, @points.size - 1)
+  }
+}
+
+// Puts a point in each inner edge that joins two of the outline's corners. A front and a back share
+// those corners, so they'd be pinched together along such an edge, and four triangles would have
+// it.
+pub fn Mesh.split_cuts(edit self, corner_count: Int) {
+  for (a, b) in @apexes.keys() {
+    if a < b < corner_count { @split_edge(a, b, (@points[a] + @points[b]) / 2.0) }
+  }
+}
+
+// This does nothing to an edge of the outline, or to one that has been swapped away.
+fn Mesh.split_edge(edit self, a: Int, b: Int, at: Point) {
+  c = @apexes.get((a, b)) else return
+  d = @apexes.get((b, a)) else return
+  @remove_edge(a, b)
+  @fan_out(at, [(a, d), (d, b), (b, c), (c, a)])
+}
+
+fn Mesh.fan_out(edit self, hub: Point, edges: [(Int, Int)]) {
+  @points.push(hub)
+  for (a, b) in edges { @add(a, b, @points.size - 1) }
+  @even_out(edges)
+}
+
+// Walks from an edge toward the point. If the outline is in the way, it tries every triangle.
+fn Mesh.locate(self, at: Point, start: (Int, Int)) -> Triangle? {
+  var edge = start
+  for _ in 0..@points.size {
+    c = @apexes.get(edge) else break
+    here = Triangle { a: edge.0, b: edge.1, c }
+    edges = here.edges()
+    exit = edges.first_where(((a, b)) => turn(@points[a], @points[b], at) < 0.0) else return here
+    edge = (exit.1, exit.0)
+  }
+
+  @triangles().first_where(triangle => @holds(triangle, at))
+}
+
 fn Mesh.add(edit self, a: Int, b: Int, c: Int) {
   @apexes[(a, b)] = c
   @apexes[(b, c)] = a

@@ -1,0 +1,108 @@
+// The pattern is what the maker has drawn and chosen: the parts, and which of them is the chest.
+import ../shape/outline { Outline }
+import ../shape/pillow { Pillow }
+import ../shape/plane { Point }
+
+// More parts than this would make the breathing stutter.
+pub const most_parts = 24
+
+pub table Cloth | label: Str {
+  slate         | "Slate felt"
+  rose          | "Rose dots"
+  mustard       | "Mustard cord"
+  teal          | "Teal ticking"
+  gingham       | "Red gingham"
+  moss          | "Moss felt"
+  linen         | "Linen"
+  jet           | "Black satin"
+}
+
+// Where a part lies against the ones that it overlaps.
+pub table Side | label: Str {
+  middle       | "In line"
+  front        | "In front"
+  back         | "Behind"
+  both         | "A pair"
+}
+
+// A part with a plumpness of 1 is as thick as it's wide.
+pub table Stuffing | label: Str | plumpness: F64 {
+  thin             | "Thin"     | 0.3
+  soft             | "Soft"     | 0.6
+  plump            | "Plump"    | 0.9
+}
+
+pub data Part {
+  key id: Int,
+  name: Text,
+  pillow: Frozen<Pillow>,
+  cloth: Cloth = :slate,
+  side: Side = :middle,
+  stuffing: Stuffing = :plump,
+}
+
+pub fn Part.room(self) -> F64 { @pillow.middle.largest.radius }
+
+pub fn Part.title(self) -> Text {
+  if @name.is_blank() { "Part {@id}" } else { @name.trim() }
+}
+
+// `picked` is the id of the part that the maker chose as the chest, if they've chosen one.
+pub data Pattern { parts: List<Part> = [], picked: Int? = none }
+
+// The chest's position among the parts.
+pub fn Pattern.chest(self) -> Int? {
+  spec has_pick = any part in @parts { @picked == part.id }
+  claim (result is none) == @parts.is_empty()
+  claim if result is some(at) { 0 <= at < @parts.size }
+  claim if result is some(at) and has_pick { @picked == @parts[at].id }
+  claim if result is some(at) and not has_pick {
+    chest_radius = @parts[at].pillow.middle.largest.radius
+    not any part in @parts { part.pillow.middle.largest.radius > chest_radius }
+  }
+
+  if @parts.is_empty() { return none }
+  if @parts.find_where(part => @picked == part.id) is some(at) { return at }
+  var roomiest = 0
+  for at, part in @parts {
+    if part.room() > @parts[roomiest].room() { roomiest = at }
+  }
+
+  roomiest
+}
+
+// Adds a part, and returns its id. One that's drawn mostly on top of roomier parts, as an eye is,
+// goes in front of them, since it would be buried if it were in line.
+pub fn Pattern.add(edit self, take outline: Outline, cloth: Cloth) -> ignorable Int {
+  id = (@parts.map(part => part.id).max() else 0) + 1
+  inflated = Pillow.inflate(outline)
+  roomier = @parts.filter(part => part.room() >= inflated.room())
+  corners = inflated.outline.corners
+  covered = corners.count(at => roomier.any(part => part.covers(at)))
+  (side, stuffing) = if covered * 3 > corners.size * 2 {
+    (Side.front, Stuffing.soft)
+  } else {
+    (Side.middle, Stuffing.plump)
+  }
+
+  @parts.push(Part { id, name: "", pillow: Frozen.of(inflated), cloth, side, stuffing })
+  id
+}
+
+// A pick goes with its part, so that a later part with the same id doesn't inherit it.
+pub fn Pattern.remove(edit self, id: Int) {
+  claim @picked == if old @picked == id { none } else { old @picked }
+  claim every part in @parts { part.id != id }
+
+  @parts.retain(part => part.id != id)
+  if @picked == id { @picked = none }
+}
+
+// Where several parts lie on a point, this gives the smallest, so that each can be reached.
+pub fn Pattern.part_at(self, at: Point) -> Part? {
+  @parts.filter(part => part.covers(at)).min_by(part => part.area())
+}
+
+pub fn Part.area(self) -> F64 { plane.area(@pillow.outline.corners) }
+
+fn Part.covers(self, at: Point) -> Bool { plane.is_inside(@pillow.outline.corners, at) }

@@ -1,0 +1,40 @@
+import ../shape/plane { point }
+import ../shape/strokes { box, circle, traced }
+
+pub fn pattern_of(strokes: [List<Point>]) -> Pattern {
+  var drawn = Pattern {}
+  for stroke in strokes { drawn.add(traced(stroke), :slate) }
+  drawn
+}
+
+test "the chest holds the largest circle, even if another part has more cloth" {
+  expect pattern_of([box(0.0, 0.0, 700.0, 80.0), circle(300.0, 300.0, 50.0)]).chest() == 1
+  expect Pattern {}.chest() is none
+}
+
+test "of two parts that are just as roomy, the first is the chest" {
+  expect pattern_of([circle(300.0, 300.0, 50.0), circle(300.0, 300.0, 50.0)]).chest() == 0
+}
+
+test "a picked part is the chest until it's removed" {
+  var drawn = pattern_of([circle(300.0, 300.0, 50.0), circle(100.0, 100.0, 20.0)])
+  drawn.picked = 2
+  expect drawn.chest() == 1
+  drawn.remove(2)
+  expect drawn.add(traced(circle(100.0, 100.0, 20.0)), :slate) == 2
+  expect drawn.chest() == 0
+}
+
+test "an eye goes in front, and a limb goes in line" {
+  drawn = pattern_of([
+    circle(300.0, 300.0, 80.0), circle(320.0, 280.0, 10.0), box(350.0, 290.0, 500.0, 320.0),
+  ])
+  expect drawn.parts.map(part => part.side) == [:middle, :front, :middle]
+}
+
+test "a point finds the smallest part that's on it" {
+  drawn = pattern_of([circle(320.0, 280.0, 10.0), circle(300.0, 300.0, 80.0)])
+  expect drawn.part_at(point(320.0, 280.0))?.id == 1
+  expect drawn.part_at(point(280.0, 300.0))?.id == 2
+  expect drawn.part_at(point(10.0, 10.0)) is none
+}
