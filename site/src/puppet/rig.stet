@@ -1,0 +1,87 @@
+// Where each point of a puppet's cloth is at a given moment.
+import vectors
+import ../shape/surface { Triangle }
+import ./rhythm { Rhythm }
+
+// x and y are as on the cutting table, and z comes up out of it.
+pub type Place = vectors.Vec3<F64>
+
+pub fn place(x: F64, y: F64, z: F64) -> Place { vectors.vec3(x, y, z) }
+
+pub type Share = F64 where 0.0 <= it <= 1.0
+
+// A point of a triangle, which goes wherever the triangle does. It's `along` the way from corner a
+// to the far edge, toward the point that's `across` the way from b to c.
+pub data Anchor { triangle: Triangle, along: Share, across: Share }
+
+pub fn Anchor.among(self, places: [Place]) -> Place {
+  places[@triangle.a].mix(places[@triangle.b].mix(places[@triangle.c], @across), @along)
+}
+
+// A point of the cloth. Stuffing has raised it by `loft`, to `rest`. A full breath moves it on by
+// `swell`, `delay` seconds after the chest. One that has a `stitch` is sewn to other cloth there.
+pub data Knot {
+  part: Int,
+  rest: Place,
+  loft: F64,
+  swell: Place = Place.zero(),
+  delay: F64 = 0.0,
+  stitch: Anchor? = none,
+}
+
+// How far the whole puppet, or one new part, has swelled from flat, which is 0, to stuffed at 1.
+pub type Puff = whole(F64) | part(index: Int, amount: F64)
+
+// A stitch has to be anchored to knots that come before it, so that they've been placed already.
+pub fn pose(knots: [Knot], breathing: Rhythm, seconds: F64, puff: Puff) -> List<Place> {
+  claim result.size == knots.size
+
+  // Sewn parts never drift apart: a sewn knot is always at the same point of the same triangle.
+  claim every i, knot in knots { is_held(knot, result[i], result) }
+
+  var places = List<Place>()
+  for at, knot in knots {
+    invariant places.size == at
+    invariant every i in 0..at { is_held(knots[i], places[i], places) }
+
+    places.push(match knot.stitch {
+      some(anchor) => anchor.among(places)
+      none => knot.moved(breathing.level_at(seconds - knot.delay), puff)
+    })
+  }
+
+  places
+}
+
+spec fn is_held(knot: Knot, at: Place, places: [Place]) -> Bool {
+  anchor = knot.stitch else return true
+  (a, b, c) = (anchor.triangle.a, anchor.triangle.b, anchor.triangle.c)
+  0 <= a < places.size
+    and 0 <= b < places.size
+    and 0 <= c < places.size
+    and identical(at, places[a].mix(places[b].mix(places[c], anchor.across), anchor.along))
+}
+
+fn Knot.moved(self, level: F64, puff: Puff) -> Place {
+  var at = @rest + @swell * level
+  match puff {
+    :whole(amount) => at.z *= amount
+    :part(index, amount) => if index == @part { at.z -= @loft * (1.0 - amount) }
+  }
+
+  at
+}
+
+// The way that the cloth faces at each place, as a vector of length 1.
+pub fn normals(places: [Place], triangles: [Triangle]) -> List<Place> {
+  var sums = List.filled(places.size, Place.zero())
+  for triangle in triangles {
+    corner = places[triangle.a]
+    facing = (places[triangle.b] - corner).cross(places[triangle.c] - corner)
+    sums[triangle.a] += facing
+    sums[triangle.b] += facing
+    sums[triangle.c] += facing
+  }
+
+  sums.map(sum => sum.normalize_or_zero())
+}
