@@ -30,12 +30,7 @@ pub fn Pillow.inflate(take outline: Outline) -> Pillow {
   var sheet = Mesh.cut(outline)
   cuts = sheet.triangles()
   middle = MiddleLine.find(outline, cuts)
-
-  sheet.refine(grid_in(outline.corners), 1.0)
-  for row, depth in hem_depths {
-    sheet.refine(hem_in(outline.corners, depth, row), 0.6 * depth)
-  }
-
+  add_points(edit sheet, outline, middle)
   sheet.split_cuts(corner_count)
   front = sheet.triangles()
 
@@ -51,6 +46,18 @@ pub fn Pillow.inflate(take outline: Outline) -> Pillow {
 
 // The radius of the largest circle that the outline holds.
 pub fn Pillow.room(self) -> F64 { @middle.largest.radius }
+
+// The first triangles reach right across the outline, so the sheet needs more points to bend at.
+fn add_points(edit sheet: Mesh, outline: Outline, middle: MiddleLine) {
+  sheet.refine(grid_in(outline.corners), 1.0)
+  for row, depth in hem_depths {
+    sheet.refine(hem_in(outline.corners, depth, row), 0.6 * depth)
+  }
+
+  // A narrow part can slip between the grid's points, and would then be flat along its top.
+  narrow = middle.circles.filter(circle => circle.radius < grid_depth + grid_spacing / 2.0)
+  sheet.refine(narrow.map(circle => circle.center), 3.0)
+}
 
 fn grid_in(ring: [Point]) -> List<Point> {
   bounds = Bounds.of(ring)

@@ -1,0 +1,93 @@
+// Lays the parts of a pattern against each other, in depth. A piece rests on its hosts, which are
+// the pieces before it that it overlaps.
+import ../shape/plane { Point }
+import ./pattern { Part, Side }
+import ./piece { Flank, Piece, Span }
+import ./rig
+
+// The shape of what's under a piece is judged from about this many points.
+const most_soundings = 150
+
+// A piece that lies on another is pressed in this far, so that their cloth crosses and can be sewn.
+const sinking = 1.0
+
+pub data Layer { piece: Piece, hosts: List<Int> }
+
+// Of any parts that are joined by overlaps, only the first has no host.
+pub fn lay_out(parts: [Part]) -> List<Layer> {
+  var waiting = List.filled_by(parts.size, i => Int(i))
+  waiting.sort_by(i => if parts[i].side == :middle { -parts[i].room() } else { 0.0 })
+
+  var layers = List<Layer>(), under = List.filled(parts.size, List<Int>())
+  while not waiting.is_empty() {
+    index = waiting.remove(waiting.find_where(i => not under[i].is_empty()) else 0)
+    outline = parts[index].pillow.outline
+    overlapping = waiting.filter(i => outline.overlaps(parts[i].pillow.outline))
+    for layer in layers_for(index, parts[index], under[index], layers) {
+      for i in overlapping { under[i].push(layers.size) }
+      layers.push(layer)
+    }
+  }
+
+  layers
+}
+
+fn layers_for(index: Int, part: Part, under: [Int], layers: [Layer]) -> List<Layer> {
+  flanks_of(part.side, under.map(i => layers[i].piece.flank)).map(flank => {
+    alongside =
+      under.filter(i => layers[i].piece.flank == flank or layers[i].piece.flank == :center)
+    hosts: List<Int> = if alongside.is_empty() or flank == :center { under } else { alongside }
+    soundings = if flank == :center { [] } else { sound(part, flank, hosts, layers) }
+    places = part.pillow.spots.map(spot => {
+      base = drape(soundings, spot.at, 0.5 * part.room() + 4.0)
+      rig.place(spot.at.x, spot.at.y, base + spot.height * part.stuffing.plumpness)
+    })
+
+    Layer { piece: Piece(index, flank, part.pillow, places), hosts }
+  })
+}
+
+// A part that's in line follows what it's on, so a foot on a pair of legs makes a pair of feet.
+fn flanks_of(side: Side, under: [Flank]) -> List<Flank> {
+  if under.is_empty() { return [:center] }
+  match side {
+    :middle => if under.has(:center) { [:center] } else { Flank.all.filter(it => under.has(it)) }
+    :front => [:near]
+    :back => [:far]
+    :both => [:near, :far]
+  }
+}
+
+// The height that a piece's middle would have at one point, if it followed its hosts exactly.
+data Sounding { at: Point, height: F64 }
+
+fn sound(part: Part, flank: Flank, hosts: [Int], layers: [Layer]) -> List<Sounding> {
+  soundings = part.pillow.spots.filter_map(spot => {
+    spans = hosts.filter_map(i => layers[i].piece.span_at(spot.at))
+    heights = spans.map(span => resting_height(span, part.side, flank))
+    Sounding { at: spot.at, height: try if flank == :near { heights.max() } else { heights.min() } }
+  })
+
+  stride = soundings.size / most_soundings + 1
+  List.filled_by(soundings.size / stride, i => soundings[i * stride])
+}
+
+fn resting_height(span: Span, side: Side, flank: Flank) -> F64 {
+  if side == :middle { return (span.top + span.bottom) / 2.0 }
+  if flank == :near { span.top - sinking } else { span.bottom + sinking }
+}
+
+// Blends the soundings, with the nearest counting most, so that a piece bends gently over its hosts
+// and carries on past their edges. A greater `stiffness` bridges wider dips.
+fn drape(soundings: [Sounding], at: Point, stiffness: F64) -> F64 {
+  if soundings.is_empty() { return 0.0 }
+  var total = 0.0, total_weight = 0.0
+  for sounding in soundings {
+    spread = (sounding.at - at).length_squared() + stiffness * stiffness
+    weight = 1.0 / (spread * spread * spread)
+    total += sounding.height * weight
+    total_weight += weight
+  }
+
+  total / total_weight
+}

@@ -1,0 +1,45 @@
+import ../shape/plane { point }
+import ../shape/strokes { box, circle }
+import ./patterns { pattern_of }
+
+fn span_of(layer: Layer, x: F64, y: F64) -> Span {
+  layer.piece.span_at(point(x, y)) else panic("the piece should be there")
+}
+
+test "a part by itself lies evenly about the table, as thick as its stuffing makes it" {
+  var ball = pattern_of([circle(300.0, 300.0, 100.0)])
+  ball.parts[0].stuffing = :soft
+  ball.parts[0].side = :both
+  [layer] = lay_out(ball.parts) else panic("it has nothing to be on both sides of")
+  span = span_of(layer, 360.0, 300.0)
+  expect span.top.is_near(0.6 * 80.0, 1.0) and span.bottom.is_near(-span.top, 1e-9)
+  expect layer.piece.span_at(point(390.0, 390.0)) is none
+}
+
+test "a pair of eyes sits on the two sides of a head" {
+  var head = pattern_of([circle(300.0, 300.0, 100.0), circle(360.0, 300.0, 10.0)])
+  head.parts[1].side = :both
+  [_, near, far] = lay_out(head.parts) else panic("there are three pieces")
+  expect near.hosts == [0] and far.hosts == [0]
+  expect span_of(near, 360.0, 300.0).top.is_near(0.9 * 80.0 + 0.6 * 10.0 - 1.0, 1.5)
+  expect span_of(far, 360.0, 300.0).bottom.is_near(-77.0, 1.5)
+}
+
+test "a foot that's in line with a pair of legs makes a pair of feet" {
+  var hen = pattern_of([
+    circle(300.0, 200.0, 100.0), box(280.0, 220.0, 320.0, 400.0), circle(310.0, 410.0, 25.0),
+  ])
+  hen.parts[1].side = :both
+  layers = lay_out(hen.parts)
+  expect layers.map(it => it.piece.flank) == [:center, :near, :far, :near, :far]
+  expect layers[3].hosts == [1] and layers[4].hosts == [2]
+}
+
+test "a thin neck is laid before the head that hangs from it" {
+  drawn = pattern_of([
+    circle(500.0, 300.0, 60.0), circle(200.0, 300.0, 90.0), box(250.0, 290.0, 470.0, 310.0),
+  ])
+  layers = lay_out(drawn.parts)
+  expect layers.map(it => it.piece.part) == [1, 2, 0]
+  expect layers.map(it => it.hosts) == [[], [0], [1]]
+}
