@@ -5,6 +5,11 @@ pub data Triangle { a: Int, b: Int, c: Int }
 
 pub fn Triangle.edges(self) -> [(Int, Int); 3] { [(@a, @b), (@b, @c), (@c, @a)] }
 
+// The same triangle, in a list that has `count` more points at its start.
+pub fn Triangle.shifted(self, count: Int) -> Triangle {
+  Triangle { a: @a + count, b: @b + count, c: @c + count }
+}
+
 fn Triangle.has(self, corner: Int) -> Bool { @a == corner or @b == corner or @c == corner }
 
 // How many of the triangles have an edge between these two points.
