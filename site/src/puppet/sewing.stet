@@ -12,8 +12,14 @@ pub data Panel { part: Int, pillow: Frozen<Pillow>, start: Int }
 
 pub fn Panel.end(self) -> Int { @start + @pillow.spots.size }
 
-// Each of `seams` has the positions, in the pattern, of two parts that are sewn together.
-pub data Puppet { knots: List<Knot> = [], panels: List<Panel> = [], seams: Set<(Int, Int)> = Set() }
+// A part is known here by its position in the pattern. `seams` has the pairs of parts that are sewn
+// together, and `breathing` has the parts that breath reaches.
+pub data Puppet {
+  knots: List<Knot> = [],
+  panels: List<Panel> = [],
+  seams: Set<(Int, Int)> = Set(),
+  breathing: Set<Int> = Set(),
+}
 
 pub fn Puppet.are_sewn(self, a: Int, b: Int) -> Bool { @seams.has((a, b)) or @seams.has((b, a)) }
 

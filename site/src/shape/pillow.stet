@@ -36,7 +36,8 @@ pub fn Pillow.inflate(take outline: Outline) -> Pillow {
 
   var spots = sheet.points.map(at => spot_over(at, middle.circles, outline.corners))
   for i in 0..corner_count { spots[i].height = 0.0 }
-  even_out_room(edit spots, front)
+  rooms = surface.evened_out(spots.map(it => it.room), front, (a, b, share) => a + (b - a) * share)
+  for i, edit spot in spots { spot.room = rooms[i] }
 
   triangles = front + back_of(front, corner_count, spots.size)
   back_spots = spots[corner_count..].map(spot => Spot { ..spot, height: -spot.height })
@@ -99,21 +100,6 @@ fn spot_over(at: Point, circles: [Circle], ring: [Point]) -> Spot {
   }
 
   Spot { at, height: height_squared.sqrt(), room }
-}
-
-// Averages each spot with its neighbors, to take out the steps from one ball to the next.
-fn even_out_room(edit spots: List<Spot>, triangles: [Triangle]) {
-  for _ in 0..8 {
-    var totals = spots.map(spot => spot.room), counts = List.filled(spots.size, 1.0)
-    for triangle in triangles {
-      for (from, to) in triangle.edges() {
-        totals[from] += spots[to].room
-        counts[from] += 1.0
-      }
-    }
-
-    for i, edit spot in spots { spot.room = totals[i] / counts[i] }
-  }
 }
 
 // The back has its own copy of every point but the outline's corners, and faces the other way.

@@ -78,3 +78,25 @@ fn count_edges(triangles: [Triangle]) -> Map<(Int, Int), Int> {
 
   counts
 }
+
+// Given a value for each point, averages it with its neighbors' a few times, to take out any steps.
+pub fn evened_out<T: Copy + Owned>(
+  take values: List<T>,
+  triangles: [Triangle],
+  mix: fn(T, T, F64) -> T,
+) -> List<T> {
+  var current = values
+  for _ in 0..8 {
+    var means = copy current, counts = List.filled(current.size, 1.0)
+    for triangle in triangles {
+      for (from, to) in triangle.edges() {
+        counts[from] += 1.0
+        means[from] = mix(means[from], current[to], 1.0 / counts[from])
+      }
+    }
+
+    current = means
+  }
+
+  current
+}

@@ -1,0 +1,144 @@
+// Works out when a breath reaches each knot of a puppet, and how far it moves it.
+import ../shape/plane
+import ../shape/surface
+import ./pattern { Pattern }
+import ./rig { Knot, Place }
+import ./sewing { Panel, Puppet }
+
+// In millimeters a second.
+const breath_speed = 400.0
+
+// A full breath makes the widest place this much wider.
+const deepest_swell = 0.14
+
+// At this distance from a seam, cloth feels half of its pull.
+const seam_reach = 30.0
+
+pub fn bring_to_life(drawn: Pattern) -> Puppet {
+  var puppet = sewing.sew(drawn.parts)
+  chest = drawn.chest() else return puppet
+  distances = distances_from(puppet, chest)
+  reached = puppet.panels.filter(panel => distances[panel.start].is_finite())
+  widest = reached.map(panel => panel.pillow.room()).max() else panic("the chest is reached")
+  for panel in reached {
+    puppet.breathing.add(panel.part)
+    for i, swell in swells_of(panel, puppet.knots, widest) {
+      puppet.knots[panel.start + i].swell = swell
+      puppet.knots[panel.start + i].delay = distances[panel.start + i] / breath_speed
+    }
+  }
+
+  puppet
+}
+
+// How long a breath takes to get to a part. It never reaches one that isn't sewn to the chest.
+pub fn arrival(puppet: Puppet, part: Int) -> F64? {
+  if not puppet.breathing.has(part) { return none }
+  puppet.knots.filter_map(knot => if knot.part == part { knot.delay } else { none }).min()
+}
+
+// How far a full breath pushes the cloth out, where the body has this much room. A thin place gains
+// less than a wide one even for its size.
+pub fn depth(room: F64, widest: F64) -> F64 { deepest_swell * room * (0.4 + 0.6 * (room / widest)) }
+
+pub proof fn wider_is_deeper(narrow: F64, wide: F64, widest: F64) {
+  require 0.0 <= narrow, narrow + 0.01 <= wide, wide <= widest, 1.0 <= widest <= 1000.0
+  claim 0.0 <= depth(narrow, widest) < depth(wide, widest)
+}
+
+// How far each knot is from the heart of the chest, by the shortest way through cloth and stitches.
+// It's measured flat on the table, so that a front and a back breathe together.
+fn distances_from(puppet: Puppet, chest: Int) -> List<F64> {
+  points = puppet.knots.map(knot => knot.rest.xy())
+  neighbors = neighbors_in(puppet)
+  var distances = List.filled(points.size, F64.infinity())
+  var frontier = Heap.of(heart_of(puppet, chest), is_nearer)
+  while frontier.pop(is_nearer) is some((so_far, i)) {
+    if distances[i].is_finite() { continue }
+    distances[i] = so_far
+    for next in neighbors[i] {
+      if distances[next].is_finite() { continue }
+      frontier.push((so_far + plane.distance(points[i], points[next]), next), is_nearer)
+    }
+  }
+
+  distances
+}
+
+// A breath begins at the knots around the center of the chest's largest circle. This gives each
+// one's distance from that center, and its number.
+fn heart_of(puppet: Puppet, chest: Int) -> List<(F64, Int)> {
+  var heart = List<(F64, Int)>()
+  for panel in puppet.panels.filter(it => it.part == chest) {
+    circle = panel.pillow.middle.largest
+    gaps = panel.pillow.spots.map(spot => plane.distance(spot.at, circle.center))
+    reach = max(circle.radius, gaps.min() else panic("a pillow has spots"))
+    for i, gap in gaps {
+      if gap <= reach { heart.push((gap, panel.start + i)) }
+    }
+  }
+
+  heart
+}
+
+fn is_nearer(a: (F64, Int), b: (F64, Int)) -> Bool { a.0 < b.0 }
+
+fn neighbors_in(puppet: Puppet) -> List<List<Int>> {
+  var neighbors = List.filled(puppet.knots.size, List<Int>())
+  for panel in puppet.panels {
+    for triangle in panel.pillow.surface.triangles {
+      for (from, to) in triangle.shifted(panel.start).edges() { neighbors[from].push(to) }
+    }
+  }
+
+  for i, knot in puppet.knots {
+    anchor = knot.stitch else continue
+    for (corner, _) in anchor.triangle.edges() {
+      neighbors[i].push(corner)
+      neighbors[corner].push(i)
+    }
+  }
+
+  neighbors
+}
+
+// A stitch at `at` has to move by `by` more than its own piece's breath would move it.
+data Tug { at: Place, by: Place }
+
+// A piece swells by itself, and is also carried along by its hosts, so that its seams don't pucker.
+fn swells_of(panel: Panel, knots: [Knot], widest: F64) -> List<Place> {
+  own = knots[panel.start..panel.end()]
+  triangles = panel.pillow.surface.triangles
+  normals = rig.normals(own.map(knot => knot.rest), triangles)
+  outward = surface.evened_out(normals, triangles, (a, b, share) => a.mix(b, share))
+  swells = List.filled_by(own.size, i => {
+    outward[i].normalize_or_zero() * depth(panel.pillow.spots[i].room, widest)
+  })
+
+  host_swells = knots.map(knot => knot.swell)
+  var tugs = List<Tug>()
+  for i, knot in own {
+    anchor = knot.stitch else continue
+    tugs.push(Tug { at: knot.rest, by: anchor.among(host_swells) - swells[i] })
+  }
+
+  List.filled_by(own.size, i => swells[i] + carried(tugs, own[i].rest))
+}
+
+// Beside a seam, the nearest stitches count most. Further off they all count alike, which moves the
+// piece without squeezing its own breath out of it.
+fn carried(tugs: [Tug], at: Place) -> Place {
+  if tugs.is_empty() { return Place.zero() }
+  var total = Place.zero(), weighted = Place.zero(), total_weight = 0.0, nearest = F64.infinity()
+  for tug in tugs {
+    spread = (tug.at - at).length_squared() + 1.0
+    weight = 1.0 / (spread * spread)
+    total += tug.by
+    weighted += tug.by * weight
+    total_weight += weight
+    nearest = min(nearest, spread)
+  }
+
+  closeness = 1.0 / (1.0 + nearest / (seam_reach * seam_reach))
+  (total / F64(tugs.size)).mix(weighted / total_weight, closeness)
+}
