@@ -20,16 +20,21 @@ pub data Corner {
 pub Corner is vector
 
 // Each pixel is four bytes: red, green, blue and opacity.
+// It covers a rectangle of the picture.
 pub type Raster {
-  pub readonly width: Int,
-  pub readonly height: Int,
+  left: Int,
+  top: Int,
+  width: Int,
+  height: Int,
   pub readonly pixels: List<u8>,
   depths: List<F32>,
 }
 
-pub fn Raster.new(width: Int, height: Int) -> Raster {
+pub fn Raster.new(width: Int, height: Int, left: Int = 0, top: Int = 0) -> Raster {
   count = width * height
   Raster {
+    left,
+    top,
     width,
     height,
     pixels: List.filled(4 * count, u8(0)),
@@ -46,12 +51,13 @@ pub fn Raster.fill(edit self, a: Corner, b: Corner, c: Corner, tile: Tile) {
   down = (ac * ab.x - ab * ac.x) / area
 
   (top, middle, bottom) = top_to_bottom(a, b, c)
-  for y in first_pixel(top.y, @height)..first_pixel(bottom.y, @height) {
-    level = F32(y) + 0.5
+  for y in first_pixel(top.y, @top, @height)..first_pixel(bottom.y, @top, @height) {
+    level = F32(@top + y) + 0.5
     long = x_on(top, bottom, level)
     short = if level < middle.y { x_on(top, middle, level) } else { x_on(middle, bottom, level) }
-    (left, right) = (first_pixel(min(long, short), @width), first_pixel(max(long, short), @width))
-    var here = a + across * (F32(left) + 0.5 - a.x) + down * (level - a.y)
+    left = first_pixel(min(long, short), @left, @width)
+    right = first_pixel(max(long, short), @left, @width)
+    var here = a + across * (F32(@left + left) + 0.5 - a.x) + down * (level - a.y)
     for index in y * @width + left..y * @width + right {
       if here.z > @depths[index] { @paint(index, here, tile.color_at(here.u, here.v)) }
       here += across
@@ -83,7 +89,9 @@ fn x_on(top: Corner, bottom: Corner, y: F32) -> F32 {
   top.x + (bottom.x - top.x) * (y - top.y) / (bottom.y - top.y)
 }
 
-// The first pixel whose center is at or past the edge.
-fn first_pixel(edge: F32, count: Int) -> Int { (edge - 0.5).ceil().to_int_clamped(0, count) }
+// The first pixel whose center is at or past the edge, counting from `start`.
+fn first_pixel(edge: F32, start: Int, count: Int) -> Int {
+  (edge - F32(start) - 0.5).ceil().to_int_clamped(0, count)
+}
 
 fn byte(level: F32) -> u8 { u8(level.to_int_clamped(0, 255)) }

@@ -39,7 +39,7 @@ fn layers_for(index: Int, part: Part, under: [Int], layers: [Layer]) -> List<Lay
     hosts: List<Int> = if alongside.is_empty() or flank == :center { under } else { alongside }
     soundings = if flank == :center { [] } else { sound(part, flank, hosts, layers) }
     places = part.pillow.spots.map(spot => {
-      base = drape(soundings, spot.at, 0.5 * part.room() + 4.0)
+      base = drape(soundings, spot.at, (0.2 + part.stuffing.plumpness) * part.room() + 8.0)
       rig.place(spot.at.x, spot.at.y, base + spot.height * part.stuffing.plumpness)
     })
 

@@ -1,0 +1,33 @@
+// The stage, where the puppet stands and breathes. Dragging turns it.
+import browser
+import ../picture/camera { Camera, Framing, picture_height, picture_width }
+import ../picture/portrait { Figure, Portrait, Shot }
+import ./workshop
+
+var turn = 0.4
+
+live figure = Figure.of(workshop.puppet, workshop.drawn.parts.map(part => part.cloth))
+live framing = Framing.of(workshop.puppet.knots.map(knot => knot.rest))
+
+fn animate(canvas: HTMLCanvasElement) {
+  pen = canvas.get_context("2d") else return
+  var painter = Portrait()
+  painter.show(@figure)
+  loop {
+    now = await Window.next_frame()
+    shot = Shot {
+      view: Camera(@framing, @turn),
+      breathing: workshop.breathing,
+      seconds: now / 1000.0,
+      puff: :whole(1.0),
+    }
+
+    patch = painter.paint(shot)
+    pen.clear_rect(0, 0, picture_width, picture_height)
+    pen.put_image_data(ImageData(patch.pixels, patch.width), patch.left, patch.top)
+  }
+}
+
+pub view Stage() {
+  <canvas width={picture_width} height={picture_height} on.mount={await animate(element)}></canvas>
+}

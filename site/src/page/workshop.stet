@@ -1,0 +1,9 @@
+// The puppet that's being made.
+import ../puppet/breath
+import ../puppet/rhythm { Rhythm }
+import ../puppet/samples { Sample }
+
+pub var drawn = Sample.elephant.pattern()
+pub var breathing = Rhythm.of(:resting)
+
+pub live puppet = breath.bring_to_life(@drawn)

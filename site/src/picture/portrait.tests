@@ -1,0 +1,54 @@
+import math { pi }
+import ../puppet/breath
+import ../puppet/pattern { Pattern }
+import ../puppet/patterns { jumble, pattern_of }
+import ../shape/strokes { circle }
+import ./camera { Framing }
+
+fn picture_of(drawn: Pattern, level: F64 = 0.0, turn: F64 = 0.0) -> Patch {
+  puppet = breath.bring_to_life(drawn)
+  var painter = Portrait()
+  painter.show(Figure.of(puppet, drawn.parts.map(part => part.cloth)))
+  view = Camera(Framing.of(puppet.knots.map(knot => knot.rest)), turn)
+  painter.paint(Shot {
+    view,
+    breathing: Rhythm { levels: [level] },
+    seconds: 0.0,
+    puff: :whole(1.0),
+  })
+}
+
+fn Patch.green_at(self, x: Int, y: Int) -> Int {
+  @pixels[4 * ((y - @top) * @width + x - @left) + 1]
+}
+
+// The radius of a circle that covers as many pixels.
+fn Patch.radius(self) -> F64 {
+  var covered = 0.0
+  for i in 3..@pixels.size by 4 { covered += F64(@pixels[i]) / 255.0 }
+  (covered / pi).sqrt()
+}
+
+test "a ball is painted at its size, and a seventh larger when it's full" {
+  ball = pattern_of([circle(200.0, 200.0, 100.0)])
+  expect picture_of(ball).radius().is_near(170.0, 2.0)
+  expect picture_of(ball, level: 1.0).radius().is_near(170.0 * 1.14, 2.0)
+}
+
+test "a ball is lit from the upper left" {
+  picture = picture_of(pattern_of([circle(200.0, 200.0, 100.0)]))
+  expect picture.green_at(430, 270) > picture.green_at(590, 460) + 60
+}
+
+test "an eye in front is hidden when the puppet turns its back" {
+  var head = pattern_of([circle(200.0, 200.0, 100.0), circle(200.0, 200.0, 25.0)])
+  head.parts[1].cloth = :jet
+  expect picture_of(head).green_at(510, 380) < 50
+  expect picture_of(head, turn: pi).green_at(510, 380) > 90
+}
+
+test "any puppet can be painted from any side" (seed: u32, tenths: i8) {
+  drawn = jumble(seed)
+  picture = picture_of(drawn, level: 1.0, turn: F64(tenths) / 10.0)
+  expect (picture.radius() == 0.0) == drawn.parts.is_empty()
+}
