@@ -1,18 +1,18 @@
 // The stage, where the puppet stands and breathes. Dragging turns it.
 import browser
 import ../picture/camera { Camera, Framing, picture_height, picture_width }
-import ../picture/portrait { Figure, Portrait, Shot }
+import ../picture/portrait { Portrait, Shot }
+import ../picture/figure { Figure }
 import ./workshop
 
 var turn = 0.4
 
-live figure = Figure.of(workshop.puppet, workshop.drawn.parts.map(part => part.cloth))
 live framing = Framing.of(workshop.puppet.knots.map(knot => knot.rest))
 
 fn animate(canvas: HTMLCanvasElement) {
   pen = canvas.get_context("2d") else return
   var painter = Portrait()
-  painter.show(@figure)
+  painter.show(Figure.of(workshop.puppet, workshop.drawn.parts.map(part => part.cloth)))
   loop {
     now = await Window.next_frame()
     shot = Shot {

@@ -4,9 +4,9 @@ import shading { Rgb, Vec3, rgb }
 const toward_lamp = shading.vec3(-0.45, -0.62, 0.64)
 const glint = (toward_lamp + shading.vec3(0, 0, 1)).normalize_or_zero()
 
-const lamp = rgb(0.7, 0.64, 0.54)
-const sky = rgb(0.5, 0.52, 0.6)
-const floor = rgb(0.46, 0.38, 0.38)
+const lamp = rgb(0.64, 0.58, 0.48)
+const sky = rgb(0.56, 0.58, 0.64)
+const floor = rgb(0.64, 0.56, 0.54)
 
 // The cloth's color is multiplied by `tint`, and then `sheen`, from 0 to 255, is added.
 pub data Light { tint: Rgb, sheen: F32 }
@@ -18,6 +18,6 @@ pub fn light_on(normal: Vec3, openness: F32, is_shiny: Bool) -> Light {
   grazing = 1 - shading.saturate(normal.z)
   fuzz = 38 * grazing * grazing
   gloss = if is_shiny { 230 * shading.smoothstep(0.9, 0.99, normal.dot(glint)) } else { 0 }
-  tint = sky.mix(floor, 0.5 + 0.5 * normal.y) * (0.4 + 0.6 * openness) + lamp * lit * openness
+  tint = sky.mix(floor, 0.5 + 0.5 * normal.y) * (0.5 + 0.5 * openness) + lamp * lit * openness
   Light { tint, sheen: fuzz * openness + gloss }
 }

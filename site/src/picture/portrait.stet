@@ -1,57 +1,23 @@
 // Paints a puppet. It's done for every frame, so the page runs this module as Wasm.
+import shading
 import ../puppet/pattern { Cloth }
 import ../puppet/rhythm { Rhythm }
 import ../puppet/rig { Knot, Place, Puff }
 import ../puppet/sewing { Puppet }
-import ../shape/pillow { Spot }
-import ../shape/plane { Point }
-import ../shape/surface { Triangle }
 import ./camera { Camera }
+import ./figure { Figure }
 import ./light
 import ./raster { Corner, Raster }
+import ./threads { Thread }
 import ./weave { Tile }
-
-// All that's needed to paint a puppet. `cloths` is by part, and `grain` says where on its cloth
-// each knot is.
-pub data Figure {
-  knots: List<Knot>,
-  triangles: List<Triangle>,
-  cloths: List<Cloth>,
-  grain: List<Point>,
-}
-
-pub fn Figure.of(puppet: Puppet, take cloths: List<Cloth>) -> Figure {
-  triangles = puppet.panels.flat_map(panel => {
-    panel.pillow.surface.triangles.map(triangle => triangle.shifted(panel.start))
-  })
-
-  normals = rig.normals(puppet.knots.map(knot => knot.rest), triangles)
-  facing = surface.evened_out(normals, triangles, (a, b, share) => a.mix(b, share))
-  var grain = List<Point>()
-  for panel in puppet.panels {
-    for i, spot in panel.pillow.spots {
-      grain.push(unwrapped(spot, facing[panel.start + i].normalize_or_zero()))
-    }
-  }
-
-  Figure { knots: puppet.knots, triangles, cloths, grain }
-}
-
-// Cloth has further to go round a pillow's edge than the flat outline says. Without this, the print
-// would be smeared there.
-fn unwrapped(spot: Spot, normal: Place) -> Point {
-  slope = 1.0 - normal.z.abs()
-  spot.at + normal.xy() * (0.4 * spot.room * slope * slope)
-}
 
 pub unique type Portrait { figure: Figure, tiles: List<Tile> }
 
 export fn Portrait.new() -> Portrait {
-  figure = Figure { knots: [], triangles: [], cloths: [], grain: [] }
-  Portrait { figure, tiles: Cloth.all.map(Tile.of) }
+  Portrait { figure: Figure.of(Puppet {}, []), tiles: Cloth.all.map(Tile.of) }
 }
 
-export fn Portrait.show(edit self, take figure: Figure) { @figure = figure }
+export fn Portrait.show(edit self, take shown: Figure) { @figure = shown }
 
 pub data Shot { view: Camera, breathing: Rhythm, seconds: F64, puff: Puff }
 
@@ -62,7 +28,7 @@ export fn Portrait.paint(self, shot: Shot) -> Patch {
   posed = rig.pose(@figure.knots, shot.breathing, shot.seconds, shot.puff)
   places = standing(posed, shot.view.framing.floor)
   normals = rig.normals(places, @figure.triangles)
-  corners = List.filled_by(places.size, i => @figure.corner(i, places[i], normals[i], shot))
+  corners = List.filled_by(places.size, i => @corner(i, places[i], normals[i], shot))
 
   // Handing pixels to the canvas takes as long as painting them, so the margins are left out.
   (left, right) = extent(corners.map(corner => corner.x), camera.picture_width)
@@ -70,6 +36,10 @@ export fn Portrait.paint(self, shot: Shot) -> Patch {
   var image = Raster(right - left, bottom - top, left: left, top: top)
   for it in @figure.triangles {
     image.fill(corners[it.a], corners[it.b], corners[it.c], @tiles[Int(@figure.cloth_at(it.a))])
+  }
+
+  for thread in @figure.threads {
+    @paint_thread(edit image, thread, places[thread.knot], shot.view)
   }
 
   Patch { left, top, width: right - left, pixels: image.pixels }
@@ -87,21 +57,34 @@ fn standing(places: [Place], floor: F64) -> List<Place> {
   places.map(at => Place { ..at, y: at.y + floor - lowest })
 }
 
-fn Figure.cloth_at(self, knot: Int) -> Cloth { @cloths[@knots[knot].part] }
-
-fn Figure.corner(self, knot: Int, at: Place, normal: Place, shot: Shot) -> Corner {
-  seen = shot.view.project(at).to_f32()
-  on_cloth = @grain[knot].to_f32()
-  lit = light.light_on(shot.view.turned(normal).to_f32(), 1, weave.is_shiny(@cloth_at(knot)))
+fn Portrait.corner(self, knot: Int, at: Place, normal: Place, shot: Shot) -> Corner {
+  on_cloth = @figure.grain[knot].to_f32()
+  is_shiny = weave.is_shiny(@figure.cloth_at(knot))
+  lit = light.light_on(shot.view.turned(normal).to_f32(), @figure.openness[knot], is_shiny)
   Corner {
-    x: seen.x,
-    y: seen.y,
-    z: seen.z,
+    ..plain_corner(shot.view.project(at), lit.tint),
     u: on_cloth.x,
     v: on_cloth.y,
-    red: lit.tint.r,
-    green: lit.tint.g,
-    blue: lit.tint.b,
     sheen: lit.sheen,
   }
+}
+
+// A thread is a thin diamond of linen, which is dyed brown to show on linen. Satin is sewn blind.
+fn Portrait.paint_thread(self, edit image: Raster, thread: Thread, at: Place, view: Camera) {
+  cloth = @figure.cloth_at(thread.knot)
+  if weave.is_shiny(cloth) { return }
+  dye = if cloth == :linen { shading.rgb(0.7, 0.5, 0.4) } else { shading.white }
+  tint = dye * (0.7 + 0.3 * @figure.openness[thread.knot])
+
+  middle = view.project(at + thread.lift + view.toward)
+  along = view.turned(thread.reach) * view.framing.scale
+  aside = rig.place(-along.y, along.x, 0.0).normalize_or_zero() * view.framing.scale * 1.1
+  (start, end) = (plain_corner(middle - along, tint), plain_corner(middle + along, tint))
+  image.fill(start, end, plain_corner(middle + aside, tint), @tiles[Int(Cloth.linen)])
+  image.fill(end, start, plain_corner(middle - aside, tint), @tiles[Int(Cloth.linen)])
+}
+
+fn plain_corner(seen: Place, tint: shading.Rgb) -> Corner {
+  (x, y, z) = (F32(seen.x), F32(seen.y), F32(seen.z))
+  Corner { x, y, z, u: 0, v: 0, red: tint.r, green: tint.g, blue: tint.b, sheen: 0 }
 }

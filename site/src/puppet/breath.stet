@@ -1,6 +1,5 @@
 // Works out when a breath reaches each knot of a puppet, and how far it moves it.
 import ../shape/plane
-import ../shape/surface
 import ./pattern { Pattern }
 import ./rig { Knot, Place }
 import ./sewing { Panel, Puppet }
@@ -108,12 +107,8 @@ data Tug { at: Place, by: Place }
 // A piece swells by itself, and is also carried along by its hosts, so that its seams don't pucker.
 fn swells_of(panel: Panel, knots: [Knot], widest: F64) -> List<Place> {
   own = knots[panel.start..panel.end()]
-  triangles = panel.pillow.surface.triangles
-  normals = rig.normals(own.map(knot => knot.rest), triangles)
-  outward = surface.evened_out(normals, triangles, (a, b, share) => a.mix(b, share))
-  swells = List.filled_by(own.size, i => {
-    outward[i].normalize_or_zero() * depth(panel.pillow.spots[i].room, widest)
-  })
+  outward = rig.outward(own.map(knot => knot.rest), panel.pillow.surface.triangles)
+  swells = List.filled_by(own.size, i => outward[i] * depth(panel.pillow.spots[i].room, widest))
 
   host_swells = knots.map(knot => knot.swell)
   var tugs = List<Tug>()

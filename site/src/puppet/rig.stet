@@ -85,3 +85,10 @@ pub fn normals(places: [Place], triangles: [Triangle]) -> List<Place> {
 
   sums.map(sum => sum.normalize_or_zero())
 }
+
+// The same, but going by the overall form and not by each wrinkle.
+pub fn outward(places: [Place], triangles: [Triangle]) -> List<Place> {
+  evened =
+    surface.evened_out(normals(places, triangles), triangles, (a, b, share) => a.mix(b, share))
+  evened.map(normal => normal.normalize_or_zero())
+}
