@@ -1,8 +1,18 @@
 import site
+import ./page/cutting_table { CuttingTable }
 import ./page/stage { Stage }
 
 const config = site.Config { wasm: ["site/src/picture/portrait"] }
 
 view Page() {
-  <main><Stage/></main>
+  <main>
+    <header class="masthead">
+      <hgroup>
+        <h1>"Outlines That Take a Breath"</h1>
+        <p>"Draw flat outlines, and they swell into a cloth puppet."</p>
+      </hgroup>
+    </header>
+    <CuttingTable/>
+    <Stage/>
+  </main>
 }

@@ -1,7 +1,11 @@
-import test_tabs { css, open_tab, wait }
+import test_tabs
+import ./page/maker { color_on, open_page }
 
-test "the page opens on an elephant" with test_tabs {
-  tab = open_tab("/")
-  wait(200ms)
-  expect tab.color_at(css("canvas"), 500.0, 350.0).a == 255
+with test_tabs
+
+test "the page opens on an elephant, with a pink ear on the table and on the stage" {
+  tab = open_page()
+  for ear in [color_on(tab, "#pattern", 390.0, 120.0), color_on(tab, "#stage", 400.0, 180.0)] {
+    expect ear.r > 150 and ear.r > ear.b + 20
+  }
 }

@@ -3,6 +3,7 @@ import browser
 import ../picture/camera { Camera, Framing, picture_height, picture_width }
 import ../picture/portrait { Portrait, Shot }
 import ../picture/figure { Figure }
+import ./clock
 import ./workshop
 
 var turn = 0.4
@@ -14,11 +15,11 @@ fn animate(canvas: HTMLCanvasElement) {
   var painter = Portrait()
   painter.show(Figure.of(workshop.puppet, workshop.drawn.parts.map(part => part.cloth)))
   loop {
-    now = await Window.next_frame()
+    _ = await Window.next_frame()
     shot = Shot {
       view: Camera(@framing, @turn),
       breathing: workshop.breathing,
-      seconds: now / 1000.0,
+      seconds: clock.seconds,
       puff: :whole(1.0),
     }
 
@@ -29,5 +30,19 @@ fn animate(canvas: HTMLCanvasElement) {
 }
 
 pub view Stage() {
-  <canvas width={picture_width} height={picture_height} on.mount={await animate(element)}></canvas>
+  <section class="panel stage" aria-labelledby="stage-title">
+    <header>
+      <h2 id="stage-title">"Stage"</h2>
+    </header>
+    <div class="surface">
+      <canvas
+        id="stage"
+        width={picture_width}
+        height={picture_height}
+        role="img"
+        aria-label="The puppet"
+        on.mount={await animate(element)}
+      ></canvas>
+    </div>
+  </section>
 }

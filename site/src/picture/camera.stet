@@ -24,7 +24,7 @@ pub fn Framing.of(places: [Place]) -> Framing {
   for at in places {
     reach = (at.x - center.x).hypot(at.z - center.z)
     rise = (at.y - center.y).abs() + reach * tilt.sin()
-    scale = min(scale, min(0.43 * F64(picture_width) / reach, 0.39 * F64(picture_height) / rise))
+    scale = min(scale, min(0.455 * F64(picture_width) / reach, 0.41 * F64(picture_height) / rise))
   }
 
   Framing { center, scale, floor: high.y }

@@ -6,8 +6,8 @@ import ./plane { Circle, Point }
 import ./surface { Triangle }
 
 // A cut that takes off a bulge is ignored unless the way round is this many times the way across.
-// Otherwise each wobble of the hand would grow a branch.
-const least_detour = 1.7
+// Otherwise each square corner, and each wobble of the hand, would grow a branch.
+const least_detour = 1.42
 
 // There's a circle for each triangle. Each link is a piece of the line, between two of them.
 pub data MiddleLine { circles: List<Circle>, links: List<(Int, Int)>, largest: Circle }

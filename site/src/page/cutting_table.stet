@@ -1,0 +1,69 @@
+// The cutting table, where outlines are drawn. What moves has a canvas of its own, over the
+// pattern.
+import browser
+import ../picture/diagram
+import ../shape/plane { table_height, table_width }
+import ./clock
+import ./drawing { Pen }
+import ./table_drawing
+import ./workshop
+
+const pixels_a_millimeter = 1.6
+const canvas_width = table_width * pixels_a_millimeter
+const canvas_height = table_height * pixels_a_millimeter
+
+live stitches = diagram.stitch_marks(workshop.puppet)
+live beads = diagram.beads_in(workshop.puppet)
+
+fn pen_for(canvas: HTMLCanvasElement) -> Pen? {
+  pen = try canvas.get_context("2d")
+  pen.set_transform(pixels_a_millimeter, 0, 0, pixels_a_millimeter, 0, 0)
+  pen
+}
+
+task draw_pattern {
+  restart on workshop.revision
+
+  await next_draw()
+  pen = pen_for(document.element("canvas#pattern")) else return
+  table_drawing.draw_pattern(pen, workshop.drawn, @stitches)
+}
+
+fn animate(canvas: HTMLCanvasElement) {
+  pen = pen_for(canvas) else return
+  loop {
+    _ = await Window.next_frame()
+    pen.clear_rect(0, 0, table_width, table_height)
+    table_drawing.draw_beads(pen, @beads, workshop.breathing, clock.seconds)
+  }
+}
+
+pub view CuttingTable() {
+  <section class="panel table" aria-labelledby="table-title">
+    <header>
+      <h2 id="table-title">"Cutting table"</h2>
+    </header>
+    <div class="surface">
+      <canvas
+        id="pattern"
+        width={canvas_width}
+        height={canvas_height}
+        role="img"
+        aria-label="The flat pattern"
+      ></canvas>
+      <canvas
+        id="table"
+        width={canvas_width}
+        height={canvas_height}
+        aria-hidden="true"
+        on.mount={await animate(element)}
+      ></canvas>
+      <ul class="legend">
+        <li class="middle-line">"middle line"</li>
+        <li class="seam">"seam"</li>
+        <li class="chest">"chest"</li>
+        <li class="breath">"breath"</li>
+      </ul>
+    </div>
+  </section>
+}
