@@ -42,6 +42,8 @@ main {
 .surface { position: relative; display: grid; user-select: none }
 .surface canvas { grid-area: 1 / 1; width: 100%; height: auto }
 
+.pad { cursor: crosshair; touch-action: none }
+
 .stage .surface { background: radial-gradient(circle at 42% 35%, #fff3da, #eec9a0) }
 
 .legend {
@@ -63,6 +65,23 @@ main {
 .legend .seam::before { content: "×"; background: #93a3bd; color: #a3202b; font-weight: bold; line-height: 12px; text-align: center }
 .legend .chest::before { border: 2px dashed var(--gold) }
 .legend .breath::before { background: var(--gold); scale: 0.75 }
+
+.chips { display: flex; flex-wrap: wrap; gap: 5px; margin: 0; padding: 0 16px 10px; list-style: none }
+.chips li { margin: 0 }
+.chips button { gap: 5px; padding-inline: 6px 10px; border-radius: 99px }
+.chips button::before { content: ""; width: 16px; height: 16px; border-radius: 50%; background: var(--cloth); box-shadow: inset 0 0 0 1px #8885 }
+.chips button[aria-pressed="true"] { background: var(--foreground); color: var(--background) }
+.chips svg { color: #d9533c; fill: currentColor }
+.chips em { opacity: 0.75; font-weight: normal }
+
+.cloth-slate { --cloth: #93a3bd }
+.cloth-rose { --cloth: radial-gradient(#fff1e2 25%, #e8929b 32%) 0 0 / 7px 7px }
+.cloth-mustard { --cloth: repeating-linear-gradient(90deg, #f0b53e 0 3px, #bd8121 0 4px) }
+.cloth-teal { --cloth: repeating-linear-gradient(#3f9aa3 0 5px, #cfe9e0 0 6px) }
+.cloth-gingham { --cloth: conic-gradient(#cc3b36 25%, #e5978d 0 50%, #fff3e4 0 75%, #e5978d 0) 0 0 / 8px 8px }
+.cloth-moss { --cloth: #8fae5d }
+.cloth-linen { --cloth: #f1e3c9 }
+.cloth-jet { --cloth: radial-gradient(circle at 35% 30%, #999, #1c1820 40%) }
 
 @media (width < 900px) {
   main { grid-template-columns: minmax(0, 1fr); padding-inline: 10px }

@@ -1,5 +1,7 @@
 import site
+import widgets/toasts
 import ./page/cutting_table { CuttingTable }
+import ./page/parts { Parts }
 import ./page/stage { Stage }
 
 const config = site.Config { wasm: ["site/src/picture/portrait"] }
@@ -14,5 +16,7 @@ view Page() {
     </header>
     <CuttingTable/>
     <Stage/>
+    <Parts/>
+    <toasts.ToastList/>
   </main>
 }

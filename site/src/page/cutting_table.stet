@@ -2,9 +2,10 @@
 // pattern.
 import browser
 import ../picture/diagram
-import ../shape/plane { table_height, table_width }
+import ../shape/plane { Point, table_height, table_width }
 import ./clock
 import ./drawing { Pen }
+import ./pad { Pad }
 import ./table_drawing
 import ./workshop
 
@@ -12,8 +13,21 @@ const pixels_a_millimeter = 1.6
 const canvas_width = table_width * pixels_a_millimeter
 const canvas_height = table_height * pixels_a_millimeter
 
+// A stroke that stays this close to where it began is a tap.
+const tap_reach = 6.0
+
+var stroke: List<Point> = []
+
 live stitches = diagram.stitch_marks(workshop.puppet)
 live beads = diagram.beads_in(workshop.puppet)
+
+fn finish(path: [Point]) {
+  if path.all(at => plane.distance(at, path[0]) < tap_reach) {
+    workshop.select(workshop.drawn.part_at(path[0])?.id)
+  } else {
+    workshop.add_part(path)
+  }
+}
 
 fn pen_for(canvas: HTMLCanvasElement) -> Pen? {
   pen = try canvas.get_context("2d")
@@ -35,6 +49,11 @@ fn animate(canvas: HTMLCanvasElement) {
     _ = await Window.next_frame()
     pen.clear_rect(0, 0, table_width, table_height)
     table_drawing.draw_beads(pen, @beads, workshop.breathing, clock.seconds)
+    if workshop.selected is some(index) {
+      table_drawing.draw_selection(pen, workshop.drawn.parts[index].pillow.outline)
+    }
+
+    table_drawing.draw_stroke(pen, @stroke)
   }
 }
 
@@ -42,8 +61,13 @@ pub view CuttingTable() {
   <section class="panel table" aria-labelledby="table-title">
     <header>
       <h2 id="table-title">"Cutting table"</h2>
+      <p>"Draw a loop to add a part, or tap one to change it."</p>
     </header>
-    <div class="surface">
+    <Pad
+      size={plane.point(table_width, table_height)}
+      stroke={edit @stroke}
+      on.finish={finish(value)}
+    >
       <canvas
         id="pattern"
         width={canvas_width}
@@ -64,6 +88,6 @@ pub view CuttingTable() {
         <li class="chest">"chest"</li>
         <li class="breath">"breath"</li>
       </ul>
-    </div>
+    </Pad>
   </section>
 }

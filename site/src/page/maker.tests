@@ -1,5 +1,6 @@
 // What a puppet maker does and sees, for the page's tests. Points are in the table's millimeters.
 import test_tabs { BrowserTab, TestColor, css, open_blank_tab, wait }
+import ../shape/plane { Point, point }
 
 // Each frame paints the whole puppet, so the tests get few of them.
 pub fn open_page() -> BrowserTab {
@@ -14,4 +15,26 @@ pub fn open_page() -> BrowserTab {
 pub fn color_on(tab: BrowserTab, canvas: Str, x: F64, y: F64) -> TestColor {
   box = tab.bounding_box(css(canvas))
   tab.color_at(css(canvas), x / 800.0 * box.width, y / 560.0 * box.height)
+}
+
+// Presses at the first point, and drags through the others without letting go.
+pub fn press_along(tab: BrowserTab, path: [Point], canvas: Str = "#table") {
+  box = tab.bounding_box(css(canvas))
+  for i, at in path {
+    tab.point_at(css(canvas), at.x / 800.0 * box.width, at.y / 560.0 * box.height)
+    if i == 0 { tab.pointer_down() }
+  }
+}
+
+pub fn draw(tab: BrowserTab, path: [Point], canvas: Str = "#table") {
+  press_along(tab, path, canvas: canvas)
+  tab.pointer_up()
+}
+
+pub fn tap(tab: BrowserTab, x: F64, y: F64) { draw(tab, [point(x, y)]) }
+
+pub fn part_names(tab: BrowserTab) -> List<Text> { tab.texts(css(".chips button")) }
+
+pub fn selected_names(tab: BrowserTab) -> List<Text> {
+  tab.texts(css(".chips [aria-pressed=true]"))
 }

@@ -4,6 +4,7 @@ import ../picture/camera { Camera, Framing, picture_height, picture_width }
 import ../picture/portrait { Portrait, Shot }
 import ../picture/figure { Figure }
 import ./clock
+import ./swelling
 import ./workshop
 
 var turn = 0.4
@@ -13,14 +14,19 @@ live framing = Framing.of(workshop.puppet.knots.map(knot => knot.rest))
 fn animate(canvas: HTMLCanvasElement) {
   pen = canvas.get_context("2d") else return
   var painter = Portrait()
-  painter.show(Figure.of(workshop.puppet, workshop.drawn.parts.map(part => part.cloth)))
+  var shown: Int? = none
   loop {
     _ = await Window.next_frame()
+    if shown != workshop.revision {
+      painter.show(Figure.of(workshop.puppet, workshop.drawn.parts.map(part => part.cloth)))
+      shown = workshop.revision
+    }
+
     shot = Shot {
       view: Camera(@framing, @turn),
       breathing: workshop.breathing,
       seconds: clock.seconds,
-      puff: :whole(1.0),
+      puff: swelling.puff,
     }
 
     patch = painter.paint(shot)

@@ -4,6 +4,7 @@ import ../picture/diagram { Bead }
 import ../picture/weave
 import ../puppet/pattern { Part, Pattern }
 import ../puppet/rhythm { Rhythm }
+import ../shape/outline { Outline }
 import ../shape/plane { Circle, Point, point, table_height, table_width }
 import ./drawing { Pen, add_circle, add_line, fill, stroke }
 
@@ -26,6 +27,25 @@ pub fn draw_beads(pen: Pen, beads: [Bead], breathing: Rhythm, seconds: F64) {
   }
 
   fill(pen, gold)
+}
+
+pub fn draw_selection(pen: Pen, selected: Outline) {
+  for (color, width) in [(ink, 7.0), (chalk, 4.0)] {
+    add_line(pen, selected.corners)
+    pen.close_path()
+    stroke(pen, color, width)
+  }
+}
+
+// The dashes show how the loop would be closed if it were let go now.
+pub fn draw_stroke(pen: Pen, path: [Point]) {
+  last = path.last() else return
+  add_line(pen, path)
+  fill(pen, "{chalk}38")
+  add_line(pen, path)
+  stroke(pen, chalk, 3.5)
+  add_line(pen, [last, path[0]])
+  stroke(pen, chalk, 1.5, dash: 5.0)
 }
 
 fn draw_mat(pen: Pen) {

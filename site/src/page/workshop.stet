@@ -1,7 +1,12 @@
-// The puppet that's being made.
+// The puppet that's being made, and everything that changes it.
+import widgets/toasts
 import ../puppet/breath
+import ../puppet/pattern { Cloth, Pattern, most_parts }
 import ../puppet/rhythm { Rhythm }
 import ../puppet/samples { Sample }
+import ../shape/outline { Outline, Unfit }
+import ../shape/plane { Point }
+import ./swelling
 
 pub var drawn = Sample.elephant.pattern()
 pub var breathing = Rhythm.of(:resting)
@@ -9,4 +14,38 @@ pub var breathing = Rhythm.of(:resting)
 // This counts changes to the pattern, which is too large to compare at each frame.
 pub var revision = 0
 
+// New parts are cut from the cloth that was last chosen.
+var cloth = Cloth.slate
+pub var selected_id: Int? = none
+
 pub live puppet = breath.bring_to_life(@drawn)
+pub live selected = @drawn.parts.find_where(part => part.id == @selected_id)
+
+pub fn select(id: Int?) { @selected_id = id }
+
+pub fn add_part(stroke: [Point]) {
+  if @drawn.parts.size >= most_parts {
+    toasts.show("A puppet can have {most_parts} parts. Remove one to make room.")
+    return
+  }
+
+  traced = Outline.trace(stroke) catch reason {
+    toasts.show(advice_for(reason))
+    return
+  }
+
+  var next = @drawn
+  @selected_id = next.add(traced, @cloth)
+  swelling.start(next.parts.size - 1)
+  change_to(next)
+}
+
+table advice_for(reason: Unfit) -> Str {
+  :too_small => "That's too small to stuff. Draw a bigger loop."
+  :too_thin  => "That's too thin to stuff. Draw all the way round a shape."
+}
+
+fn change_to(take next: Pattern) {
+  @drawn = next
+  @revision += 1
+}

@@ -1,0 +1,64 @@
+import test_tabs { css, wait }
+import ../shape/plane { point }
+import ../shape/strokes { box }
+import ./maker { color_on, draw, open_page, part_names, selected_names, tap }
+
+with test_tabs
+
+test "a loop becomes a part, on the table and on the stage" {
+  tab = open_page()
+  expect color_on(tab, "#pattern", 560.0, 70.0).b < 100
+  expect color_on(tab, "#stage", 535.0, 110.0).a == 0
+  draw(tab, box(520.0, 50.0, 620.0, 180.0))
+  wait(2s)
+  expect part_names(tab).size == 11 and selected_names(tab) == ["Part 11"]
+  expect color_on(tab, "#pattern", 560.0, 70.0).b > 130
+  expect color_on(tab, "#stage", 535.0, 110.0).a == 255
+}
+
+test "a part that touches nothing is loose, and a roomier one becomes the chest" {
+  tab = open_page()
+  draw(tab, box(20.0, 20.0, 100.0, 100.0))
+  expect selected_names(tab) == ["Part 11 loose"]
+  expect tab.is_visible("The chest is Body, for holding the largest circle.")
+  draw(tab, box(60.0, 60.0, 360.0, 360.0))
+  expect part_names(tab)[10..] == ["Part 11", "Part 12"]
+  expect tab.is_visible("The chest is Part 12, for holding the largest circle.")
+}
+
+test "a line or a speck is refused, with advice" {
+  tab = open_page()
+  draw(tab, [point(20.0, 20.0), point(300.0, 40.0)])
+  expect tab.is_visible("That's too thin to stuff. Draw all the way round a shape.")
+  draw(tab, box(20.0, 20.0, 26.0, 26.0))
+  expect tab.is_visible("That's too small to stuff. Draw a bigger loop.")
+  expect part_names(tab).size == 10
+}
+
+test "a tap selects the smallest part under it, or nothing" {
+  tab = open_page()
+  tap(tab, 230.0, 182.0)
+  expect selected_names(tab) == ["Eyes"]
+  tap(tab, 50.0, 50.0)
+  expect selected_names(tab) == [] and part_names(tab).size == 10
+}
+
+test "a second finger is ignored, and an interrupted stroke is dropped" {
+  tab = open_page()
+  surface = css("#table")
+  tab.finger_down(surface, 20.0, 20.0)
+  tab.finger_move(surface, 90.0, 20.0)
+  tab.finger_down(surface, 400.0, 200.0, finger: 2)
+  tab.finger_move(surface, 400.0, 300.0, finger: 2)
+  tab.finger_up(finger: 2)
+  tab.finger_move(surface, 90.0, 90.0)
+  tab.finger_up()
+  expect part_names(tab)[10..] == ["Part 11 loose"]
+
+  tab.finger_down(surface, 500.0, 20.0)
+  tab.finger_move(surface, 590.0, 20.0)
+  tab.finger_move(surface, 590.0, 90.0)
+  tab.cancel_touch()
+  wait(400ms)
+  expect part_names(tab).size == 11 and tab.color_at(surface, 550.0, 20.0).a == 0
+}
