@@ -74,6 +74,15 @@ main {
 .chips svg { color: #d9533c; fill: currentColor }
 .chips em { opacity: 0.75; font-weight: normal }
 
+.editor { display: grid; gap: 8px; padding: 10px 16px; border-top: 1px dashed var(--border) }
+.editor .row { --gap: 8px }
+.editor input { width: 7.5rem; min-height: 30px; padding-block: 0 }
+.facts { color: var(--muted-foreground); font-size: 0.8125rem }
+
+.cloths { display: flex; gap: 5px; margin-inline: 4px }
+.cloths button { width: 25px; height: 25px; min-height: 0; border-radius: 7px; background: var(--cloth); box-shadow: inset 0 0 0 1px #8885 }
+.cloths button[aria-pressed="true"] { box-shadow: 0 0 0 1.5px var(--background), 0 0 0 3.5px var(--foreground) }
+
 .cloth-slate { --cloth: #93a3bd }
 .cloth-rose { --cloth: radial-gradient(#fff1e2 25%, #e8929b 32%) 0 0 / 7px 7px }
 .cloth-mustard { --cloth: repeating-linear-gradient(90deg, #f0b53e 0 3px, #bd8121 0 4px) }

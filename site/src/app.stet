@@ -1,5 +1,6 @@
 import site
 import widgets/toasts
+import widgets/tooltips
 import ./page/cutting_table { CuttingTable }
 import ./page/parts { Parts }
 import ./page/stage { Stage }
@@ -18,5 +19,6 @@ view Page() {
     <Stage/>
     <Parts/>
     <toasts.ToastList/>
+    <tooltips.Tooltips/>
   </main>
 }

@@ -1,5 +1,6 @@
 // The list of the puppet's parts.
 import icons { Icon }
+import ./part_editor { Cloths, PartEditor }
 import ./workshop
 
 pub view Parts() {
@@ -25,6 +26,20 @@ pub view Parts() {
         </li>
       }
     </ul>
+    if workshop.selected is some(index) {
+      <PartEditor
+        key={workshop.drawn.parts[index].id}
+        index={index}
+        part={workshop.drawn.parts[index]}
+      />
+    } else {
+      <div class="editor">
+        <div class="row">"Cloth for the next part" <Cloths chosen={workshop.cloth}/></div>
+        <p class="facts">
+          "Parts that overlap are sewn together. Choose one to change its cloth, make a pair of it, or pick it as the chest."
+        </p>
+      </div>
+    }
   </section>
 }
 

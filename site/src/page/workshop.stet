@@ -1,7 +1,7 @@
 // The puppet that's being made, and everything that changes it.
 import widgets/toasts
 import ../puppet/breath
-import ../puppet/pattern { Cloth, Pattern, most_parts }
+import ../puppet/pattern { Cloth, Part, Pattern, Side, Stuffing, most_parts }
 import ../puppet/rhythm { Rhythm }
 import ../puppet/samples { Sample }
 import ../shape/outline { Outline, Unfit }
@@ -14,11 +14,13 @@ pub var breathing = Rhythm.of(:resting)
 // This counts changes to the pattern, which is too large to compare at each frame.
 pub var revision = 0
 
+// This isn't a live value, since sewing takes too long to do for each letter of a part's name.
+pub var puppet = breath.bring_to_life(@drawn)
+
 // New parts are cut from the cloth that was last chosen.
-var cloth = Cloth.slate
+pub var cloth = Cloth.slate
 pub var selected_id: Int? = none
 
-pub live puppet = breath.bring_to_life(@drawn)
 pub live selected = @drawn.parts.find_where(part => part.id == @selected_id)
 
 pub fn select(id: Int?) { @selected_id = id }
@@ -45,7 +47,36 @@ table advice_for(reason: Unfit) -> Str {
   :too_thin  => "That's too thin to stuff. Draw all the way round a shape."
 }
 
+pub fn rename(name: Str) { @drawn.parts[@selected else return].name = name }
+
+pub fn set_cloth(chosen: Cloth) {
+  @cloth = chosen
+  change_selected(part => Part { ..part, cloth: chosen })
+}
+
+pub fn set_side(side: Side) { change_selected(part => Part { ..part, side }) }
+
+pub fn set_stuffing(stuffing: Stuffing) { change_selected(part => Part { ..part, stuffing }) }
+
+pub fn pick_chest(id: Int?) { change_to(Pattern { ..@drawn, picked: id }) }
+
+pub fn remove_selected() {
+  var next = @drawn
+  next.remove(@selected_id else return)
+  @selected_id = none
+  change_to(next)
+}
+
+fn change_selected(changed: fn(Part) -> Part) {
+  index = @selected else return
+  var next = @drawn
+  next.parts[index] = changed(next.parts[index])
+  change_to(next)
+}
+
 fn change_to(take next: Pattern) {
+  if next == @drawn { return }
+  @puppet = breath.bring_to_life(next)
   @drawn = next
   @revision += 1
 }
