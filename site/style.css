@@ -92,6 +92,25 @@ main {
 .cloth-linen { --cloth: #f1e3c9 }
 .cloth-jet { --cloth: radial-gradient(circle at 35% 30%, #999, #1c1820 40%) }
 
+.rhythm .surface {
+  flex: 1;
+  min-height: 130px;
+  border-block: 1px dashed var(--border);
+  background: linear-gradient(90deg, #0000 calc(100% - 1px), #a0855f2b 0) 0 0 / calc(100% / 12) 100%, light-dark(#fbf3e3, #1f1b18);
+}
+
+.rhythm svg { position: absolute; width: 100%; height: 100%; fill: none; stroke: #d9533c; stroke-linecap: round; stroke-linejoin: round }
+.rhythm svg * { vector-effect: non-scaling-stroke }
+.rhythm .wave { stroke-width: 3.5 }
+.rhythm .echo { stroke-width: 2; stroke-dasharray: 5 7; opacity: 0.55 }
+.rhythm .marker { stroke: #eda921; stroke-width: 15 }
+.rhythm footer { padding: 10px 16px }
+
+.axis { position: absolute; color: var(--muted-foreground); font-size: 0.7rem; line-height: 1.3; pointer-events: none }
+.axis.in { inset: 0 auto auto 16px }
+.axis.out { inset: auto auto 0 16px }
+.axis.time { inset: auto 16px 0 auto }
+
 @media (width < 900px) {
   main { grid-template-columns: minmax(0, 1fr); padding-inline: 10px }
 }

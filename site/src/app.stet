@@ -3,6 +3,7 @@ import widgets/toasts
 import widgets/tooltips
 import ./page/cutting_table { CuttingTable }
 import ./page/parts { Parts }
+import ./page/rhythm_strip { RhythmStrip }
 import ./page/stage { Stage }
 
 const config = site.Config { wasm: ["site/src/picture/portrait"] }
@@ -18,6 +19,7 @@ view Page() {
     <CuttingTable/>
     <Stage/>
     <Parts/>
+    <RhythmStrip/>
     <toasts.ToastList/>
     <tooltips.Tooltips/>
   </main>

@@ -67,6 +67,15 @@ pub fn remove_selected() {
   change_to(next)
 }
 
+pub fn trace_rhythm(stroke: [Point]) {
+  match Rhythm.trace(stroke) {
+    some(traced) => set_rhythm(traced)
+    none => toasts.show("That's too short for a rhythm. Draw a wavy line along the strip.")
+  }
+}
+
+pub fn set_rhythm(take next: Rhythm) { @breathing = next }
+
 fn change_selected(changed: fn(Part) -> Part) {
   index = @selected else return
   var next = @drawn

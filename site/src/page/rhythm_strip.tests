@@ -1,0 +1,49 @@
+import test_tabs { BrowserTab, css, wait }
+import ./maker { color_on, open_page }
+
+with test_tabs
+
+// The strip is 600 across, for 12 seconds. A y of 90 is empty, and 10 is full.
+fn draw_line(tab: BrowserTab, line: [(F64, F64)]) {
+  for i, (x, y) in line {
+    tab.point_at(css("#strip"), x, y)
+    if i == 0 { tab.pointer_down() }
+  }
+
+  tab.pointer_up()
+}
+
+// The elephant's back only gets this high when it has breathed in.
+fn is_back_raised(tab: BrowserTab) -> Bool { color_on(tab, "#stage", 505.0, 120.0).a > 0 }
+
+test "a wavy line sets the rate, and is drawn again from the strip's start" {
+  tab = open_page()
+  expect tab.is_visible("Resting, at 15 breaths a minute.")
+  draw_line(tab, [(200.0, 95.0), (230.0, 5.0), (300.0, 95.0), (330.0, 50.0), (400.0, 95.0)])
+  expect tab.is_visible("Trotting, at 30 breaths a minute.")
+  expect tab.count(css(".rhythm [aria-pressed=true]")) == 0
+  wave = tab.attribute(css(".wave"), "points") else ""
+  expect wave.starts_with("0.0,90.0 ")
+    and wave.contains(" 30.0,10.0 ")
+    and wave.ends_with(" 200.0,90.0")
+}
+
+test "the ready-made rhythms go from asleep to out of breath" {
+  tab = open_page()
+  tab.click("Asleep")
+  expect tab.is_visible("Asleep, at 10 breaths a minute.")
+  tab.click("Out of breath")
+  expect tab.is_visible("Out of breath, at 60 breaths a minute.")
+}
+
+test "a level line holds the breath in or out, and a dot changes nothing" {
+  tab = open_page()
+  draw_line(tab, [(100.0, 10.0), (400.0, 10.0)])
+  wait(2s)
+  expect tab.is_visible("Holding its breath.") and is_back_raised(tab)
+  draw_line(tab, [(100.0, 90.0)])
+  expect tab.has_text(css(".toast"), "too short for a rhythm") and is_back_raised(tab)
+  draw_line(tab, [(100.0, 90.0), (400.0, 90.0)])
+  wait(400ms)
+  expect not is_back_raised(tab)
+}
