@@ -44,7 +44,24 @@ main {
 
 .pad { cursor: crosshair; touch-action: none }
 
-.stage .surface { background: radial-gradient(circle at 42% 35%, #fff3da, #eec9a0) }
+.stage canvas { cursor: grab; touch-action: pan-y; outline-offset: -3px }
+.stage canvas:active { cursor: grabbing }
+.stage .switch { font-size: 0.8125rem; white-space: nowrap }
+
+.stage .surface {
+  flex: 1;
+  background: linear-gradient(#0000 72%, #5a301a1c 80%, #5a301a08), radial-gradient(circle at 42% 35%, #fffbe866, #0000 75%) #f5d9ae;
+  color: #6b4a2b;
+  transition: background-color 1s;
+}
+
+.stage .surface.night { background-color: #222a52; color: var(--chalk) }
+.stage .surface.hot { background-color: #f3ab84 }
+
+.invitation, .snore { position: absolute; font-family: var(--font-heading); font-style: italic; pointer-events: none }
+.invitation { inset: 0; display: grid; place-content: center; padding: 15%; font-size: 1.35rem; text-align: center }
+.pad .invitation { color: var(--chalk) }
+.snore { inset: 8% auto auto 9%; font-size: 2.6rem; letter-spacing: 0.15em }
 
 .legend {
   position: absolute;

@@ -38,3 +38,6 @@ pub fn part_names(tab: BrowserTab) -> List<Text> { tab.texts(css(".chips button"
 pub fn selected_names(tab: BrowserTab) -> List<Text> {
   tab.texts(css(".chips [aria-pressed=true]"))
 }
+
+// The elephant's back only gets this high when it has breathed in.
+pub fn is_back_raised(tab: BrowserTab) -> Bool { color_on(tab, "#stage", 505.0, 120.0).a > 0 }

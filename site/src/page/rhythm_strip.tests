@@ -1,5 +1,5 @@
 import test_tabs { BrowserTab, css, wait }
-import ./maker { color_on, open_page }
+import ./maker { is_back_raised, open_page }
 
 with test_tabs
 
@@ -12,9 +12,6 @@ fn draw_line(tab: BrowserTab, line: [(F64, F64)]) {
 
   tab.pointer_up()
 }
-
-// The elephant's back only gets this high when it has breathed in.
-fn is_back_raised(tab: BrowserTab) -> Bool { color_on(tab, "#stage", 505.0, 120.0).a > 0 }
 
 test "a wavy line sets the rate, and is drawn again from the strip's start" {
   tab = open_page()

@@ -21,3 +21,9 @@ pub fn light_on(normal: Vec3, openness: F32, is_shiny: Bool) -> Light {
   tint = sky.mix(floor, 0.5 + 0.5 * normal.y) * (0.5 + 0.5 * openness) + lamp * lit * openness
   Light { tint, sheen: fuzz * openness + gloss }
 }
+
+// Warms the cloth from inside, like a lantern. The level is from 0 to 1.
+pub fn Light.glowing(self, level: F32) -> Light {
+  glow = level * level
+  Light { tint: @tint + rgb(0.8, 0.25, -0.4) * glow, sheen: @sheen + 25 * glow }
+}

@@ -19,7 +19,13 @@ export fn Portrait.new() -> Portrait {
 
 export fn Portrait.show(edit self, take shown: Figure) { @figure = shown }
 
-pub data Shot { view: Camera, breathing: Rhythm, seconds: F64, puff: Puff }
+pub data Shot {
+  view: Camera,
+  breathing: Rhythm,
+  seconds: F64,
+  puff: Puff,
+  shows_breath: Bool = false,
+}
 
 // The part of the picture that has the puppet in it. Pixels that it doesn't cover are clear.
 pub data Patch { left: Int, top: Int, width: Int, pixels: List<u8> }
@@ -60,12 +66,26 @@ fn standing(places: [Place], floor: F64) -> List<Place> {
 fn Portrait.corner(self, knot: Int, at: Place, normal: Place, shot: Shot) -> Corner {
   on_cloth = @figure.grain[knot].to_f32()
   is_shiny = weave.is_shiny(@figure.cloth_at(knot))
-  lit = light.light_on(shot.view.turned(normal).to_f32(), @figure.openness[knot], is_shiny)
+  lamplit = light.light_on(shot.view.turned(normal).to_f32(), @figure.openness[knot], is_shiny)
+  lit = if shot.shows_breath {
+    lamplit.glowing(breath_in(@figure.knots[knot], shot))
+  } else {
+    lamplit
+  }
+
   Corner {
     ..plain_corner(shot.view.project(at), lit.tint),
     u: on_cloth.x,
     v: on_cloth.y,
     sheen: lit.sheen,
+  }
+}
+
+fn breath_in(knot: Knot, shot: Shot) -> F32 {
+  if knot.swell == Place.zero() {
+    0
+  } else {
+    F32(shot.breathing.level_at(shot.seconds - knot.delay))
   }
 }
 
