@@ -5,17 +5,13 @@ import ./page/cutting_table { CuttingTable }
 import ./page/parts { Parts }
 import ./page/rhythm_strip { RhythmStrip }
 import ./page/stage { Stage }
+import ./page/toolbar { Toolbar }
 
 const config = site.Config { wasm: ["site/src/picture/portrait"] }
 
 view Page() {
   <main>
-    <header class="masthead">
-      <hgroup>
-        <h1>"Outlines That Take a Breath"</h1>
-        <p>"Draw flat outlines, and they swell into a cloth puppet."</p>
-      </hgroup>
-    </header>
+    <Toolbar/>
     <CuttingTable/>
     <Stage/>
     <Parts/>

@@ -82,6 +82,11 @@ pub view CuttingTable() {
         aria-hidden="true"
         on.mount={await animate(element)}
       ></canvas>
+      if workshop.drawn.parts.is_empty() and @stroke.is_empty() {
+        <p class="invitation">
+          "Draw a big loop for the body. Then draw a head, ears and a trunk so that they overlap."
+        </p>
+      }
       <ul class="legend">
         <li class="middle-line">"middle line"</li>
         <li class="seam">"seam"</li>

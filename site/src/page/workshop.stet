@@ -1,4 +1,5 @@
 // The puppet that's being made, and everything that changes it.
+import extra/undo { History }
 import widgets/toasts
 import ../puppet/breath
 import ../puppet/pattern { Cloth, Part, Pattern, Side, Stuffing, most_parts }
@@ -21,9 +22,21 @@ pub var puppet = breath.bring_to_life(@drawn)
 pub var cloth = Cloth.slate
 pub var selected_id: Int? = none
 
+data Version { drawn: Pattern, breathing: Rhythm }
+
+var history = History<Version>.new(max_steps: 100)
+
+// All the letters of a name are one step to undo.
+var is_renaming = false
+
+pub live can_undo = @history.can_undo()
+pub live can_redo = @history.can_redo()
 pub live selected = @drawn.parts.find_where(part => part.id == @selected_id)
 
-pub fn select(id: Int?) { @selected_id = id }
+pub fn select(id: Int?) {
+  @selected_id = id
+  @is_renaming = false
+}
 
 pub fn add_part(stroke: [Point]) {
   if @drawn.parts.size >= most_parts {
@@ -47,7 +60,12 @@ table advice_for(reason: Unfit) -> Str {
   :too_thin  => "That's too thin to stuff. Draw all the way round a shape."
 }
 
-pub fn rename(name: Str) { @drawn.parts[@selected else return].name = name }
+pub fn rename(name: Str) {
+  index = @selected else return
+  if not @is_renaming { begin_step() }
+  @is_renaming = true
+  @drawn.parts[index].name = name
+}
 
 pub fn set_cloth(chosen: Cloth) {
   @cloth = chosen
@@ -74,7 +92,40 @@ pub fn trace_rhythm(stroke: [Point]) {
   }
 }
 
-pub fn set_rhythm(take next: Rhythm) { @breathing = next }
+pub fn set_rhythm(take next: Rhythm) {
+  if next == @breathing { return }
+  begin_step()
+  @breathing = next
+}
+
+pub fn start_from(take next: Pattern) {
+  @selected_id = none
+  swelling.start(none)
+  change_to(next)
+}
+
+pub fn undo_step() {
+  var version = current_version()
+  if @history.undo(edit version) { return_to(version) }
+}
+
+pub fn redo_step() {
+  var version = current_version()
+  if @history.redo(edit version) { return_to(version) }
+}
+
+fn current_version() -> Version { Version { drawn: @drawn, breathing: @breathing } }
+
+fn begin_step() {
+  @history.record(current_version())
+  @is_renaming = false
+}
+
+fn return_to(version: Version) {
+  @is_renaming = false
+  @breathing = version.breathing
+  if version.drawn != @drawn { sew_up(version.drawn) }
+}
 
 fn change_selected(changed: fn(Part) -> Part) {
   index = @selected else return
@@ -85,6 +136,11 @@ fn change_selected(changed: fn(Part) -> Part) {
 
 fn change_to(take next: Pattern) {
   if next == @drawn { return }
+  begin_step()
+  sew_up(next)
+}
+
+fn sew_up(take next: Pattern) {
   @puppet = breath.bring_to_life(next)
   @drawn = next
   @revision += 1

@@ -1,0 +1,46 @@
+// The page's heading, with the buttons that act on the whole puppet.
+import icons { Icon }
+import widgets/menus
+import ../puppet/pattern { Pattern }
+import ../puppet/samples { Sample }
+import ./workshop
+
+pub view Toolbar() {
+  <header class="masthead">
+    <hgroup>
+      <h1>"Outlines That Take a Breath"</h1>
+      <p>"Draw flat outlines, and they swell into a cloth puppet."</p>
+    </hgroup>
+    <div class="row">
+      <button
+        class="icon ghost"
+        aria-label="Undo"
+        data-tip="Undo"
+        disabled={not workshop.can_undo}
+        on.click={workshop.undo_step()}
+      >
+        <Icon name={icons.undo_2}/>
+      </button>
+      <button
+        class="icon ghost"
+        aria-label="Redo"
+        data-tip="Redo"
+        disabled={not workshop.can_redo}
+        on.click={workshop.redo_step()}
+      >
+        <Icon name={icons.redo_2}/>
+      </button>
+      <menus.Menu class="ghost">
+        view label() { "Examples" <Icon name={icons.chevron_down}/> }
+        for sample in Sample.all {
+          <menus.MenuItem on.click={start_from(sample.pattern())}>{sample.label}</menus.MenuItem>
+        }
+      </menus.Menu>
+      <button class="primary" on.click={start_from(Pattern {})}>
+        <Icon name={icons.scissors}/>"New puppet"
+      </button>
+    </div>
+  </header>
+}
+
+fn start_from(take drawn: Pattern) { workshop.start_from(drawn) }

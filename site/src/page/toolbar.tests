@@ -1,0 +1,46 @@
+import test_tabs { wait }
+import ../shape/strokes { box }
+import ./maker { color_on, draw, open_page, part_names }
+
+with test_tabs
+
+test "a new puppet starts from nothing, and its first part is the chest" {
+  tab = open_page()
+  tab.click("New puppet")
+  wait(400ms)
+  expect tab.is_visible("Your puppet will stand here.") and tab.is_disabled("Save a picture")
+  expect part_names(tab) == [] and color_on(tab, "#stage", 400.0, 280.0).a == 0
+  tab.click("Mustard cord")
+  draw(tab, box(100.0, 100.0, 300.0, 300.0))
+  wait(400ms)
+  expect tab.is_visible("The chest is Part 1, for holding the largest circle.")
+  mustard = color_on(tab, "#stage", 400.0, 280.0)
+  expect mustard.r > mustard.g > mustard.b + 50
+}
+
+test "each change is one step to undo, and a click that changes nothing is none" {
+  tab = open_page()
+  tab.click("Tail")
+  tab.click("Plump")
+  tab.click("Resting")
+  expect tab.is_disabled("Undo")
+  tab.type("Name", "Rope")
+  tab.click("Asleep")
+  tab.click("New puppet")
+  tab.click("New puppet")
+  tab.click("Undo")
+  expect part_names(tab)[5] == "Rope" and tab.is_visible("Asleep, at 10 breaths a minute.")
+  tab.click("Undo")
+  expect tab.is_visible("Resting, at 15 breaths a minute.")
+  tab.click("Undo")
+  expect part_names(tab)[5] == "Tail" and tab.is_disabled("Undo")
+  tab.click("Redo")
+  expect part_names(tab)[5] == "Rope"
+}
+
+test "an example takes the puppet's place" {
+  tab = open_page()
+  tab.click("Examples")
+  tab.click("Whale")
+  expect part_names(tab) == ["Body", "Flukes", "Flippers", "Spout", "Cheeks", "Eyes"]
+}
