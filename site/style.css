@@ -43,6 +43,7 @@ main {
 .surface canvas { grid-area: 1 / 1; width: 100%; height: auto }
 
 .pad { cursor: crosshair; touch-action: none }
+.moving .pad { cursor: move }
 
 .stage canvas { cursor: grab; touch-action: pan-y; outline-offset: -3px }
 .stage canvas:active { cursor: grabbing }

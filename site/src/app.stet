@@ -2,6 +2,7 @@ import site
 import widgets/toasts
 import widgets/tooltips
 import ./page/cutting_table { CuttingTable }
+import ./page/keys
 import ./page/parts { Parts }
 import ./page/rhythm_strip { RhythmStrip }
 import ./page/stage { Stage }
@@ -10,7 +11,7 @@ import ./page/toolbar { Toolbar }
 const config = site.Config { wasm: ["site/src/picture/portrait"] }
 
 view Page() {
-  <main>
+  <main on.keydown={keys.press(event)}>
     <Toolbar/>
     <CuttingTable/>
     <Stage/>

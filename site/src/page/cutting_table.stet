@@ -2,6 +2,7 @@
 // pattern.
 import browser
 import ../picture/diagram
+import ../puppet/pattern { Part }
 import ../shape/plane { Point, table_height, table_width }
 import ./clock
 import ./drawing { Pen }
@@ -16,16 +17,34 @@ const canvas_height = table_height * pixels_a_millimeter
 // A stroke that stays this close to where it began is a tap.
 const tap_reach = 6.0
 
+pub table Tool | label: Str | shortcut: Str | hint: Str {
+  draw         | "Draw"     | "D"           | "Draw a loop to add a part, or tap one to change it."
+  move         | "Move"     | "M"           | "Drag a part to sew it on somewhere else."
+}
+
+var tool = Tool.draw
 var stroke: List<Point> = []
 
 live stitches = diagram.stitch_marks(workshop.puppet)
 live beads = diagram.beads_in(workshop.puppet)
 
+pub fn take_up(chosen: Tool) { @tool = chosen }
+
+pub fn drop_stroke() { @stroke = [] }
+
+// The part that a drag began on, and how far it has been dragged.
+fn dragged_by(path: [Point]) -> (Part, Point)? {
+  (from, to) = (try path.first(), try path.last())
+  (try workshop.drawn.part_at(from), to - from)
+}
+
 fn finish(path: [Point]) {
   if path.all(at => plane.distance(at, path[0]) < tap_reach) {
     workshop.select(workshop.drawn.part_at(path[0])?.id)
-  } else {
+  } else if @tool == :draw {
     workshop.add_part(path)
+  } else if dragged_by(path) is some((part, offset)) {
+    workshop.move_part(part.id, offset)
   }
 }
 
@@ -49,19 +68,34 @@ fn animate(canvas: HTMLCanvasElement) {
     _ = await Window.next_frame()
     pen.clear_rect(0, 0, table_width, table_height)
     table_drawing.draw_beads(pen, @beads, workshop.breathing, clock.seconds)
-    if workshop.selected is some(index) {
+    if @tool == :move and dragged_by(@stroke) is some((part, offset)) {
+      table_drawing.draw_selection(pen, part.pillow.outline.moved(offset))
+    } else if workshop.selected is some(index) {
       table_drawing.draw_selection(pen, workshop.drawn.parts[index].pillow.outline)
     }
 
-    table_drawing.draw_stroke(pen, @stroke)
+    if @tool == :draw { table_drawing.draw_stroke(pen, @stroke) }
   }
 }
 
 pub view CuttingTable() {
-  <section class="panel table" aria-labelledby="table-title">
+  <section class="panel" class.moving={@tool == :move} aria-labelledby="table-title">
     <header>
       <h2 id="table-title">"Cutting table"</h2>
-      <p>"Draw a loop to add a part, or tap one to change it."</p>
+      <p>{@tool.hint}</p>
+      <div class="segmented" role="group" aria-label="Tool">
+        for choice in Tool.all {
+          <button
+            class="small"
+            aria-pressed={@tool == choice}
+            data-tip={choice.label}
+            data-tip-keys={choice.shortcut}
+            on.click={take_up(choice)}
+          >
+            {choice.label}
+          </button>
+        }
+      </div>
     </header>
     <Pad
       size={plane.point(table_width, table_height)}

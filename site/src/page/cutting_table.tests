@@ -1,7 +1,7 @@
 import test_tabs { css, wait }
 import ../shape/plane { point }
 import ../shape/strokes { box }
-import ./maker { color_on, draw, open_page, part_names, selected_names, tap }
+import ./maker { color_on, draw, open_page, part_names, press_along, selected_names, tap }
 
 with test_tabs
 
@@ -61,4 +61,33 @@ test "a second finger is ignored, and an interrupted stroke is dropped" {
   tab.cancel_touch()
   wait(400ms)
   expect part_names(tab).size == 11 and tab.color_at(surface, 550.0, 20.0).a == 0
+}
+
+test "a part comes loose when it's dragged away, and is sewn on where it's put down" {
+  tab = open_page()
+  tab.click("Move")
+  draw(tab, [point(230.0, 182.0), point(60.0, 60.0)])
+  expect selected_names(tab) == ["Eyes loose"]
+  draw(tab, [point(60.0, 60.0), point(490.0, 330.0)])
+  expect tab.has_text(css(".facts"), "Sewn to Body.") and part_names(tab).size == 10
+}
+
+test "Escape calls off a stroke" {
+  tab = open_page()
+  press_along(tab, box(20.0, 20.0, 100.0, 100.0))
+  tab.press("escape")
+  tab.pointer_up()
+  expect part_names(tab).size == 10 and tab.is_disabled("Undo")
+}
+
+test "Backspace removes the selected part, but not while its name is being typed" {
+  tab = open_page()
+  tab.click("Tail")
+  tab.press_in("Name", "backspace")
+  expect part_names(tab).size == 10
+  tap(tab, 230.0, 182.0)
+  tab.press("backspace")
+  expect not part_names(tab).has("Eyes")
+  tab.press("ctrl+z")
+  expect part_names(tab).has("Eyes")
 }

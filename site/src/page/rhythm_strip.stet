@@ -20,6 +20,8 @@ live later_rounds = line_between(workshop.breathing.seconds(), longest_seconds)
 live lap = (longest_seconds / workshop.breathing.seconds()).floor() * workshop.breathing.seconds()
 live marker = on_strip(clock.seconds.floor_mod(@lap))
 
+pub fn drop_stroke() { @stroke = [] }
+
 fn on_strip(seconds: F64) -> Point {
   level = workshop.breathing.level_at(seconds)
   point(seconds / longest_seconds * width, empty_y + (full_y - empty_y) * level)

@@ -3,6 +3,7 @@ import icons { Icon }
 import widgets/menus
 import ../puppet/pattern { Pattern }
 import ../puppet/samples { Sample }
+import ./cutting_table
 import ./workshop
 
 pub view Toolbar() {
@@ -43,4 +44,7 @@ pub view Toolbar() {
   </header>
 }
 
-fn start_from(take drawn: Pattern) { workshop.start_from(drawn) }
+fn start_from(take drawn: Pattern) {
+  workshop.start_from(drawn)
+  cutting_table.take_up(:draw)
+}

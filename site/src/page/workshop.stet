@@ -76,6 +76,11 @@ pub fn set_side(side: Side) { change_selected(part => Part { ..part, side }) }
 
 pub fn set_stuffing(stuffing: Stuffing) { change_selected(part => Part { ..part, stuffing }) }
 
+pub fn move_part(id: Int, offset: Point) {
+  select(id)
+  change_selected(part => part.moved(offset))
+}
+
 pub fn pick_chest(id: Int?) { change_to(Pattern { ..@drawn, picked: id }) }
 
 pub fn remove_selected() {

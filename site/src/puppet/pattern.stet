@@ -103,6 +103,10 @@ pub fn Pattern.part_at(self, at: Point) -> Part? {
   @parts.filter(part => part.covers(at)).min_by(part => part.area())
 }
 
+pub fn Part.moved(self, offset: Point) -> Part {
+  Part { ..self, pillow: Frozen.of(Pillow.inflate(@pillow.outline.moved(offset))) }
+}
+
 pub fn Part.area(self) -> F64 { plane.area(@pillow.outline.corners) }
 
 fn Part.covers(self, at: Point) -> Bool { plane.is_inside(@pillow.outline.corners, at) }

@@ -1,0 +1,34 @@
+// The keyboard's shortcuts.
+import widgets/shortcuts { Command }
+import ./cutting_table
+import ./rhythm_strip
+import ./workshop
+
+type Shortcut = undo | redo | remove | draw | move | cancel
+
+const commands: List<Command<Shortcut>> = [
+  Command { id: :undo, label: "Undo", keys: "mod+z" },
+  Command { id: :redo, label: "Redo", keys: "mod+shift+z" },
+  Command { id: :remove, label: "Remove the part", keys: "delete" },
+  Command { id: :remove, label: "Remove the part", keys: "backspace" },
+  Command { id: :draw, label: "Draw", keys: "d" },
+  Command { id: :move, label: "Move", keys: "m" },
+  Command { id: :cancel, label: "Cancel", keys: "escape" },
+]
+
+var listener = shortcuts.Listener()
+
+pub fn press(event: KeyEvent) {
+  match @listener.press(event, commands) else return {
+    :undo => workshop.undo_step()
+    :redo => workshop.redo_step()
+    :remove => workshop.remove_selected()
+    :draw => cutting_table.take_up(:draw)
+    :move => cutting_table.take_up(:move)
+    :cancel => workshop.select(none)
+  }
+
+  // Whatever a stroke was meant for may have just changed under it.
+  cutting_table.drop_stroke()
+  rhythm_strip.drop_stroke()
+}
