@@ -1,5 +1,6 @@
-import test_tabs
-import ./page/maker { color_on, open_page }
+import test_tabs { css, wait }
+import ./page/maker { color_on, draw, open_page, part_names }
+import ./shape/strokes { box }
 
 with test_tabs
 
@@ -8,4 +9,40 @@ test "the page opens on an elephant, with a pink ear on the table and on the sta
   for ear in [color_on(tab, "#pattern", 390.0, 120.0), color_on(tab, "#stage", 400.0, 180.0)] {
     expect ear.r > 150 and ear.r > ear.b + 20
   }
+}
+
+test "the parts, the chest and the rhythm are still there after a reload" {
+  tab = open_page()
+  tab.click("New puppet")
+  draw(tab, box(100.0, 100.0, 200.0, 200.0))
+  tab.click("Pick as chest")
+  tab.click("Trotting")
+  tab.type("Name", "Bean")
+  tab.reload()
+  expect part_names(tab) == ["Bean"] and tab.is_visible("The chest is Bean, as you picked.")
+  expect tab.is_visible("Trotting, at 30 breaths a minute.")
+}
+
+test "two tabs share one puppet, and neither can undo the other's work" {
+  (first, second) = (open_page(), open_page())
+  first.click("New puppet")
+  wait(200ms)
+  second.click("Asleep")
+  wait(200ms)
+  expect part_names(second) == [] and part_names(first) == []
+  expect first.is_visible("Asleep, at 10 breaths a minute.") and first.is_disabled("Undo")
+}
+
+test "a damaged save gives way to the elephant" {
+  tab = open_page()
+  tab.store(:local, "puppet", `{"parts":[],"levels":[]}`)
+  tab.reload()
+  expect part_names(tab).size == 10
+}
+
+test "the page fits a phone" {
+  tab = open_page()
+  tab.resize(360, 740)
+  tab.click("Front legs")
+  expect not tab.overflows_horizontally(css("html, .panel"))
 }

@@ -1,7 +1,9 @@
 // The puppet that's being made, and everything that changes it.
+import storage
 import extra/undo { History }
 import widgets/toasts
 import ../puppet/breath
+import ../puppet/design { Design, Saved }
 import ../puppet/pattern { Cloth, Part, Pattern, Side, Stuffing, most_parts }
 import ../puppet/rhythm { Rhythm }
 import ../puppet/samples { Sample }
@@ -9,8 +11,11 @@ import ../shape/outline { Outline, Unfit }
 import ../shape/plane { Point }
 import ./swelling
 
-pub var drawn = Sample.elephant.pattern()
-pub var breathing = Rhythm.of(:resting)
+live shelf = storage.slot<Saved?>("puppet", none, on.outside_change: follow_other_tab())
+
+var made = saved_design()
+pub live drawn = @made.drawn
+pub live breathing = @made.breathing
 
 // This counts changes to the pattern, which is too large to compare at each frame.
 pub var revision = 0
@@ -22,9 +27,7 @@ pub var puppet = breath.bring_to_life(@drawn)
 pub var cloth = Cloth.slate
 pub var selected_id: Int? = none
 
-data Version { drawn: Pattern, breathing: Rhythm }
-
-var history = History<Version>.new(max_steps: 100)
+var history = History<Design>.new(max_steps: 100)
 
 // All the letters of a name are one step to undo.
 var is_renaming = false
@@ -62,9 +65,10 @@ table advice_for(reason: Unfit) -> Str {
 
 pub fn rename(name: Str) {
   index = @selected else return
-  if not @is_renaming { begin_step() }
+  if not @is_renaming { @history.record(@made) }
   @is_renaming = true
-  @drawn.parts[index].name = name
+  @made.drawn.parts[index].name = name
+  save()
 }
 
 pub fn set_cloth(chosen: Cloth) {
@@ -97,11 +101,7 @@ pub fn trace_rhythm(stroke: [Point]) {
   }
 }
 
-pub fn set_rhythm(take next: Rhythm) {
-  if next == @breathing { return }
-  begin_step()
-  @breathing = next
-}
+pub fn set_rhythm(take next: Rhythm) { step_to(Design { ..@made, breathing: next }) }
 
 pub fn start_from(take next: Pattern) {
   @selected_id = none
@@ -110,26 +110,15 @@ pub fn start_from(take next: Pattern) {
 }
 
 pub fn undo_step() {
-  var version = current_version()
-  if @history.undo(edit version) { return_to(version) }
+  var earlier = @made
+  if @history.undo(edit earlier) { put_up(earlier) }
+  save()
 }
 
 pub fn redo_step() {
-  var version = current_version()
-  if @history.redo(edit version) { return_to(version) }
-}
-
-fn current_version() -> Version { Version { drawn: @drawn, breathing: @breathing } }
-
-fn begin_step() {
-  @history.record(current_version())
-  @is_renaming = false
-}
-
-fn return_to(version: Version) {
-  @is_renaming = false
-  @breathing = version.breathing
-  if version.drawn != @drawn { sew_up(version.drawn) }
+  var later = @made
+  if @history.redo(edit later) { put_up(later) }
+  save()
 }
 
 fn change_selected(changed: fn(Part) -> Part) {
@@ -139,14 +128,34 @@ fn change_selected(changed: fn(Part) -> Part) {
   change_to(next)
 }
 
-fn change_to(take next: Pattern) {
-  if next == @drawn { return }
-  begin_step()
-  sew_up(next)
+fn change_to(take next: Pattern) { step_to(Design { ..@made, drawn: next }) }
+
+fn step_to(take next: Design) {
+  if next == @made { return }
+  @history.record(@made)
+  put_up(next)
+  save()
 }
 
-fn sew_up(take next: Pattern) {
-  @puppet = breath.bring_to_life(next)
-  @drawn = next
-  @revision += 1
+fn put_up(take next: Design) {
+  if next.drawn != @drawn {
+    @puppet = breath.bring_to_life(next.drawn)
+    @revision += 1
+  }
+
+  @made = next
+  @is_renaming = false
+}
+
+fn save() { @shelf.set(@made.saved()) }
+
+fn saved_design() -> Design {
+  @shelf.value?.restored()
+    else Design { drawn: Sample.elephant.pattern(), breathing: Rhythm.of(:resting) }
+}
+
+// The history goes, or Undo here would erase what was done there.
+fn follow_other_tab() {
+  @history.clear()
+  put_up(saved_design())
 }

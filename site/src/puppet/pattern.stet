@@ -1,4 +1,5 @@
 // The pattern is what the maker has drawn and chosen: the parts, and which of them is the chest.
+import json { Json }
 import ../shape/outline { Outline }
 import ../shape/pillow { Pillow }
 import ../shape/plane { Point }
@@ -17,6 +18,8 @@ pub table Cloth | label: Str {
   jet           | "Black satin"
 }
 
+pub Cloth is Json
+
 // Where a part lies against the ones that it overlaps.
 pub table Side | label: Str {
   middle       | "In line"
@@ -25,12 +28,16 @@ pub table Side | label: Str {
   both         | "A pair"
 }
 
+pub Side is Json
+
 // A part with a plumpness of 1 is as thick as it's wide.
 pub table Stuffing | label: Str | plumpness: F64 {
   thin             | "Thin"     | 0.3
   soft             | "Soft"     | 0.6
   plump            | "Plump"    | 0.9
 }
+
+pub Stuffing is Json
 
 pub data Part {
   key id: Int,

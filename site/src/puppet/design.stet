@@ -1,0 +1,51 @@
+// A design is all that a maker has made. It's what is saved, and what Undo brings back.
+import json { Json }
+import ../shape/outline { Outline }
+import ../shape/pillow { Pillow }
+import ../shape/plane { Point }
+import ./pattern { Cloth, Part, Pattern, Side, Stuffing, most_parts }
+import ./rhythm { Levels, Rhythm }
+
+pub data Design { drawn: Pattern, breathing: Rhythm }
+
+// Only the outlines are saved, and the pillows are made again from them.
+pub type Saved { parts: List<SavedPart>, picked: Int?, levels: Levels }
+pub Saved is Json
+
+type SavedPart {
+  id: Int,
+  name: Text,
+  corners: List<Point>,
+  cloth: Cloth,
+  side: Side,
+  stuffing: Stuffing,
+}
+
+pub SavedPart is Json
+
+pub fn Design.saved(self) -> Saved {
+  parts = @drawn.parts.map(part => SavedPart {
+    id: part.id,
+    name: part.name,
+    corners: part.pillow.outline.corners,
+    cloth: part.cloth,
+    side: part.side,
+    stuffing: part.stuffing,
+  })
+
+  Saved { parts, picked: @drawn.picked, levels: @breathing.levels }
+}
+
+// Returns none if what was saved has been damaged.
+pub fn Saved.restored(self) -> Design? {
+  ids = Set.of(@parts.map(part => part.id))
+  if @parts.size > most_parts or ids.size < @parts.size { return none }
+  var parts = List<Part>()
+  for part in @parts { parts.push(try part.restored()) }
+  Design { drawn: Pattern { parts, picked: @picked }, breathing: Rhythm { levels: @levels } }
+}
+
+fn SavedPart.restored(self) -> Part? {
+  shape = Frozen.of(Pillow.inflate(try Outline.of(@corners)))
+  Part { id: @id, name: @name, pillow: shape, cloth: @cloth, side: @side, stuffing: @stuffing }
+}
