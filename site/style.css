@@ -36,7 +36,7 @@ main {
 
 .panel > header { display: flex; align-items: center; gap: 10px; min-height: 44px; padding: 4px 8px 4px 16px }
 .panel h2 { margin: 0; font-family: var(--font-heading); font-size: 1.2rem; white-space: nowrap }
-.panel > header > p { flex: 1; color: var(--muted-foreground); font-size: 0.8125rem }
+.panel > header > p { flex: 1; margin: 2px 0 0; color: var(--muted-foreground); font-size: 0.8125rem }
 
 /* A surface holds canvases, with their captions on top. */
 .surface { position: relative; display: grid; user-select: none }
@@ -124,10 +124,19 @@ main {
 .rhythm .marker { stroke: #eda921; stroke-width: 15 }
 .rhythm footer { padding: 10px 16px }
 
-.axis { position: absolute; color: var(--muted-foreground); font-size: 0.7rem; line-height: 1.3; pointer-events: none }
-.axis.in { inset: 0 auto auto 16px }
-.axis.out { inset: auto auto 0 16px }
-.axis.time { inset: auto 16px 0 auto }
+.axis { position: absolute; color: var(--muted-foreground); font-size: 0.7rem; line-height: 1.1; pointer-events: none }
+.axis.in { inset: 0 auto auto 5px }
+.axis.out { inset: auto auto 0 5px }
+.axis.time { inset: auto 5px 0 auto }
+
+/* A narrow panel's hint gets a line of its own. */
+@media (width < 600px), (900px <= width < 1200px) {
+  .panel > header { flex-wrap: wrap; row-gap: 0; padding-block: 8px }
+  .panel h2 { flex: 1; line-height: 30px }
+  .panel > header > p { order: 1; flex-basis: 100% }
+  .editor .cloths { order: 1; flex-basis: 100% }
+  .cloths button { width: 31px; height: 31px }
+}
 
 @media (width < 900px) {
   main { grid-template-columns: minmax(0, 1fr); padding-inline: 10px }

@@ -52,7 +52,7 @@ pub view PartEditor(index: Int, part: Part) {
       </div>
     </div>
     <p class="facts">
-      "Holds a {(part.room() / 5.0).to_fixed(0)} cm circle. {seam_note(index)} {breath_note(index)}"
+      "Holds a circle of {(part.room() / 5.0).to_fixed(0)} cm. {seam_note(index)} {breath_note(index)}"
     </p>
   </div>
 }

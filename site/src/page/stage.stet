@@ -61,8 +61,8 @@ fn paint_shadow(pen: Pen, shadow: Shadow) {
   radius = shadow.radius * @framing.scale
   pen.set_transform(radius, 0, 0, 0.22 * radius, center.x, center.y)
   fading = pen.create_radial_gradient(0, 0, 0, 0, 0, 1)
-  fading.add_color_stop(0, "rgb(50 25 20 / {shadow.darkness})")
-  fading.add_color_stop(1, "rgb(50 25 20 / 0)")
+  fading.add_color_stop(0, "rgb(24 12 20 / {shadow.darkness})")
+  fading.add_color_stop(1, "rgb(24 12 20 / 0)")
   pen.fill_style = fading
   pen.fill_rect(-1, -1, 2, 2)
   pen.reset_transform()

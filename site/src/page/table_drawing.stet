@@ -94,5 +94,7 @@ fn draw_stitches(pen: Pen, stitches: [Point]) {
 
 fn draw_chest(pen: Pen, circle: Circle) {
   add_circle(pen, circle.center, circle.radius)
+  stroke(pen, "{ink}70", 5.0)
+  add_circle(pen, circle.center, circle.radius)
   stroke(pen, gold, 2.6, dash: 6.0)
 }

@@ -18,24 +18,24 @@ table Sketch | sample: Sample | title: Str | cloth: Cloth | side: Side | stuffin
   elephant_front_legs | :elephant | "Front legs" | :slate   | :both   | :plump | "352,335 395,305 438,340 432,420 434,490 390,503 342,490 350,420"
   elephant_hind_legs  | :elephant | "Hind legs"  | :slate   | :both   | :plump | "535,330 585,295 635,335 630,420 634,490 590,503 543,490 548,420"
   elephant_tail       | :elephant | "Tail"       | :slate   | :middle | :plump | "645,222 695,232 726,280 748,322 742,362 714,332 708,288 684,256 645,250"
-  elephant_blanket    | :elephant | "Blanket"    | :gingham | :both   | :thin  | "440,158 505,146 572,160 580,210 570,258 508,268 446,258 436,210"
+  elephant_blanket    | :elephant | "Blanket"    | :gingham | :both   | :thin  | "440,158 505,146 572,160 580,200 570,240 508,250 446,240 436,200"
   elephant_ears       | :elephant | "Ears"       | :rose    | :both   | :thin  | "288,140 325,88 388,80 428,130 424,205 388,280 342,292 312,250 292,200"
   elephant_tusks      | :elephant | "Tusks"      | :linen   | :both   | :plump | "246,262 256,284 236,322 200,350 176,352 200,326 222,290"
-  elephant_eyes       | :elephant | "Eyes"       | :jet     | :both   | :soft  | "218,182 230,168 242,182 230,196"
+  elephant_eyes       | :elephant | "Eyes"       | :jet     | :both   | :soft  | "218,182 224,170 236,170 242,182 236,194 224,194"
   whale_body          | :whale    | "Body"       | :teal    | :middle | :plump | "70,330 120,215 260,175 410,225 520,305 590,300 628,235 664,245 645,350 540,440 370,478 190,465 95,415"
-  whale_flukes        | :whale    | "Flukes"     | :teal    | :middle | :soft  | "645,268 585,228 548,150 600,155 648,190 695,148 755,140 718,222"
+  whale_flukes        | :whale    | "Flukes"     | :teal    | :middle | :soft  | "636,290 588,232 548,150 600,155 648,190 695,148 755,140 718,222"
   whale_flippers      | :whale    | "Flippers"   | :mustard | :both   | :soft  | "275,385 320,372 372,420 402,496 340,484 290,440"
   whale_spout         | :whale    | "Spout"      | :linen   | :middle | :plump | "222,195 216,135 180,108 148,112 152,76 198,72 234,102 262,58 312,54 320,88 280,98 252,136 248,195"
   whale_cheeks        | :whale    | "Cheeks"     | :rose    | :both   | :thin  | "176,378 204,356 232,378 204,400"
-  whale_eyes          | :whale    | "Eyes"       | :jet     | :both   | :soft  | "156,325 170,310 184,325 170,340"
+  whale_eyes          | :whale    | "Eyes"       | :jet     | :both   | :soft  | "156,325 163,312 177,312 184,325 177,338 163,338"
   hen_body            | :hen      | "Body"       | :linen   | :middle | :plump | "255,290 320,205 430,205 540,205 595,280 545,385 425,425 305,385"
   hen_head            | :hen      | "Head"       | :linen   | :middle | :plump | "215,150 245,98 300,92 342,135 368,230 310,290 250,250"
   hen_comb            | :hen      | "Comb"       | :gingham | :middle | :plump | "240,112 218,68 238,48 260,66 274,28 300,30 304,64 336,52 348,78 315,115"
   hen_beak            | :hen      | "Beak"       | :mustard | :middle | :plump | "232,135 200,140 162,164 200,180 236,180"
   hen_tail            | :hen      | "Tail"       | :teal    | :middle | :soft  | "520,240 545,150 595,92 622,108 608,160 672,128 690,156 644,204 704,208 700,242 585,300"
-  hen_legs            | :hen      | "Legs"       | :mustard | :both   | :plump | "412,392 440,392 438,450 442,498 464,516 420,524 358,518 376,500 412,492 414,450"
+  hen_legs            | :hen      | "Legs"       | :mustard | :both   | :plump | "404,372 426,352 448,372 438,450 442,498 464,516 420,524 358,518 376,500 412,492 414,450"
   hen_wings           | :hen      | "Wings"      | :rose    | :both   | :thin  | "350,290 390,250 465,252 548,268 508,335 438,362 375,342"
-  hen_eyes            | :hen      | "Eyes"       | :jet     | :both   | :soft  | "250,142 260,131 270,142 260,153"
+  hen_eyes            | :hen      | "Eyes"       | :jet     | :both   | :soft  | "250,142 255,132 265,132 270,142 265,152 255,152"
 }
 
 pub fn Sample.pattern(self) -> Pattern {
