@@ -10,6 +10,9 @@ const most_corners = 500
 const least_area = 60.0
 const least_width = 4.0
 
+// A stroke that ends this close to an earlier stretch of itself has come all the way round.
+const closing_reach = 24.0
+
 pub type Unfit = too_small | too_thin
 
 // The corners are snapped, are on the table, and run clockwise.
@@ -17,7 +20,7 @@ pub type Outline { pub readonly corners: List<Point> }
 
 // Closes the stroke and smooths it. Where it crosses itself, only the larger loop is kept.
 pub fn Outline.trace(stroke: [Point]) -> Outline fails Unfit {
-  on_table = stroke.map(plane.onto_table)
+  on_table = without_overshoot(stroke.map(plane.onto_table))
   if plane.perimeter(on_table) < 3.0 * corner_spacing { fail Unfit.too_small }
   rough = untangled(evenly_spaced(on_table))
   var corners = untangled(smoothed(evenly_spaced(rough)))
@@ -59,6 +62,18 @@ fn unfitness(corners: [Point]) -> Unfit? {
   area = plane.area(corners)
   if 2.0 * area <= least_width * plane.perimeter(corners) { return :too_thin }
   if area < least_area { :too_small } else { none }
+}
+
+// A hand often runs on past where it began, alongside its own line. This drops the stretch that it
+// went past, which would otherwise leave a slit.
+fn without_overshoot(stroke: [Point]) -> List<Point> {
+  end = stroke.last() else return stroke
+  before = stroke.last_where(at => plane.distance(at, end) > corner_spacing) else return stroke
+  heading = (end - before).normalize_or_zero()
+  first_half = stroke[..stroke.size / 2]
+  passed = first_half.find_where(at => (at - end).dot(heading) > 0.0) else return stroke
+  if passed == 0 or plane.distance(stroke[passed], end) > closing_reach { return stroke }
+  stroke[passed..]
 }
 
 fn evenly_spaced(ring: [Point]) -> List<Point> {

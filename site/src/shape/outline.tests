@@ -53,3 +53,13 @@ test "outlines overlap if they cross or one holds the other" {
   expect big.overlaps(traced(circle(440.0, 300.0, 50.0)))
   expect not big.overlaps(traced(circle(420.0, 420.0, 50.0)))
 }
+
+test "a loop that runs on past its start, inside or outside it, has no slit" {
+  drift = each(0.1, -0.1)
+  spiral = List.filled_by(72, i => {
+    angle = F64(i) / 10.0
+    point(400.0, 280.0) + point(angle.cos(), angle.sin()) * (100.0 + drift * F64(i - 36))
+  })
+
+  expect plane.perimeter(traced(spiral).corners).is_near(628.0, 8.0)
+}
