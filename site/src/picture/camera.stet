@@ -1,5 +1,5 @@
 // Where the puppet is seen from.
-import ../puppet/rig { Place }
+import ../puppet/rig { Knot, Place }
 
 // The picture's size, in pixels. It's shown smaller than this, which smooths its edges.
 pub const picture_width = 1000
@@ -11,23 +11,40 @@ const closest_scale = 1.7
 // `floor` is the y that the puppet stands at.
 pub data Framing { center: Place, scale: F64, floor: F64 }
 
-// Fits the places in the picture whichever way they're turned, with room to breathe.
-pub fn Framing.of(places: [Place]) -> Framing {
-  var low = places.first() else Place.zero(), high = places.first() else Place.zero()
-  for at in places {
+// Fits the puppet in the picture, whichever way it's turned and however full it is.
+pub fn Framing.of(knots: [Knot]) -> Framing {
+  empty = knots.map(knot => knot.rest)
+  var low = empty.first() else Place.zero(), high = empty.first() else Place.zero()
+  for at in empty {
     low = low.min(at)
     high = high.max(at)
   }
 
-  center = low.mix(high, 0.5)
+  var center = low.mix(high, 0.5)
+  full = standing(knots.map(knot => knot.rest + knot.swell), high.y)
+  scale = min(scale_to_fit(empty, center, 0.455, 0.41), scale_to_fit(full, center, 0.49, 0.48))
+
+  // A short puppet is lowered, or it would hang above the stage's floor.
+  center.y = min(center.y, high.y - 0.3 * F64(picture_height) / scale)
+  Framing { center, scale, floor: high.y }
+}
+
+// A breath lifts the puppet, and doesn't push its feet through the floor.
+pub fn standing(places: [Place], floor: F64) -> List<Place> {
+  lowest = places.map(at => at.y).max() else floor
+  places.map(at => Place { ..at, y: at.y + floor - lowest })
+}
+
+// Keeps the places within these shares of the picture's width and height, from its center.
+fn scale_to_fit(places: [Place], center: Place, across: F64, up: F64) -> F64 {
   var scale = closest_scale
   for at in places {
     reach = (at.x - center.x).hypot(at.z - center.z)
     rise = (at.y - center.y).abs() + reach * tilt.sin()
-    scale = min(scale, min(0.455 * F64(picture_width) / reach, 0.41 * F64(picture_height) / rise))
+    scale = min(scale, min(across * F64(picture_width) / reach, up * F64(picture_height) / rise))
   }
 
-  Framing { center, scale, floor: high.y }
+  scale
 }
 
 // The camera looks down by this angle.

@@ -32,7 +32,7 @@ pub data Patch { left: Int, top: Int, width: Int, pixels: List<u8> }
 
 export fn Portrait.paint(self, shot: Shot) -> Patch {
   posed = rig.pose(@figure.knots, shot.breathing, shot.seconds, shot.puff)
-  places = standing(posed, shot.view.framing.floor)
+  places = camera.standing(posed, shot.view.framing.floor)
   normals = rig.normals(places, @figure.triangles)
   corners = List.filled_by(places.size, i => @corner(i, places[i], normals[i], shot))
 
@@ -55,12 +55,6 @@ export fn Portrait.paint(self, shot: Shot) -> Patch {
 fn extent(coordinates: [F32], limit: Int) -> (Int, Int) {
   from = ((coordinates.min() else 0) - 8).to_int_clamped(0, limit - 1)
   (from, ((coordinates.max() else 0) + 8).to_int_clamped(from + 1, limit))
-}
-
-// A breath lifts the puppet, and doesn't push its feet through the floor.
-fn standing(places: [Place], floor: F64) -> List<Place> {
-  lowest = places.map(at => at.y).max() else floor
-  places.map(at => Place { ..at, y: at.y + floor - lowest })
 }
 
 fn Portrait.corner(self, knot: Int, at: Place, normal: Place, shot: Shot) -> Corner {

@@ -9,7 +9,7 @@ fn picture_of(drawn: Pattern, level: F64 = 0.0, turn: F64 = 0.0) -> Patch {
   puppet = breath.bring_to_life(drawn)
   var painter = Portrait()
   painter.show(Figure.of(puppet, drawn.parts.map(part => part.cloth)))
-  view = Camera(Framing.of(puppet.knots.map(knot => knot.rest)), turn)
+  view = Camera(Framing.of(puppet.knots), turn)
   painter.paint(Shot {
     view,
     breathing: Rhythm { levels: [level] },
@@ -37,18 +37,19 @@ test "a ball is painted at its size, and a seventh larger when it's full" {
 
 test "a ball is lit from the upper left" {
   picture = picture_of(pattern_of([circle(200.0, 200.0, 100.0)]))
-  expect picture.green_at(430, 270) > picture.green_at(590, 460) + 60
+  expect picture.green_at(430, 310) > picture.green_at(590, 500) + 60
 }
 
 test "an eye in front is hidden when the puppet turns its back" {
   var head = pattern_of([circle(200.0, 200.0, 100.0), circle(200.0, 200.0, 25.0)])
   head.parts[1].cloth = :jet
-  expect picture_of(head).green_at(510, 380) < 50
-  expect picture_of(head, turn: pi).green_at(510, 380) > 90
+  expect picture_of(head).green_at(510, 420) < 50
+  expect picture_of(head, turn: pi).green_at(510, 420) > 90
 }
 
-test "any puppet can be painted from any side" (seed: u32, tenths: i8) {
+test "any puppet can be painted from any side, and is never cut off" (seed: u32, tenths: i8) {
   drawn = jumble(seed)
   picture = picture_of(drawn, level: 1.0, turn: F64(tenths) / 10.0)
   expect (picture.radius() == 0.0) == drawn.parts.is_empty()
+  expect picture.top > 0 and picture.left > 0 and picture.left + picture.width < 1000
 }
