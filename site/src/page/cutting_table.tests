@@ -91,3 +91,11 @@ test "Backspace removes the selected part, but not while its name is being typed
   tab.press("ctrl+z")
   expect part_names(tab).has("Eyes")
 }
+
+test "the cloth runs out before the page does" {
+  set_time_limit(3m)
+  tab = open_page()
+  for _ in 0..2 { draw(tab, box(30.0, 30.0, 900.0, 660.0)) }
+  expect tab.is_visible("There's no cloth left for that. Remove a part to get some back.")
+  expect selected_names(tab) == ["Part 11"] and part_names(tab).size == 11
+}

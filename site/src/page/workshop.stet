@@ -4,7 +4,7 @@ import extra/undo { History }
 import widgets/toasts
 import ../puppet/breath
 import ../puppet/design { Design, Saved }
-import ../puppet/pattern { Cloth, Part, Pattern, Side, Stuffing, most_parts }
+import ../puppet/pattern { Cloth, Part, Pattern, Side, Stuffing }
 import ../puppet/rhythm { Rhythm }
 import ../puppet/samples { Sample }
 import ../shape/outline { Outline, Unfit }
@@ -42,18 +42,19 @@ pub fn select(id: Int?) {
 }
 
 pub fn add_part(stroke: [Point]) {
-  if @drawn.parts.size >= most_parts {
-    toasts.show("A puppet can have {most_parts} parts. Remove one to make room.")
-    return
-  }
-
   traced = Outline.trace(stroke) catch reason {
     toasts.show(advice_for(reason))
     return
   }
 
   var next = @drawn
-  @selected_id = next.add(traced, @cloth)
+  id = next.add(traced, @cloth)
+  if next.is_too_large() {
+    toasts.show("There's no cloth left for that. Remove a part to get some back.")
+    return
+  }
+
+  select(id)
   swelling.start(next.parts.size - 1)
   change_to(next)
 }

@@ -3,7 +3,7 @@ import json { Json }
 import ../shape/outline { Outline }
 import ../shape/pillow { Pillow }
 import ../shape/plane { Point }
-import ./pattern { Cloth, Part, Pattern, Side, Stuffing, most_parts }
+import ./pattern { Cloth, Part, Pattern, Side, Stuffing }
 import ./rhythm { Levels, Rhythm }
 
 pub data Design { drawn: Pattern, breathing: Rhythm }
@@ -39,10 +39,12 @@ pub fn Design.saved(self) -> Saved {
 // Returns none if what was saved has been damaged.
 pub fn Saved.restored(self) -> Design? {
   ids = Set.of(@parts.map(part => part.id))
-  if @parts.size > most_parts or ids.size < @parts.size { return none }
+  if ids.size < @parts.size { return none }
   var parts = List<Part>()
   for part in @parts { parts.push(try part.restored()) }
-  Design { drawn: Pattern { parts, picked: @picked }, breathing: Rhythm { levels: @levels } }
+  drawn = Pattern { parts, picked: @picked }
+  if drawn.is_too_large() { return none }
+  Design { drawn, breathing: Rhythm { levels: @levels } }
 }
 
 fn SavedPart.restored(self) -> Part? {

@@ -4,8 +4,10 @@ import ../shape/outline { Outline }
 import ../shape/pillow { Pillow }
 import ../shape/plane { Point }
 
-// More parts than this would make the breathing stutter.
-pub const most_parts = 24
+// A larger puppet than this would be slow to sew, and its breathing would stutter. There are enough
+// spots to cover the whole table twice.
+const most_parts = 24
+const most_spots = 18_000
 
 pub table Cloth | label: Str {
   slate         | "Slate felt"
@@ -78,22 +80,33 @@ pub fn Pattern.chest(self) -> Int? {
   roomiest
 }
 
-// Adds a part, and returns its id. One that's drawn mostly on top of roomier parts, as an eye is,
-// goes in front of them, since it would be buried if it were in line.
+// Adds a part, and returns its id. One that's now mostly within roomier parts, as an eye is within
+// a head, goes in front of them, since it would be buried if it were in line.
 pub fn Pattern.add(edit self, take outline: Outline, cloth: Cloth) -> ignorable Int {
   id = (@parts.map(part => part.id).max() else 0) + 1
-  inflated = Pillow.inflate(outline)
-  roomier = @parts.filter(part => part.room() >= inflated.room())
-  corners = inflated.outline.corners
-  covered = corners.count(at => roomier.any(part => part.covers(at)))
-  (side, stuffing) = if covered * 3 > corners.size * 2 {
-    (Side.front, Stuffing.soft)
-  } else {
-    (Side.middle, Stuffing.plump)
+  already_buried = @buried()
+  @parts.push(Part { id, name: "", pillow: Frozen.of(Pillow.inflate(outline)), cloth })
+  newly_buried = @buried().filter(it => not already_buried.has(it))
+  for edit part in @parts {
+    if not newly_buried.has(part.id) { continue }
+    part.side = :front
+    part.stuffing = :soft
   }
 
-  @parts.push(Part { id, name: "", pillow: Frozen.of(inflated), cloth, side, stuffing })
   id
+}
+
+fn Pattern.buried(self) -> List<Int> {
+  @parts.filter_map(part => {
+    roomier = @parts.filter(other => other.room() > part.room())
+    corners = part.pillow.outline.corners
+    covered = corners.count(at => roomier.any(other => other.covers(at)))
+    if part.side == :middle and covered * 3 > corners.size * 2 { part.id } else { none }
+  })
+}
+
+pub fn Pattern.is_too_large(self) -> Bool {
+  @parts.size > most_parts or @parts.sum(part => Int(part.pillow.spots.size)) > most_spots
 }
 
 // A pick goes with its part, so that a later part with the same id doesn't inherit it.

@@ -33,3 +33,19 @@ test "a point finds the smallest part that's on it" {
   expect drawn.part_at(point(280.0, 300.0))?.id == 2
   expect drawn.part_at(point(10.0, 10.0)) is none
 }
+
+test "an eye comes to the front when a head is drawn round it, and stays wherever it's then put" {
+  var drawn = pattern_of([circle(320.0, 280.0, 10.0), circle(300.0, 300.0, 80.0)])
+  expect drawn.parts.map(part => part.side) == [:front, :middle]
+  drawn.parts[0].side = :middle
+  drawn.add(traced(circle(600.0, 300.0, 20.0)), :slate)
+  expect drawn.parts[0].side == :middle
+}
+
+test "there's cloth for 24 parts, or to cover the table twice" {
+  (speck, whole) = (circle(50.0, 50.0, 8.0), box(0.0, 0.0, 800.0, 560.0))
+  expect not pattern_of(List.filled(24, speck)).is_too_large()
+  expect pattern_of(List.filled(25, speck)).is_too_large()
+  expect not pattern_of([whole, whole]).is_too_large()
+  expect pattern_of([whole, whole, whole]).is_too_large()
+}
