@@ -24,6 +24,7 @@ test "the parts, the chest and the rhythm are still there after a reload" {
 }
 
 test "two tabs share one puppet, and neither can undo the other's work" {
+  set_time_limit(3m)
   (first, second) = (open_page(), open_page())
   first.click("New puppet")
   wait(200ms)
@@ -45,4 +46,11 @@ test "the page fits a phone" {
   tab.resize(360, 740)
   tab.click("Front legs")
   expect not tab.overflows_horizontally(css("html, .panel"))
+}
+
+test "clicking about at random breaks nothing" {
+  set_time_limit(4m)
+  tab = open_page()
+  tab.run_random_steps(30)
+  expect tab.is_visible("Cutting table")
 }

@@ -44,3 +44,14 @@ test "a level line holds the breath in or out, and a dot changes nothing" {
   wait(400ms)
   expect not is_back_raised(tab)
 }
+
+fn marker_x(tab: BrowserTab) -> F64 {
+  tab.attribute(css(".marker"), "x1")?.to_float() else panic("the marker should have a place")
+}
+
+test "the marker crosses a twelfth of the strip in a second" {
+  tab = open_page()
+  start = marker_x(tab)
+  wait(1s)
+  expect marker_x(tab).is_near(start + 50.0, 1.0)
+}

@@ -1,0 +1,38 @@
+import test_tabs { BrowserTab, becomes_true, wait }
+import ../shape/strokes { box }
+import ./maker { color_on, draw, open_page }
+
+with test_tabs
+
+// A square body, and a tail that's selected.
+fn open_tadpole() -> BrowserTab {
+  tab = open_page()
+  tab.click("New puppet")
+  draw(tab, box(100.0, 200.0, 300.0, 400.0))
+  draw(tab, box(260.0, 270.0, 700.0, 330.0))
+  tab
+}
+
+// The circle is dashed, so this looks at several points of its lower right quarter.
+fn has_circle_in_body(tab: BrowserTab) -> Bool {
+  [0.7, 0.74, 0.78, 0.82].any(angle => {
+    color = color_on(tab, "#pattern", 200.0 + 100.0 * angle.cos(), 300.0 + 100.0 * angle.sin())
+    color.r > color.b + 50
+  })
+}
+
+test "the gold circle is in the chest" {
+  tab = open_tadpole()
+  expect has_circle_in_body(tab)
+  tab.click("Pick as chest")
+  wait(200ms)
+  expect not has_circle_in_body(tab)
+}
+
+test "the tail has a middle line, and the bead in the chest swells and shrinks" {
+  tab = open_tadpole()
+  expect color_on(tab, "#pattern", 500.0, 300.0).b < 70
+  expect color_on(tab, "#pattern", 500.0, 285.0).b > 120
+  expect becomes_true(4s, () => color_on(tab, "#table", 204.0, 300.0).a == 255)
+  expect becomes_true(4s, () => color_on(tab, "#table", 204.0, 300.0).a == 0)
+}
