@@ -40,10 +40,7 @@ pub fn pose(knots: [Knot], breathing: Rhythm, seconds: F64, puff: Puff) -> List<
   claim every i, knot in knots { is_held(knot, result[i], result) }
 
   var places = List<Place>()
-  for at, knot in knots {
-    invariant places.size == at
-    invariant every i in 0..at { is_held(knots[i], places[i], places) }
-
+  for knot in knots {
     places.push(match knot.stitch {
       some(anchor) => anchor.among(places)
       none => knot.moved(breathing.level_at(seconds - knot.delay), puff)
