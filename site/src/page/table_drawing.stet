@@ -23,7 +23,11 @@ pub fn draw_pattern(pen: Pen, drawn: Pattern, stitches: [Point]) {
 
 pub fn draw_beads(pen: Pen, beads: [Bead], breathing: Rhythm, seconds: F64) {
   for bead in beads {
-    add_circle(pen, bead.at, (3.0 + bead.room / 22.0) * breathing.level_at(seconds - bead.delay))
+    add_circle(
+      pen,
+      bead.at,
+      (3.0 + bead.room / 22.0) * breathing.level_at(seconds, delay: bead.delay),
+    )
   }
 
   fill(pen, gold)

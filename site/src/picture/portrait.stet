@@ -79,7 +79,7 @@ fn breath_in(knot: Knot, shot: Shot) -> F32 {
   if knot.swell == Place.zero() {
     0
   } else {
-    F32(shot.breathing.level_at(shot.seconds - knot.delay))
+    F32(shot.breathing.level_at(shot.seconds, delay: knot.delay))
   }
 }
 

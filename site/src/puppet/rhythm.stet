@@ -61,8 +61,9 @@ pub fn Rhythm.trace(stroke: [Point]) -> Rhythm? {
 
 pub fn Rhythm.seconds(self) -> F64 { F64(@levels.size) / samples_a_second }
 
-pub fn Rhythm.level_at(self, seconds: F64) -> F64 {
-  place = seconds * samples_a_second
+// With a `delay`, this is the level in a place that breath takes that long to reach.
+pub fn Rhythm.level_at(self, seconds: F64, delay: F64 = 0.0) -> F64 {
+  place = (seconds - delay) * samples_a_second
   before = place.floor().to_int_clamped().floor_mod(@levels.size)
   (from, to) = (@levels[before], @levels[(before + 1) % @levels.size])
   from + (to - from) * (place - place.floor())

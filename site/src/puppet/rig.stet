@@ -43,7 +43,7 @@ pub fn pose(knots: [Knot], breathing: Rhythm, seconds: F64, puff: Puff) -> List<
   for knot in knots {
     places.push(match knot.stitch {
       some(anchor) => anchor.among(places)
-      none => knot.moved(breathing.level_at(seconds - knot.delay), puff)
+      none => knot.moved(breathing.level_at(seconds, delay: knot.delay), puff)
     })
   }
 
