@@ -70,6 +70,12 @@ pub fn Pattern.chest(self) -> Int? {
     not any part in @parts { part.pillow.middle.largest.radius > chest_radius }
   }
 
+  // Of two parts that are just as roomy, the first is the chest.
+  claim if result is some(at) and not has_pick {
+    chest_radius = @parts[at].pillow.middle.largest.radius
+    not any part in @parts[..at] { part.pillow.middle.largest.radius >= chest_radius }
+  }
+
   if @parts.is_empty() { return none }
   if @parts.find_where(part => @picked == part.id) is some(at) { return at }
   var roomiest = 0

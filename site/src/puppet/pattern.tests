@@ -1,5 +1,5 @@
 import ../shape/plane { point }
-import ../shape/strokes { box, circle, traced }
+import ../shape/strokes { box, circle, scribble, traced }
 import ./patterns { pattern_of }
 
 test "the chest holds the largest circle, even if another part has more cloth" {
@@ -9,6 +9,32 @@ test "the chest holds the largest circle, even if another part has more cloth" {
 
 test "of two parts that are just as roomy, the first is the chest" {
   expect pattern_of([circle(300.0, 300.0, 50.0), circle(300.0, 300.0, 50.0)]).chest() == 0
+  expect pattern_of([box(50.0, 50.0, 129.0, 133.0), box(450.0, 150.0, 529.0, 233.0)]).chest() == 0
+}
+
+fn expect_a_tie(a: [Point], b: [Point]) {
+  expect pattern_of([a, b]).chest() == 0 and pattern_of([b, a]).chest() == 0
+}
+
+test "a shape is just as roomy wherever it's drawn or moved" (seed: u32, across: u8, down: u8) {
+  // At half its size, it has room on the table for any of these offsets.
+  stroke = scribble(seed).map(at => plane.onto_table(at) / 2.0)
+  _ = Outline.trace(stroke) catch _ { return }
+  offset = point(F64(across), F64(down)) * 1.07
+  expect_a_tie(stroke, stroke.map(at => at + offset))
+  part = pattern_of([stroke]).parts[0]
+  expect part.moved(offset).room() == part.room()
+}
+
+test "boxes of one width are just as roomy, whether long, tall or square" (size: u8, extra: u8) {
+  width = 20.0 + 0.7 * F64(size)
+  square = box(0.0, 0.0, width, width)
+  expect_a_tie(square, box(0.0, 0.0, width + F64(extra), width))
+  expect_a_tie(square, box(0.0, 0.0, width, width + F64(extra)))
+}
+
+test "a part that's barely roomier is the chest, though it comes second" {
+  expect pattern_of([box(50.0, 50.0, 129.0, 333.0), box(450.0, 150.0, 529.2, 233.0)]).chest() == 1
 }
 
 test "a picked part is the chest until it's removed" {

@@ -9,16 +9,21 @@ import ./surface { Triangle }
 // Otherwise each square corner, and each wobble of the hand, would grow a branch.
 const least_detour = 1.42
 
+// This many circles are grown by the finest steps, since the best so far may be wedged in a corner.
+const most_finalists = 8
+
 // There's a circle for each triangle. Each link is a piece of the line, between two of them.
 pub data MiddleLine { circles: List<Circle>, links: List<(Int, Int)>, largest: Circle }
 
 pub fn MiddleLine.find(outline: Outline, triangles: [Triangle]) -> MiddleLine {
-  ring = outline.corners
+  // Measuring from one of its own corners gives a shape the very same circles wherever it lies.
+  origin = outline.corners[0]
+  ring = outline.corners.map(at => at - origin)
   circles = triangles.map(triangle => circle_in(ring, triangle))
   MiddleLine {
     links: links_between(ring, triangles),
-    largest: largest_circle(ring, circles),
-    circles,
+    largest: largest_circle(ring, circles).moved(origin),
+    circles: circles.map(circle => circle.moved(origin)),
   }
 }
 
@@ -52,21 +57,24 @@ fn links_between(ring: [Point], triangles: [Triangle]) -> List<(Int, Int)> {
 
 // The triangles' circles go by the outline's corners, so the true largest is a little way off.
 fn largest_circle(ring: [Point], circles: [Circle]) -> Circle {
-  var largest = circles.max_by(circle => circle.radius) else panic("an outline has triangles")
-  promising = largest.radius - 2.0
-  for circle in circles {
-    if circle.radius < promising { continue }
-    candidate = grown(ring, circle)
-    if candidate.radius > largest.radius { largest = candidate }
-  }
-
-  largest
+  promising = (circles.map(circle => circle.radius).max() else panic("there are triangles")) - 2.0
+  var finalists = circles.filter(it => it.radius >= promising).map(it => grown(ring, it, 4))
+  finalists.sort_by(circle => -circle.radius)
+  finalists.truncate(most_finalists)
+  settled = finalists.map(circle => grown(ring, circle, 16))
+  largest = settled.max_by(circle => circle.radius) else panic("the best circle is promising")
+  Circle { ..largest, radius: gauged(largest.radius) }
 }
 
+// An outline's width is only known to a sixteenth of a millimeter. A radius is rounded down to half
+// of that, so that what's left of the search's error can't make one of two equal parts the roomier.
+fn gauged(radius: F64) -> F64 { ((radius + 0.0005) * 32.0).floor() / 32.0 }
+
 // Nudges the circle by ever smaller steps, to wherever it has more room.
-fn grown(ring: [Point], circle: Circle) -> Circle {
-  var best = circle
-  for step in [2.0, 1.0, 0.5, 0.25] {
+fn grown(ring: [Point], circle: Circle, step_count: Int) -> Circle {
+  var best = circle, step = 4.0
+  for _ in 0..step_count {
+    step /= 2.0
     for eighth in 0..8 {
       angle = tau * F64(eighth) / 8.0
       nudged = circle_at(ring, best.center + plane.point(angle.cos(), angle.sin()) * step)

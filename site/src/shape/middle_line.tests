@@ -38,3 +38,20 @@ test "the largest circle fits, and a search of a grid finds none larger" (seed: 
     expect plane.clearance(outline.corners, at) < largest.radius + 0.5
   }
 }
+
+// Whether a circle of more than this radius fits, with its center in the given square. Moving a
+// center can't gain more room than the length of the move, which rules out most squares at once.
+fn fits_somewhere(ring: [Point], radius: F64, middle: Point, half: F64) -> Bool {
+  room = plane.clearance(ring, middle)
+  if room + 1.42 * half <= radius { return false }
+  if room > radius or half < 0.01 { return true }
+  quarters = [point(-0.5, -0.5), point(0.5, -0.5), point(-0.5, 0.5), point(0.5, 0.5)]
+  quarters.any(toward => fits_somewhere(ring, radius, middle + toward * half, half / 2.0))
+}
+
+test "nowhere on the table has room for a circle half a millimeter larger" (seed: u32) {
+  outline = Outline.trace(scribble(seed)) catch _ { return }
+  radius = middle_of(outline).largest.radius
+  expect fits_somewhere(outline.corners, radius - 0.1, point(400.0, 280.0), 400.0)
+  expect not fits_somewhere(outline.corners, radius + 0.5, point(400.0, 280.0), 400.0)
+}

@@ -20,13 +20,18 @@ pub type Outline { pub readonly corners: List<Point> }
 
 // Closes the stroke and smooths it. Where it crosses itself, only the larger loop is kept.
 pub fn Outline.trace(stroke: [Point]) -> Outline fails Unfit {
-  on_table = without_overshoot(stroke.map(plane.onto_table))
-  if plane.perimeter(on_table) < 3.0 * corner_spacing { fail Unfit.too_small }
-  rough = untangled(evenly_spaced(on_table))
+  if stroke.is_empty() { fail Unfit.too_small }
+
+  // It's traced in the table's corner, so that a shape is rounded alike wherever it was drawn.
+  on_table = stroke.map(plane.onto_table)
+  origin = Bounds.of(on_table).low
+  ring = without_overshoot(on_table.map(at => plane.snapped(at - origin)))
+  if plane.perimeter(ring) < 3.0 * corner_spacing { fail Unfit.too_small }
+  rough = untangled(evenly_spaced(ring))
   var corners = untangled(smoothed(evenly_spaced(rough)))
   if plane.area(corners) < 0.0 { corners.reverse() }
   if unfitness(corners) is some(reason) { fail reason }
-  Outline { corners }
+  Outline { corners }.moved(origin)
 }
 
 // Takes back the corners of an outline that was saved, if they still make one.

@@ -34,6 +34,8 @@ pub fn Circle.through(a: Point, b: Point, c: Point) -> Circle {
   Circle { center: a + offset, radius: offset.length() }
 }
 
+pub fn Circle.moved(self, offset: Point) -> Circle { Circle { ..self, center: @center + offset } }
+
 pub data Bounds { low: Point, high: Point }
 
 pub fn Bounds.of(points: [Point]) -> Bounds {
