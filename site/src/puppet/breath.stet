@@ -1,5 +1,6 @@
 // Works out when a breath reaches each knot of a puppet, and how far it moves it.
 import ../shape/plane
+import ./easing
 import ./pattern { Pattern }
 import ./rig { Knot, Place }
 import ./sewing { Panel, Puppet }
@@ -16,7 +17,8 @@ const seam_reach = 30.0
 pub fn bring_to_life(drawn: Pattern) -> Puppet {
   var puppet = sewing.sew(drawn.parts)
   chest = drawn.chest() else return puppet
-  distances = distances_from(puppet, chest)
+  neighbors = neighbors_in(puppet)
+  distances = distances_from(puppet, chest, neighbors)
   reached = puppet.panels.filter(panel => distances[panel.start].is_finite())
   widest = reached.map(panel => panel.pillow.room()).max() else panic("the chest is reached")
   for panel in reached {
@@ -27,6 +29,7 @@ pub fn bring_to_life(drawn: Pattern) -> Puppet {
     }
   }
 
+  for i, swell in easing.eased(puppet.knots, neighbors) { puppet.knots[i].swell = swell }
   puppet
 }
 
@@ -47,9 +50,8 @@ pub proof fn wider_is_deeper(narrow: F64, wide: F64, widest: F64) {
 
 // How far each knot is from the heart of the chest, by the shortest way through cloth and stitches.
 // It's measured flat on the table, so that a front and a back breathe together.
-fn distances_from(puppet: Puppet, chest: Int) -> List<F64> {
+fn distances_from(puppet: Puppet, chest: Int, neighbors: [List<Int>]) -> List<F64> {
   points = puppet.knots.map(knot => knot.rest.xy())
-  neighbors = neighbors_in(puppet)
   var distances = List.filled(points.size, F64.infinity())
   var frontier = Heap.of(heart_of(puppet, chest), is_nearer)
   while frontier.pop(is_nearer) is some((so_far, i)) {

@@ -1,6 +1,7 @@
 import ../shape/strokes { box, circle }
-import ./patterns { jumble, pattern_of }
-import ./rhythm { Rhythm }
+import ./patterns { huddle, jumble, pattern_of }
+import ./rhythm { Mood, Rhythm }
+import ./samples { Sample }
 
 // A body, a long neck, a head, and a ball that touches none of them.
 fn creature() -> Pattern {
@@ -52,19 +53,66 @@ test "the breath is deepest where the body is widest, whichever part is the ches
   expect neck.is_near(2.0 * 1.46, 0.5)
 }
 
+// Each edge of cloth that ends at a stitch, and the way from each stitch to its triangle's corners.
+fn edges_at_stitches(puppet: Puppet) -> List<(Int, Int)> {
+  var edges = List<(Int, Int)>()
+  for panel in puppet.panels {
+    for triangle in panel.pillow.surface.triangles {
+      edges.extend(triangle.shifted(panel.start).edges())
+    }
+  }
+
+  edges.retain(((from, _)) => puppet.knots[from].stitch is not none)
+  for i, knot in puppet.knots {
+    triangle = knot.stitch?.triangle else continue
+    edges.extend([(i, triangle.a), (i, triangle.b), (i, triangle.c)])
+  }
+
+  edges
+}
+
+// Looks at a full breath, and at these shares of the way through one of the mood's breaths.
+fn expect_no_stretch(puppet: Puppet, mood: Mood, shares: [F64]) {
+  breathing = Rhythm.of(mood)
+  poses = shares.map(it => rig.pose(puppet.knots, breathing, it * breathing.seconds(), :whole(1.0)))
+  edges = edges_at_stitches(puppet)
+  for places in poses + [posed(puppet, 1.0)] {
+    for (from, to) in edges {
+      at_rest = (puppet.knots[from].rest - puppet.knots[to].rest).length()
+      expect (places[from] - places[to]).length() < 1.2 * at_rest + 2.0
+    }
+  }
+}
+
+const twentieths = List.filled_by(20, i => F64(i) / 20.0)
+
 test "seams don't open, and the cloth beside them doesn't stretch" {
   var drawn = creature()
   drawn.parts[1].side = :both
-  puppet = bring_to_life(drawn)
-  for tenth in 0..10 {
-    places = rig.pose(puppet.knots, Rhythm.of(:winded), F64(tenth) / 10.0, :whole(1.0))
-    for i, others in neighbors_in(puppet) {
-      if puppet.knots[i].stitch is none { continue }
-      for other in others {
-        at_rest = (puppet.knots[i].rest - puppet.knots[other].rest).length()
-        expect (places[i] - places[other]).length() < 1.2 * at_rest + 2.0
-      }
-    }
+  expect_no_stretch(bring_to_life(drawn), :winded, twentieths)
+}
+
+// A plump ball, which is sewn to both faces of a thin one. Breath pushes those faces far apart.
+fn gripped() -> Pattern {
+  var drawn = pattern_of([circle(300.0, 300.0, 100.0), circle(440.0, 300.0, 90.0)])
+  drawn.parts[0].stuffing = :thin
+  drawn.parts[1].side = :front
+  drawn
+}
+
+test "a thin part doesn't stretch a plump one that grips it, and still takes a full breath" {
+  puppet = bring_to_life(gripped())
+  for mood in Mood.all { expect_no_stretch(puppet, mood, twentieths) }
+  expect gain(puppet, 300.0, 300.0).is_near(2.0 * 14.0, 0.5)
+}
+
+test "no sample stretches at its stitches" {
+  expect_no_stretch(bring_to_life(Sample.all[each(0..3)].pattern()), :winded, twentieths)
+}
+
+test "no puppet stretches at its stitches" (seed: u32, mood: Mood, moment: u8) {
+  for drawn in [jumble(seed), huddle(seed)] {
+    expect_no_stretch(bring_to_life(drawn), mood, [0.25, 0.65, F64(moment) / 256.0])
   }
 }
 

@@ -2,7 +2,7 @@
 import random
 import ../shape/outline { Outline }
 import ../shape/plane { Point }
-import ../shape/strokes { scribble, traced }
+import ../shape/strokes { box, circle, scribble, traced }
 import ./pattern { Pattern, Side, Stuffing }
 
 pub fn pattern_of(lines: [List<Point>]) -> Pattern {
@@ -18,10 +18,29 @@ pub fn jumble(seed: Int) -> Pattern {
     drawn.add(Outline.trace(scribble(rng.below(1_000_000))) catch _ { continue }, :slate)
   }
 
+  mix_up(edit drawn, edit rng)
+  drawn
+}
+
+// Two to four circles and boxes, which are far roomier than scribbles, so they breathe more deeply.
+// They too have any side and stuffing, and one of them may be picked as the chest.
+pub fn huddle(seed: Int) -> Pattern {
+  var rng = random.new(seed), drawn = Pattern {}
+  for _ in 0..rng.between(2, 4) {
+    (x, y) = (250.0 + 300.0 * rng.float(), 180.0 + 200.0 * rng.float())
+    (across, down) = (8.0 + 120.0 * rng.float(), 8.0 + 120.0 * rng.float())
+    shapes = [circle(x, y, across), box(x - across, y - down, x + across, y + down)]
+    drawn.add(traced(shapes[rng.below(2)]), :slate)
+  }
+
+  mix_up(edit drawn, edit rng)
+  if rng.below(2) == 0 { drawn.picked = drawn.parts[rng.below(drawn.parts.size)].id }
+  drawn
+}
+
+fn mix_up(edit drawn: Pattern, edit rng: random.Rng) {
   for edit part in drawn.parts {
     part.side = Side.all[rng.below(Side.all.size)]
     part.stuffing = Stuffing.all[rng.below(Stuffing.all.size)]
   }
-
-  drawn
 }

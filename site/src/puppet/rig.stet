@@ -18,6 +18,12 @@ pub fn Anchor.among(self, places: [Place]) -> Place {
   places[@triangle.a].mix(places[@triangle.b].mix(places[@triangle.c], @across), @along)
 }
 
+// Each corner of the triangle, and how much of its movement the point follows.
+pub fn Anchor.shares(self) -> [(Int, F64); 3] {
+  (a, b, c) = (@triangle.a, @triangle.b, @triangle.c)
+  [(a, 1.0 - @along), (b, @along * (1.0 - @across)), (c, @along * @across)]
+}
+
 // A point of the cloth. Stuffing has raised it by `loft`, to `rest`. A full breath moves it on by
 // `swell`, `delay` seconds after the chest. One that has a `stitch` is sewn to other cloth there.
 pub data Knot {
