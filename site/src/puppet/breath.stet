@@ -72,7 +72,8 @@ fn heart_of(puppet: Puppet, chest: Int) -> List<(F64, Int)> {
   var heart = List<(F64, Int)>()
   for panel in puppet.panels.filter(it => it.part == chest) {
     circle = panel.pillow.middle.largest
-    gaps = panel.pillow.spots.map(spot => plane.distance(spot.at, circle.center))
+    knots = puppet.knots[panel.start..panel.end()]
+    gaps = knots.map(knot => plane.distance(knot.rest.xy(), circle.center))
     reach = max(circle.radius, gaps.min() else panic("a pillow has spots"))
     for i, gap in gaps {
       if gap <= reach { heart.push((gap, panel.start + i)) }

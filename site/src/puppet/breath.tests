@@ -1,4 +1,5 @@
 import ../shape/strokes { box, circle }
+import ./pattern { Side, Stuffing }
 import ./patterns { huddle, jumble, pattern_of }
 import ./rhythm { Mood, Rhythm }
 import ./samples { Sample }
@@ -11,6 +12,17 @@ fn creature() -> Pattern {
     circle(550.0, 300.0, 50.0),
     circle(700.0, 100.0, 40.0),
   ])
+}
+
+// The creature, with these sides and stuffings for its body, neck and head.
+fn creature_with(choices: [(Side, Stuffing); 3]) -> Pattern {
+  var drawn = creature()
+  for i, (side, stuffing) in choices {
+    drawn.parts[i].side = side
+    drawn.parts[i].stuffing = stuffing
+  }
+
+  drawn
 }
 
 fn posed(puppet: Puppet, level: F64) -> List<Place> {
@@ -44,6 +56,92 @@ test "breath starts from a picked chest" {
   }
 }
 
+test "on any side, breath enters a part where it overlaps" (choices: [(Side, Stuffing); 3]) {
+  // The millimeters from the chest's center to where each part begins. Overlaps are 30 mm long.
+  for (picked, distances) in [(1, [0.0, 70.0, 300.0]), (3, [250.0, 20.0, 0.0])] {
+    puppet = bring_to_life(Pattern { ..creature_with(choices), picked })
+    for part, distance in distances {
+      expect arrival(puppet, part) is some(delay) and distance < 400.0 * delay < distance + 32.0
+    }
+  }
+}
+
+// The parts that a chain of overlaps joins to the chest.
+fn joined_to(chest: Int, drawn: Pattern) -> Set<Int> {
+  outlines = drawn.parts.map(part => part.pillow.outline)
+  var joined = Set.of([chest])
+  for _ in outlines {
+    for i, outline in outlines {
+      if joined.any(other => outline.overlaps(outlines[other])) { joined.add(i) }
+    }
+  }
+
+  joined
+}
+
+test "a part breathes if it's joined to the chest, and otherwise keeps still" (seed: u32) {
+  for drawn in [jumble(seed), huddle(seed)] {
+    joined = joined_to(drawn.chest() else continue, drawn)
+    puppet = bring_to_life(drawn)
+    (empty, full) = (posed(puppet, 0.0), posed(puppet, 1.0))
+    expect empty == puppet.knots.map(knot => knot.rest)
+    for panel in puppet.panels {
+      is_still = empty[panel.start..panel.end()] == full[panel.start..panel.end()]
+      expect is_still == not joined.has(panel.part)
+      expect is_still == (arrival(puppet, panel.part) is none)
+    }
+  }
+}
+
+// A slow model. Breath goes straight out across the chest's circle at 400 mm a second, and is then
+// passed along every edge, again and again, until no knot can get it any sooner.
+fn modeled_delays(puppet: Puppet, chest: Int, heart: plane.Circle) -> List<F64> {
+  var delays = puppet.knots.map(knot => {
+    gap = plane.distance(knot.rest.xy(), heart.center)
+    if knot.part == chest and gap <= heart.radius { gap / 400.0 } else { F64.infinity() }
+  })
+
+  edges = edges_in(puppet)
+  loop {
+    before = copy delays
+    for (a, b) in edges {
+      seconds = plane.distance(puppet.knots[a].rest.xy(), puppet.knots[b].rest.xy()) / 400.0
+      delays[a] = min(delays[a], delays[b] + seconds)
+      delays[b] = min(delays[b], delays[a] + seconds)
+    }
+
+    if delays == before { return delays }
+  }
+}
+
+fn expect_breath_on_time(drawn: Pattern) {
+  chest = drawn.chest() else return
+  heart = drawn.parts[chest].pillow.middle.largest
+  puppet = bring_to_life(drawn)
+  var earliest = Map<Int, F64>()
+  for i, delay in modeled_delays(puppet, chest, heart) {
+    if not delay.is_finite() { continue }
+    knot = puppet.knots[i]
+    expect knot.delay.is_near(delay, 1e-9)
+    expect knot.delay > plane.distance(knot.rest.xy(), heart.center) / 400.0 - 1e-9
+    earliest[knot.part] = min(knot.delay, earliest.get(knot.part) else knot.delay)
+  }
+
+  for part in 0..drawn.parts.size { expect arrival(puppet, part) == earliest.get(part) }
+}
+
+test "breath takes the shortest way through any puppet, and never jumps ahead" (seed: u32) {
+  expect_breath_on_time(jumble(seed))
+  expect_breath_on_time(huddle(seed))
+}
+
+test "breath isn't early at a knot of the chest that a stitch has moved" {
+  var drawn = pattern_of([circle(300.0, 300.0, 150.0), circle(370.0, 300.0, 20.0)])
+  drawn.parts[1].side = :middle
+  drawn.picked = 2
+  expect_breath_on_time(drawn)
+}
+
 test "the breath is deepest where the body is widest, whichever part is the chest" {
   puppet = bring_to_life(Pattern { ..creature(), picked: each(1, 2, 3) })
   (body, head, neck) =
@@ -53,8 +151,8 @@ test "the breath is deepest where the body is widest, whichever part is the ches
   expect neck.is_near(2.0 * 1.46, 0.5)
 }
 
-// Each edge of cloth that ends at a stitch, and the way from each stitch to its triangle's corners.
-fn edges_at_stitches(puppet: Puppet) -> List<(Int, Int)> {
+// Each edge of cloth, in both directions, and the way from each stitch to its triangle's corners.
+fn edges_in(puppet: Puppet) -> List<(Int, Int)> {
   var edges = List<(Int, Int)>()
   for panel in puppet.panels {
     for triangle in panel.pillow.surface.triangles {
@@ -62,7 +160,6 @@ fn edges_at_stitches(puppet: Puppet) -> List<(Int, Int)> {
     }
   }
 
-  edges.retain(((from, _)) => puppet.knots[from].stitch is not none)
   for i, knot in puppet.knots {
     triangle = knot.stitch?.triangle else continue
     edges.extend([(i, triangle.a), (i, triangle.b), (i, triangle.c)])
@@ -75,7 +172,7 @@ fn edges_at_stitches(puppet: Puppet) -> List<(Int, Int)> {
 fn expect_no_stretch(puppet: Puppet, mood: Mood, shares: [F64]) {
   breathing = Rhythm.of(mood)
   poses = shares.map(it => rig.pose(puppet.knots, breathing, it * breathing.seconds(), :whole(1.0)))
-  edges = edges_at_stitches(puppet)
+  edges = edges_in(puppet).filter(((from, _)) => puppet.knots[from].stitch is not none)
   for places in poses + [posed(puppet, 1.0)] {
     for (from, to) in edges {
       at_rest = (puppet.knots[from].rest - puppet.knots[to].rest).length()
