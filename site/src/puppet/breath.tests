@@ -1,3 +1,4 @@
+import ../shape/plane { Point, point }
 import ../shape/strokes { box, circle }
 import ./pattern { Side, Stuffing }
 import ./patterns { huddle, jumble, pattern_of }
@@ -149,6 +150,79 @@ test "the breath is deepest where the body is widest, whichever part is the ches
   expect body.is_near(2.0 * 14.0, 0.5)
   expect head.is_near(2.0 * 4.9, 0.5)
   expect neck.is_near(2.0 * 1.46, 0.5)
+}
+
+// How much thicker a full breath makes a piece, at its spot that's nearest to a point.
+fn thickening(puppet: Puppet, panel: Panel, near: Point) -> F64 {
+  spots = panel.pillow.spots
+  fronts = List.filled_by(spots.size, i => Int(i)).filter(i => spots[i].height > 0.0)
+  front = fronts.min_by(i => plane.distance(spots[i].at, near)) else panic("it has a front")
+  back = spots.find_last_where(spot => spot.at == spots[front].at) else panic("it has a twin")
+  (a, b) = (panel.start + front, panel.start + back)
+  full = posed(puppet, 1.0)
+  (full[a].z - full[b].z) - (puppet.knots[a].rest.z - puppet.knots[b].rest.z)
+}
+
+test "sides and stuffing hardly change how deep the breath is" (choices: [(Side, Stuffing); 3]) {
+  puppet = bring_to_life(creature_with(choices))
+  middles = [point(200.0, 300.0), point(420.0, 300.0), point(550.0, 300.0), point(700.0, 100.0)]
+  for panel in puppet.panels {
+    // The neck can be sewn on within 20 mm of the head's middle, and then holds it back a little.
+    (least, most) = [(27.5, 28.5), (2.8, 3.0), (8.4, 10.0), (0.0, 0.0)][panel.part]
+    expect least <= thickening(puppet, panel, middles[panel.part]) <= most
+  }
+}
+
+// Measures each breathing piece over the center of its largest circle.
+fn expect_deepest_where_widest(drawn: Pattern) {
+  puppet = bring_to_life(drawn)
+  panels = puppet.panels.filter(panel => puppet.breathing.has(panel.part))
+  widest = panels.max_by(panel => panel.pillow.room()) else return
+  deepest = thickening(puppet, widest, widest.pillow.middle.largest.center)
+  stitches = puppet.knots.filter(knot => knot.stitch is not none)
+  for panel in panels {
+    (center, radius) = (panel.pillow.middle.largest.center, panel.pillow.room())
+    (gained, share) = (thickening(puppet, panel, center), radius / widest.pillow.room())
+
+    // Near a seam a piece goes along with the cloth that it's sewn to.
+    if stitches.all(knot => plane.distance(knot.rest.xy(), center) > 45.0) {
+      expected = 2.0 * radius * (0.056 + 0.084 * share)
+      expect gained.is_near(expected, expected / 4.0 + 2.0)
+    }
+
+    // Where a roomier part lies over or under it, the body isn't narrow.
+    roomier = drawn.parts.filter(part => part.room() > radius)
+    is_covered = roomier.any(part => plane.is_inside(part.pillow.outline.corners, center))
+    if share < (if is_covered { 0.5 } else { 0.75 }) { expect gained < deepest }
+  }
+}
+
+test "any puppet swells as far as its widths say, and furthest where it's widest" (seed: u32) {
+  expect_deepest_where_widest(jumble(seed))
+  expect_deepest_where_widest(huddle(seed))
+}
+
+test "each sample swells furthest in its body" {
+  for sample in Sample.all { expect_deepest_where_widest(sample.pattern()) }
+}
+
+test "within one part, the wide end breathes more deeply than the narrow one" {
+  // A paddle, whose blade is 200 mm wide and whose handle is 40.
+  corners = [
+    (100.0, 200.0), (300.0, 200.0), (300.0, 280.0), (600.0, 280.0),
+    (600.0, 320.0), (300.0, 320.0), (300.0, 400.0), (100.0, 400.0),
+  ]
+  var drawn = pattern_of([corners.map(((x, y)) => point(x, y))])
+  drawn.parts[0].stuffing = each(Stuffing.thin, :soft, :plump)
+  puppet = bring_to_life(drawn)
+  expect gain(puppet, 200.0, 300.0).is_near(2.0 * 14.0, 0.5)
+  expect gain(puppet, 450.0, 300.0).is_near(2.0 * 1.46, 0.5)
+}
+
+test "a loose part doesn't count as the widest" {
+  drawn = pattern_of([circle(200.0, 300.0, 150.0), circle(600.0, 300.0, 50.0)])
+  puppet = bring_to_life(Pattern { ..drawn, picked: 2 })
+  expect gain(puppet, 600.0, 300.0).is_near(2.0 * 7.0, 0.5) and gain(puppet, 200.0, 300.0) == 0.0
 }
 
 // Each edge of cloth, in both directions, and the way from each stitch to its triangle's corners.
