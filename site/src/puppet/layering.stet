@@ -13,26 +13,94 @@ const sinking = 1.0
 
 pub data Layer { piece: Piece, hosts: List<Int> }
 
-// Of any parts that are joined by overlaps, only the first has no host.
+// Each piece is its own part's pillow, with a place for each spot.
+pub spec fn is_cut_from(cut: Piece, parts: [Part]) -> Bool {
+  0 <= cut.part < parts.size
+    and identical(cut.pillow, parts[cut.part].pillow)
+    and cut.places.size == cut.pillow.spots.size
+}
+
+// Whether these are two different parts, whose outlines overlap.
+pub fn overlap(parts: [Part], a: Int, b: Int) -> Bool {
+  a != b and parts[a].pillow.outline.overlaps(parts[b].pillow.outline)
+}
+
+// Each of `hosts` is one of the first `count` layers, and overlaps the part.
+pub spec fn are_under(hosts: [Int], part: Int, count: Int, layers: [Layer], parts: [Part]) -> Bool {
+  every host in hosts {
+    0 <= host < count and overlap(parts, layers[host].piece.part, part)
+  }
+}
+
+// A layer with no host begins a new cluster. Of the first `count` layers, the part overlaps only
+// some of the last cluster.
+pub spec fn is_in_last_cluster(part: Int, count: Int, layers: [Layer], parts: [Part]) -> Bool {
+  every first in 0..count {
+    every earlier in 0..first {
+      not (layers[first].hosts.is_empty() and overlap(parts, layers[earlier].piece.part, part))
+    }
+  }
+}
+
+pub spec fn is_stacked(layers: [Layer], parts: [Part]) -> Bool {
+  every at, layer in layers {
+    is_cut_from(layer.piece, parts)
+      and are_under(layer.hosts, layer.piece.part, at, layers, parts)
+      and is_in_last_cluster(layer.piece.part, at + 1, layers, parts)
+  }
+}
+
 pub fn lay_out(parts: [Part]) -> List<Layer> {
+  claim every index in 0..parts.size {
+    any layer in result { layer.piece.part == index }
+  }
+
+  claim is_stacked(result, parts)
+
   var waiting = List.filled_by(parts.size, i => Int(i))
   waiting.sort_by(i => if parts[i].side == :middle { -parts[i].room() } else { 0.0 })
 
   var layers = List<Layer>(), under = List.filled(parts.size, List<Int>())
   while not waiting.is_empty() {
-    index = waiting.remove(waiting.find_where(i => not under[i].is_empty()) else 0)
-    outline = parts[index].pillow.outline
-    overlapping = waiting.filter(i => outline.overlaps(parts[i].pillow.outline))
-    for layer in layers_for(index, parts[index], under[index], layers) {
-      for i in overlapping { under[i].push(layers.size) }
-      layers.push(layer)
+    invariant is_stacked(layers, parts)
+    invariant under.size == parts.size and every i in waiting { 0 <= i < parts.size }
+    invariant every i in 0..parts.size {
+      waiting.has(i) or any layer in layers { layer.piece.part == i }
     }
+
+    invariant every i in waiting { are_under(under[i], i, layers.size, layers, parts) }
+    invariant every i in waiting { is_in_last_cluster(i, layers.size, layers, parts) }
+    invariant every i in waiting {
+      every layer in layers {
+        if overlap(parts, layer.piece.part, i) { not under[i].is_empty() }
+      }
+    }
+
+    index = waiting.remove(waiting.find_where(i => not under[i].is_empty()) else 0)
+    added = layers_for(index, parts[index], under[index], layers)
+    positions = List.filled_by(added.size, i => layers.size + i)
+    layers.append(added)
+    under = List.filled_by(parts.size, i => {
+      if waiting.has(i) and overlap(parts, index, i) { under[i] + positions } else { under[i] }
+    })
   }
 
   layers
 }
 
 fn layers_for(index: Int, part: Part, under: [Int], layers: [Layer]) -> List<Layer> {
+  claim if under.is_empty() { result.size == 1 } else { result.size > 0 }
+  claim every layer in result {
+    layer.piece.part == index
+      and identical(layer.piece.pillow, part.pillow)
+      and layer.piece.places.size == part.pillow.spots.size
+  }
+
+  claim every layer in result { layer.hosts.is_empty() == under.is_empty() }
+  claim every layer in result {
+    every host in layer.hosts { under.has(host) }
+  }
+
   flanks_of(part.side, under.map(i => layers[i].piece.flank)).map(flank => {
     alongside =
       under.filter(i => layers[i].piece.flank == flank or layers[i].piece.flank == :center)
