@@ -19,6 +19,9 @@ pub data Figure {
 }
 
 pub fn Figure.of(puppet: Puppet, take cloths: List<Cloth>) -> Figure {
+  // What's painted is the puppet that was sewn, stitches and all.
+  claim identical(result.knots, puppet.knots)
+
   triangles = puppet.panels.flat_map(panel => {
     panel.pillow.surface.triangles.map(triangle => triangle.shifted(panel.start))
   })

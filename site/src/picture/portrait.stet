@@ -14,7 +14,7 @@ import ./weave { Tile }
 pub unique type Portrait { figure: Figure, tiles: List<Tile> }
 
 export fn Portrait.new() -> Portrait {
-  Portrait { figure: Figure.of(Puppet {}, []), tiles: Cloth.all.map(Tile.of) }
+  Portrait { figure: Figure.of(Puppet(), []), tiles: Cloth.all.map(Tile.of) }
 }
 
 export fn Portrait.show(edit self, take shown: Figure) { @figure = shown }

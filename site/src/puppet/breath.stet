@@ -15,21 +15,26 @@ const deepest_swell = 0.14
 const seam_reach = 30.0
 
 pub fn bring_to_life(drawn: Pattern) -> Puppet {
+  claim sewing.are_cut_from(result.panels, drawn.parts)
+
   var puppet = sewing.sew(drawn.parts)
   chest = drawn.chest() else return puppet
   neighbors = neighbors_in(puppet)
   distances = distances_from(puppet, chest, neighbors)
   reached = puppet.panels.filter(panel => distances[panel.start].is_finite())
   widest = reached.map(panel => panel.pillow.room()).max() else panic("the chest is reached")
+  var knots = copy puppet.knots
   for panel in reached {
-    puppet.breathing.add(panel.part)
-    for i, swell in swells_of(panel, puppet.knots, widest) {
-      puppet.knots[panel.start + i].swell = swell
-      puppet.knots[panel.start + i].delay = distances[panel.start + i] / breath_speed
+    for i, swell in swells_of(panel, knots, widest) {
+      knots[panel.start + i].swell = swell
+      knots[panel.start + i].delay = distances[panel.start + i] / breath_speed
     }
   }
 
-  for i, swell in easing.eased(puppet.knots, neighbors) { puppet.knots[i].swell = swell }
+  for i, swell in easing.eased(knots, neighbors) {
+    if distances[i].is_finite() { puppet.give_breath(i, swell, knots[i].delay) }
+  }
+
   puppet
 }
 

@@ -42,7 +42,26 @@ pub fn Piece.new(
   Piece { part, flank, pillow: shape, places, cells }
 }
 
+pub spec fn Piece.bears(self, anchor: Anchor) -> Bool {
+  @pillow.surface.triangles.has(anchor.triangle)
+}
+
+// The point of the cloth that's right at one of its spots.
+pub fn Piece.anchor_at(self, spot: Int) -> Anchor {
+  claim @bears(result)
+
+  triangle =
+    @pillow.surface.triangles.first_where(it => it.has(spot)) else panic("every spot is a corner")
+  Anchor {
+    triangle,
+    along: if spot == triangle.a { 0.0 } else { 1.0 },
+    across: if spot == triangle.c { 1.0 } else { 0.0 },
+  }
+}
+
 pub fn Piece.span_at(self, at: Point) -> Span? {
+  claim if result is some(span) { @bears(span.front) and @bears(span.back) }
+
   triangles = @pillow.surface.triangles
   for index in try @cells.get(cell(band(at.x), band(at.y))) {
     front = @anchor_in(triangles[index], at) else continue
@@ -58,6 +77,8 @@ pub fn Piece.span_at(self, at: Point) -> Span? {
 
 // If the place is inside this piece, returns the point of its cloth that's just over or under it.
 pub fn Piece.cloth_around(self, at: Place) -> Anchor? {
+  claim if result is some(anchor) { @bears(anchor) }
+
   span = try @span_at(at.xy())
   if at.z < span.bottom or at.z > span.top { return none }
   if span.top - at.z <= at.z - span.bottom { span.front } else { span.back }

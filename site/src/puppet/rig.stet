@@ -56,7 +56,7 @@ pub fn pose(knots: [Knot], breathing: Rhythm, seconds: F64, puff: Puff) -> List<
   places
 }
 
-spec fn is_held(knot: Knot, at: Place, places: [Place]) -> Bool {
+pub spec fn is_held(knot: Knot, at: Place, places: [Place]) -> Bool {
   anchor = knot.stitch else return true
   (a, b, c) = (anchor.triangle.a, anchor.triangle.b, anchor.triangle.c)
   0 <= a < places.size

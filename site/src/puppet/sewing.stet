@@ -1,35 +1,109 @@
 // Sews a pattern's pieces into one puppet. A seam runs wherever one piece's cloth goes into
 // another.
 import ../shape/pillow { Pillow }
-import ../shape/surface { Triangle }
 import ./layering { Layer }
 import ./pattern { Part }
 import ./piece { Piece }
-import ./rig { Anchor, Knot, Place }
+import ./rhythm { Rhythm }
+import ./rig { Anchor, Knot, Place, Puff }
 
 // One piece's share of a puppet. Its knots begin at `start`, in the order of its pillow's spots.
 pub data Panel { part: Int, pillow: Frozen<Pillow>, start: Int }
 
 pub fn Panel.end(self) -> Int { @start + @pillow.spots.size }
 
+// The anchor is on one of the triangles of `host`, which is of another part that overlaps this one.
+pub spec fn Panel.may_be_sewn_to(self, host: Panel, anchor: Anchor) -> Bool {
+  host.part != @part and host.pillow.outline.overlaps(@pillow.outline) and host.bears(anchor)
+}
+
+pub spec fn Panel.bears(self, anchor: Anchor) -> Bool {
+  any it in @pillow.surface.triangles {
+    anchor.triangle.a == @start + it.a
+      and anchor.triangle.b == @start + it.b
+      and anchor.triangle.c == @start + it.c
+  }
+}
+
 // A part is known here by its position in the pattern. `seams` has the pairs of parts that are sewn
 // together, and `breathing` has the parts that breath reaches.
-pub data Puppet {
-  knots: List<Knot> = [],
-  panels: List<Panel> = [],
+pub type Puppet {
+  pub readonly knots: List<Knot> = [],
+  pub readonly panels: List<Panel> = [],
   seams: Set<(Int, Int)> = Set(),
-  breathing: Set<Int> = Set(),
+  pub readonly breathing: Set<Int> = Set(),
+}
+  // The panels share out the knots, in order.
+  claim every at, panel in @panels { panel.start == knots_before(at, @panels) }
+  claim @knots.size == knots_before(@panels.size, @panels)
+  claim every panel in @panels {
+    0 <= panel.start and panel.start + panel.pillow.spots.size <= @knots.size
+  }
+  // Every stitch is on a real triangle of another part, which overlaps its own.
+  claim every at, panel in @panels {
+    every i in panel.start..panel.start + panel.pillow.spots.size {
+      if @knots[i].stitch is some(anchor) {
+        any host in 0..at { panel.may_be_sewn_to(@panels[host], anchor) }
+      }
+    }
+  }
+
+spec fn knots_before(at: Int, panels: [Panel]) -> Int {
+  if at == 0 { 0 } else { panels[at - 1].start + panels[at - 1].pillow.spots.size }
+}
+
+pub fn Puppet.new() -> Puppet { Puppet {} }
+
+// Lets the breath reach a knot. This is all that other modules can change, so the stitches stay.
+pub fn Puppet.give_breath(edit self, knot: Int, swell: Place, delay: F64) {
+  claim identical(@panels, old @panels)
+
+  @knots[knot].swell = swell
+  @knots[knot].delay = delay
+  @breathing.add(@knots[knot].part)
 }
 
 pub fn Puppet.are_sewn(self, a: Int, b: Int) -> Bool { @seams.has((a, b)) or @seams.has((b, a)) }
 
+// Sewn parts never drift apart. At every moment of any rhythm, each stitch is at the same point of
+// a triangle of another part's cloth, which overlaps its own.
+pub proof fn stitches_hold(puppet: Puppet, breathing: Rhythm, seconds: F64, puff: Puff) {
+  claim if rig.pose(puppet.knots, breathing, seconds, puff) returns places {
+    every panel in puppet.panels {
+      every i in panel.start..panel.start + panel.pillow.spots.size {
+        if puppet.knots[i].stitch is some(anchor) {
+          rig.is_held(puppet.knots[i], places[i], places)
+            and any host in puppet.panels { panel.may_be_sewn_to(host, anchor) }
+        }
+      }
+    }
+  }
+}
+
 // The anchor is on the layer `host`. The knot has to move by `pull` to reach it.
 data Stitch { host: Int, anchor: Anchor, pull: F64 }
 
+// Every part has a panel, and every panel is its part's pillow.
+pub spec fn are_cut_from(panels: [Panel], parts: [Part]) -> Bool {
+  (every part in 0..parts.size {
+    any panel in panels { panel.part == part }
+  })
+    and every panel in panels {
+      0 <= panel.part < parts.size and identical(panel.pillow, parts[panel.part].pillow)
+    }
+}
+
 pub fn sew(parts: [Part]) -> Puppet {
+  claim are_cut_from(result.panels, parts)
+
   layers = layering.lay_out(parts)
-  var puppet = Puppet {}
-  for layer in layers {
+  var puppet = Puppet()
+  for at, layer in layers {
+    invariant puppet.panels.size == at
+    invariant every i, panel in puppet.panels {
+      panel.part == layers[i].piece.part and identical(panel.pillow, layers[i].piece.pillow)
+    }
+
     puppet.add(layer.piece, parts[layer.piece.part], stitches_for(layer, layers))
   }
 
@@ -37,6 +111,19 @@ pub fn sew(parts: [Part]) -> Puppet {
 }
 
 fn Puppet.add(edit self, added: Piece, part: Part, stitches: Map<Int, Stitch>) {
+  proved require every spot, stitch in stitches {
+    0 <= spot < added.pillow.spots.size
+      and 0 <= stitch.host < @panels.size
+      and @panels[stitch.host].part != added.part
+      and @panels[stitch.host].pillow.outline.overlaps(added.pillow.outline)
+      and @panels[stitch.host].pillow.surface.triangles.has(stitch.anchor.triangle)
+  }
+
+  claim identical(
+    @panels,
+    old @panels + [Panel { part: added.part, pillow: added.pillow, start: old @knots.size }],
+  )
+
   start = @knots.size
   @panels.push(Panel { part: added.part, pillow: added.pillow, start })
   for i, spot in added.pillow.spots {
@@ -58,6 +145,11 @@ fn Puppet.add(edit self, added: Piece, part: Part, stitches: Map<Int, Stitch>) {
 fn stitches_for(layer: Layer, layers: [Layer]) -> Map<Int, Stitch> {
   // A piece that rests on others is never left unsewn.
   claim layer.hosts.is_empty() or result.size > 0
+  claim every spot, stitch in result {
+    0 <= spot < layer.piece.places.size
+      and layer.hosts.has(stitch.host)
+      and layers[stitch.host].piece.bears(stitch.anchor)
+  }
 
   var stitches = Map<Int, Stitch>()
   for host in layer.hosts {
@@ -74,6 +166,11 @@ fn stitches_for(layer: Layer, layers: [Layer]) -> Map<Int, Stitch> {
 
 // Wherever an edge of the piece goes into the host, its nearer end is sewn to that point.
 fn sew_seam(edit stitches: Map<Int, Stitch>, sewn: Piece, host: Int, onto: Piece) {
+  claim every spot, stitch in stitches {
+    identical((old stitches).get(spot), some(stitch))
+      or (0 <= spot < sewn.places.size and stitch.host == host and onto.bears(stitch.anchor))
+  }
+
   around = sewn.places.map(at => onto.cloth_around(at))
   for triangle in sewn.pillow.surface.triangles {
     for (inner, outer) in triangle.edges() {
@@ -92,6 +189,8 @@ fn sew_seam(edit stitches: Map<Int, Stitch>, sewn: Piece, host: Int, onto: Piece
 
 // Halves the edge again and again. Returns none if the crossing is right by its inner end.
 fn crossing(onto: Piece, inside: Place, outside: Place) -> Anchor? {
+  claim if result is some(anchor) { onto.bears(anchor) }
+
   var inner = inside, outer = outside
   var found: Anchor? = none
   for _ in 0..10 {
@@ -110,7 +209,9 @@ fn crossing(onto: Piece, inside: Place, outside: Place) -> Anchor? {
 // Two pieces may barely touch, or one may be buried in the other. They then get a single stitch,
 // where they're closest.
 fn tack(sewn: Piece, host: Int, onto: Piece) -> (Int, Stitch) {
-  var closest = (0, 0), least_squared = F64.infinity()
+  claim 0 <= result.0 < sewn.places.size and result.1.host == host and onto.bears(result.1.anchor)
+
+  var closest: (Int, Int)? = none, least_squared = F64.infinity()
   for i, at in sewn.places {
     for j, other in onto.places {
       squared = (other - at).length_squared()
@@ -121,7 +222,6 @@ fn tack(sewn: Piece, host: Int, onto: Piece) -> (Int, Stitch) {
     }
   }
 
-  (spot, a) = closest
-  anchor = Anchor { triangle: Triangle { a, b: a, c: a }, along: 0.0, across: 0.0 }
-  (spot, Stitch { host, anchor, pull: least_squared.sqrt() })
+  (spot, corner) = closest else panic("a piece has places")
+  (spot, Stitch { host, anchor: onto.anchor_at(corner), pull: least_squared.sqrt() })
 }

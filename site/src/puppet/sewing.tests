@@ -1,5 +1,5 @@
 import ../shape/strokes { circle }
-import ./patterns { jumble, pattern_of }
+import ./patterns { huddle, jumble, pattern_of }
 
 test "two balls are sewn all round the circle where they meet" {
   puppet = sew(pattern_of([circle(300.0, 300.0, 100.0), circle(460.0, 300.0, 100.0)]).parts)
@@ -56,4 +56,45 @@ test "any parts that overlap are held together, and only those have seams" (seed
       }
     }
   }
+}
+
+test "a buried part gets one stitch, at the nearest spot of the cloth around it" {
+  var drawn = pattern_of([circle(300.0, 300.0, 100.0), circle(385.0, 300.0, 10.0)])
+  drawn.parts[1].side = :middle
+  [knot] = sew(drawn.parts).knots.filter(it => it.stitch is not none) else panic("there's one")
+  rightmost = drawn.parts[0].pillow.outline.corners.max_by(corner => corner.x)
+  expect knot.rest.xy() == rightmost and knot.rest.z == 0.0
+}
+
+test "a stitch can be anchored right at any spot" (seed: u32) {
+  cloth = layering.lay_out(jumble(seed).parts).first()?.piece else return
+  for spot, at in cloth.places {
+    expect (cloth.anchor_at(spot).among(cloth.places) - at).length() < 1e-9
+  }
+}
+
+// This goes by the pieces as they were laid out, since a host's own stitches move its cloth later.
+fn expect_stitches_at_crossings(parts: [Part]) {
+  puppet = sew(parts)
+  laid = layering.lay_out(parts).flat_map(layer => layer.piece.places)
+  for panel in puppet.panels {
+    // A single stitch may be holding a piece that crosses nothing.
+    if puppet.knots[panel.start..panel.end()].count(it => it.stitch is not none) == 1 { continue }
+    var gaps = Map<Int, F64>()
+    for triangle in panel.pillow.surface.triangles {
+      for (from, to) in triangle.shifted(panel.start).edges() {
+        anchor = puppet.knots[from].stitch else continue
+        (edge, pull) = (laid[to] - laid[from], anchor.among(laid) - laid[from])
+        gap = (pull - edge * (pull.dot(edge) / edge.length_squared()).clamp(0.0, 0.5)).length()
+        gaps[from] = min(gap, gaps.get(from) else gap)
+      }
+    }
+
+    for _, gap in gaps { expect gap < 0.5 }
+  }
+}
+
+test "each stitch is where one of its knot's own edges crosses the other cloth" (seed: u32) {
+  expect_stitches_at_crossings(jumble(seed).parts)
+  expect_stitches_at_crossings(huddle(seed).parts)
 }

@@ -63,3 +63,22 @@ test "a loop that runs on past its start, inside or outside it, has no slit" {
 
   expect plane.perimeter(traced(spiral).corners).is_near(628.0, 8.0)
 }
+
+test "outlines overlap just when some point of one's edge is in the other" (a: u32, b: u32) {
+  first = Outline.trace(scribble(a)) catch _ { return }
+  second = Outline.trace(scribble(b)) catch _ { return }
+  var deepest = -F64.infinity()
+  for (ring, other) in [(first.corners, second.corners), (second.corners, first.corners)] {
+    for i, from in ring {
+      // These points are at most 2 mm apart, so one of them is within 1 mm of any crossing.
+      count = (plane.distance(from, after(ring, i)) / 2.0).ceil().to_int_clamped()
+      for step in 0..count {
+        at = from.mix(after(ring, i), F64(step) / F64(count))
+        deepest = max(deepest, plane.clearance(other, at))
+      }
+    }
+  }
+
+  expect if first.overlaps(second) { deepest >= -1.0 } else { deepest < 0.0 }
+  expect second.overlaps(first) == first.overlaps(second)
+}

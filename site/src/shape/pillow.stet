@@ -17,13 +17,17 @@ pub data Spot { at: Point, height: F64, room: F64 }
 
 // `cuts` are the outline's first, coarse triangles. The outline's corners are the first of `spots`.
 // The first half of the surface's triangles are the front, and the back has the same order.
-pub data Pillow {
-  outline: Outline,
-  cuts: List<Triangle>,
-  middle: MiddleLine,
-  spots: List<Spot>,
-  surface: Surface,
+pub type Pillow {
+  pub readonly outline: Outline,
+  pub readonly cuts: List<Triangle>,
+  pub readonly middle: MiddleLine,
+  pub readonly spots: List<Spot>,
+  pub readonly surface: Surface,
 }
+  // The surface is made of this pillow's own spots.
+  claim every it in @surface.triangles {
+    0 <= it.a < @spots.size and 0 <= it.b < @spots.size and 0 <= it.c < @spots.size
+  }
 
 pub fn Pillow.inflate(take outline: Outline) -> Pillow {
   corner_count = outline.corners.size
@@ -41,8 +45,15 @@ pub fn Pillow.inflate(take outline: Outline) -> Pillow {
 
   triangles = front + back_of(front, corner_count, spots.size)
   back_spots = spots[corner_count..].map(spot => Spot { ..spot, height: -spot.height })
+  spots.append(back_spots)
+  if triangles.any(
+    it => min(it.a, min(it.b, it.c)) < 0 or max(it.a, max(it.b, it.c)) >= spots.size
+  ) {
+    panic("every corner should be a spot")
+  }
+
   closed = Surface.of(triangles) else panic("a front and a back should close each other")
-  Pillow { outline, cuts, middle, spots: spots + back_spots, surface: closed }
+  Pillow { outline, cuts, middle, spots, surface: closed }
 }
 
 // The radius of the largest circle that the outline holds.

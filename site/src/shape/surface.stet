@@ -10,7 +10,7 @@ pub fn Triangle.shifted(self, count: Int) -> Triangle {
   Triangle { a: @a + count, b: @b + count, c: @c + count }
 }
 
-fn Triangle.has(self, corner: Int) -> Bool { @a == corner or @b == corner or @c == corner }
+pub fn Triangle.has(self, corner: Int) -> Bool { @a == corner or @b == corner or @c == corner }
 
 // How many of the triangles have an edge between these two points.
 spec fn sharing(triangles: [Triangle], from: Int, to: Int) -> Int {
