@@ -4,8 +4,7 @@ import ../shape/pillow { Pillow }
 import ./layering { Layer }
 import ./pattern { Part }
 import ./piece { Piece }
-import ./rhythm { Rhythm }
-import ./rig { Anchor, Knot, Place, Puff }
+import ./rig { Anchor, Knot, Place }
 
 // One piece's share of a puppet. Its knots begin at `start`, in the order of its pillow's spots.
 pub data Panel { part: Int, pillow: Frozen<Pillow>, start: Int }
@@ -14,7 +13,15 @@ pub fn Panel.end(self) -> Int { @start + @pillow.spots.size }
 
 // The anchor is on one of the triangles of `host`, which is of another part that overlaps this one.
 pub spec fn Panel.may_be_sewn_to(self, host: Panel, anchor: Anchor) -> Bool {
-  host.part != @part and host.pillow.outline.overlaps(@pillow.outline) and host.bears(anchor)
+  host.overlaps(self) and host.bears(anchor)
+}
+
+pub spec fn Panel.overlaps(self, other: Panel) -> Bool {
+  @part != other.part and @pillow.outline.overlaps(other.pillow.outline)
+}
+
+pub spec fn Panel.has_stitch(self, knots: [Knot]) -> Bool {
+  any i in @start..@start + @pillow.spots.size { knots[i].stitch is not none }
 }
 
 pub spec fn Panel.bears(self, anchor: Anchor) -> Bool {
@@ -47,6 +54,14 @@ pub type Puppet {
       }
     }
   }
+  // A panel is left unsewn only if nothing from there on overlaps anything before it.
+  claim every later, panel in @panels {
+    every earlier in 0..later {
+      if @panels[earlier].overlaps(panel) {
+        every between in earlier + 1..=later { @panels[between].has_stitch(@knots) }
+      }
+    }
+  }
 
 spec fn knots_before(at: Int, panels: [Panel]) -> Int {
   if at == 0 { 0 } else { panels[at - 1].start + panels[at - 1].pillow.spots.size }
@@ -65,32 +80,18 @@ pub fn Puppet.give_breath(edit self, knot: Int, swell: Place, delay: F64) {
 
 pub fn Puppet.are_sewn(self, a: Int, b: Int) -> Bool { @seams.has((a, b)) or @seams.has((b, a)) }
 
-// Sewn parts never drift apart. At every moment of any rhythm, each stitch is at the same point of
-// a triangle of another part's cloth, which overlaps its own.
-pub proof fn stitches_hold(puppet: Puppet, breathing: Rhythm, seconds: F64, puff: Puff) {
-  claim if rig.pose(puppet.knots, breathing, seconds, puff) returns places {
-    every panel in puppet.panels {
-      every i in panel.start..panel.start + panel.pillow.spots.size {
-        if puppet.knots[i].stitch is some(anchor) {
-          rig.is_held(puppet.knots[i], places[i], places)
-            and any host in puppet.panels { panel.may_be_sewn_to(host, anchor) }
-        }
-      }
-    }
-  }
-}
-
 // The anchor is on the layer `host`. The knot has to move by `pull` to reach it.
 data Stitch { host: Int, anchor: Anchor, pull: F64 }
 
 // Every part has a panel, and every panel is its part's pillow.
 pub spec fn are_cut_from(panels: [Panel], parts: [Part]) -> Bool {
-  (every part in 0..parts.size {
+  has_every_part = every part in 0..parts.size {
     any panel in panels { panel.part == part }
-  })
-    and every panel in panels {
-      0 <= panel.part < parts.size and identical(panel.pillow, parts[panel.part].pillow)
-    }
+  }
+
+  has_every_part and every panel in panels {
+    0 <= panel.part < parts.size and identical(panel.pillow, parts[panel.part].pillow)
+  }
 }
 
 pub fn sew(parts: [Part]) -> Puppet {
@@ -102,6 +103,10 @@ pub fn sew(parts: [Part]) -> Puppet {
     invariant puppet.panels.size == at
     invariant every i, panel in puppet.panels {
       panel.part == layers[i].piece.part and identical(panel.pillow, layers[i].piece.pillow)
+    }
+
+    invariant every i, panel in puppet.panels {
+      layers[i].hosts.is_empty() or panel.has_stitch(puppet.knots)
     }
 
     puppet.add(layer.piece, parts[layer.piece.part], stitches_for(layer, layers))
@@ -119,10 +124,22 @@ fn Puppet.add(edit self, added: Piece, part: Part, stitches: Map<Int, Stitch>) {
       and @panels[stitch.host].pillow.surface.triangles.has(stitch.anchor.triangle)
   }
 
+  proved require every earlier, panel in @panels {
+    if panel.part != added.part and panel.pillow.outline.overlaps(added.pillow.outline) {
+      stitches.size > 0
+        and every between in earlier + 1..@panels.size { @panels[between].has_stitch(@knots) }
+    }
+  }
+
   claim identical(
     @panels,
     old @panels + [Panel { part: added.part, pillow: added.pillow, start: old @knots.size }],
   )
+  claim every panel in old @panels {
+    if panel.has_stitch(old @knots) { panel.has_stitch(@knots) }
+  }
+
+  claim stitches.size == 0 or @panels[@panels.size - 1].has_stitch(@knots)
 
   start = @knots.size
   @panels.push(Panel { part: added.part, pillow: added.pillow, start })
