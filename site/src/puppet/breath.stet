@@ -4,6 +4,7 @@ import ./easing
 import ./pattern { Pattern }
 import ./rig { Knot, Place }
 import ./sewing { Panel, Puppet }
+import ./strain
 
 // In millimeters a second.
 const breath_speed = 400.0
@@ -16,6 +17,7 @@ const seam_reach = 30.0
 
 pub fn bring_to_life(drawn: Pattern) -> Puppet {
   claim sewing.are_cut_from(result.panels, drawn.parts)
+  claim strain.hardly_stretches(result)
 
   var puppet = sewing.sew(drawn.parts)
   chest = drawn.chest() else return puppet
@@ -35,6 +37,7 @@ pub fn bring_to_life(drawn: Pattern) -> Puppet {
     if distances[i].is_finite() { puppet.give_breath(i, swell, knots[i].delay) }
   }
 
+  strain.limit_breath(edit puppet)
   puppet
 }
 

@@ -132,6 +132,7 @@ fn expect_breath_on_time(drawn: Pattern) {
 }
 
 test "breath takes the shortest way through any puppet, and never jumps ahead" (seed: u32) {
+  set_time_limit(2m)
   expect_breath_on_time(jumble(seed))
   expect_breath_on_time(huddle(seed))
 }

@@ -72,6 +72,9 @@ pub fn Puppet.new() -> Puppet { Puppet {} }
 // Lets the breath reach a knot. This is all that other modules can change, so the stitches stay.
 pub fn Puppet.give_breath(edit self, knot: Int, swell: Place, delay: F64) {
   claim identical(@panels, old @panels)
+  claim every i, before in old @knots {
+    identical(@knots[i], if i == knot { Knot { ..before, swell, delay } } else { before })
+  }
 
   @knots[knot].swell = swell
   @knots[knot].delay = delay

@@ -1,0 +1,66 @@
+// Has the last word on how far a breath stretches the cloth at a stitch, so that the code that
+// works out the swells needs no proof.
+import ./rhythm { Rhythm }
+import ./rig { Knot, Place }
+import ./sewing { Puppet }
+
+const full_breath = Rhythm { levels: [1.0] }
+
+// At a full breath, each edge that ends at a stitch is under 1.2 times its length at rest, plus 2
+// mm.
+pub spec fn hardly_stretches(puppet: Puppet) -> Bool {
+  full = rig.pose(puppet.knots, full_breath, 0.0, :whole(1.0))
+  every panel in puppet.panels {
+    every it in panel.pillow.surface.triangles {
+      (a, b, c) = (panel.start + it.a, panel.start + it.b, panel.start + it.c)
+      is_within_bound(a, b, puppet.knots, full)
+        and is_within_bound(b, c, puppet.knots, full)
+        and is_within_bound(c, a, puppet.knots, full)
+    }
+  }
+}
+
+spec fn is_within_bound(a: Int, b: Int, knots: [Knot], full: [Place]) -> Bool {
+  if knots[a].stitch is none and knots[b].stitch is none { return true }
+  (full[a] - full[b]).length() < 1.2 * (knots[a].rest - knots[b].rest).length() + 2.0
+}
+
+// If easing has left a seam too tight, the whole puppet takes a shallower breath.
+pub fn limit_breath(edit puppet: Puppet) {
+  claim hardly_stretches(puppet)
+  claim identical(puppet.panels, old puppet.panels)
+  claim if hardly_stretches(old puppet) { identical(puppet, old puppet) }
+
+  for _ in 0..100 {
+    if has_slack(puppet) { return }
+    for i, knot in copy puppet.knots {
+      if puppet.breathing.has(knot.part) { puppet.give_breath(i, knot.swell * 0.9, knot.delay) }
+    }
+  }
+
+  panic("cloth that doesn't move can't stretch")
+}
+
+fn has_slack(puppet: Puppet) -> Bool {
+  claim result == hardly_stretches(puppet)
+
+  knots = puppet.knots
+  full = rig.pose(knots, full_breath, 0.0, :whole(1.0))
+  for panel in puppet.panels {
+    for triangle in panel.pillow.surface.triangles {
+      it = triangle.shifted(panel.start)
+      if is_tight(it.a, it.b, knots, full)
+          or is_tight(it.b, it.c, knots, full)
+          or is_tight(it.c, it.a, knots, full) {
+        return false
+      }
+    }
+  }
+
+  true
+}
+
+fn is_tight(a: Int, b: Int, knots: [Knot], full: [Place]) -> Bool {
+  (knots[a].stitch is not none or knots[b].stitch is not none)
+    and not ((full[a] - full[b]).length() < 1.2 * (knots[a].rest - knots[b].rest).length() + 2.0)
+}

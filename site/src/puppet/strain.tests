@@ -1,0 +1,27 @@
+import ../shape/strokes { circle }
+import ./patterns { pattern_of }
+
+// Two balls that are sewn together, and a loose one. A breath lifts just the second, by `lift`.
+fn lifted(lift: F64) -> Puppet {
+  balls = [circle(300.0, 300.0, 50.0), circle(370.0, 300.0, 40.0), circle(600.0, 300.0, 20.0)]
+  var puppet = sewing.sew(pattern_of(balls).parts)
+  for i, knot in copy puppet.knots {
+    if knot.part == 1 { puppet.give_breath(i, rig.place(0.0, 0.0, lift), 0.25) }
+  }
+
+  puppet
+}
+
+test "a breath that stretches nothing is left alone" {
+  var puppet = lifted(1.9)
+  limit_breath(edit puppet)
+  expect puppet == lifted(1.9)
+}
+
+test "a breath that would stretch a seam is made shallower, and no more than that" {
+  var puppet = lifted(50.0)
+  limit_breath(edit puppet)
+  lift = puppet.knots[puppet.panels[1].start].swell.z
+  expect 1.8 < lift < 6.0 and not has_slack(lifted(lift * 1.12))
+  expect puppet == lifted(lift)
+}
