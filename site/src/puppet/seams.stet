@@ -61,6 +61,7 @@ proof fn stay_together(puppet: Puppet, heaps: [Int], earlier: Int, later: Int) {
   decreases later
 
   if earlier < later {
+    // It has a stitch, and every stitch is on an earlier panel.
     prove any host in 0..later { has_seam(puppet, later, host) }
     prove every host in 0..later {
       if has_seam(puppet, later, host) { heaps[host] == heaps[earlier] }
