@@ -278,6 +278,29 @@ test "a thin part doesn't stretch a plump one that grips it, and still takes a f
   expect gain(puppet, 300.0, 300.0).is_near(2.0 * 14.0, 0.5)
 }
 
+// These swell so far that it matters which end of an edge gets the breath first.
+test "the largest parts don't stretch at their stitches as they pant" {
+  set_time_limit(2m)
+  var drawn = pattern_of([box(0.0, 0.0, 800.0, 560.0), circle(600.0, 280.0, 190.0)])
+  drawn.parts[0].stuffing = each(Stuffing.thin, :plump)
+  drawn.parts[1].side = :both
+  expect_no_stretch(bring_to_life(drawn), :winded, twentieths)
+}
+
+test "a heap of 24 parts doesn't stretch at its stitches" {
+  set_time_limit(2m)
+  var drawn = pattern_of(List.filled_by(24, i => {
+    circle(300.0 + 40.0 * F64(i % 5), 200.0 + 40.0 * F64(i / 5), 100.0 - 3.0 * F64(i))
+  }))
+
+  for i, edit part in drawn.parts {
+    part.side = Side.all[i % 4]
+    part.stuffing = Stuffing.all[i % 3]
+  }
+
+  expect_no_stretch(bring_to_life(drawn), :winded, twentieths)
+}
+
 test "no sample stretches at its stitches" {
   expect_no_stretch(bring_to_life(Sample.all[each(0..3)].pattern()), :winded, twentieths)
 }

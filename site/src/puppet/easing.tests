@@ -2,25 +2,30 @@ import ../shape/surface { Triangle }
 import ./rig { Anchor, place }
 
 // A triangle that doesn't swell, a stitch in its middle, and two more knots in a row above that,
-// 10 mm apart. A full breath lifts those two by `lift`. This gives all six knots' heights then.
-fn heights_when_eased(lift: F64) -> List<F64> {
+// 10 mm apart. A full breath lifts those two by `lifts`. This gives all six knots' heights then.
+fn heights_when_eased(lifts: [F64; 2]) -> List<F64> {
   var knots = [
     (-6.0, 0.0, 0.0), (6.0, 6.0, 0.0), (6.0, -6.0, 0.0), (0.0, 0.0, 0.0), (0.0, 0.0, 10.0),
     (0.0, 0.0, 20.0),
   ].map(((x, y, z)) => Knot { part: 0, rest: place(x, y, z), loft: 0.0 })
   knots[3].stitch = Anchor { triangle: Triangle { a: 0, b: 1, c: 2 }, along: 0.5, across: 0.5 }
-  for edit knot in knots[4..] { knot.swell.z = lift }
+  for i, lift in lifts { knots[4 + i].swell.z = lift }
   neighbors: List<List<Int>> = [[1, 2, 3], [0, 2, 3], [0, 1, 3], [0, 1, 2, 4], [3, 5], [4]]
   for i, swell in eased(knots, neighbors) { knots[i].swell = swell }
   rig.pose(knots, Rhythm { levels: [1.0] }, 0.0, :whole(1.0)).map(at => at.z)
 }
 
 test "cloth that hardly stretches is left alone" {
-  expect heights_when_eased(3.0) == [0.0, 0.0, 0.0, 0.0, 13.0, 23.0]
+  expect heights_when_eased([3.0, 3.0]) == [0.0, 0.0, 0.0, 0.0, 13.0, 23.0]
 }
 
 test "both sides of a stretched seam give, and the next edge doesn't take on its stretch" {
-  [_, _, _, stitch, next, last] = heights_when_eased(30.0) else panic("there are six knots")
+  [_, _, _, stitch, next, last] = heights_when_eased([30.0, 30.0]) else panic("there are six knots")
   expect 10.0 < next - stitch < 14.0 and 10.0 < last - next < 14.0
   expect stitch > 5.0 and last < 45.0
+}
+
+test "cloth away from a stitch keeps the stretch that it came with, as at a thin part's rim" {
+  [_, _, _, stitch, next, last] = heights_when_eased([6.0, 16.0]) else panic("there are six knots")
+  expect next - stitch < 14.0 and 18.0 < last - next < 20.1
 }

@@ -98,3 +98,15 @@ test "each stitch is where one of its knot's own edges crosses the other cloth" 
   expect_stitches_at_crossings(jumble(seed).parts)
   expect_stitches_at_crossings(huddle(seed).parts)
 }
+
+test "two parts are said to be sewn just when a stitch joins them" (seed: u32) {
+  parts = huddle(seed).parts
+  puppet = sew(parts)
+  joined =
+    Set.of(puppet.knots.filter_map(it => (it.part, puppet.knots[(try it.stitch).triangle.a].part)))
+  for a in 0..parts.size {
+    for b in 0..parts.size {
+      expect puppet.are_sewn(a, b) == (joined.has((a, b)) or joined.has((b, a)))
+    }
+  }
+}
