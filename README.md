@@ -26,11 +26,20 @@ the page is reloaded or another tab changes it.
 | Rule | Proved | Only tested |
 |-|-|-|
 | Every inflated part is a closed surface. | This is checked each time a part is inflated. The check is proved to accept just those surfaces where each edge is shared by exactly two triangles, and no part can exist without passing it. | That inflating an outline always passes the check, and gives one bag with its right side out. |
-| The part holding the largest circle is the chest, unless you pick another. | A part that you picked is the chest. Otherwise no part has a larger circle than the chest, of the circles that were found. Removing a part drops its pick. | Finding each part's largest circle, to half a millimeter on the 800 mm table. |
-| Sewn parts never drift apart. | At every moment of any rhythm, each stitch is on the same point of the same triangle of the cloth that it's sewn to. | That stitches are put where the two cloths cross, and that the cloth beside them hardly stretches. |
-| Overlapping parts are sewn together. | At least one stitch is chosen for each piece that was found to rest on others. | Finding the overlaps, and that any two overlapping parts end up joined, directly or through others. |
+| The part holding the largest circle is the chest, unless you pick another. | A part that you picked is the chest. Otherwise, of the circles that were found, no part has a larger one than the chest, and no earlier part has one as large. Removing a part drops its pick. | Finding each part's largest circle, to half a millimeter on the 800 mm table. That a shape gets the same radius wherever it lies, and so do boxes of one width. |
+| Sewn parts never drift apart. | Each stitch is on one of the triangles of another part, which was found to overlap its own. At every moment of any rhythm, it's on the same point of that triangle. | That stitches are put where the two cloths cross. |
+| The cloth beside stitches hardly stretches: an edge at a stitch stays under 1.2 times its length at rest, plus 2 mm. | At a full, held breath, this is checked each time a puppet is sewn, and the breath is made shallower until it passes. The check is proved to accept just those puppets that keep the bound. | That the breath stays deep all the same, and that the bound holds throughout the four ready-made rhythms. It can fail in a steeper rhythm (see below). |
+| Overlapping parts are sewn together. | Every part is in the puppet. Two that were found to overlap are joined by stitches, directly or through others. | Finding whether two outlines overlap. |
 | The breath is deepest where the body is widest. | The formula for a breath's depth gives more to the wider of two places, if their radii differ by 0.01 mm or more. | Measuring the width, and how far the finished puppet really swells. |
-| Breath travels out from the chest. | | When it reaches each part. |
+| Breath travels out from the chest. | | That it reaches just the parts that are joined to the chest, by the shortest way through cloth and stitches, at 400 mm a second. |
+
+Sewing and breathing are tested on generated puppets of scribbles, circles and boxes, with any sides
+and stuffing, and with or without a picked chest. Their swell is measured from front to back, at
+each part's widest place:
+
+- Over 45 mm from any stitch, it's within a quarter of the formula's, plus 2 mm.
+- A part that's under three quarters as wide as the widest swells less than that one does. If a
+  roomier part covers the place, that's only tested of a part that's under half as wide.
 
 Tracing strokes, reading rhythms, painting, saving and the controls are only tested.
 
@@ -40,7 +49,11 @@ Tracing strokes, reading rhythms, painting, saving and the controls are only tes
   A speck or a line is refused.
 - A part that isn't joined to the chest is marked "loose", and gets no breath.
 - Picking a chest changes where the breath starts. It's still deepest where the body is widest.
-- Of two parts that are just as roomy, the first is the chest.
+- Of two parts that are just as roomy, the first is the chest. Radii go in steps of 1/32 mm.
+- Near a seam, parts give way to each other, so a wide one may swell less there and a narrow one more.
+- A rhythm is played as it's drawn. If it's steeper than "Out of breath", one end of an edge can fill
+  well before the other, so the cloth stretches for a moment as the breath passes. An upright line
+  takes an edge of the elephant from 15 mm to 38 mm. The stitches still hold.
 - When drawing leaves a part mostly within roomier ones, it's put in front so that it isn't buried.
 - Two parts that overlap on the table but don't touch, such as a near ear and a far one, are joined
   through what lies between them.
@@ -49,8 +62,9 @@ Tracing strokes, reading rhythms, painting, saving and the controls are only tes
 ## The code
 
 In site/src, `shape` turns a stroke into triangles, a middle line and a pillow. `puppet` layers and
-sews the pillows and sends breath through them. `picture` paints the result a pixel at a time, as
-Wasm. Only `page` and app.stet have vars and views.
+sews the pillows and sends breath through them. `picture` paints the result a pixel at a time. That
+runs as Wasm, and so does easing the breath around seams. Only `page` and app.stet have vars and
+views. The rules for stitches are on the type `Puppet`, and puppet/seams.stet proves what follows.
 
 The page uses Stet's look, icons, menus, toasts, tooltips, shortcuts and extra/undo. It leaves
 extra/sortable and extra/tree_view, since the parts are a short row of buttons with no order to
