@@ -1,5 +1,5 @@
 import ./plane { point }
-import ./strokes { box, circle, scribble, traced }
+import ./strokes { box, by_hand, circle, scribble, traced }
 
 test "a circle keeps its area, whichever way it's drawn, and even if it's drawn twice" {
   ring = circle(400.0, 280.0, 100.0)
@@ -81,4 +81,13 @@ test "outlines overlap just when some point of one's edge is in the other" (a: u
 
   expect if first.overlaps(second) { deepest >= -1.0 } else { deepest < 0.0 }
   expect second.overlaps(first) == first.overlaps(second)
+}
+
+test "a rabbit's head that's begun between the ears keeps them both" {
+  corners = [
+    (300.0, 300.0), (280.0, 150.0), (262.0, 150.0), (282.0, 300.0), (220.0, 360.0), (300.0, 440.0),
+    (380.0, 360.0), (318.0, 300.0), (338.0, 150.0), (320.0, 150.0), (300.0, 301.0),
+  ]
+  head = traced(by_hand(corners.map(((x, y)) => point(x, y)))).corners
+  expect plane.is_inside(head, point(325.0, 180.0)) and plane.is_inside(head, point(275.0, 180.0))
 }
