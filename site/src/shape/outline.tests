@@ -1,3 +1,5 @@
+import math { tau }
+import random
 import ./plane { point }
 import ./strokes { box, by_hand, circle, scribble, traced }
 
@@ -90,4 +92,33 @@ test "a rabbit's head that's begun between the ears keeps them both" {
   ]
   head = traced(by_hand(corners.map(((x, y)) => point(x, y)))).corners
   expect plane.is_inside(head, point(325.0, 180.0)) and plane.is_inside(head, point(275.0, 180.0))
+}
+
+// A ring with narrow limbs all round it, which never crosses itself.
+fn starfish(seed: Int) -> List<Point> {
+  var rng = random.new(seed), corners = List<Point>(), angle = 0.0
+  body = 40.0 + 50.0 * rng.float()
+  while angle < tau - 1.0 {
+    (notch, tip) = (body + 10.0 * rng.float(), body + 40.0 + 100.0 * rng.float())
+    spread = (16.0 + 20.0 * rng.float()) / body
+    for (share, reach) in [(0.0, notch), (0.3, tip), (0.7, tip)] {
+      toward = angle + share * spread
+      corners.push(point(400.0, 280.0) + point(toward.cos(), toward.sin()) * reach)
+    }
+
+    angle += spread
+  }
+
+  corners
+}
+
+test "a loop keeps its shape, wherever it's begun and however far it runs on" (seed: u32, on: u8) {
+  corners = starfish(seed)
+  for start in 0..8 {
+    ring = by_hand(corners[start..] + corners[..start + 1])
+    outline = traced(ring + ring[..if start < 4 { 0 } else { Int(on) }])
+
+    // Corners are 9 mm apart, and smoothing can take nearly two of those steps off a sharp notch.
+    expect ring.count(at => plane.clearance(outline.corners, at).abs() > 18.0) == 0
+  }
 }
