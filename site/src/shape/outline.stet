@@ -78,7 +78,19 @@ fn without_overshoot(stroke: [Point]) -> List<Point> {
   first_half = stroke[..stroke.size / 2]
   passed = first_half.find_where(at => (at - end).dot(heading) > 0.0) else return stroke
   if passed == 0 or plane.distance(stroke[passed], end) > closing_reach { return stroke }
+
+  // A narrow limb can come back near the end too, but the hand has only drawn that once.
+  second_half = stroke[stroke.size / 2..]
+  back = second_half.find_min_by(at => plane.distance(at, stroke[0])) else panic("it has an end")
+  run_on = length_of(second_half[back..]) + plane.distance(end, stroke[passed])
+  if length_of(stroke[..passed + 1]) > 1.5 * run_on + corner_spacing { return stroke }
   stroke[passed..]
+}
+
+fn length_of(line: [Point]) -> F64 {
+  var length = 0.0
+  for i in 1..line.size { length += plane.distance(line[i - 1], line[i]) }
+  length
 }
 
 fn evenly_spaced(ring: [Point]) -> List<Point> {
