@@ -22,6 +22,14 @@ test "a figure of eight keeps its larger loop" {
   expect not plane.is_inside(outline.corners, point(120.0, 300.0))
 }
 
+test "a small curl doesn't win over two large loops that turn opposite ways" {
+  corners = [
+    (80.0, 280.0), (200.0, 400.0), (400.0, 200.0), (500.0, 300.0), (400.0, 400.0), (200.0, 200.0),
+    (80.0, 320.0),
+  ]
+  expect plane.area(traced(corners.map(((x, y)) => point(x, y))).corners).is_near(20_000.0, 400.0)
+}
+
 test "dots and lines are refused" {
   expect Outline.trace([]) fails Unfit.too_small
   expect Outline.trace(circle(50.0, 50.0, 3.0)) fails Unfit.too_small
