@@ -30,6 +30,22 @@ test "a small curl doesn't win over two large loops that turn opposite ways" {
   expect plane.area(traced(corners.map(((x, y)) => point(x, y))).corners).is_near(20_000.0, 400.0)
 }
 
+test "a chain of loops keeps its largest, wherever it's begun" (seed: u32) {
+  // Each loop is a diamond that's 120 mm wide, and the line crosses itself between them.
+  var rng = random.new(seed), heights = [30.0, 70.0, 110.0, 150.0, 190.0]
+  rng.shuffle(edit heights)
+  var there = List<Point>()
+  for i, height in heights {
+    (left, rise) = (100.0 + 120.0 * F64(i), if i % 2 == 0 { height } else { -height })
+    there.extend([point(left, 280.0), point(left + 60.0, 280.0 + rise)])
+  }
+
+  ring =
+    by_hand(there + [point(700.0, 280.0)] + there.reversed().map(at => point(at.x, 560.0 - at.y)))
+  start = rng.below(ring.size)
+  expect plane.area(traced(ring[start..] + ring[..start]).corners).is_near(120.0 * 190.0, 600.0)
+}
+
 test "dots and lines are refused" {
   expect Outline.trace([]) fails Unfit.too_small
   expect Outline.trace(circle(50.0, 50.0, 3.0)) fails Unfit.too_small
