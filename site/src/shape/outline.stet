@@ -118,16 +118,22 @@ fn smoothed(ring: [Point]) -> List<Point> {
   })
 }
 
-// Each cut leaves fewer corners, so this ends.
+// Cuts the ring at every crossing, and keeps the largest loop. A piece that's still tangled can't
+// be measured, since loops that turn opposite ways cancel out. Each cut leaves fewer corners in
+// each piece, so this ends.
 fn untangled(take tangle: List<Point>) -> List<Point> {
-  var ring = tangle
-  while first_crossing(ring) is some((i, j)) {
-    inner: List<Point> = ring[i + 1..j + 1]
-    outer = ring[..i + 1] + ring[j + 1..]
-    ring = if plane.area(inner).abs() > plane.area(outer).abs() { inner } else { outer }
+  var uncut: List<List<Point>> = [tangle], loops = List<List<Point>>()
+  while uncut.pop() is some(ring) {
+    match first_crossing(ring) {
+      some((i, j)) => {
+        uncut.push(ring[i + 1..j + 1])
+        uncut.push(ring[..i + 1] + ring[j + 1..])
+      }
+      none => loops.push(ring)
+    }
   }
 
-  ring
+  loops.max_by(ring => plane.area(ring).abs()) else panic("every piece ends as loops")
 }
 
 // Finds two edges that touch though they aren't neighbors.
