@@ -43,3 +43,14 @@ test "a thin neck is laid before the head that hangs from it" {
   expect layers.map(it => it.piece.part) == [1, 2, 0]
   expect layers.map(it => it.hosts) == [[], [0], [1]]
 }
+
+// The part that's seen at a point, from straight in front.
+fn part_seen(parts: [Part], x: F64, y: F64) -> Int? {
+  tops = lay_out(parts).filter_map(it => ((try it.piece.span_at(point(x, y))).top, it.piece.part))
+  (try tops.max_by(it => it.0)).1
+}
+
+test "a pupil still shows when the white of the eye is drawn round it" {
+  face = pattern_of([120.0, 10.0, 30.0].map(radius => circle(300.0, 300.0, radius)))
+  expect part_seen(face.parts, 300.0, 300.0) == 1
+}
