@@ -1,3 +1,4 @@
+import random
 import ../shape/plane { point }
 import ../shape/strokes { box, circle }
 import ./patterns { pattern_of }
@@ -53,4 +54,21 @@ fn part_seen(parts: [Part], x: F64, y: F64) -> Int? {
 test "a pupil still shows when the white of the eye is drawn round it" {
   face = pattern_of([120.0, 10.0, 30.0].map(radius => circle(300.0, 300.0, radius)))
   expect part_seen(face.parts, 300.0, 300.0) == 1
+}
+
+test "loops that are drawn within each other all show, in whatever order they came" (seed: u32) {
+  var rng = random.new(seed), radii = [12.0, 30.0, 60.0, 110.0]
+  rng.shuffle(edit radii)
+  middles = radii.map(_ => 300.0 + 6.0 * rng.float())
+  drawn = pattern_of(List.filled_by(4, i => circle(300.0, middles[i], radii[i])))
+  for i, radius in radii {
+    expect part_seen(drawn.parts, 300.0 + 0.75 * radius, middles[i]) == i
+  }
+}
+
+test "of two parts in front that only cross, the later lies on top, even if it's the roomier" {
+  drawn = pattern_of([
+    circle(300.0, 300.0, 120.0), box(200.0, 290.0, 400.0, 310.0), box(270.0, 220.0, 330.0, 380.0),
+  ])
+  expect part_seen(drawn.parts, 300.0, 300.0) == 2
 }
