@@ -58,7 +58,8 @@ pub fn lay_out(parts: [Part]) -> List<Layer> {
   claim is_stacked(result, parts)
 
   var waiting = List.filled_by(parts.size, i => Int(i))
-  waiting.sort_by(i => if parts[i].side == :middle { -parts[i].room() } else { 0.0 })
+  turns = waiting.map(i => turn_of(i, parts))
+  waiting.sort_by(i => (turns[i], -parts[i].room()))
 
   var layers = List<Layer>(), under = List.filled(parts.size, List<Int>())
   while not waiting.is_empty() {
@@ -86,6 +87,14 @@ pub fn lay_out(parts: [Part]) -> List<Layer> {
   }
 
   layers
+}
+
+// Parts that are in line go first, and then the rest as they were drawn. But one that's within a
+// later part waits for that one's turn, or it would be buried under it.
+fn turn_of(index: Int, parts: [Part]) -> Int {
+  if parts[index].side == :middle { return -1 }
+  around = parts.find_last_where(other => other.side != :middle and parts[index].is_within([other]))
+  max(index, around else index)
 }
 
 fn layers_for(index: Int, part: Part, under: [Int], layers: [Layer]) -> List<Layer> {

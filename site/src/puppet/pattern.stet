@@ -103,12 +103,14 @@ pub fn Pattern.add(edit self, take outline: Outline, cloth: Cloth) -> ignorable 
 }
 
 fn Pattern.buried(self) -> List<Int> {
-  @parts.filter_map(part => {
-    roomier = @parts.filter(other => other.room() > part.room())
-    corners = part.pillow.outline.corners
-    covered = corners.count(at => roomier.any(other => other.covers(at)))
-    if part.side == :middle and covered * 3 > corners.size * 2 { part.id } else { none }
-  })
+  @parts.filter(part => part.side == :middle and part.is_within(@parts)).map(part => part.id)
+}
+
+// Whether most of its outline is inside those of `others` that are roomier.
+pub fn Part.is_within(self, others: [Part]) -> Bool {
+  roomier = others.filter(other => other.room() > @room())
+  corners = @pillow.outline.corners
+  corners.count(at => roomier.any(other => other.covers(at))) * 3 > corners.size * 2
 }
 
 pub fn Pattern.is_too_large(self) -> Bool {
