@@ -1,4 +1,6 @@
-import ../shape/strokes { circle }
+import ../shape/plane { point }
+import ../shape/strokes { box, circle }
+import ./pattern { Pattern, Side }
 import ./patterns { huddle, jumble, pattern_of }
 
 test "two balls are sewn all round the circle where they meet" {
@@ -109,4 +111,25 @@ test "two parts are said to be sewn just when a stitch joins them" (seed: u32) {
       expect puppet.are_sewn(a, b) == (joined.has((a, b)) or joined.has((b, a)))
     }
   }
+}
+
+// A body, a pair of pointed legs whose tips are at about (300, 374), and a foot.
+fn on_tiptoe(left: F64, top: F64) -> Pattern {
+  leg = [point(260.0, 200.0), point(340.0, 200.0), point(300.0, 380.0)]
+  var drawn = pattern_of([circle(300.0, 200.0, 150.0), leg, box(left, top, 350.0, 430.0)])
+  drawn.parts[1].side = :both
+  drawn
+}
+
+// The furthest that sewing moves any knot from where it was laid.
+fn longest_pull(parts: [Part]) -> F64 {
+  laid = layering.lay_out(parts).flat_map(layer => layer.piece.places)
+  var longest = 0.0
+  for i, knot in sew(parts).knots { longest = max(longest, (knot.rest - laid[i]).length()) }
+  longest
+}
+
+// Knots are 9 mm apart along an outline, so a longer pull makes a spike.
+test "a foot that only the tip of a leg reaches is right at that tip" {
+  expect longest_pull(on_tiptoe(250.0, 371.0).parts) < 9.0
 }
