@@ -133,3 +133,9 @@ fn longest_pull(parts: [Part]) -> F64 {
 test "a foot that only the tip of a leg reaches is right at that tip" {
   expect longest_pull(on_tiptoe(250.0, 371.0).parts) < 9.0
 }
+
+test "a part lies against what it overlaps, however slightly" (side: Side, across: u8, down: u8) {
+  var drawn = on_tiptoe(250.0 + F64(across) / 8.0, 373.5 - F64(down) / 32.0)
+  drawn.parts[2].side = side
+  expect longest_pull(drawn.parts) < 9.0
+}
