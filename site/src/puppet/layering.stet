@@ -145,8 +145,17 @@ fn sound(part: Part, flank: Flank, hosts: [Int], layers: [Layer]) -> List<Soundi
     Sounding { at: spot.at, height: try if flank == :near { heights.max() } else { heights.min() } }
   })
 
+  if soundings.is_empty() { return hosts.map(i => sound_rim(part, layers[i].piece)) }
   stride = soundings.size / most_soundings + 1
   List.filled_by(soundings.size / stride, i => soundings[i * stride])
+}
+
+// A host's tip can reach in between a part's spots. The part then lies level with that tip.
+fn sound_rim(part: Part, host: Piece) -> Sounding {
+  rim = host.places[..host.pillow.outline.corners.size]
+  ring = part.pillow.outline.corners
+  tip = rim.max_by(at => plane.clearance(ring, at.xy())) else panic("an outline has corners")
+  Sounding { at: tip.xy(), height: tip.z }
 }
 
 fn resting_height(span: Span, side: Side, flank: Flank) -> F64 {
