@@ -139,3 +139,28 @@ test "a part lies against what it overlaps, however slightly" (side: Side, acros
   drawn.parts[2].side = side
   expect longest_pull(drawn.parts) < 9.0
 }
+
+// A body, an arm, a pointed arm whose tip is a little short of (x, y), and a staff that both hold.
+fn with_staff(x: F64, y: F64) -> Pattern {
+  pattern_of([
+    circle(200.0, 300.0, 120.0),
+    box(250.0, 200.0, 540.0, 260.0),
+    [point(260.0, 320.0), point(260.0, 400.0), point(x, y)],
+    box(500.0, 200.0, 530.0, 420.0),
+  ])
+}
+
+test "a staff is sewn to both arms, though one only pokes into it" {
+  parts = with_staff(520.0, 360.0).parts
+  expect layering.overlap(parts, 2, 3)
+  expect sew(parts).are_sewn(1, 3) and sew(parts).are_sewn(2, 3)
+}
+
+test "a wing in front is sewn to one behind, where they meet beyond the body" {
+  var drawn = pattern_of([
+    circle(200.0, 300.0, 100.0), circle(340.0, 270.0, 50.0), circle(340.0, 330.0, 50.0),
+  ])
+  drawn.parts[1].side = :front
+  drawn.parts[2].side = :back
+  expect sew(drawn.parts).are_sewn(1, 2)
+}
