@@ -164,3 +164,17 @@ test "a wing in front is sewn to one behind, where they meet beyond the body" {
   drawn.parts[2].side = :back
   expect sew(drawn.parts).are_sewn(1, 2)
 }
+
+test "parts are sewn directly if one is partly inside the other" (seed: u32, across: u8, down: u8) {
+  staff = with_staff(505.0 + F64(across) / 12.0, 355.0 + F64(down) / 16.0)
+  for drawn in [staff, jumble(seed), huddle(seed)] {
+    puppet = sew(drawn.parts)
+    pieces = layering.lay_out(drawn.parts).map(layer => layer.piece)
+    for a in pieces {
+      for b in pieces.filter(it => it.part != a.part and not puppet.are_sewn(a.part, it.part)) {
+        inside = a.places.count(at => b.cloth_around(at) is not none)
+        expect inside == 0 or inside == a.places.size
+      }
+    }
+  }
+}
