@@ -113,13 +113,15 @@ fn layers_for(index: Int, part: Part, under: [Int], layers: [Layer]) -> List<Lay
   flanks_of(part.side, under.map(i => layers[i].piece.flank)).map(flank => {
     alongside =
       under.filter(i => layers[i].piece.flank == flank or layers[i].piece.flank == :center)
-    hosts: List<Int> = if alongside.is_empty() or flank == :center { under } else { alongside }
-    soundings = if flank == :center { [] } else { sound(part, flank, hosts, layers) }
+    bed: List<Int> = if alongside.is_empty() or flank == :center { under } else { alongside }
+    soundings = if flank == :center { [] } else { sound(part, flank, bed, layers) }
     places = part.pillow.spots.map(spot => {
       base = drape(soundings, spot.at, (0.2 + part.stuffing.plumpness) * part.room() + 8.0)
       rig.place(spot.at.x, spot.at.y, base + spot.height * part.stuffing.plumpness)
     })
 
+    // It doesn't rest on the other flank's pieces, but is still sewn to any that it runs into.
+    hosts = bed + under.filter(i => not bed.has(i))
     Layer { piece: Piece(index, flank, part.pillow, places), hosts }
   })
 }

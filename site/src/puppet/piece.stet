@@ -84,6 +84,13 @@ pub fn Piece.cloth_around(self, at: Place) -> Anchor? {
   if span.top - at.z <= at.z - span.bottom { span.front } else { span.back }
 }
 
+// Whether either piece is partly inside the other.
+pub fn Piece.crosses(self, other: Piece) -> Bool { @holds_some(other) or other.holds_some(self) }
+
+fn Piece.holds_some(self, other: Piece) -> Bool {
+  0 < other.places.count(at => @cloth_around(at) is not none) < other.places.size
+}
+
 fn Piece.anchor_in(self, triangle: Triangle, at: Point) -> Anchor? {
   spots = @pillow.spots
   (a, b, c) = (spots[triangle.a].at, spots[triangle.b].at, spots[triangle.c].at)

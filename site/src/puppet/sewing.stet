@@ -176,8 +176,16 @@ fn stitches_for(layer: Layer, layers: [Layer]) -> Map<Int, Stitch> {
     sew_seam(edit stitches, layer.piece, host, layers[host].piece)
   }
 
+  // A host's tip can poke in between the piece's spots, so that no edge is found going into it.
+  for host in layer.hosts {
+    onto = layers[host].piece
+    if stitches.any((_, it) => it.host == host) or not layer.piece.crosses(onto) { continue }
+    (spot, stitch) = tack(layer.piece, host, onto, stitches)
+    stitches[spot] = stitch
+  }
+
   if stitches.size == 0 and layer.hosts.first() is some(host) {
-    (spot, stitch) = tack(layer.piece, host, layers[host].piece)
+    (spot, stitch) = tack(layer.piece, host, layers[host].piece, stitches)
     stitches[spot] = stitch
   }
 
@@ -227,12 +235,13 @@ fn crossing(onto: Piece, inside: Place, outside: Place) -> Anchor? {
 }
 
 // Two pieces may barely touch, or one may be buried in the other. They then get a single stitch,
-// where they're closest.
-fn tack(sewn: Piece, host: Int, onto: Piece) -> (Int, Stitch) {
+// where they're closest. It goes through a spot that has no stitch yet, if there is one.
+fn tack(sewn: Piece, host: Int, onto: Piece, stitches: Map<Int, Stitch>) -> (Int, Stitch) {
   claim 0 <= result.0 < sewn.places.size and result.1.host == host and onto.bears(result.1.anchor)
 
   var closest: (Int, Int)? = none, least_squared = F64.infinity()
   for i, at in sewn.places {
+    if stitches.has(i) and stitches.size < sewn.places.size { continue }
     for j, other in onto.places {
       squared = (other - at).length_squared()
       if squared < least_squared {

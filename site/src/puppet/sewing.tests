@@ -75,6 +75,16 @@ test "a stitch can be anchored right at any spot" (seed: u32) {
   }
 }
 
+// Whether the knot is sewn right at a knot of its host, and is the panel's only stitch on that
+// host.
+fn is_tack(knot: Int, panel: Panel, puppet: Puppet) -> Bool {
+  anchor = puppet.knots[knot].stitch else return false
+  host = puppet.panels[puppet.panels.partition_point(it => it.end() <= anchor.triangle.a)]
+  anchors = puppet.knots[panel.start..panel.end()].filter_map(it => it.stitch)
+  anchor.shares().any(((_, share)) => share == 1.0)
+    and anchors.count(it => host.start <= it.triangle.a < host.end()) == 1
+}
+
 // This goes by the pieces as they were laid out, since a host's own stitches move its cloth later.
 fn expect_stitches_at_crossings(parts: [Part]) {
   puppet = sew(parts)
@@ -92,7 +102,9 @@ fn expect_stitches_at_crossings(parts: [Part]) {
       }
     }
 
-    for _, gap in gaps { expect gap < 0.5 }
+    for knot, gap in gaps {
+      expect gap < if is_tack(knot, panel, puppet) { 9.0 } else { 0.5 }
+    }
   }
 }
 
