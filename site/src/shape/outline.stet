@@ -83,7 +83,7 @@ fn without_overshoot(stroke: [Point]) -> List<Point> {
   second_half = stroke[stroke.size / 2..]
   back = second_half.find_min_by(at => plane.distance(at, stroke[0])) else panic("it has an end")
   run_on = length_of(second_half[back..]) + plane.distance(end, stroke[passed])
-  if length_of(stroke[..passed + 1]) > 1.5 * run_on + corner_spacing { return stroke }
+  if length_of(stroke[..passed + 1]) > run_on + closing_reach { return stroke }
   stroke[passed..]
 }
 

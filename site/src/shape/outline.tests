@@ -136,13 +136,21 @@ fn starfish(seed: Int) -> List<Point> {
   corners
 }
 
-test "a loop keeps its shape, wherever it's begun and however far it runs on" (seed: u32, on: u8) {
-  corners = starfish(seed)
-  for start in 0..8 {
-    ring = by_hand(corners[start..] + corners[..start + 1])
-    outline = traced(ring + ring[..if start < 4 { 0 } else { Int(on) }])
+// Goes round from one of the corners, and then on for this many more points.
+fn expect_shape_kept(corners: [Point], start: Int, run_on: Int) {
+  ring = by_hand(corners[start..] + corners[..start + 1])
+  outline = traced(ring + ring[..run_on])
 
-    // Corners are 9 mm apart, and smoothing can take nearly two of those steps off a sharp notch.
-    expect ring.count(at => plane.clearance(outline.corners, at).abs() > 18.0) == 0
+  // Corners are 9 mm apart, and smoothing can take nearly two of those steps off a sharp notch.
+  expect ring.count(at => plane.clearance(outline.corners, at).abs() > 18.0) == 0
+}
+
+test "a loop keeps its shape, wherever it's begun and however far it runs on" (seed: u32, on: u8) {
+  for start in 0..8 {
+    expect_shape_kept(starfish(seed), start, if start < 4 { 0 } else { on })
   }
+}
+
+test "a long run past the start doesn't take the next limb with it" {
+  expect_shape_kept(starfish(18), 7, 137)
 }
