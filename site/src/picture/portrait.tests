@@ -53,3 +53,27 @@ test "any puppet can be painted from any side, and is never cut off" (seed: u32,
   expect (picture.radius() == 0.0) == drawn.parts.is_empty()
   expect picture.top > 0 and picture.left > 0 and picture.left + picture.width < 1000
 }
+
+// The pixels that the puppet covers, from this column to the right.
+fn Patch.covered_from(self, left: Int) -> List<(Int, Int)> {
+  var covered = List<(Int, Int)>()
+  for i in 0..@pixels.size / 4 {
+    (x, y) = (@left + i % @width, @top + i / @width)
+    if x >= left and @pixels[4 * i + 3] > 0 { covered.push((x, y)) }
+  }
+
+  covered
+}
+
+// The loose parts have to be all that's in the right third of the picture.
+fn expect_loose_parts_still(drawn: Pattern, level: F64) {
+  at_rest = picture_of(drawn).covered_from(667)
+  breathing = picture_of(drawn, level: level).covered_from(667)
+  expect at_rest.first() is not none and breathing.first() == at_rest.first()
+  expect breathing == at_rest
+}
+
+test "a loose ball keeps still while the body beside it breathes" {
+  drawn = pattern_of([circle(200.0, 300.0, 150.0), circle(600.0, 300.0, 50.0)])
+  expect_loose_parts_still(drawn, 1.0)
+}
