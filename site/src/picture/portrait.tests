@@ -1,8 +1,9 @@
 import math { pi }
 import ../puppet/breath
 import ../puppet/pattern { Pattern }
-import ../puppet/patterns { jumble, pattern_of }
-import ../shape/strokes { circle }
+import ../puppet/patterns { huddle, jumble, pattern_of }
+import ../shape/plane { point }
+import ../shape/strokes { circle, traced }
 import ./camera { Framing }
 
 fn picture_of(drawn: Pattern, level: F64 = 0.0, turn: F64 = 0.0) -> Patch {
@@ -76,4 +77,11 @@ fn expect_loose_parts_still(drawn: Pattern, level: F64) {
 test "a loose ball keeps still while the body beside it breathes" {
   drawn = pattern_of([circle(200.0, 300.0, 150.0), circle(600.0, 300.0, 50.0)])
   expect_loose_parts_still(drawn, 1.0)
+}
+
+test "a loose part is painted in one place, whatever breathes beside it" (seed: u32, down: u8) {
+  var drawn = huddle(seed)
+  drawn.add(traced(circle(785.0, 20.0 + 2.0 * F64(down), 7.0)), :slate)
+  for edit part in drawn.parts[..drawn.parts.size - 1] { part = part.moved(point(-300.0, 0.0)) }
+  expect_loose_parts_still(drawn, 0.7)
 }
