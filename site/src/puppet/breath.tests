@@ -174,6 +174,13 @@ test "sides and stuffing hardly change how deep the breath is" (choices: [(Side,
   }
 }
 
+test "a pair of necks doesn't pull a pair of heads open" {
+  puppet = bring_to_life(creature_with([(:both, :thin), (:both, :soft), (:both, :plump)]))
+  for head in puppet.panels.filter(panel => panel.part == 2) {
+    expect 8.4 <= thickening(puppet, head, point(550.0, 300.0)) <= 10.0
+  }
+}
+
 // Measures each breathing piece over the center of its largest circle.
 fn expect_deepest_where_widest(drawn: Pattern) {
   puppet = bring_to_life(drawn)

@@ -120,8 +120,9 @@ fn layers_for(index: Int, part: Part, under: [Int], layers: [Layer]) -> List<Lay
       rig.place(spot.at.x, spot.at.y, base + spot.height * part.stuffing.plumpness)
     })
 
-    // It doesn't rest on the other flank's pieces, but is still sewn to any that it runs into.
-    hosts = bed + under.filter(i => not bed.has(i))
+    // It's sewn to the other flank's pieces too, if it runs into them. But it isn't sewn to both
+    // halves of a pair, since they'd pull it open as the breath parts them.
+    hosts = bed + under.filter(i => bed.all(j => layers[j].piece.part != layers[i].piece.part))
     Layer { piece: Piece(index, flank, part.pillow, places), hosts }
   })
 }

@@ -33,7 +33,7 @@ test "a foot that's in line with a pair of legs makes a pair of feet" {
   hen.parts[1].side = :both
   layers = lay_out(hen.parts)
   expect layers.map(it => it.piece.flank) == [:center, :near, :far, :near, :far]
-  expect layers[3].hosts == [1, 2] and layers[4].hosts == [2, 1]
+  expect layers[3].hosts == [1] and layers[4].hosts == [2]
 }
 
 test "a thin neck is laid before the head that hangs from it" {

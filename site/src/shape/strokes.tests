@@ -33,7 +33,9 @@ pub fn by_hand(corners: [Point]) -> List<Point> {
   var stroke: List<Point> = [corners[0]]
   for i in 1..corners.size {
     count = (plane.distance(corners[i - 1], corners[i]) / 2.0).ceil().to_int_clamped()
-    for step in 1..=count { stroke.push(corners[i - 1].mix(corners[i], F64(step) / F64(count))) }
+    for step in 1..=count {
+      stroke.push(corners[i - 1].mix(corners[i], F64(step) / F64(count)))
+    }
   }
 
   stroke
