@@ -18,7 +18,7 @@ var turn = 0.4
 var turning_pointer: Int? = none
 var shows_breath = false
 
-live framing = Framing.of(workshop.puppet.knots)
+live framing = Framing.of(workshop.puppet)
 live floor_shadows = shadows.shadows_of(workshop.puppet, @framing.floor)
 live mood = workshop.breathing.mood()
 

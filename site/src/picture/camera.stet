@@ -1,5 +1,6 @@
 // Where the puppet is seen from.
 import ../puppet/rig { Knot, Place }
+import ../puppet/sewing { Puppet }
 
 // The picture's size, in pixels. It's shown smaller than this, which smooths its edges.
 pub const picture_width = 1000
@@ -12,7 +13,8 @@ const closest_scale = 1.7
 pub data Framing { center: Place, scale: F64, floor: F64 }
 
 // Fits the puppet in the picture, whichever way it's turned and however full it is.
-pub fn Framing.of(knots: [Knot]) -> Framing {
+pub fn Framing.of(puppet: Puppet) -> Framing {
+  knots = puppet.knots
   empty = knots.map(knot => knot.rest)
   var low = empty.first() else Place.zero(), high = empty.first() else Place.zero()
   for at in empty {
@@ -21,7 +23,7 @@ pub fn Framing.of(knots: [Knot]) -> Framing {
   }
 
   var center = low.mix(high, 0.5)
-  full = standing(knots.map(knot => knot.rest + knot.swell), high.y)
+  full = standing(knots.map(knot => knot.rest + knot.swell), knots, puppet.breathing, high.y)
   scale = min(scale_to_fit(empty, center, 0.455, 0.41), scale_to_fit(full, center, 0.49, 0.48))
 
   // A short puppet is lowered, or it would hang above the stage's floor.
@@ -29,10 +31,13 @@ pub fn Framing.of(knots: [Knot]) -> Framing {
   Framing { center, scale, floor: high.y }
 }
 
-// A breath lifts the puppet, and doesn't push its feet through the floor.
-pub fn standing(places: [Place], floor: F64) -> List<Place> {
+// A breath lifts the parts that it reaches, and doesn't push their feet through the floor.
+pub fn standing(places: [Place], knots: [Knot], breathing: Set<Int>, floor: F64) -> List<Place> {
   lowest = places.map(at => at.y).max() else floor
-  places.map(at => Place { ..at, y: at.y + floor - lowest })
+  List.filled_by(places.size, i => {
+    at = places[i]
+    if breathing.has(knots[i].part) { Place { ..at, y: at.y + floor - lowest } } else { at }
+  })
 }
 
 // Keeps the places within these shares of the picture's width and height, from its center.

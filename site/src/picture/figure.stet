@@ -11,6 +11,7 @@ import ./threads { Thread }
 // `cloths` has one for each part. `grain` says where on its cloth each knot is.
 pub data Figure {
   knots: List<Knot>,
+  breathing: Set<Int>,
   triangles: List<Triangle>,
   cloths: List<Cloth>,
   grain: List<Point>,
@@ -32,6 +33,7 @@ pub fn Figure.of(puppet: Puppet, take cloths: List<Cloth>) -> Figure {
   spots = puppet.panels.flat_map(panel => panel.pillow.spots)
   Figure {
     knots: puppet.knots,
+    breathing: puppet.breathing,
     grain: List.filled_by(spots.size, i => unwrapped(spots[i], outward[i])),
     openness: creases.openness(puppet, places, normals),
     threads: threads.threads_in(puppet, normals),

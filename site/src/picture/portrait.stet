@@ -32,7 +32,7 @@ pub data Patch { left: Int, top: Int, width: Int, pixels: List<u8> }
 
 export fn Portrait.paint(self, shot: Shot) -> Patch {
   posed = rig.pose(@figure.knots, shot.breathing, shot.seconds, shot.puff)
-  places = camera.standing(posed, shot.view.framing.floor)
+  places = camera.standing(posed, @figure.knots, @figure.breathing, shot.view.framing.floor)
   normals = rig.normals(places, @figure.triangles)
   corners = List.filled_by(places.size, i => @corner(i, places[i], normals[i], shot))
 

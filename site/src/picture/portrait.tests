@@ -10,7 +10,7 @@ fn picture_of(drawn: Pattern, level: F64 = 0.0, turn: F64 = 0.0) -> Patch {
   puppet = breath.bring_to_life(drawn)
   var painter = Portrait()
   painter.show(Figure.of(puppet, drawn.parts.map(part => part.cloth)))
-  view = Camera(Framing.of(puppet.knots), turn)
+  view = Camera(Framing.of(puppet), turn)
   painter.paint(Shot {
     view,
     breathing: Rhythm { levels: [level] },
