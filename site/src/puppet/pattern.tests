@@ -75,3 +75,10 @@ test "there's cloth for 24 parts, or to cover the table twice" {
   expect not pattern_of([whole, whole]).is_too_large()
   expect pattern_of([whole, whole, whole]).is_too_large()
 }
+
+test "a part that was made thin stays thin when a roomier one is drawn round it" {
+  var drawn = pattern_of([circle(320.0, 280.0, 30.0)])
+  drawn.parts[0].stuffing = :thin
+  drawn.add(traced(circle(300.0, 300.0, 80.0)), :slate)
+  expect drawn.parts[0].side == :front and drawn.parts[0].stuffing == :thin
+}
