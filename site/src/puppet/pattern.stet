@@ -89,6 +89,16 @@ pub fn Pattern.chest(self) -> Int? {
 // Adds a part, and returns its id. One that's now mostly within roomier parts, as an eye is within
 // a head, goes in front of them, since it would be buried if it were in line.
 pub fn Pattern.add(edit self, take outline: Outline, cloth: Cloth) -> ignorable Int {
+  claim @parts.size == old @parts.size + 1 and @picked == old @picked
+
+  // An earlier part keeps all that the maker has changed about it.
+  claim every at, before in old @parts {
+    part = @parts[at]
+    identical(part, Part { ..before, side: part.side, stuffing: part.stuffing })
+      and (before.side == :middle or part.side == before.side)
+      and (before.stuffing == :plump or part.stuffing == before.stuffing)
+  }
+
   id = (@parts.map(part => part.id).max() else 0) + 1
   already_buried = @buried()
   @parts.push(Part { id, name: "", pillow: Frozen.of(Pillow.inflate(outline)), cloth })
