@@ -100,20 +100,20 @@ pub fn Pattern.add(edit self, take outline: Outline, cloth: Cloth) -> ignorable 
   }
 
   id = (@parts.map(part => part.id).max() else 0) + 1
-  already_buried = @buried()
+  already_within = @within_others()
   @parts.push(Part { id, name: "", pillow: Frozen.of(Pillow.inflate(outline)), cloth })
-  newly_buried = @buried().filter(it => not already_buried.has(it))
+  newly_within = @within_others().filter(it => not already_within.has(it))
   for edit part in @parts {
-    if not newly_buried.has(part.id) { continue }
+    if part.side != :middle or not newly_within.has(part.id) { continue }
     part.side = :front
-    part.stuffing = :soft
+    if part.stuffing == :plump { part.stuffing = :soft }
   }
 
   id
 }
 
-fn Pattern.buried(self) -> List<Int> {
-  @parts.filter(part => part.side == :middle and part.is_within(@parts)).map(part => part.id)
+fn Pattern.within_others(self) -> List<Int> {
+  @parts.filter(part => part.is_within(@parts)).map(part => part.id)
 }
 
 // Whether most of its outline is inside those of `others` that are roomier.
