@@ -51,8 +51,9 @@ pub fn arrival(puppet: Puppet, part: Int) -> F64? {
 // less than a wide one even for its size.
 pub fn depth(room: F64, widest: F64) -> F64 { deepest_swell * room * (0.4 + 0.6 * (room / widest)) }
 
+// `widest` has been rounded down, so a place can have a little more room than that.
 pub proof fn wider_is_deeper(narrow: F64, wide: F64, widest: F64) {
-  require 0.0 <= narrow, narrow + 0.01 <= wide, wide <= widest, 1.0 <= widest <= 1000.0
+  require 0.0 <= narrow, narrow + 0.01 <= wide, wide <= widest + 1.0, 1.0 <= widest <= 1000.0
   claim 0.0 <= depth(narrow, widest) < depth(wide, widest)
 }
 

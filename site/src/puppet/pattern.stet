@@ -131,6 +131,7 @@ pub fn Pattern.is_too_large(self) -> Bool {
 pub fn Pattern.remove(edit self, id: Int) {
   claim @picked == if old @picked == id { none } else { old @picked }
   claim every part in @parts { part.id != id }
+  claim identical(@parts, (old @parts).filter(part => part.id != id))
 
   @parts.retain(part => part.id != id)
   if @picked == id { @picked = none }
