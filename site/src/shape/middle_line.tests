@@ -1,3 +1,5 @@
+import math { tau }
+import random
 import ./mesh { Mesh }
 import ./plane { Bounds, point }
 import ./strokes { box, scribble, traced }
@@ -54,4 +56,26 @@ test "nowhere on the table has room for a circle half a millimeter larger" (seed
   radius = middle_of(outline).largest.radius
   expect fits_somewhere(outline.corners, radius - 0.1, point(400.0, 280.0), 400.0)
   expect not fits_somewhere(outline.corners, radius + 0.5, point(400.0, 280.0), 400.0)
+}
+
+// A hedgehog, whose corners are evenly spaced round it, at these distances from its middle.
+fn spiny(reaches: [F64]) -> Outline {
+  traced(List.filled_by(reaches.size, i => {
+    angle = tau * F64(i) / F64(reaches.size)
+    point(400.0, 280.0) + point(angle.cos(), angle.sin()) * reaches[i]
+  }))
+}
+
+// The table draws the outline 1.6 mm wide, so a line that strays by less than a millimeter is on
+// it.
+fn expect_line_inside(outline: Outline) {
+  middle = middle_of(outline)
+  for (a, b) in middle.links {
+    halfway = middle.circles[a].center.mix(middle.circles[b].center, 0.5)
+    expect plane.clearance(outline.corners, halfway) > -1.0
+  }
+}
+
+test "a hedgehog's middle line doesn't jump from one spine to the next" {
+  expect_line_inside(spiny(List.filled_by(100, i => if i % 2 == 0 { 40.0 } else { 270.0 })))
 }
