@@ -79,3 +79,10 @@ fn expect_line_inside(outline: Outline) {
 test "a hedgehog's middle line doesn't jump from one spine to the next" {
   expect_line_inside(spiny(List.filled_by(100, i => if i % 2 == 0 { 40.0 } else { 270.0 })))
 }
+
+test "any middle line stays inside its outline" (seed: u32) {
+  var rng = random.new(seed)
+  count = rng.between(20, 150)
+  expect_line_inside(spiny(List.filled_by(count, _ => 30.0 + 240.0 * rng.float())))
+  expect_line_inside(Outline.trace(scribble(seed)) catch _ { return })
+}
