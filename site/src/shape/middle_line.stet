@@ -31,11 +31,18 @@ fn circle_at(ring: [Point], center: Point) -> Circle {
   Circle { center, radius: plane.clearance(ring, center) }
 }
 
-// In a sharp tip, the center of a triangle's circle can be outside the outline.
+// In a sharp tip, the center of a triangle's circle can be outside the outline, or even across the
+// gap and inside the next limb.
 fn circle_in(ring: [Point], triangle: Triangle) -> Circle {
   (a, b, c) = (ring[triangle.a], ring[triangle.b], ring[triangle.c])
-  around = circle_at(ring, Circle.through(a, b, c).center)
-  if around.radius > 0.0 { around } else { circle_at(ring, (a + b + c) / 3.0) }
+  (inside, center) = ((a + b + c) / 3.0, Circle.through(a, b, c).center)
+  for i, from in ring {
+    if plane.segments_touch(inside, center, from, plane.after(ring, i)) {
+      return circle_at(ring, inside)
+    }
+  }
+
+  circle_at(ring, center)
 }
 
 fn links_between(ring: [Point], triangles: [Triangle]) -> List<(Int, Int)> {
