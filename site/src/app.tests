@@ -54,3 +54,19 @@ test "clicking about at random breaks nothing" {
   tab.run_random_steps(30)
   expect tab.is_visible("Cutting table")
 }
+
+// Opens the page on the elephant's save with one change to its text, and then saves over that.
+fn expect_damaged_save_kept(sound: Str, damaged: Str) {
+  tab = open_page()
+  tab.click("Asleep")
+  text = (tab.stored(:local, "puppet") else panic("it's saved")).replace(sound, damaged)
+  tab.store(:local, "puppet", text, is_heard: false)
+  tab.reload()
+  tab.click("Trotting")
+  expect tab.stored(:local, "puppet.unread") is some(kept) and kept == text
+  expect tab.has_text(css(".toast"), "Your saved puppet couldn't be read")
+}
+
+test "a save that has one id twice isn't erased without a word" {
+  expect_damaged_save_kept(`"id":2,`, `"id":1,`)
+}
