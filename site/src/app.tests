@@ -70,3 +70,13 @@ fn expect_damaged_save_kept(sound: Str, damaged: Str) {
 test "a save that has one id twice isn't erased without a word" {
   expect_damaged_save_kept(`"id":2,`, `"id":1,`)
 }
+
+test "whatever is wrong with a save, it's kept, and the maker is told" {
+  (sound, damaged) = each(
+    (`"parts":`, `"parts"`),
+    (`"slate"`, `"velvet"`),
+    (`"levels":[`, `"levels":[2,`),
+    (`"corners":[`, `"corners":[{"x":900,"y":0},`),
+  )
+  expect_damaged_save_kept(sound, damaged)
+}
