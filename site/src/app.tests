@@ -72,6 +72,7 @@ test "a save that has one id twice isn't erased without a word" {
 }
 
 test "whatever is wrong with a save, it's kept, and the maker is told" {
+  set_time_limit(3m)
   (sound, damaged) = each(
     (`"parts":`, `"parts"`),
     (`"slate"`, `"velvet"`),

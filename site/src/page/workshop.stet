@@ -11,7 +11,7 @@ import ../shape/outline { Outline, Unfit }
 import ../shape/plane { Point }
 import ./swelling
 
-live shelf = storage.slot<Saved?>("puppet", none, on.outside_change: follow_other_tab())
+live shelf = storage.slot<Saved?>("puppet", none, from_text: design.read_save, on.outside_change: follow_other_tab())
 
 var made = saved_design()
 pub live drawn = @made.drawn
@@ -153,6 +153,12 @@ fn save() { @shelf.set(@made.saved()) }
 fn saved_design() -> Design {
   @shelf.value?.restored()
     else Design { drawn: Sample.elephant.pattern(), breathing: Rhythm.of(:resting) }
+}
+
+task report_unreadable_save {
+  run while @shelf.is_unreadable
+
+  toasts.show("Your saved puppet couldn't be read, so it isn't shown.", kind: :error, duration: 0s)
 }
 
 // The history goes, or Undo here would erase what was done there.

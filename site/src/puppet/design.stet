@@ -36,6 +36,12 @@ pub fn Design.saved(self) -> Saved {
   Saved { parts, picked: @drawn.picked, levels: @breathing.levels }
 }
 
+// Reads only a save that can be restored, so that the page's slot keeps a copy of any other.
+pub fn read_save(text: Str) -> Saved?? {
+  saved = try json.try_decode<Saved?>(text)
+  if saved is some(it) and it.restored() is none { none } else { some(saved) }
+}
+
 // Returns none if what was saved has been damaged.
 pub fn Saved.restored(self) -> Design? {
   ids = Set.of(@parts.map(part => part.id))
