@@ -81,3 +81,11 @@ test "whatever is wrong with a save, it's kept, and the maker is told" {
   )
   expect_damaged_save_kept(sound, damaged)
 }
+
+// A test can't kill its browser, but only this area outlasts that.
+test "a change is saved where a killed browser doesn't lose it" {
+  tab = open_page()
+  tab.click("Tail")
+  tab.type("Name", "Rope")
+  expect tab.stored(:unsent, "puppet") is some(text) and text.contains("Rope")
+}
