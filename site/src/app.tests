@@ -36,7 +36,7 @@ test "two tabs share one puppet, and neither can undo the other's work" {
 
 test "a damaged save gives way to the elephant" {
   tab = open_page()
-  tab.store(:local, "puppet", `{"parts":[],"levels":[]}`)
+  tab.store(:unsent, "puppet", `{"parts":[],"levels":[]}`)
   tab.reload()
   expect part_names(tab).size == 10
 }
@@ -59,11 +59,11 @@ test "clicking about at random breaks nothing" {
 fn expect_damaged_save_kept(sound: Str, damaged: Str) {
   tab = open_page()
   tab.click("Asleep")
-  text = (tab.stored(:local, "puppet") else panic("it's saved")).replace(sound, damaged)
-  tab.store(:local, "puppet", text, is_heard: false)
+  text = (tab.stored(:unsent, "puppet") else panic("it's saved")).replace(sound, damaged)
+  tab.store(:unsent, "puppet", text, is_heard: false)
   tab.reload()
   tab.click("Trotting")
-  expect tab.stored(:local, "puppet.unread") is some(kept) and kept == text
+  expect tab.stored(:unsent, "puppet.unread") is some(kept) and kept == text
   expect tab.has_text(css(".toast"), "Your saved puppet couldn't be read")
 }
 
@@ -88,4 +88,14 @@ test "a change is saved where a killed browser doesn't lose it" {
   tab.click("Tail")
   tab.type("Name", "Rope")
   expect tab.stored(:unsent, "puppet") is some(text) and text.contains("Rope")
+}
+
+test "a puppet that an earlier version saved is taken up, until there's a newer one" {
+  tab = open_page()
+  tab.store(:local, "puppet", `{"parts":[],"levels":[0.5]}`)
+  tab.reload()
+  expect part_names(tab) == [] and tab.is_visible("Holding its breath.")
+  tab.click("Asleep")
+  tab.reload()
+  expect part_names(tab) == [] and tab.is_visible("Asleep, at 10 breaths a minute.")
 }

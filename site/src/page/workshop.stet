@@ -1,4 +1,5 @@
 // The puppet that's being made, and everything that changes it.
+import json
 import storage
 import extra/undo { History }
 import widgets/toasts
@@ -11,7 +12,8 @@ import ../shape/outline { Outline, Unfit }
 import ../shape/plane { Point }
 import ./swelling
 
-live shelf = storage.slot<Saved?>("puppet", none, from_text: design.read_save, on.outside_change: follow_other_tab())
+// Only the area :unsent outlasts a browser that's killed.
+live shelf = storage.slot<Saved?>("puppet", none, from_text: design.read_save, area: :unsent, on.outside_change: follow_other_tab())
 
 var made = saved_design()
 pub live drawn = @made.drawn
@@ -151,9 +153,12 @@ fn put_up(take next: Design) {
 fn save() { @shelf.set(@made.saved()) }
 
 fn saved_design() -> Design {
-  @shelf.value?.restored()
+  (@shelf.value else earlier_save())?.restored()
     else Design { drawn: Sample.elephant.pattern(), breathing: Rhythm.of(:resting) }
 }
+
+// Earlier versions of the page saved in the area :local.
+fn earlier_save() -> Saved? { json.try_decode<Saved>(try Storage.get(:local, "puppet")) }
 
 task report_unreadable_save {
   run while @shelf.is_unreadable
