@@ -1,4 +1,4 @@
-import test_tabs { wait }
+import test_tabs { css, wait }
 import ../shape/strokes { box }
 import ./maker { color_on, draw, open_page, part_names }
 
@@ -43,4 +43,19 @@ test "an example takes the puppet's place" {
   tab.click("Examples")
   tab.click("Whale")
   expect part_names(tab) == ["Body", "Flukes", "Flippers", "Spout", "Cheeks", "Eyes"]
+}
+
+test "a puppet can be had back after a look at an example and a reload" {
+  tab = open_page()
+  tab.click("New puppet")
+  draw(tab, box(100.0, 100.0, 200.0, 200.0))
+  tab.type("Name", "Bean")
+  tab.click("Examples")
+  tab.click("Whale")
+  wait(400ms)
+  tab.reload()
+  wait(400ms)
+  tab.click("Examples")
+  tab.click("Your puppet 1 (1 part)")
+  expect part_names(tab) == ["Bean"]
 }
