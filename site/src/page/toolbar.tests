@@ -1,4 +1,4 @@
-import test_tabs { css, wait }
+import test_tabs { role, wait }
 import ../shape/strokes { box }
 import ./maker { color_on, draw, open_page, part_names }
 
@@ -58,4 +58,29 @@ test "a puppet can be had back after a look at an example and a reload" {
   tab.click("Examples")
   tab.click("Your puppet 1 (1 part)")
   expect part_names(tab) == ["Bean"]
+}
+
+test "each puppet of the maker's own is kept once, whatever replaces it and in whichever tab" {
+  set_time_limit(4m)
+  replacing = each(["New puppet"][..], ["Examples", "Hen"][..])
+  tabs = [open_page(), open_page()]
+  var made = List<List<Text>>()
+  for i, tab in tabs {
+    draw(tab, box(20.0, 20.0, 90.0, 90.0))
+    tab.type("Name", "Bean {i}")
+    wait(400ms)
+    made.push(part_names(tab))
+    for button in replacing + ["Undo"] + replacing + replacing { tabs[1 - i].click(button) }
+    wait(400ms)
+  }
+
+  tab = tabs[0]
+  tab.reload()
+  wait(400ms)
+  for i, names in made {
+    tab.click("Examples")
+    expect tab.count(role(:menuitem)) == 5
+    tab.click("Your puppet {i + 1} ({names.size.with_noun("part", "parts")})")
+    expect part_names(tab) == names
+  }
 }
