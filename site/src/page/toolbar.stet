@@ -1,8 +1,11 @@
 // The page's heading, with the buttons that act on the whole puppet.
 import icons { Icon }
 import widgets/menus
+import widgets/toasts
+import ../puppet/design { Saved }
 import ../puppet/pattern { Pattern }
 import ../puppet/samples { Sample }
+import ./cupboard
 import ./cutting_table
 import ./workshop
 
@@ -36,12 +39,24 @@ pub view Toolbar() {
         for sample in Sample.all {
           <menus.MenuItem on.click={start_from(sample.pattern())}>{sample.label}</menus.MenuItem>
         }
+        for i, kept in cupboard.puppets key i {
+          <menus.MenuItem on.click={bring_back(kept)}>
+            "Your puppet {i + 1} ({kept.part_count().with_noun("part", "parts")})"
+          </menus.MenuItem>
+        }
       </menus.Menu>
       <button class="primary" on.click={start_from(Pattern {})}>
         <Icon name={icons.scissors}/>"New puppet"
       </button>
     </div>
   </header>
+}
+
+fn bring_back(kept: Saved) {
+  match kept.restored() {
+    some(made) => start_from(made.drawn)
+    none => toasts.show("That puppet couldn't be read.", kind: :error)
+  }
 }
 
 fn start_from(take drawn: Pattern) {

@@ -10,6 +10,7 @@ import ../puppet/rhythm { Rhythm }
 import ../puppet/samples { Sample }
 import ../shape/outline { Outline, Unfit }
 import ../shape/plane { Point }
+import ./cupboard
 import ./swelling
 
 // Only the area :unsent outlasts a browser that's killed.
@@ -107,6 +108,7 @@ pub fn trace_rhythm(stroke: [Point]) {
 pub fn set_rhythm(take next: Rhythm) { step_to(Design { ..@made, breathing: next }) }
 
 pub fn start_from(take next: Pattern) {
+  cupboard.keep(@made)
   @selected_id = none
   swelling.start(none)
   change_to(next)

@@ -36,6 +36,12 @@ pub fn Design.saved(self) -> Saved {
   Saved { parts, picked: @drawn.picked, levels: @breathing.levels }
 }
 
+pub fn Saved.has_pattern_of(self, other: Saved) -> Bool {
+  @parts == other.parts and @picked == other.picked
+}
+
+pub fn Saved.part_count(self) -> Int { @parts.size }
+
 // Reads only a save that can be restored, so that the page's slot keeps a copy of any other.
 pub fn read_save(text: Str) -> Saved?? {
   saved = try json.try_decode<Saved?>(text)

@@ -43,6 +43,18 @@ pub fn Sample.pattern(self) -> Pattern {
   Pattern { parts: List.filled_by(sketches.size, i => sketches[i].part(i + 1)) }
 }
 
+// Whether the pattern is this sample, just as it came. It stops at the first part that differs, since
+// making them all is slow.
+pub fn Sample.matches(self, drawn: Pattern) -> Bool {
+  sketches = Sketch.all.filter(sketch => sketch.sample == self)
+  if drawn.picked is not none or drawn.parts.size != sketches.size { return false }
+  for i, part in drawn.parts {
+    if part != sketches[i].part(i + 1) { return false }
+  }
+
+  true
+}
+
 fn Sketch.part(self, id: Int) -> Part {
   points =
     @path.words().list().map(pair => point_in(pair) else panic("a path has pairs of numbers"))
