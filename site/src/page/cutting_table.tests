@@ -1,7 +1,9 @@
 import test_tabs { css, wait }
 import ../shape/plane { point }
 import ../shape/strokes { box }
-import ./maker { color_on, draw, open_page, part_names, press_along, selected_names, tap }
+import ./maker {
+  color_on, draw, open_page, part_names, press_along, press_keys, selected_names, tap,
+}
 
 with test_tabs
 
@@ -98,4 +100,12 @@ test "the cloth runs out before the page does" {
   for _ in 0..2 { draw(tab, box(30.0, 30.0, 900.0, 660.0)) }
   expect tab.is_visible("There's no cloth left for that. Remove a part to get some back.")
   expect selected_names(tab) == ["Part 11"] and part_names(tab).size == 11
+}
+
+test "a part can be drawn with the keyboard alone" {
+  tab = open_page()
+  tab.press_in("New puppet", "enter")
+  press_keys(tab, [("tab", 3), ("space", 1), ("right", 5), ("space", 1), ("down", 5), ("space", 1)])
+  press_keys(tab, [("left", 5), ("enter", 1)])
+  expect part_names(tab) == ["Part 1"] and tab.has_text(css(".facts"), "Holds a circle of 5 cm.")
 }

@@ -41,3 +41,10 @@ pub fn selected_names(tab: BrowserTab) -> List<Text> {
 
 // The elephant's back only gets this high when it has breathed in.
 pub fn is_back_raised(tab: BrowserTab) -> Bool { color_on(tab, "#stage", 505.0, 120.0).a > 0 }
+
+// Presses each key so many times.
+pub fn press_keys(tab: BrowserTab, keys: [(Str, Int)]) {
+  for (name, count) in keys {
+    for _ in 0..count { tab.press(name) }
+  }
+}
