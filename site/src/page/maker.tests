@@ -48,3 +48,13 @@ pub fn press_keys(tab: BrowserTab, keys: [(Str, Int)]) {
     for _ in 0..count { tab.press(name) }
   }
 }
+
+// The strip is 600 across, for 12 seconds. A y of 90 is empty, and 10 is full.
+pub fn draw_line(tab: BrowserTab, line: [(F64, F64)]) {
+  for i, (x, y) in line {
+    tab.point_at(css("#strip"), x, y)
+    if i == 0 { tab.pointer_down() }
+  }
+
+  tab.pointer_up()
+}

@@ -1,17 +1,7 @@
 import test_tabs { BrowserTab, css, wait }
-import ./maker { is_back_raised, open_page }
+import ./maker { draw_line, is_back_raised, open_page }
 
 with test_tabs
-
-// The strip is 600 across, for 12 seconds. A y of 90 is empty, and 10 is full.
-fn draw_line(tab: BrowserTab, line: [(F64, F64)]) {
-  for i, (x, y) in line {
-    tab.point_at(css("#strip"), x, y)
-    if i == 0 { tab.pointer_down() }
-  }
-
-  tab.pointer_up()
-}
 
 test "a wavy line sets the rate, and is drawn again from the strip's start" {
   tab = open_page()

@@ -1,0 +1,40 @@
+import test_tabs { BrowserTab, css, wait }
+import ./maker { draw, draw_line, open_page, part_names, press_keys }
+
+with test_tabs
+
+// The pen starts in the middle, and an arrow moves it by 10.
+fn draw_with_keys(tab: BrowserTab, path: [Point], size: Point) {
+  var pen = size / 2.0
+  for i, at in path {
+    steps = (at - pen) / 10.0
+    (right, down) = (steps.x.to_int_clamped(), steps.y.to_int_clamped())
+    press_keys(tab, [("right", right), ("left", -right), ("down", down), ("up", -down)])
+    tab.press(if i + 1 < path.size { "space" } else { "enter" })
+    pen = at
+  }
+}
+
+test "a stroke does the same from the keyboard as from the mouse, on each pad and with each tool" {
+  set_time_limit(3m)
+  (table, strip) = (plane.point(800.0, 560.0), plane.point(600.0, 100.0))
+  (tool, surface, size, corners) = each(
+    ("Draw", "#table", table, [(400.0, 380.0), (460.0, 380.0), (460.0, 460.0)][..]),
+    ("Draw", "#table", table, [(380.0, 250.0), (380.0, 250.0)][..]),
+    ("Move", "#table", table, [(380.0, 250.0), (500.0, 290.0)][..]),
+    ("Draw", "#strip", strip, [(250.0, 90.0), (280.0, 20.0), (350.0, 90.0)][..]),
+  )
+  path = corners.map(((x, y)) => plane.point(x, y))
+  tab = open_page()
+  tab.click(tool)
+  before = tab.texts(css(".chips button, .facts"))
+  tab.focus(css(".pad:has({surface})"))
+  draw_with_keys(tab, path, size)
+  by_keys = tab.texts(css(".chips button, .facts"))
+  expect by_keys != before
+
+  press_keys(tab, [("ctrl+z", 1), ("escape", 1)])
+  expect tab.texts(css(".chips button, .facts")) == before
+  if surface == "#table" { draw(tab, path) } else { draw_line(tab, corners) }
+  expect tab.texts(css(".chips button, .facts")) == by_keys
+}
