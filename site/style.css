@@ -42,8 +42,14 @@ main {
 .surface { position: relative; display: grid; user-select: none }
 .surface canvas { grid-area: 1 / 1; width: 100%; height: auto }
 
-.pad { cursor: crosshair; touch-action: none }
+.pad { cursor: crosshair; touch-action: none; outline-offset: -3px }
 .moving .pad { cursor: move }
+
+/* The keyboard's pen shows only while the keyboard is in use. */
+.pen, .pen-keys { display: none; position: absolute; pointer-events: none }
+.pad:focus-visible > :is(.pen, .pen-keys) { display: block }
+.pen { z-index: 1; width: 14px; height: 14px; translate: -50% -50%; border: 3px solid var(--chalk); border-radius: 50%; box-shadow: 0 0 0 2px #1f2433 }
+.pen-keys { inset: 0 0 auto; padding: 1px 8px; background: #1f2433c0; color: var(--chalk); font-size: 0.75rem; text-align: center }
 
 .stage canvas { cursor: grab; touch-action: pan-y; outline-offset: -3px }
 .stage canvas:active { cursor: grabbing }

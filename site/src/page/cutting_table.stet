@@ -98,6 +98,7 @@ pub view CuttingTable() {
       </div>
     </header>
     <Pad
+      label="Draw or move a part"
       size={plane.point(table_width, table_height)}
       stroke={edit @stroke}
       on.finish={finish(value)}

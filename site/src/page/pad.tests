@@ -1,4 +1,4 @@
-import test_tabs { BrowserTab, css, wait }
+import test_tabs { BrowserTab, css }
 import ./maker { draw, draw_line, open_page, part_names, press_keys }
 
 with test_tabs
@@ -37,4 +37,19 @@ test "a stroke does the same from the keyboard as from the mouse, on each pad an
   expect tab.texts(css(".chips button, .facts")) == before
   if surface == "#table" { draw(tab, path) } else { draw_line(tab, corners) }
   expect tab.texts(css(".chips button, .facts")) == by_keys
+}
+
+test "the keyboard's stroke ignores a passing mouse, and is dropped by Escape or Tab" {
+  set_time_limit(2m)
+  tab = open_page()
+  for (ending, part_count) in [("escape", 10), ("tab", 10), ("enter", 11)] {
+    tab.focus("Draw or move a part")
+    press_keys(tab, [("space", 1), ("right", 3), ("space", 1), ("down", 4)])
+    tab.point_at(css("#table"), 5.0, 5.0)
+    tab.press(ending)
+    tab.press_in("Draw or move a part", "enter")
+    expect part_names(tab).size == part_count
+  }
+
+  expect tab.has_text(css(".facts"), "Holds a circle of 2 cm.")
 }

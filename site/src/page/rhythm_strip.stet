@@ -51,6 +51,7 @@ pub view RhythmStrip() {
       <p>"Draw a wavy line: long waves to sleep, short ones to pant."</p>
     </header>
     <Pad
+      label="Draw a rhythm"
       size={point(width, height)}
       stroke={edit @stroke}
       on.finish={workshop.trace_rhythm(value.map(off_strip))}

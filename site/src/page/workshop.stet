@@ -14,7 +14,13 @@ import ./cupboard
 import ./swelling
 
 // Only the area :unsent outlasts a browser that's killed.
-live shelf = storage.slot<Saved?>("puppet", none, from_text: design.read_save, area: :unsent, on.outside_change: follow_other_tab())
+live shelf = storage.slot<Saved?>(
+  "puppet",
+  none,
+  from_text: design.read_save,
+  area: :unsent,
+  on.outside_change: follow_other_tab(),
+)
 
 var made = saved_design()
 pub live drawn = @made.drawn

@@ -43,8 +43,8 @@ pub fn Sample.pattern(self) -> Pattern {
   Pattern { parts: List.filled_by(sketches.size, i => sketches[i].part(i + 1)) }
 }
 
-// Whether the pattern is this sample, just as it came. It stops at the first part that differs, since
-// making them all is slow.
+// Whether the pattern is this sample, just as it came. It stops at the first part that differs,
+// since making them all is slow.
 pub fn Sample.matches(self, drawn: Pattern) -> Bool {
   sketches = Sketch.all.filter(sketch => sketch.sample == self)
   if drawn.picked is not none or drawn.parts.size != sketches.size { return false }
