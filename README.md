@@ -8,6 +8,19 @@ experimental, and this one has only been tried in Chromium.
     stet test           # runs the tests (needs Chromium)
     stet prove          # proves the claims
 
+## Questions for the owner
+
+- **May a quick drawn rhythm stretch the cloth?** It's played as drawn, so one end of an edge can
+  fill well before the other. The stitches hold, but on the elephant the bound below is passed by
+  2.5 mm at 120 breaths a minute, and by 18 mm for an upright line. Even a zigzag that's no steeper
+  than "Out of breath" passes it by 0.2 mm. The page could smooth the line, or send breath faster.
+- **May a narrower part swell most?** Near a seam, parts give way to each other. In about 3 of 100
+  crowded puppets, the part that thickens most isn't the roomiest. It's usually nearly as wide, but
+  one that was 57% as wide gained 19 mm against 15. A strict order would need stretchier seams.
+- **Should moving a part bring it to the front,** as drawing does? One that's in line and is moved
+  into a roomier part is buried there until you press "In front".
+- **Should replaced puppets be deletable?** All of them are kept, so the list only grows.
+
 ## Using it
 
 - **Draw a loop** on the cutting table to add a part. Parts that overlap are sewn together.
@@ -17,19 +30,22 @@ experimental, and this one has only been tried in Chromium.
 - **Drag the puppet** to turn it. "Show breath" makes it glow wherever the breath has got to.
 - **Keys:** D to draw, M to move parts, Delete to remove one, Escape to call off a stroke, and
   Ctrl+Z and Ctrl+Shift+Z to undo and redo.
+- **Without a pointer,** Tab to the table or the strip. The arrows move a pen, finely with Shift.
+  Space starts a line or turns a corner, and Enter ends it.
 
-The browser keeps one puppet. "New puppet" or an example replaces it, and Undo brings it back until
-the page is reloaded or another tab changes it.
+The browser keeps your puppet. If "New puppet" or an example replaces one that you've made or
+changed, it's listed under "Examples". The rhythm stays as it is when the puppet is replaced. If a
+save can't be read, the page says so, and keeps its text in the browser as "puppet.unread".
 
 ## The rules
 
 | Rule | Proved | Only tested |
 |-|-|-|
 | Every inflated part is a closed surface. | This is checked each time a part is inflated. The check is proved to accept just those surfaces where each edge is shared by exactly two triangles, and no part can exist without passing it. | That inflating an outline always passes the check, and gives one bag with its right side out. |
-| The part holding the largest circle is the chest, unless you pick another. | A part that you picked is the chest. Otherwise, of the circles that were found, no part has a larger one than the chest, and no earlier part has one as large. Removing a part drops its pick. | Finding each part's largest circle, to half a millimeter on the 800 mm table. That a shape gets the same radius wherever it lies, and so do boxes of one width. |
-| Sewn parts never drift apart. | Each stitch is on one of the triangles of another part, which was found to overlap its own. At every moment of any rhythm, it's on the same point of that triangle. | That stitches are put where the two cloths cross. |
-| The cloth beside stitches hardly stretches: an edge at a stitch stays under 1.2 times its length at rest, plus 2 mm. | At a full, held breath, this is checked each time a puppet is sewn, and the breath is made shallower until it passes. The check is proved to accept just those puppets that keep the bound. | That the breath stays deep all the same, and that the bound holds throughout the four ready-made rhythms. It can fail in a steeper rhythm (see below). |
-| Overlapping parts are sewn together. | Every part is in the puppet. Two that were found to overlap are joined by stitches, directly or through others. | Finding whether two outlines overlap. |
+| The part holding the largest circle is the chest, unless you pick another. | A part that you picked is the chest. Otherwise, of the circles that were found, no part has a larger one than the chest, and no earlier part has one as large. Removing a part drops its pick, and keeps the other parts. | Finding each part's largest circle, to half a millimeter on the 800 mm table. That a shape gets the same radius wherever it lies, and so do boxes of one width. |
+| Sewn parts never drift apart. | Each stitch is on one of the triangles of another part, which was found to overlap its own. At every moment of any rhythm, it's on the same point of that triangle. | That stitches are put where the two cloths cross, apart from a lone tack. |
+| The cloth beside stitches hardly stretches: an edge at a stitch stays under 1.2 times its length at rest, plus 2 mm. | At a full, held breath, this is checked each time a puppet is sewn, and the breath is made shallower until it passes. The check is proved to accept just those puppets that keep the bound. | That the breath stays deep all the same, and that the bound holds throughout the four ready-made rhythms. It can fail in a drawn one (see above). |
+| Overlapping parts are sewn together. | Every part is in the puppet. Two that were found to overlap are joined by stitches, directly or through others. | Finding whether two outlines overlap. That two parts whose cloths cross are sewn directly to each other, and that a part lies against one that it barely overlaps. |
 | The breath is deepest where the body is widest. | The formula for a breath's depth gives more to the wider of two places, if their radii differ by 0.01 mm or more. | Measuring the width, and how far the finished puppet really swells. |
 | Breath travels out from the chest. | | That it reaches just the parts that are joined to the chest, by the shortest way through cloth and stitches, at 400 mm a second. |
 
@@ -41,22 +57,23 @@ each part's widest place:
 - A part that's under three quarters as wide as the widest swells less than that one does. If a
   roomier part covers the place, that's only tested of a part that's under half as wide.
 
+It's also proved that adding a part leaves the pick and the earlier parts alone, but for the side of
+one that's in line and the stuffing of one that's plump.
+
 Tracing strokes, reading rhythms, painting, saving and the controls are only tested.
 
 ## Where the brief is silent
 
-- An open stroke is closed with a straight line, and one that crosses itself keeps its larger loop.
+- An open stroke is closed with a straight line, and one that crosses itself keeps its largest loop.
   A speck or a line is refused.
-- A part that isn't joined to the chest is marked "loose", and gets no breath.
+- A part that isn't joined to the chest is marked "loose", gets no breath and keeps still.
 - Picking a chest changes where the breath starts. It's still deepest where the body is widest.
 - Of two parts that are just as roomy, the first is the chest. Radii go in steps of 1/32 mm.
-- Near a seam, parts give way to each other, so a wide one may swell less there and a narrow one more.
-- A rhythm is played as it's drawn. If it's steeper than "Out of breath", one end of an edge can fill
-  well before the other, so the cloth stretches for a moment as the breath passes. An upright line
-  takes an edge of the elephant from 15 mm to 38 mm. The stitches still hold.
 - When drawing leaves a part mostly within roomier ones, it's put in front so that it isn't buried.
+  If it was plump, it's made soft.
+- Of two parts on one side, the later lies on top, unless the earlier is mostly within it.
 - Two parts that overlap on the table but don't touch, such as a near ear and a far one, are joined
-  through what lies between them.
+  through what lies between them. That can also go for one that's wholly inside another.
 - There's cloth for 24 parts, or to cover the table about twice.
 
 ## The code

@@ -18,7 +18,7 @@ pub type Unfit = too_small | too_thin
 // The corners are snapped, are on the table, and run clockwise.
 pub type Outline { pub readonly corners: List<Point> }
 
-// Closes the stroke and smooths it. Where it crosses itself, only the larger loop is kept.
+// Closes the stroke and smooths it. Where it crosses itself, only the largest loop is kept.
 pub fn Outline.trace(stroke: [Point]) -> Outline fails Unfit {
   if stroke.is_empty() { fail Unfit.too_small }
 
