@@ -8,19 +8,6 @@ experimental, and this one has only been tried in Chromium.
     stet test           # runs the tests (needs Chromium)
     stet prove          # proves the claims
 
-## Questions for the owner
-
-- **May a quick drawn rhythm stretch the cloth?** It's played as drawn, so one end of an edge can
-  fill well before the other. The stitches hold, but on the elephant the bound below is passed by
-  2.5 mm at 120 breaths a minute, and by 18 mm for an upright line. Even a zigzag that's no steeper
-  than "Out of breath" passes it by 0.2 mm. The page could smooth the line, or send breath faster.
-- **May a narrower part swell most?** Near a seam, parts give way to each other. In about 3 of 100
-  crowded puppets, the part that thickens most isn't the roomiest. It's usually nearly as wide, but
-  one that was 57% as wide gained 19 mm against 15. A strict order would need stretchier seams.
-- **Should moving a part bring it to the front,** as drawing does? One that's in line and is moved
-  into a roomier part is buried there until you press "In front".
-- **Should replaced puppets be deletable?** All of them are kept, so the list only grows.
-
 ## Using it
 
 - **Draw a loop** on the cutting table to add a part. Parts that overlap are sewn together.
@@ -44,7 +31,7 @@ save can't be read, the page says so, and keeps its text in the browser as "pupp
 | Every inflated part is a closed surface. | This is checked each time a part is inflated. The check is proved to accept just those surfaces where each edge is shared by exactly two triangles, and no part can exist without passing it. | That inflating an outline always passes the check, and gives one bag with its right side out. |
 | The part holding the largest circle is the chest, unless you pick another. | A part that you picked is the chest. Otherwise, of the circles that were found, no part has a larger one than the chest, and no earlier part has one as large. Removing a part drops its pick, and keeps the other parts. | Finding each part's largest circle, to half a millimeter on the 800 mm table. That a shape gets the same radius wherever it lies, and so do boxes of one width. |
 | Sewn parts never drift apart. | Each stitch is on one of the triangles of another part, which was found to overlap its own. At every moment of any rhythm, it's on the same point of that triangle. | That stitches are put where the two cloths cross, apart from a lone tack. |
-| The cloth beside stitches hardly stretches: an edge at a stitch stays under 1.2 times its length at rest, plus 2 mm. | At a full, held breath, this is checked each time a puppet is sewn, and the breath is made shallower until it passes. The check is proved to accept just those puppets that keep the bound. | That the breath stays deep all the same, and that the bound holds throughout the four ready-made rhythms. It can fail in a drawn one (see above). |
+| The cloth beside stitches hardly stretches: an edge at a stitch stays under 1.2 times its length at rest, plus 2 mm. | At a full, held breath, this is checked each time a puppet is sewn, and the breath is made shallower until it passes. The check is proved to accept just those puppets that keep the bound. | That the breath stays deep all the same, and that the bound holds throughout the four ready-made rhythms. It can fail in a drawn one (see below). |
 | Overlapping parts are sewn together. | Every part is in the puppet. Two that were found to overlap are joined by stitches, directly or through others. | Finding whether two outlines overlap. That two parts whose cloths cross are sewn directly to each other, and that a part lies against one that it barely overlaps. |
 | The breath is deepest where the body is widest. | The formula for a breath's depth gives more to the wider of two places, if their radii differ by 0.01 mm or more. | Measuring the width, and how far the finished puppet really swells. |
 | Breath travels out from the chest. | | That it reaches just the parts that are joined to the chest, by the shortest way through cloth and stitches, at 400 mm a second. |
@@ -61,6 +48,23 @@ It's also proved that adding a part leaves the pick and the earlier parts alone,
 one that's in line and the stuffing of one that's plump.
 
 Tracing strokes, reading rhythms, painting, saving and the controls are only tested.
+
+The owner has also settled these:
+
+- **Moving brings a part to the front, as drawing does.** When a move leaves a part that's in line
+  mostly within roomier ones, and it wasn't before, it goes in front, and from plump to soft. That's
+  so whichever of them was moved. Any other part stays as you set it, and moving one out again
+  changes neither setting. One Undo takes back the move and all that came with it.
+- **A kept puppet can be deleted,** but the three examples can't. The page asks first, and deletes
+  just the one that it named, whatever another tab has done meanwhile. The rest keep their order and
+  are numbered from 1, and one that's kept later goes last. The puppet on the table stays as it is.
+- **A drawn rhythm is played as drawn.** A quick one may stretch the cloth for a moment, though the
+  stitches hold. On the elephant, the bound on stretch is passed by 2.5 mm at 120 breaths a minute,
+  and by 18 mm for an upright line. Even a zigzag that's no steeper than "Out of breath" passes it
+  by 0.2 mm.
+- **Near seams, a narrower part may swell most,** since the bound on stretch comes first. In about 3
+  of 100 crowded puppets, the part that thickens most isn't the roomiest. It's usually nearly as
+  wide, but one that was 57% as wide gained 19 mm against 15.
 
 ## Where the brief is silent
 
