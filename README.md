@@ -16,7 +16,8 @@ experimental, and this one has only been tried in Chromium.
 - **Draw a wavy line** on the strip to set the rhythm. What you draw repeats.
 - **Drag the puppet** to turn it. "Show breath" makes it glow wherever the breath has got to.
 - **Keys:** D to draw, M to move parts, Delete to remove one, Escape to call off a stroke, and
-  Ctrl+Z and Ctrl+Shift+Z to undo and redo.
+  Ctrl+Z and Ctrl+Shift+Z to undo and redo. While a menu or a question is open, neither Delete nor
+  Backspace removes a part.
 - **Without a pointer,** Tab to the table or the strip. The arrows move a pen, finely with Shift.
   Space starts a line or turns a corner, and Enter ends it.
 

@@ -1,4 +1,5 @@
 // The keyboard's shortcuts.
+import browser
 import widgets/shortcuts { Command }
 import ./cutting_table
 import ./rhythm_strip
@@ -22,7 +23,7 @@ pub fn press(event: KeyEvent) {
   match @listener.press(event, commands) else return {
     :undo => workshop.undo_step()
     :redo => workshop.redo_step()
-    :remove => workshop.remove_selected()
+    :remove => if not is_menu_or_question_open() { workshop.remove_selected() }
     :draw => cutting_table.take_up(:draw)
     :move => cutting_table.take_up(:move)
     :cancel => workshop.select(none)
@@ -31,4 +32,9 @@ pub fn press(event: KeyEvent) {
   // Whatever a stroke was meant for may have just changed under it.
   cutting_table.drop_stroke()
   rhythm_strip.drop_stroke()
+}
+
+// The widgets keep this to themselves, and the focus needn't be in the one that's open.
+fn is_menu_or_question_open() -> Bool {
+  document.query_selector("[role=menu], dialog[open]") is not none
 }
