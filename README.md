@@ -79,6 +79,8 @@ The owner has also settled these:
 - Of two parts on one side, the later lies on top, unless the earlier is mostly within it.
 - Two parts that overlap on the table but don't touch, such as a near ear and a far one, are joined
   through what lies between them. That can also go for one that's wholly inside another.
+- A part's shadow lies under the whole stretch that it stands on, which may wobble by 4 mm and slope
+  by about 3°. If it stands on two feet, one shadow spans both.
 - There's cloth for 24 parts, or to cover the table about twice.
 
 ## The code

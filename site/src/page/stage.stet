@@ -14,6 +14,9 @@ import ./workshop
 const turn_for_a_drag_across = 6.0
 const turn_for_a_key = 0.25
 
+// A circle on the floor looks this much as high as it's wide.
+const floor_flattening = 0.22
+
 var turn = 0.4
 var turning_pointer: Int? = none
 var shows_breath = false
@@ -59,7 +62,11 @@ fn paint(pen: Pen, painter: Portrait) {
 fn paint_shadow(pen: Pen, shadow: Shadow) {
   center = @shot.view.project(shadow.center)
   radius = shadow.radius * @framing.scale
-  pen.set_transform(radius, 0, 0, 0.22 * radius, center.x, center.y)
+  var reach = @shot.view.turned(shadow.reach).xy() * @framing.scale
+  reach.y /= floor_flattening
+  pen.set_transform(1, 0, 0, floor_flattening, center.x, center.y)
+  pen.rotate(reach.y.atan2(reach.x))
+  pen.scale(max(reach.length(), radius), radius)
   fading = pen.create_radial_gradient(0, 0, 0, 0, 0, 1)
   fading.add_color_stop(0, "rgb(24 12 20 / {shadow.darkness})")
   fading.add_color_stop(1, "rgb(24 12 20 / 0)")
