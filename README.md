@@ -36,6 +36,7 @@ save can't be read, the page says so, and keeps its text in the browser as "pupp
 | Overlapping parts are sewn together. | Every part is in the puppet. Two that were found to overlap are joined by stitches, directly or through others. | Finding whether two outlines overlap. That two parts whose cloths cross are sewn directly to each other, and that a part lies against one that it barely overlaps. |
 | The breath is deepest where the body is widest. | The formula for a breath's depth gives more to the wider of two places, if their radii differ by 0.01 mm or more. | Measuring the width, and how far the finished puppet really swells. |
 | Breath travels out from the chest. | | That it reaches just the parts that are joined to the chest, by the shortest way through cloth and stitches, at 400 mm a second. |
+| A move changes nothing but where one part lies, and the side and stuffing of parts that it would have buried. | Only the moved part gets another outline, and no name, cloth or pick changes. Just those parts that are in line, and are found to be newly within roomier ones, go in front and from plump to soft. | Sliding the outline. Finding whether a part is mostly within others. |
 
 Sewing and breathing are tested on generated puppets of scribbles, circles and boxes, with any sides
 and stuffing, and with or without a picked chest. Their swell is measured from front to back, at

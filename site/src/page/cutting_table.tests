@@ -1,4 +1,4 @@
-import test_tabs { css, wait }
+import test_tabs { BrowserTab, css, wait }
 import ../shape/plane { point }
 import ../shape/strokes { box }
 import ./maker {
@@ -108,4 +108,50 @@ test "a part can be drawn with the keyboard alone" {
   press_keys(tab, [("tab", 3), ("space", 1), ("right", 5), ("space", 1), ("down", 5), ("space", 1)])
   press_keys(tab, [("left", 5), ("enter", 1)])
   expect part_names(tab) == ["Part 1"] and tab.has_text(css(".facts"), "Holds a circle of 5 cm.")
+}
+
+// A large box and a small black one, which is selected, with the Move tool in hand.
+fn open_on_two_boxes() -> BrowserTab {
+  tab = open_page()
+  tab.click("New puppet")
+  draw(tab, box(200.0, 150.0, 450.0, 400.0))
+  draw(tab, box(600.0, 100.0, 630.0, 130.0))
+  tab.click("Black satin")
+  tab.click("Move")
+  tab
+}
+
+fn settings(tab: BrowserTab) -> List<Text> {
+  tab.texts(css(".editor .segmented [aria-pressed=true]"))
+}
+
+test "an eye that's moved onto a head shows in front, and one Undo takes all of that back" {
+  set_time_limit(2m)
+  tab = open_on_two_boxes()
+  draw(tab, [point(615.0, 115.0), point(325.0, 275.0)])
+  wait(2s)
+  expect settings(tab) == ["In front", "Soft"]
+  eye = color_on(tab, "#stage", 466.0, 299.0)
+  expect eye.a == 255 and eye.b < 60
+  tab.click("Undo")
+  tap(tab, 615.0, 115.0)
+  expect selected_names(tab) == ["Part 2 loose"] and settings(tab) == ["In line", "Plump"]
+}
+
+test "a thin eye comes to the front, still thin, when the head is moved onto it" {
+  tab = open_on_two_boxes()
+  tab.click("Thin")
+  draw(tab, [point(300.0, 300.0), point(550.0, 170.0)])
+  expect selected_names(tab) == ["Part 1"] and settings(tab) == ["In line", "Plump"]
+  tab.click("Part 2")
+  expect settings(tab) == ["In front", "Thin"]
+}
+
+test "an eye that's put back in line stays so when it's moved about the head" {
+  tab = open_on_two_boxes()
+  draw(tab, [point(615.0, 115.0), point(325.0, 275.0)])
+  tab.click("In line")
+  draw(tab, [point(325.0, 275.0), point(345.0, 275.0)])
+  tap(tab, 355.0, 275.0)
+  expect selected_names(tab) == ["Part 2"] and settings(tab) == ["In line", "Soft"]
 }

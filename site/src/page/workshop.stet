@@ -92,7 +92,9 @@ pub fn set_stuffing(stuffing: Stuffing) { change_selected(part => Part { ..part,
 
 pub fn move_part(id: Int, offset: Point) {
   select(id)
-  change_selected(part => part.moved(offset))
+  var next = @drawn
+  next.move(@selected else return, offset)
+  change_to(next)
 }
 
 pub fn pick_chest(id: Int?) { change_to(Pattern { ..@drawn, picked: id }) }

@@ -86,8 +86,7 @@ pub fn Pattern.chest(self) -> Int? {
   roomiest
 }
 
-// Adds a part, and returns its id. One that's now mostly within roomier parts, as an eye is within
-// a head, goes in front of them, since it would be buried if it were in line.
+// Adds a part, unburies any part that needs it, and returns the new one's id.
 pub fn Pattern.add(edit self, take outline: Outline, cloth: Cloth) -> ignorable Int {
   claim @parts.size == old @parts.size + 1 and @picked == old @picked
 
@@ -100,21 +99,46 @@ pub fn Pattern.add(edit self, take outline: Outline, cloth: Cloth) -> ignorable 
   }
 
   id = (@parts.map(part => part.id).max() else 0) + 1
-  already_within = @within_others()
+  was_within = @within_others() + [false]
   @parts.push(Part { id, name: "", pillow: Frozen.of(Pillow.inflate(outline)), cloth })
-  newly_within = @within_others().filter(it => not already_within.has(it))
-  for edit part in @parts {
-    if part.side != :middle or not newly_within.has(part.id) { continue }
-    part.side = :front
-    if part.stuffing == :plump { part.stuffing = :soft }
-  }
-
+  @unbury(was_within)
   id
 }
 
-fn Pattern.within_others(self) -> List<Int> {
-  @parts.filter(part => part.is_within(@parts)).map(part => part.id)
+// Moves the part at this position, and unburies any part that needs it.
+pub fn Pattern.move(edit self, index: Int, offset: Point) {
+  claim @parts.size == old @parts.size and @picked == old @picked
+
+  // Nothing changes but where that part lies, and the side and stuffing of those it would bury.
+  spec placed = (old @parts).with_item_at(index, (old @parts)[index].moved(offset))
+  claim every at, part in placed {
+    if part.side == :middle
+        and part.is_within(placed)
+        and not (old @parts)[at].is_within(old @parts) {
+      softened: Stuffing = if part.stuffing == :thin { :thin } else { :soft }
+      identical(@parts[at], Part { ..part, side: :front, stuffing: softened })
+    } else {
+      identical(@parts[at], part)
+    }
+  }
+
+  was_within = @within_others()
+  @parts[index] = @parts[index].moved(offset)
+  @unbury(was_within)
 }
+
+// A part that has just come to be mostly within roomier ones, as an eye is within a head, goes in
+// front of them, since it would be buried if it were in line.
+fn Pattern.unbury(edit self, was_within: [Bool]) {
+  is_within = @within_others()
+  for at, edit part in @parts {
+    if part.side != :middle or was_within[at] or not is_within[at] { continue }
+    part.side = :front
+    if part.stuffing == :plump { part.stuffing = :soft }
+  }
+}
+
+fn Pattern.within_others(self) -> List<Bool> { @parts.map(part => part.is_within(@parts)) }
 
 // Whether most of its outline is inside those of `others` that are roomier.
 pub fn Part.is_within(self, others: [Part]) -> Bool {
@@ -143,6 +167,9 @@ pub fn Pattern.part_at(self, at: Point) -> Part? {
 }
 
 pub fn Part.moved(self, offset: Point) -> Part {
+  claim identical(result, Part { ..self, pillow: result.pillow })
+  claim identical(result.pillow.outline, @pillow.outline.moved(offset))
+
   Part { ..self, pillow: Frozen.of(Pillow.inflate(@pillow.outline.moved(offset))) }
 }
 

@@ -82,3 +82,28 @@ test "a part that was made thin stays thin when a roomier one is drawn round it"
   drawn.add(traced(circle(300.0, 300.0, 80.0)), :slate)
   expect drawn.parts[0].side == :front and drawn.parts[0].stuffing == :thin
 }
+
+test "a move onto a head changes only an eye that's in line, and a move off it changes none" {
+  (side, stuffing) = (each(Side.all), each(Stuffing.all))
+  var drawn = pattern_of([circle(300.0, 300.0, 80.0), circle(600.0, 300.0, 10.0)])
+  drawn.parts[1] = Part { ..drawn.parts[1], side, stuffing }
+  var expected = copy drawn
+  if side == :middle {
+    expected.parts[1].side = :front
+    expected.parts[1].stuffing = if stuffing == :thin { :thin } else { :soft }
+  }
+
+  drawn.move(1, point(-300.0, 0.0))
+  expect drawn.part_at(point(300.0, 300.0))?.id == 2
+  drawn.move(1, point(300.0, 0.0))
+  expect drawn == expected
+}
+
+test "a moved head brings forward both eyes that it covers, and not a limb that it only meets" {
+  var drawn = pattern_of([
+    circle(270.0, 280.0, 10.0), circle(600.0, 100.0, 80.0), circle(330.0, 280.0, 10.0),
+    box(350.0, 290.0, 500.0, 320.0),
+  ])
+  drawn.move(1, point(-300.0, 200.0))
+  expect drawn.parts.map(part => part.side) == [:front, :middle, :front, :middle]
+}
