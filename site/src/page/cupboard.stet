@@ -4,16 +4,23 @@ import storage
 import ../puppet/design { Design, Saved }
 import ../puppet/samples { Sample }
 
+// An id is a rank, which gives the order, and a random part, so that it's never used again.
+pub data Kept { key id: Text, saved: Saved }
+
 live records = storage.records<Saved>("cupboard")
 
 // The oldest comes first.
-pub live puppets = @records.all.keys().sorted().map(key => @records.all[key])
+pub live puppets =
+  @records.all.map((id, saved) => Kept { id, saved }).sorted_by(kept => (kept.rank(), kept.id[..]))
+
+fn Kept.rank(self) -> Int { @id.cut(' ').0.to_int() else 0 }
 
 pub fn keep(made: Design) {
   if made.drawn.parts.is_empty() or Sample.all.any(sample => sample.matches(made.drawn)) { return }
   saved = made.saved()
-  if @puppets.any(kept => kept.has_pattern_of(saved)) { return }
+  if @puppets.any(kept => kept.saved.has_pattern_of(saved)) { return }
 
-  // Two tabs may count the same number of records, so the key has a random part too.
-  @records.set("{@records.all.size.zero_pad(6)} {page.uuid()}", saved)
+  // The time puts it after any that this tab hasn't read yet, but a clock can be set back.
+  rank = max(Clock.now().ms(), (@puppets.last()?.rank() else 0) + 1)
+  @records.set("{rank} {page.uuid()}", saved)
 }

@@ -39,9 +39,9 @@ pub view Toolbar() {
         for sample in Sample.all {
           <menus.MenuItem on.click={start_from(sample.pattern())}>{sample.label}</menus.MenuItem>
         }
-        for i, kept in cupboard.puppets key i {
-          <menus.MenuItem on.click={bring_back(kept)}>
-            "Your puppet {i + 1} ({kept.part_count().with_noun("part", "parts")})"
+        for i, kept in cupboard.puppets {
+          <menus.MenuItem on.click={bring_back(kept.saved)}>
+            "Your puppet {i + 1} ({kept.saved.part_count().with_noun("part", "parts")})"
           </menus.MenuItem>
         }
       </menus.Menu>
