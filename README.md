@@ -22,8 +22,10 @@ experimental, and this one has only been tried in Chromium.
   Space starts a line or turns a corner, and Enter ends it.
 
 The browser keeps your puppet. If "New puppet" or an example replaces one that you've made or
-changed, it's listed under "Examples". The rhythm stays as it is when the puppet is replaced. If a
-save can't be read, the page says so, and keeps its text in the browser as "puppet.unread".
+changed, it's listed under "Examples", with a bin beside it to delete it. One that was deleted while
+it was on the table is kept anew when it's replaced. The rhythm stays as it is when the puppet is
+replaced. If a save can't be read, the page says so, and keeps its text in the browser as
+"puppet.unread".
 
 ## The rules
 
@@ -49,7 +51,7 @@ each part's widest place:
 It's also proved that adding a part leaves the pick and the earlier parts alone, but for the side of
 one that's in line and the stuffing of one that's plump.
 
-Tracing strokes, reading rhythms, painting, saving and the controls are only tested.
+Tracing strokes, reading rhythms, painting, saving, deleting and the controls are only tested.
 
 The owner has also settled these:
 
@@ -91,6 +93,6 @@ sews the pillows and sends breath through them. `picture` paints the result a pi
 runs as Wasm, and so does easing the breath around seams. Only `page` and app.stet have vars and
 views. The rules for stitches are on the type `Puppet`, and puppet/seams.stet proves what follows.
 
-The page uses Stet's look, icons, menus, toasts, tooltips, shortcuts and extra/undo. It leaves
-extra/sortable and extra/tree_view, since the parts are a short row of buttons with no order to
-arrange, and their seams can form loops that a tree couldn't show.
+The page uses Stet's look, icons, dialog, menus, toasts, tooltips, shortcuts and extra/undo. It
+leaves extra/sortable and extra/tree_view, since the parts are a short row of buttons with no order
+to arrange, and their seams can form loops that a tree couldn't show.

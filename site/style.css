@@ -25,6 +25,8 @@ main {
 .masthead h1 { font-size: 1.65rem; font-style: italic }
 .masthead p { color: var(--muted-foreground) }
 
+.kept { display: grid; grid-template-columns: 1fr auto }
+
 .panel {
   display: flex;
   flex-direction: column;

@@ -1,4 +1,5 @@
 import site
+import widgets/dialog
 import widgets/toasts
 import widgets/tooltips
 import ./page/cutting_table { CuttingTable }
@@ -17,6 +18,7 @@ view Page() {
     <Stage/>
     <Parts/>
     <RhythmStrip/>
+    <dialog.ConfirmDialog/>
     <toasts.ToastList/>
     <tooltips.Tooltips/>
   </main>

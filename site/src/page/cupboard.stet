@@ -1,6 +1,7 @@
 // Keeps each puppet of the maker's own that another has replaced, since Undo doesn't last.
 import page
 import storage
+import widgets/dialog
 import ../puppet/design { Design, Saved }
 import ../puppet/samples { Sample }
 
@@ -23,4 +24,19 @@ pub fn keep(made: Design) {
   // The time puts it after any that this tab hasn't read yet, but a clock can be set back.
   rank = max(Clock.now().ms(), (@puppets.last()?.rank() else 0) + 1)
   @records.set("{rank} {page.uuid()}", saved)
+}
+
+// It goes by the id, since another tab can renumber the puppets while the question is open.
+pub action ask_to_delete(id: Text, name: Text) {
+  skip if running
+
+  detail = "This can't be undone. The puppet on the table stays as it is."
+  if await dialog.confirm(
+    "Delete {name}?",
+    detail: detail,
+    accept: "Delete",
+    is_destructive: true,
+  ) {
+    @records.remove(id)
+  }
 }

@@ -4,7 +4,7 @@ import ../puppet/patterns { pattern_of }
 import ../puppet/rhythm { Rhythm }
 import ../shape/plane { Point }
 import ../shape/strokes { box }
-import ./maker { draw, open_page }
+import ./maker { draw, open_page, part_names, press_keys }
 
 with test_tabs
 
@@ -35,7 +35,8 @@ fn expect_listed(tab: BrowserTab, part_counts: [Int]) {
 
   wait(400ms)
   tab.click("Examples")
-  expect tab.texts(css("[role=menuitem]")) == names
+  expect tab.texts(css("[role=menuitem]:not(.bin)")) == names
+  expect tab.count(css(".bin")) == part_counts.size
   tab.press("escape")
 }
 
@@ -49,4 +50,91 @@ test "a puppet is kept last, after an earlier version's and any from a clock tha
   store_puppet(tab, "99999999999999 c", 5)
   keep_puppet(tab, 1)
   expect_listed(tab, [4, 3, 2, 5, 1])
+}
+
+// The table is empty, and puppets of one, two and three parts are kept.
+fn open_with_three_kept() -> BrowserTab {
+  tab = open_page()
+  tab.click("New puppet")
+  for part_count in 1..=3 { keep_puppet(tab, part_count) }
+  tab
+}
+
+fn begin_deleting(tab: BrowserTab, name: Str) {
+  tab.click("Examples")
+  tab.click("Delete {name}")
+  expect tab.is_visible("Delete {name}?")
+}
+
+fn delete_in(tab: BrowserTab, name: Str) {
+  begin_deleting(tab, name)
+  tab.click("Delete")
+  wait(400ms)
+}
+
+test "a no deletes nothing, a yes lasts, and a puppet that's kept later goes last" {
+  set_time_limit(3m)
+  tab = open_with_three_kept()
+  begin_deleting(tab, "Your puppet 1 (1 part)")
+  tab.click("Cancel")
+  expect_listed(tab, [1, 2, 3])
+  delete_in(tab, "Your puppet 1 (1 part)")
+  delete_in(tab, "Your puppet 1 (2 parts)")
+  keep_puppet(tab, 4)
+  tab.reload()
+  expect_listed(tab, [3, 4])
+}
+
+test "a yes takes the puppet that was named, though another tab has renumbered it" {
+  set_time_limit(3m)
+  (asking, other) = (open_with_three_kept(), open_page())
+  begin_deleting(asking, "Your puppet 2 (2 parts)")
+  delete_in(other, "Your puppet 1 (1 part)")
+  asking.click("Delete")
+  for tab in [asking, other] { expect_listed(tab, [3]) }
+}
+
+test "a yes takes nothing if another tab has deleted that puppet, and kept one of the same name" {
+  set_time_limit(3m)
+  (asking, other) = (open_with_three_kept(), open_page())
+  begin_deleting(asking, "Your puppet 3 (3 parts)")
+  delete_in(other, "Your puppet 3 (3 parts)")
+  keep_puppet(other, 3)
+  asking.click("Delete")
+  for tab in [asking, other] { expect_listed(tab, [1, 2, 3]) }
+}
+
+test "the keyboard can delete a puppet, and the one on the table stays though it came from there" {
+  set_time_limit(3m)
+  tab = open_with_three_kept()
+  tab.click("Examples")
+  tab.click("Your puppet 2 (2 parts)")
+  tab.press_in("Examples", "enter")
+  press_keys(tab, [("down", 6), ("enter", 1)])
+  expect tab.is_visible("Delete Your puppet 2 (2 parts)?") and tab.is_focused("Cancel")
+  press_keys(tab, [("tab", 1), ("enter", 1)])
+  expect tab.is_focused("Examples") and part_names(tab).size == 2
+  expect_listed(tab, [1, 3])
+  tab.reload()
+  expect_listed(tab, [1, 3])
+  expect part_names(tab).size == 2
+  tab.click("New puppet")
+  expect_listed(tab, [1, 3, 2])
+}
+
+test "no key removes a part from behind the question, even after a click outside it" {
+  set_time_limit(2m)
+  tab = open_page()
+  store_puppet(tab, "000000 a", 1)
+  tab.click("Tail")
+  begin_deleting(tab, "Your puppet 1 (1 part)")
+  press_keys(tab, [("backspace", 1), ("delete", 1)])
+  tab.point_at(css("dialog"), -50.0, -50.0)
+  tab.pointer_down()
+  tab.pointer_up()
+  press_keys(tab, [("backspace", 1), ("delete", 1), ("escape", 1)])
+  expect part_names(tab).size == 10
+  tab.press("delete")
+  expect part_names(tab).size == 9
+  expect_listed(tab, [1])
 }

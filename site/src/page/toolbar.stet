@@ -5,7 +5,7 @@ import widgets/toasts
 import ../puppet/design { Saved }
 import ../puppet/pattern { Pattern }
 import ../puppet/samples { Sample }
-import ./cupboard
+import ./cupboard { Kept }
 import ./cutting_table
 import ./workshop
 
@@ -40,9 +40,7 @@ pub view Toolbar() {
           <menus.MenuItem on.click={start_from(sample.pattern())}>{sample.label}</menus.MenuItem>
         }
         for i, kept in cupboard.puppets {
-          <menus.MenuItem on.click={bring_back(kept.saved)}>
-            "Your puppet {i + 1} ({kept.saved.part_count().with_noun("part", "parts")})"
-          </menus.MenuItem>
+          <KeptPuppet number={i + 1} kept={kept}/>
         }
       </menus.Menu>
       <button class="primary" on.click={start_from(Pattern {})}>
@@ -50,6 +48,21 @@ pub view Toolbar() {
       </button>
     </div>
   </header>
+}
+
+view KeptPuppet(number: Int, kept: Kept) {
+  live name = "Your puppet {number} ({kept.saved.part_count().with_noun("part", "parts")})"
+
+  <div class="kept" role="group">
+    <menus.MenuItem on.click={bring_back(kept.saved)}>{@name}</menus.MenuItem>
+    <menus.MenuItem
+      class="bin"
+      aria-label="Delete {@name}"
+      on.click={cupboard.ask_to_delete(kept.id, @name)}
+    >
+      <Icon name={icons.trash}/>
+    </menus.MenuItem>
+  </div>
 }
 
 fn bring_back(kept: Saved) {

@@ -1,4 +1,4 @@
-import test_tabs { role, wait }
+import test_tabs { css, role, wait }
 import ../shape/strokes { box }
 import ./maker { color_on, draw, open_page, part_names }
 
@@ -79,7 +79,7 @@ test "each puppet of the maker's own is kept once, whatever replaces it and in w
   wait(400ms)
   for i, names in made {
     tab.click("Examples")
-    expect tab.count(role(:menuitem)) == 5
+    expect tab.count(role(:menuitem)) == 7 and tab.count(css(".bin")) == 2
     tab.click("Your puppet {i + 1} ({names.size.with_noun("part", "parts")})")
     expect part_names(tab) == names
   }
