@@ -34,6 +34,7 @@ replaced. If a save can't be read, the page says so, and keeps its text in the b
 | Every inflated part is a closed surface. | This is checked each time a part is inflated. The check is proved to accept just those surfaces where each edge is shared by exactly two triangles, and no part can exist without passing it. | That inflating an outline always passes the check, and gives one bag with its right side out. |
 | The part holding the largest circle is the chest, unless you pick another. | A part that you picked is the chest. Otherwise, of the circles that were found, no part has a larger one than the chest, and no earlier part has one as large. Removing a part drops its pick, and keeps the other parts. | Finding each part's largest circle, to half a millimeter on the 800 mm table. That a shape gets the same radius wherever it lies, and so do boxes of one width. |
 | Sewn parts never drift apart. | Each stitch is on one of the triangles of another part, which was found to overlap its own. At every moment of any rhythm, it's on the same point of that triangle. | That stitches are put where the two cloths cross, apart from a lone tack. |
+| Sewn parts stay together in the picture. | Standing the puppet on the floor leaves two knots that were at one place together, if both their parts breathe or neither does. | That sewn parts both breathe or neither does. That each stitch is on its point of the cloth as the camera sees it, and that the cloth's pixels and the threads are painted just there. |
 | The cloth beside stitches hardly stretches: an edge at a stitch stays under 1.2 times its length at rest, plus 2 mm. | At a full, held breath, this is checked each time a puppet is sewn, and the breath is made shallower until it passes. The check is proved to accept just those puppets that keep the bound. | That the breath stays deep all the same, and that the bound holds throughout the four ready-made rhythms. It can fail in a drawn one (see below). |
 | Overlapping parts are sewn together. | Every part is in the puppet. Two that were found to overlap are joined by stitches, directly or through others. | Finding whether two outlines overlap. That two parts whose cloths cross are sewn directly to each other, and that a part lies against one that it barely overlaps. |
 | The breath is deepest where the body is widest. | The formula for a breath's depth gives more to the wider of two places, if their radii differ by 0.01 mm or more. | Measuring the width, and how far the finished puppet really swells. |

@@ -33,6 +33,17 @@ pub fn Framing.of(puppet: Puppet) -> Framing {
 
 // A breath lifts the parts that it reaches, and doesn't push their feet through the floor.
 pub fn standing(places: [Place], knots: [Knot], breathing: Set<Int>, floor: F64) -> List<Place> {
+  claim result.size == places.size
+
+  // Cloth that touched still touches, unless only one side of it breathes.
+  claim every i, at in places {
+    every j, other in places {
+      if identical(at, other) and breathing.has(knots[i].part) == breathing.has(knots[j].part) {
+        identical(result[i], result[j])
+      }
+    }
+  }
+
   lowest = places.map(at => at.y).max() else floor
   List.filled_by(places.size, i => {
     at = places[i]

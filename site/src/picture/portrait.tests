@@ -1,7 +1,9 @@
 import math { pi }
+import random
 import ../puppet/breath
 import ../puppet/pattern { Pattern }
 import ../puppet/patterns { huddle, jumble, pattern_of }
+import ../puppet/samples { Sample }
 import ../shape/plane { point }
 import ../shape/strokes { circle, traced }
 import ./camera { Framing }
@@ -84,4 +86,105 @@ test "a loose part is painted in one place, whatever breathes beside it" (seed: 
   drawn.add(traced(circle(785.0, 20.0 + 2.0 * F64(down), 7.0)), :slate)
   for edit part in drawn.parts[..drawn.parts.size - 1] { part = part.moved(point(-300.0, 0.0)) }
   expect_loose_parts_still(drawn, 0.7)
+}
+
+// Where each knot belongs in the picture. All that breathes is lifted as one.
+fn places_in_picture(puppet: Puppet, shot: Shot) -> List<Place> {
+  var places = rig.pose(puppet.knots, shot.breathing, shot.seconds, shot.puff)
+  lift = (places.map(at => at.y).max() else 0.0) - shot.view.framing.floor
+  for i, edit at in places {
+    if puppet.breathing.has(puppet.knots[i].part) { at.y -= lift }
+  }
+
+  places.map(at => shot.view.project(at))
+}
+
+// A color for each cloth, which is so bright that each of red, green and blue is 255 or well short.
+fn dyed(cloth: Cloth) -> Tile {
+  bits = Int(cloth)
+  color = shading.rgb(F32(bits & 1), F32(bits & 2), F32(bits & 4)) * 1.0e9
+  Tile { colors: List.filled(128 * 128, color) }
+}
+
+fn dyed_picture_of(take shown: Figure, shot: Shot) -> Patch {
+  var painter = Portrait { figure: Figure.of(Puppet(), []), tiles: Cloth.all.map(dyed) }
+  painter.show(shown)
+  painter.paint(shot)
+}
+
+// The painter's cloth covers just the pixels that flat triangles between these places do.
+fn expect_cloth_at(places: [Place], shown: Figure, shot: Shot) {
+  tiles = Cloth.all.map(dyed)
+  picture = dyed_picture_of(Figure { ..shown, threads: [] }, shot)
+  height = picture.pixels.size / 4 / picture.width
+  var model = Raster(picture.width, height, left: picture.left, top: picture.top)
+  corners = places.map(at => plain_corner(at, shading.white))
+  for it in shown.triangles {
+    model.fill(corners[it.a], corners[it.b], corners[it.c], tiles[Int(shown.cloth_at(it.a))])
+  }
+
+  var mismatches = 0
+  for i, level in picture.pixels {
+    // The breath's glow can put out the blue.
+    if shot.shows_breath and i % 4 == 2 { continue }
+    if (level == 255) != (model.pixels[i] == 255) { mismatches += 1 }
+  }
+
+  expect mismatches == 0
+}
+
+// A thread that's seen end on may cover no pixel, and satin's isn't painted.
+fn expect_threads_at(places: [Place], shown: Figure, shot: Shot) {
+  picture = dyed_picture_of(Figure { ..shown, triangles: [] }, shot)
+  (view, scale) = (shot.view, shot.view.framing.scale)
+  for thread in shown.threads {
+    is_end_on = view.turned(thread.reach).xy().length() * scale < 2.0
+    if is_end_on or shown.cloth_at(thread.knot) == :jet { continue }
+    at = places[thread.knot] + view.turned(thread.lift) * scale
+    expect picture.green_at(at.x.to_int_clamped(), at.y.to_int_clamped()) == 255
+  }
+}
+
+// This goes by the pixels, so it covers every step from the pose to the picture.
+fn expect_painted_together(puppet: Puppet, shot: Shot) {
+  places = places_in_picture(puppet, shot)
+  for i, knot in puppet.knots {
+    if knot.stitch is some(anchor) { expect (places[i] - anchor.among(places)).length() < 0.001 }
+  }
+
+  shown = Figure.of(puppet, List.filled_by(24, part => Cloth.all[part % Cloth.all.size]))
+  expect_cloth_at(places, shown, shot)
+  expect_threads_at(places, shown, shot)
+}
+
+fn at_full_breath(puppet: Puppet, turn: F64) -> Shot {
+  view = Camera(Framing.of(puppet), turn)
+  Shot { view, breathing: Rhythm { levels: [1.0] }, seconds: 0.0, puff: :whole(1.0) }
+}
+
+test "the elephant is painted with each stitch on its point of the cloth, at a full breath" {
+  elephant = breath.bring_to_life(Sample.elephant.pattern())
+  expect_painted_together(elephant, at_full_breath(elephant, each(0.4, 2.0, 4.0)))
+}
+
+test "each of 24 parts in a chain is painted where it's sewn" {
+  links = List.filled_by(24, i => circle(50.0 + 30.0 * F64(i), 300.0, 20.0))
+  chain = breath.bring_to_life(pattern_of(links))
+  expect_painted_together(chain, at_full_breath(chain, 0.4))
+}
+
+test "sewn parts are painted together, on any puppet and at any moment" (seed: u32) {
+  set_time_limit(2m)
+  var rng = random.new(seed)
+  puppet = breath.bring_to_life(if rng.below(2) == 0 { jumble(seed) } else { huddle(seed) })
+  amount = 0.03 + 1.1 * rng.float()
+  shot = Shot {
+    view: Camera(Framing.of(puppet), 2.0 * pi * rng.float()),
+    breathing: Rhythm { levels: List.filled_by(12, _ => rng.float()) },
+    seconds: 60.0 * rng.float(),
+    puff: if rng.below(2) == 0 { :whole(amount) } else { :part(rng.below(4), amount) },
+    shows_breath: rng.below(2) == 0,
+  }
+
+  expect_painted_together(puppet, shot)
 }
