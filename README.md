@@ -13,13 +13,17 @@ experimental, and this one has only been tried in Chromium.
 - **Draw a loop** on the cutting table to add a part. Parts that overlap are sewn together.
 - **Tap a part** to name it, change its cloth or stuffing, or pick it as the chest. It can lie in
   line with the parts that it overlaps, in front of them or behind, or be a pair, as ears are.
+- **Alter the selected part** with the buttons under the table, beside its width and height: Smaller,
+  Larger, Turn left, Turn right, Flip and Mirror copy. With the Move tool it has two handles, which
+  resize and turn it by any amount. With Reshape, draw a line from its edge to its edge, outside it to
+  add a bulge or across it to trim it.
 - **Draw a wavy line** on the strip to set the rhythm. What you draw repeats.
 - **Drag the puppet** to turn it. "Show breath" makes it glow wherever the breath has got to.
-- **Keys:** D to draw, M to move parts, Delete to remove one, Escape to call off a stroke, and
-  Ctrl+Z and Ctrl+Shift+Z to undo and redo. While a menu or a question is open, neither Delete nor
-  Backspace removes a part.
+- **Keys:** D to draw, M to move parts, R to reshape one, Delete to remove one, Escape to call off a
+  stroke, and Ctrl+Z and Ctrl+Shift+Z to undo and redo. While a menu or a question is open, no
+  shortcut changes the puppet.
 - **Without a pointer,** Tab to the table or the strip. The arrows move a pen, finely with Shift.
-  Space starts a line or turns a corner, and Enter ends it.
+  Space starts a line or turns a corner, and Enter ends it. A line that starts on a handle drags it.
 
 The browser keeps your puppet. If "New puppet" or an example replaces one that you've made or
 changed, it's listed under "Examples", with a bin beside it to delete it. One that was deleted while
@@ -60,6 +64,22 @@ The owner has also settled these:
   mostly within roomier ones, and it wasn't before, it goes in front, and from plump to soft. That's
   so whichever of them was moved. Any other part stays as you set it, and moving one out again
   changes neither setting. One Undo takes back the move and all that came with it.
+- **A part is resized, turned and flipped about the center of its area.** A press makes it 1.1 times
+  as large or as small, or turns it by 15°. An enlarged part is as smooth as one drawn at that size,
+  and pressing the opposite buttons brings the shape back, to 2 mm.
+- **Reshaping replaces the stretch of edge between the line's ends,** which must both be within 15 mm
+  of the selected part's edge. Of the two outlines that this could make, the one with more area is
+  kept, and of one that crosses itself, its largest loop. The edge that's kept moves by 1 mm at most,
+  except within 20 mm of the line's ends.
+- **A mirror copy** lies across the upright line through the center of the roomiest part that the
+  original overlaps (the first, on a tie), or else through the table's middle. It goes last and is
+  selected, with the same cloth, side and stuffing, but no name or pick. Like a flipped part, it
+  holds exactly as large a circle as the original.
+- **Altering or copying a part changes no other outline,** and no name, cloth, pick or place in the
+  list. Parts that it would bury come forward, as after a move. A result that runs off the table
+  slides back by the least that will do. One that can't fit, is too small or thin to stuff, or needs
+  more cloth than is left is refused with its reason, and changes nothing. Each press, drag or line is
+  one Undo.
 - **A kept puppet can be deleted,** but the three examples can't. The page asks first, and deletes
   just the one that it named, whatever another tab has done meanwhile. The rest keep their order and
   are numbered from 1, and one that's kept later goes last. The puppet on the table stays as it is.
