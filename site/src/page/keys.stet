@@ -20,10 +20,12 @@ const commands: List<Command<Shortcut>> = [
 var listener = shortcuts.Listener()
 
 pub fn press(event: KeyEvent) {
-  match @listener.press(event, commands) else return {
+  shortcut = @listener.press(event, commands) else return
+  if shortcut is :undo | :redo | :remove and is_menu_or_question_open() { return }
+  match shortcut {
     :undo => workshop.undo_step()
     :redo => workshop.redo_step()
-    :remove => if not is_menu_or_question_open() { workshop.remove_selected() }
+    :remove => workshop.remove_selected()
     :draw => cutting_table.take_up(:draw)
     :move => cutting_table.take_up(:move)
     :cancel => workshop.select(none)

@@ -28,3 +28,27 @@ test "no key removes a part from behind a menu, however it was opened and wherev
     }
   }
 }
+
+test "nothing is undone or redone from behind a menu or a question, not even the last typing" {
+  set_time_limit(3m)
+  tab = open_page()
+  tab.click("Tail")
+  tab.click("Remove")
+  for button in ["New puppet", "Undo", "Trunk"] { tab.click(button) }
+  tab.focus("Name")
+  tab.press("end")
+  tab.press("s")
+  for button in ["Hind legs", "Remove", "Undo", "Trunks"] { tab.click(button) }
+  names = part_names(tab)
+  for opener in ["Examples", "Delete Your puppet 1 (9 parts)"] {
+    tab.click(opener)
+    for keys in ["ctrl+z", "ctrl+shift+z"] {
+      tab.press(keys)
+      expect part_names(tab) == names
+    }
+  }
+
+  tab.click("Cancel")
+  tab.press("ctrl+shift+z")
+  expect part_names(tab).size == names.size - 1
+}
