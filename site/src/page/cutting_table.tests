@@ -107,7 +107,7 @@ test "a part can be drawn with the keyboard alone" {
   tab.press_in("New puppet", "enter")
   press_keys(tab, [("tab", 3), ("space", 1), ("right", 5), ("space", 1), ("down", 5), ("space", 1)])
   press_keys(tab, [("left", 5), ("enter", 1)])
-  expect part_names(tab) == ["Part 1"] and tab.has_text(css(".facts"), "Holds a circle of 5 cm.")
+  expect part_names(tab) == ["Part 1"] and tab.has_text(css(".facts"), "Holds a circle 5 cm across.")
 }
 
 // A large box and a small black one, which is selected, with the Move tool in hand.

@@ -51,5 +51,5 @@ test "the keyboard's stroke ignores a passing mouse, and is dropped by Escape or
     expect part_names(tab).size == part_count
   }
 
-  expect tab.has_text(css(".facts"), "Holds a circle of 2 cm.")
+  expect tab.has_text(css(".facts"), "Holds a circle 2 cm across.")
 }

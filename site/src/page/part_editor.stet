@@ -52,7 +52,7 @@ pub view PartEditor(index: Int, part: Part) {
       </div>
     </div>
     <p class="facts">
-      "Holds a circle of {(part.room() / 5.0).to_fixed(0)} cm. {seam_note(index)} {breath_note(index)}"
+      "Holds a circle {(part.room() / 5.0).to_fixed(0)} cm across. {seam_note(index)} {breath_note(index)}"
     </p>
   </div>
 }

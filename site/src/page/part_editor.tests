@@ -7,14 +7,14 @@ with test_tabs
 test "a part says how roomy it is, what it's sewn to, and when breath gets there" {
   tab = open_page()
   tab.click("Body")
-  expect tab.is_visible("Holds a circle of 28 cm. Sewn to 6 parts. Breath starts here.")
+  expect tab.is_visible("Holds a circle 28 cm across. Sewn to 6 parts. Breath starts here.")
 
   // The tail leaves the body 170 mm from its middle, and breath goes 400 mm in a second.
   tab.click("Tail")
   expect tab.has_text(css(".facts"), "Sewn to Body. Breath arrives in 0.4 s.")
   draw(tab, box(20.0, 20.0, 120.0, 80.0))
   expect tab.is_visible(
-    "Holds a circle of 6 cm. Not sewn to anything. No breath reaches it from the chest."
+    "Holds a circle 6 cm across. Not sewn to anything. No breath reaches it from the chest."
   )
 }
 
