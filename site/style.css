@@ -72,25 +72,15 @@ main {
 .pad .invitation { color: var(--chalk) }
 .snore { inset: 8% auto auto 9%; font-size: 2.6rem; letter-spacing: 0.15em }
 
-.legend {
-  position: absolute;
-  inset: auto 14px 6px;
-  display: flex;
-  gap: 16px;
-  margin: 0;
-  padding: 0;
-  list-style: none;
-  color: var(--chalk);
-  font-size: 0.75rem;
-  pointer-events: none;
-}
+.cutting footer { display: flex; flex-wrap: wrap; align-items: center; gap: 0 12px; min-height: 32px; padding-inline: 16px 8px }
 
-.legend li { display: flex; align-items: center; gap: 6px; margin: 0 }
+.legend { display: flex; gap: 12px; margin: 0; padding: 6px 0; list-style: none; color: var(--muted-foreground); font-size: 0.75rem }
+.legend li { display: flex; align-items: center; gap: 5px; margin: 0 }
 .legend li::before { content: ""; box-sizing: border-box; width: 12px; height: 12px; border-radius: 50% }
 .legend .middle-line::before { background: linear-gradient(#93a3bd 40%, #1f2433 0 60%, #93a3bd 0) }
 .legend .seam::before { content: "×"; background: #93a3bd; color: #a3202b; font-weight: bold; line-height: 12px; text-align: center }
-.legend .chest::before { border: 2px dashed var(--gold) }
-.legend .breath::before { background: var(--gold); scale: 0.75 }
+.legend .chest::before { border: 2px dashed var(--gold); background: #24493f }
+.legend .breath::before { border: 2px solid #24493f; background: var(--gold) }
 
 .chips { display: flex; flex-wrap: wrap; gap: 5px; margin: 0; padding: 0 16px 10px; list-style: none }
 .chips li { margin: 0 }

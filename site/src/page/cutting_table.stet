@@ -79,7 +79,7 @@ fn animate(canvas: HTMLCanvasElement) {
 }
 
 pub view CuttingTable() {
-  <section class="panel" class.moving={@tool == :move} aria-labelledby="table-title">
+  <section class="panel cutting" class.moving={@tool == :move} aria-labelledby="table-title">
     <header>
       <h2 id="table-title">"Cutting table"</h2>
       <p>{@tool.hint}</p>
@@ -122,12 +122,14 @@ pub view CuttingTable() {
           "Draw a big loop for the body. Then draw a head, ears and a trunk so that they overlap."
         </p>
       }
+    </Pad>
+    <footer>
       <ul class="legend">
         <li class="middle-line">"middle line"</li>
         <li class="seam">"seam"</li>
         <li class="chest">"chest"</li>
         <li class="breath">"breath"</li>
       </ul>
-    </Pad>
+    </footer>
   </section>
 }

@@ -107,7 +107,8 @@ test "a part can be drawn with the keyboard alone" {
   tab.press_in("New puppet", "enter")
   press_keys(tab, [("tab", 3), ("space", 1), ("right", 5), ("space", 1), ("down", 5), ("space", 1)])
   press_keys(tab, [("left", 5), ("enter", 1)])
-  expect part_names(tab) == ["Part 1"] and tab.has_text(css(".facts"), "Holds a circle 5 cm across.")
+  expect part_names(tab) == ["Part 1"]
+    and tab.has_text(css(".facts"), "Holds a circle 5 cm across.")
 }
 
 // A large box and a small black one, which is selected, with the Move tool in hand.
@@ -154,4 +155,14 @@ test "an eye that's put back in line stays so when it's moved about the head" {
   draw(tab, [point(325.0, 275.0), point(345.0, 275.0)])
   tap(tab, 355.0, 275.0)
   expect selected_names(tab) == ["Part 2"] and settings(tab) == ["In line", "Soft"]
+}
+
+test "the legend is under the table, so it covers no part" {
+  set_time_limit(2m)
+  tab = open_page()
+  for width in [1280, 360] {
+    tab.resize(width, 800)
+    (table, legend) = (tab.bounding_box(css("#table")), tab.bounding_box(css(".legend")))
+    expect tab.is_visible("middle line") and legend.y >= table.y + table.height
+  }
 }
