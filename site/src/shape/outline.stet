@@ -1,5 +1,7 @@
 // Turns a freehand stroke into a closed outline that never crosses itself.
+import json { Json }
 import ./plane { Bounds, Point, after }
+import ./pose { Alteration, Pose }
 
 // An outline has a corner about this often, within the two limits below.
 const corner_spacing = 9.0
@@ -14,9 +16,20 @@ const least_width = 4.0
 const closing_reach = 24.0
 
 pub type Unfit = too_small | too_thin
+pub data TooLarge {}
+
+// `original` has the corners as they were drawn or last reshaped, slid into the table's corner.
+// Each alteration starts again from those, so its rounding is never passed on to the next.
+pub data Form { original: List<Point>, pose: Pose = Pose {} }
+pub Form is Json
 
 // The corners are snapped, are on the table, and run clockwise.
-pub type Outline { pub readonly corners: List<Point> }
+pub type Outline { pub readonly corners: List<Point>, pub readonly form: Form }
+
+fn Outline.unaltered(take corners: List<Point>) -> Outline {
+  low = Bounds.of(corners).low
+  Outline { form: Form { original: corners.map(at => at - low) }, corners }
+}
 
 // Closes the stroke and smooths it. Where it crosses itself, only the largest loop is kept.
 pub fn Outline.trace(stroke: [Point]) -> Outline fails Unfit {
@@ -31,7 +44,7 @@ pub fn Outline.trace(stroke: [Point]) -> Outline fails Unfit {
   var corners = untangled(smoothed(evenly_spaced(rough)))
   if plane.area(corners) < 0.0 { corners.reverse() }
   if unfitness(corners) is some(reason) { fail reason }
-  Outline { corners }.moved(origin)
+  Outline.unaltered(corners).moved(origin)
 }
 
 // Takes back the corners of an outline that was saved, if they still make one.
@@ -40,7 +53,7 @@ pub fn Outline.of(take corners: List<Point>) -> Outline? {
     and corners.all(at => at == plane.snapped(plane.onto_table(at)))
     and unfitness(corners) is none
     and first_crossing(corners) is none
-  if is_sound { Outline { corners } } else { none }
+  if is_sound { Outline.unaltered(corners) } else { none }
 }
 
 // Slides the outline as far toward `offset` as the table's edges allow.
@@ -48,7 +61,49 @@ pub fn Outline.moved(self, offset: Point) -> Outline {
   bounds = Bounds.of(@corners)
   far_corner = plane.point(plane.table_width, plane.table_height)
   step = plane.snapped(offset).max(-bounds.low).min(far_corner - bounds.high)
-  Outline { corners: @corners.map(at => at + step) }
+  Outline { ..self, corners: @corners.map(at => at + step) }
+}
+
+pub fn Outline.center(self) -> Point { plane.center(@corners) }
+
+// Alters it about its center, and slides it back if it then runs off the table.
+pub fn Outline.altered(self, alteration: Alteration) -> Outline fails Unfit | TooLarge {
+  if alteration is :flip { return @mirrored(@center().x) }
+  form = Form { ..@form, pose: @form.pose.altered(alteration) }
+  corners = form.corners()
+  Outline { corners, form }.moved(@center() - plane.center(corners))
+}
+
+// The image across an upright line, slid back if it runs off the table.
+pub fn Outline.mirrored(self, axis: F64) -> Outline {
+  form = Form { ..@form, pose: @form.pose.altered(:flip) }
+  Outline { corners: plane.mirrored(@corners, axis), form }.moved(Point.zero())
+}
+
+// They would fit on the table, but needn't be on it.
+fn Form.corners(self) -> List<Point> fails Unfit | TooLarge {
+  posed = @pose.resized_and_turned(@original)
+  if not fits_table(posed.map(plane.snapped)) { fail TooLarge {} }
+  corners = snapped_apart(posed) else fail Unfit.too_thin
+  if unfitness(corners) is some(reason) { fail reason }
+  if @pose.is_flipped { plane.mirrored(corners, 0.0) } else { corners }
+}
+
+fn fits_table(ring: [Point]) -> Bool {
+  size = Bounds.of(ring).size()
+  size.x <= plane.table_width and size.y <= plane.table_height
+}
+
+// Two edges that are a hair apart can meet when they're snapped, but seldom however they lie on the
+// grid. So this tries the ring at sixteen places within one square of it.
+fn snapped_apart(ring: [Point]) -> List<Point>? {
+  for place in 0..16 {
+    nudge = plane.point(F64(place % 4), F64(place / 4)) / 64.0
+    corners = ring.map(at => plane.snapped(at + nudge))
+    if fits_table(corners) and first_crossing(corners) is none { return corners }
+  }
+
+  none
 }
 
 // Whether the two have any point in common, on their edges or inside them.

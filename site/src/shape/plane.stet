@@ -48,6 +48,8 @@ pub fn Bounds.of(points: [Point]) -> Bounds {
   Bounds { low, high }
 }
 
+pub fn Bounds.size(self) -> Point { @high - @low }
+
 pub fn Bounds.meets(self, other: Bounds) -> Bool {
   @low.x <= other.high.x
     and other.low.x <= @high.x
@@ -71,6 +73,24 @@ pub fn area(ring: [Point]) -> F64 {
   var twice = 0.0
   for i, at in ring { twice += at.cross(after(ring, i)) }
   twice / 2.0
+}
+
+// The center of the ring's area, snapped. It's measured from the first corner, so that it's the very
+// same point of a shape wherever that lies.
+pub fn center(ring: [Point]) -> Point {
+  var moment = Point.zero(), twice_area = 0.0
+  for i, at in ring {
+    (from, to) = (at - ring[0], after(ring, i) - ring[0])
+    moment += (from + to) * from.cross(to)
+    twice_area += from.cross(to)
+  }
+
+  ring[0] + snapped(moment / (3.0 * twice_area))
+}
+
+// The image across an upright line. It begins at the same corner, and runs the same way round.
+pub fn mirrored(ring: [Point], axis: F64) -> List<Point> {
+  (ring[..1] + ring[1..].reversed()).map(at => point(2.0 * axis - at.x, at.y))
 }
 
 pub fn perimeter(ring: [Point]) -> F64 {

@@ -2,7 +2,8 @@
 import math { tau }
 import random
 import ./outline { Outline }
-import ./plane { Point, point }
+import ./plane { Bounds, Point, point }
+import ./pose { Alteration, one_degree, one_size }
 
 pub fn circle(x: F64, y: F64, radius: F64) -> List<Point> {
   List.filled_by(90, i => {
@@ -39,4 +40,30 @@ pub fn by_hand(corners: [Point]) -> List<Point> {
   }
 
   stroke
+}
+
+// The ticket's cases are measured to 2 mm.
+pub fn spans(ring: [Point], left: F64, top: F64, right: F64, bottom: F64) -> Bool {
+  bounds = Bounds.of(ring)
+  misses = [bounds.low - point(left, top), bounds.high - point(right, bottom)]
+  misses.all(miss => miss.max_abs_component() <= 2.0)
+}
+
+// The furthest that either ring's edge gets from the other's.
+pub fn gap_between(a: [Point], b: [Point]) -> F64 { max(straying(a, b), straying(b, a)) }
+
+fn straying(ring: [Point], other: [Point]) -> F64 {
+  by_hand(ring + ring[..1]).map(at => plane.clearance(other, at).abs()).max() else panic("it's a ring")
+}
+
+// What a button or a handle might ask for.
+pub fn any_alteration(edit rng: random.Rng) -> Alteration {
+  way = if rng.below(2) == 0 { 1 } else { -1 }
+  match rng.below(5) {
+    0 => :grow(way * one_size)
+    1 => :grow(way * rng.below(12 * one_size))
+    2 => :turn(way * 15 * one_degree)
+    3 => :turn(way * rng.below(180 * one_degree))
+    else => :flip
+  }
 }
