@@ -2,8 +2,9 @@
 import json { Json }
 import ./plane { Bounds, Point, after }
 import ./pose { Alteration, Pose }
+import ./resizing
 
-// An outline has a corner about this often, within the two limits below.
+// A stroke gets a corner about this often, within the two limits below.
 const corner_spacing = 9.0
 const fewest_corners = 20
 const most_corners = 500
@@ -49,8 +50,7 @@ pub fn Outline.trace(stroke: [Point]) -> Outline fails Unfit {
 
 // Takes back the corners of an outline that was saved, if they still make one.
 pub fn Outline.of(take corners: List<Point>) -> Outline? {
-  is_sound = corners.size <= most_corners
-    and corners.all(at => at == plane.snapped(plane.onto_table(at)))
+  is_sound = corners.all(at => at == plane.snapped(plane.onto_table(at)))
     and unfitness(corners) is none
     and first_crossing(corners) is none
   if is_sound { Outline.unaltered(corners) } else { none }
@@ -84,7 +84,15 @@ pub fn Outline.mirrored(self, axis: F64) -> Outline {
 fn Form.corners(self) -> List<Point> fails Unfit | TooLarge {
   posed = @pose.resized_and_turned(@original)
   if not fits_table(posed.map(plane.snapped)) { fail TooLarge {} }
-  corners = snapped_apart(posed) else fail Unfit.too_thin
+  if unfitness(posed) is some(reason) { fail reason }
+  spaced: List<Point> = if @pose.growth == 0 {
+    posed
+  } else {
+    resizing.respaced(posed, @pose.scale(), corner_count(plane.perimeter(posed)))
+  }
+
+  // New edges could cross in a narrow gap, where the old ones don't.
+  corners = snapped_apart(spaced) else snapped_apart(posed) else fail Unfit.too_thin
   if unfitness(corners) is some(reason) { fail reason }
   if @pose.is_flipped { plane.mirrored(corners, 0.0) } else { corners }
 }
@@ -148,9 +156,13 @@ fn length_of(line: [Point]) -> F64 {
   length
 }
 
+fn corner_count(length: F64) -> Int {
+  (length / corner_spacing).to_int_clamped(fewest_corners, most_corners)
+}
+
 fn evenly_spaced(ring: [Point]) -> List<Point> {
   length = plane.perimeter(ring)
-  count = (length / corner_spacing).to_int_clamped(fewest_corners, most_corners)
+  count = corner_count(length)
   var spaced = List<Point>(), ahead = 0.0
   for i, from in ring {
     to = after(ring, i)

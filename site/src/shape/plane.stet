@@ -24,6 +24,20 @@ pub fn turn(a: Point, b: Point, c: Point) -> F64 {
   (b.x - a.x) * (c.y - a.y) - (b.y - a.y) * (c.x - a.x)
 }
 
+// Turns it clockwise about the origin.
+pub fn turned(at: Point, radians: F64) -> Point {
+  at * radians.cos() + at.perpendicular() * radians.sin()
+}
+
+// In radians, from one direction to the other. It's positive if that's clockwise.
+pub fn angle_between(from: Point, to: Point) -> F64 { from.cross(to).atan2(from.dot(to)) }
+
+// The point of the segment from a to b that's nearest to `at`.
+pub fn nearest_on(a: Point, b: Point, at: Point) -> Point {
+  if a == b { return a }
+  a.mix(b, ((at - a).dot(b - a) / (b - a).length_squared()).clamp(0.0, 1.0))
+}
+
 pub data Circle { center: Point, radius: F64 }
 
 // The circle through three points that aren't in a line.
@@ -66,6 +80,12 @@ pub fn segments_touch(a: Point, b: Point, c: Point, d: Point) -> Bool {
 
 pub fn after(ring: [Point], index: Int) -> read Point {
   ring[if index + 1 == ring.size { 0 } else { index + 1 }]
+}
+
+// How far the ring turns at a corner, in radians. The index can go on round the ring, either way.
+pub fn bend_at(ring: [Point], index: Int) -> F64 {
+  at = index.floor_mod(ring.size)
+  angle_between(ring[at] - ring[(at - 1).floor_mod(ring.size)], after(ring, at) - ring[at])
 }
 
 // It's positive if the ring runs clockwise on the screen.

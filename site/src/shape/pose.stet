@@ -1,7 +1,7 @@
 // How an outline has been resized, turned and flipped since it was drawn. It's all in whole
 // numbers, so an alteration and its opposite cancel out exactly, however many there have been.
 import json { Json }
-import ./plane { Point, point }
+import ./plane { Point }
 
 // Growing by this much makes an outline 1.1 times as large.
 pub const one_size = 1000
@@ -33,6 +33,6 @@ pub fn Pose.scale(self) -> F64 { F64.pow(1.1, F64(@growth) / F64(one_size)) }
 // Resizes and turns the points about the origin, but doesn't flip them.
 pub fn Pose.resized_and_turned(self, points: [Point]) -> List<Point> {
   radians = (F64(@angle) / F64(one_degree)).to_radians()
-  across = point(radians.cos(), radians.sin()) * @scale()
-  points.map(at => across * at.x + across.perpendicular() * at.y)
+  scale = @scale()
+  points.map(at => plane.turned(at * scale, radians))
 }

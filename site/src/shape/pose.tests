@@ -1,6 +1,6 @@
 import random
 import ./outline { Outline, TooLarge, Unfit }
-import ./plane { Bounds }
+import ./plane { Bounds, point }
 import ./strokes { any_alteration, box, circle, gap_between, scribble, spans, traced }
 
 fn pressed(outline: Outline, alteration: Alteration, count: Int) -> Outline {
