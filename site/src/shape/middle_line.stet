@@ -1,6 +1,7 @@
 // Finds the middle line of an outline, and the circles that fit along it. The circle through a
 // triangle's corners touches the outline in three places, so its center is on that line.
 import math { tau }
+import ./mesh { Mesh }
 import ./outline { Outline }
 import ./plane { Circle, Point }
 import ./surface { Triangle }
@@ -20,11 +21,26 @@ pub fn MiddleLine.find(outline: Outline, triangles: [Triangle]) -> MiddleLine {
   origin = outline.corners[0]
   ring = outline.corners.map(at => at - origin)
   circles = triangles.map(triangle => circle_in(ring, triangle))
+  largest = if outline.form.pose.is_flipped {
+    largest_unflipped(outline)
+  } else {
+    largest_circle(ring, circles)
+  }
+
   MiddleLine {
     links: links_between(ring, triangles),
-    largest: largest_circle(ring, circles).moved(origin),
+    largest: largest.moved(origin),
     circles: circles.map(circle => circle.moved(origin)),
   }
+}
+
+// The search can end a hair differently in a mirror image, which would break a tie for the chest.
+// So it's always made on the unflipped shape. The circle's center is from the first corner.
+fn largest_unflipped(flipped: Outline) -> Circle {
+  outline = flipped.mirrored(0.0)
+  ring = outline.corners.map(at => at - outline.corners[0])
+  found = largest_circle(ring, Mesh.cut(outline).triangles().map(it => circle_in(ring, it)))
+  Circle { ..found, center: plane.point(-found.center.x, found.center.y) }
 }
 
 fn circle_at(ring: [Point], center: Point) -> Circle {

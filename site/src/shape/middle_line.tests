@@ -1,8 +1,7 @@
 import math { tau }
 import random
-import ./mesh { Mesh }
 import ./plane { Bounds, point }
-import ./strokes { box, scribble, traced }
+import ./strokes { any_alteration, box, scribble, traced }
 
 fn middle_of(outline: Outline) -> MiddleLine {
   MiddleLine.find(outline, Mesh.cut(outline).triangles())
@@ -85,4 +84,15 @@ test "any middle line stays inside its outline" (seed: u32) {
   count = rng.between(20, 150)
   expect_line_inside(spiny(List.filled_by(count, _ => 30.0 + 240.0 * rng.float())))
   expect_line_inside(Outline.trace(scribble(seed)) catch _ { return })
+}
+
+test "a mirror image holds exactly as large a circle, however the shape was altered" (seed: u32) {
+  var rng = random.new(seed), outline = Outline.trace(scribble(seed)) catch _ { return }
+  for _ in 0..3 {
+    image = outline.mirrored(F64(rng.below(800)))
+    largest = middle_of(image).largest
+    expect largest.radius == middle_of(outline).largest.radius
+    expect plane.clearance(image.corners, largest.center).is_near(largest.radius, 0.04)
+    outline = outline.altered(any_alteration(edit rng)) catch _ { continue }
+  }
 }
