@@ -1,8 +1,9 @@
 // A design is all that a maker has made. It's what is saved, and what Undo brings back.
 import json { Json }
-import ../shape/outline { Outline }
+import ../shape/outline { Form, Outline }
 import ../shape/pillow { Pillow }
 import ../shape/plane { Point }
+import ../shape/pose { Pose }
 import ./pattern { Cloth, Part, Pattern, Side, Stuffing }
 import ./rhythm { Levels, Rhythm }
 
@@ -12,6 +13,7 @@ pub data Design { drawn: Pattern, breathing: Rhythm }
 pub type Saved { parts: List<SavedPart>, picked: Int?, levels: Levels }
 pub Saved is Json
 
+// `form` is none unless the part is resized, turned or flipped.
 type SavedPart {
   id: Int,
   name: Text,
@@ -19,6 +21,7 @@ type SavedPart {
   cloth: Cloth,
   side: Side,
   stuffing: Stuffing,
+  form: Form? = none,
 }
 
 pub SavedPart is Json
@@ -31,6 +34,7 @@ pub fn Design.saved(self) -> Saved {
     cloth: part.cloth,
     side: part.side,
     stuffing: part.stuffing,
+    form: if part.pillow.outline.form.pose == Pose {} { none } else { part.pillow.outline.form },
   })
 
   Saved { parts, picked: @drawn.picked, levels: @breathing.levels }
@@ -60,6 +64,8 @@ pub fn Saved.restored(self) -> Design? {
 }
 
 fn SavedPart.restored(self) -> Part? {
-  shape = Frozen.of(Pillow.inflate(try Outline.of(@corners)))
+  var edge = try Outline.of(@corners)
+  if @form is some(form) { edge = try edge.with_form(form) }
+  shape = Frozen.of(Pillow.inflate(edge))
   Part { id: @id, name: @name, pillow: shape, cloth: @cloth, side: @side, stuffing: @stuffing }
 }

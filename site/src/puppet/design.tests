@@ -1,4 +1,6 @@
-import ./patterns { jumble }
+import random
+import ../shape/strokes { any_alteration, box }
+import ./patterns { jumble, pattern_of }
 import ./samples { Sample }
 
 test "any design comes back from its JSON just as it was" (seed: u32, picked: u8?) {
@@ -13,4 +15,28 @@ test "a save with a repeated id or a crossed outline is refused" {
   repeated.parts[1].id = 1
   crossed.parts[0].corners.swap(0, 40)
   expect repeated.restored() is none and crossed.restored() is none
+}
+
+test "an altered part comes back from its JSON with all that it needs to be altered back" (
+  seed: u32,
+) {
+  var rng = random.new(seed), drawn = jumble(seed)
+  for edit part in drawn.parts {
+    var edge = part.pillow.outline
+    for _ in 0..3 {
+      edge = edge.altered(any_alteration(edit rng)) catch _ { continue }
+    }
+
+    part.pillow = Frozen.of(Pillow.inflate(edge))
+  }
+
+  made = Design { drawn, breathing: Rhythm.of(:asleep) }
+  expect json.decode<Saved>(json.encode(made.saved())).restored() == made
+}
+
+test "a save with no forms opens, as old ones have none, and one with a damaged form is refused" {
+  made = Design { drawn: pattern_of([box(0.0, 0.0, 50.0, 50.0)]), breathing: Rhythm.of(:asleep) }
+  text = json.encode(made.saved())
+  expect not text.contains("form") and json.decode<Saved>(text).restored() == made
+  expect read_save(text.replace(`"id":1`, `"id":1,"form":{"original":[]}`)) is none
 }

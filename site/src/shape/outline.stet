@@ -56,6 +56,11 @@ pub fn Outline.of(take corners: List<Point>) -> Outline? {
   if is_sound { Outline.unaltered(corners) } else { none }
 }
 
+// Takes back the form that was saved with these corners, if it's sound.
+pub fn Outline.with_form(self, take form: Form) -> Outline? {
+  if Outline.of(form.original) is none { none } else { Outline { ..self, form } }
+}
+
 // Slides the outline as far toward `offset` as the table's edges allow.
 pub fn Outline.moved(self, offset: Point) -> Outline {
   bounds = Bounds.of(@corners)
