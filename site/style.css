@@ -82,6 +82,9 @@ main {
 .legend .chest::before { border: 2px dashed var(--gold); background: #24493f }
 .legend .breath::before { border: 2px solid #24493f; background: var(--gold) }
 
+.alterations { display: flex; flex: 1; align-items: center; justify-content: end }
+.alterations p { margin: 0 6px 0 0; font-size: 0.8125rem; font-variant-numeric: tabular-nums; white-space: nowrap }
+
 .chips { display: flex; flex-wrap: wrap; gap: 5px; margin: 0; padding: 0 16px 10px; list-style: none }
 .chips li { margin: 0 }
 .chips button { gap: 5px; padding-inline: 6px 10px; border-radius: 99px }

@@ -4,6 +4,7 @@ import browser
 import ../picture/diagram
 import ../puppet/pattern { Part }
 import ../shape/plane { Point, table_height, table_width }
+import ./alterations { Alterations }
 import ./clock
 import ./drawing { Pen }
 import ./pad { Pad }
@@ -130,6 +131,7 @@ pub view CuttingTable() {
         <li class="chest">"chest"</li>
         <li class="breath">"breath"</li>
       </ul>
+      if workshop.selected is some(index) { <Alterations part={workshop.drawn.parts[index]}/> }
     </footer>
   </section>
 }

@@ -2,7 +2,7 @@ import test_tabs { BrowserTab, css, wait }
 import ../shape/plane { point }
 import ../shape/strokes { box }
 import ./maker {
-  color_on, draw, open_page, part_names, press_along, press_keys, selected_names, tap,
+  color_on, draw, open_page, part_names, press_along, press_keys, selected_names, settings, tap,
 }
 
 with test_tabs
@@ -120,10 +120,6 @@ fn open_on_two_boxes() -> BrowserTab {
   tab.click("Black satin")
   tab.click("Move")
   tab
-}
-
-fn settings(tab: BrowserTab) -> List<Text> {
-  tab.texts(css(".editor .segmented [aria-pressed=true]"))
 }
 
 test "an eye that's moved onto a head shows in front, and one Undo takes all of that back" {

@@ -1,5 +1,8 @@
 // What a puppet maker does and sees, for the page's tests. Points are in the table's millimeters.
+import json
 import test_tabs { BrowserTab, TestColor, css, open_blank_tab, wait }
+import ../puppet/design { Saved }
+import ../puppet/pattern { Pattern }
 import ../shape/plane { Point, point }
 
 // Each frame paints the whole puppet, so the tests get few of them.
@@ -9,6 +12,29 @@ pub fn open_page() -> BrowserTab {
   tab.visit("/")
   wait(400ms)
   tab
+}
+
+// Opens a new puppet, and draws a part for each stroke. The last is selected.
+pub fn open_with(lines: [List<Point>]) -> BrowserTab {
+  tab = open_page()
+  tab.click("New puppet")
+  for line in lines { draw(tab, line) }
+  tab
+}
+
+// What the page would open on after a reload.
+pub fn saved_pattern(tab: BrowserTab) -> Pattern {
+  text = tab.stored(:unsent, "puppet") else panic("it's saved")
+  (json.try_decode<Saved>(text)?.restored() else panic("the save is sound")).drawn
+}
+
+pub fn edge_of(tab: BrowserTab, index: Int) -> List<Point> {
+  saved_pattern(tab).parts[index].pillow.outline.corners
+}
+
+// The selected part's side and stuffing.
+pub fn settings(tab: BrowserTab) -> List<Text> {
+  tab.texts(css(".editor .segmented [aria-pressed=true]"))
 }
 
 // The color of a canvas, as though it were the size of the table.

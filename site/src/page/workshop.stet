@@ -5,13 +5,16 @@ import extra/undo { History }
 import widgets/toasts
 import ../puppet/breath
 import ../puppet/design { Design, Saved }
-import ../puppet/pattern { Cloth, Part, Pattern, Side, Stuffing }
+import ../puppet/pattern { Cloth, NoCloth, Part, Pattern, Side, Stuffing }
 import ../puppet/rhythm { Rhythm }
 import ../puppet/samples { Sample }
-import ../shape/outline { Outline, Unfit }
+import ../shape/outline { Outline, TooLarge, Unfit }
 import ../shape/plane { Point }
+import ../shape/pose { Alteration }
 import ./cupboard
 import ./swelling
+
+const no_cloth_left = "There's no cloth left for that. Remove a part to get some back."
 
 // Only the area :unsent outlasts a browser that's killed.
 live shelf = storage.slot<Saved?>(
@@ -59,7 +62,7 @@ pub fn add_part(stroke: [Point]) {
   var next = @drawn
   id = next.add(traced, @cloth)
   if next.is_too_large() {
-    toasts.show("There's no cloth left for that. Remove a part to get some back.")
+    toasts.show(no_cloth_left)
     return
   }
 
@@ -94,6 +97,25 @@ pub fn move_part(id: Int, offset: Point) {
   select(id)
   var next = @drawn
   next.move(@selected else return, offset)
+  change_to(next)
+}
+
+pub fn alter_selected(alteration: Alteration) {
+  recut(@selected else return, edge => edge.altered(alteration))
+}
+
+fn recut(index: Int, changed: fn(Outline) -> Outline fails Unfit | TooLarge) {
+  var next = @drawn
+  next.recut(index, changed(next.parts[index].pillow.outline)) catch refusal {
+    toasts.show(match refusal {
+      Unfit(_) => "That would leave it too small or thin to stuff."
+      TooLarge(_) => "That wouldn't fit on the table."
+      NoCloth(_) => no_cloth_left
+    })
+
+    return
+  }
+
   change_to(next)
 }
 

@@ -41,6 +41,8 @@ pub table Stuffing | label: Str | plumpness: F64 {
 
 pub Stuffing is Json
 
+pub data NoCloth {}
+
 pub data Part {
   key id: Int,
   name: Text,
@@ -125,6 +127,15 @@ pub fn Pattern.move(edit self, index: Int, offset: Point) {
   was_within = @within_others()
   @parts[index] = @parts[index].moved(offset)
   @unbury(was_within)
+}
+
+// Gives the part at this position another outline, and unburies any part that needs it.
+pub fn Pattern.recut(edit self, index: Int, take outline: Outline) fails NoCloth {
+  var next = copy self
+  next.parts[index].pillow = Frozen.of(Pillow.inflate(outline))
+  if next.is_too_large() { fail NoCloth {} }
+  next.unbury(@within_others())
+  self = next
 }
 
 // A part that has just come to be mostly within roomier ones, as an eye is within a head, goes in

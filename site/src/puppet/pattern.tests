@@ -107,3 +107,12 @@ test "a moved head brings forward both eyes that it covers, and not a limb that 
   drawn.move(1, point(-300.0, 200.0))
   expect drawn.parts.map(part => part.side) == [:front, :middle, :front, :middle]
 }
+
+test "an outline that needs more cloth than is left is refused, and a smaller one isn't" {
+  whole = box(0.0, 0.0, 800.0, 560.0)
+  var drawn = pattern_of([whole, whole, circle(50.0, 50.0, 8.0)])
+  before = copy drawn
+  expect drawn.recut(2, traced(whole)) fails NoCloth {}
+  expect drawn == before
+  expect drawn.recut(2, traced(circle(50.0, 50.0, 16.0))) succeeds
+}

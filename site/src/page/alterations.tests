@@ -1,0 +1,92 @@
+import test_tabs { css, role }
+import ../puppet/samples { Sample }
+import ../shape/plane { point }
+import ../shape/strokes { box, gap_between, spans }
+import ./maker { draw, edge_of, open_page, open_with, part_names, saved_pattern, settings }
+
+with test_tabs
+
+test "a part that's made larger becomes the chest, unless another was picked" {
+  set_time_limit(3m)
+  tab = open_with([box(100.0, 200.0, 300.0, 400.0), box(280.0, 210.0, 470.0, 390.0)])
+  expect tab.is_visible("190 × 180 mm")
+  tab.click("Larger")
+  expect tab.is_visible("209 × 198 mm")
+  expect tab.is_visible("The chest is Part 1, for holding the largest circle.")
+  tab.click("Larger")
+  expect spans(edge_of(tab, 1), 260.0, 191.0, 490.0, 409.0)
+  expect tab.is_visible("The chest is Part 2, for holding the largest circle.")
+  tab.click("Undo")
+  expect tab.is_visible("The chest is Part 1, for holding the largest circle.")
+
+  for button in ["Undo", "Part 1", "Pick as chest", "Part 2"] { tab.click(button) }
+  for size in ["209 × 198 mm", "230 × 218 mm"] {
+    tab.click("Larger")
+    expect tab.is_visible(size) and tab.is_visible("The chest is Part 1, as you picked.")
+  }
+}
+
+test "a box turns right and left, by 15° a press" {
+  set_time_limit(2m)
+  tab = open_with([box(300.0, 250.0, 500.0, 310.0)])
+  drawn = edge_of(tab, 0)
+  tab.click("Turn right")
+  turned = edge_of(tab, 0)
+  expect plane.is_inside(turned, point(480.0, 325.0))
+    and plane.is_inside(turned, point(320.0, 235.0))
+  for _ in 0..5 { tab.press_in(role(:button, "Turn right"), "enter") }
+  expect spans(edge_of(tab, 0), 370.0, 180.0, 430.0, 380.0) and tab.is_visible("60 × 200 mm")
+  for _ in 0..5 { tab.click("Turn left") }
+  expect edge_of(tab, 0) == turned
+  for _ in 0..11 { tab.press("ctrl+z") }
+  expect edge_of(tab, 0) == drawn
+}
+
+test "a part slides back onto the table, and a refusal gives its reason and no step to undo" {
+  set_time_limit(3m)
+  tab = open_with([box(10.0, 10.0, 410.0, 490.0)])
+  drawn = saved_pattern(tab)
+  tab.click("Larger")
+  larger = saved_pattern(tab)
+  expect spans(edge_of(tab, 0), 0.0, 0.0, 440.0, 528.0)
+  tab.click("Larger")
+  expect tab.is_visible("That wouldn't fit on the table.") and saved_pattern(tab) == larger
+  tab.click("Undo")
+  expect saved_pattern(tab) == drawn
+
+  draw(tab, box(500.0, 100.0, 700.0, 104.3))
+  tab.click("Smaller")
+  expect tab.is_visible("That would leave it too small or thin to stuff.")
+  tab.click("Undo")
+  expect saved_pattern(tab) == drawn
+}
+
+test "a part that's grown over a small one is sewn to it, and then brings it to the front" {
+  set_time_limit(2m)
+  tab = open_with([box(200.0, 200.0, 400.0, 400.0), box(402.0, 292.0, 418.0, 308.0)])
+  for (side, stuffing) in [("In line", "Plump"), ("In front", "Soft")] {
+    for button in ["Part 1", "Larger", "Part 2"] { tab.click(button) }
+    expect settings(tab) == [side, stuffing] and tab.has_text(css(".facts"), "Sewn to Part 1.")
+  }
+
+  tab.click("Undo")
+  expect settings(tab) == ["In line", "Plump"]
+}
+
+test "the trunk isn't worn away by being tried this way and that, even across a reload" {
+  set_time_limit(6m)
+  tab = open_page()
+  tab.click("Trunk")
+  for (button, count) in [("Turn right", 24), ("Flip", 2), ("Smaller", 8)] {
+    for _ in 0..count { tab.click(button) }
+  }
+
+  tab.reload()
+  tab.click("Trunk loose")
+  for _ in 0..8 { tab.click("Larger") }
+  expect saved_pattern(tab) == Sample.elephant.pattern()
+  expect tab.has_text(css(".facts"), "Sewn to Head")
+  tab.click("Examples")
+  tab.press("ctrl+z")
+  expect tab.is_visible(role(:menu)) and saved_pattern(tab) == Sample.elephant.pattern()
+}
