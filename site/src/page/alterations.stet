@@ -25,6 +25,7 @@ pub view Alterations(part: Part) {
       on.click={alter_selected(:turn(turn_for_a_press))}
     />
     <Press label="Flip" icon={icons.flip_horizontal_2} on.click={alter_selected(:flip)}/>
+    <Press label="Mirror copy" icon={icons.copy_plus} on.click={workshop.add_mirror_copy()}/>
   </div>
 }
 

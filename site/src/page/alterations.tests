@@ -1,8 +1,14 @@
+import json
 import test_tabs { css, role }
+import ../puppet/design { Design }
+import ../puppet/patterns { pattern_of }
+import ../puppet/rhythm { Rhythm }
 import ../puppet/samples { Sample }
-import ../shape/plane { point }
-import ../shape/strokes { box, gap_between, spans }
-import ./maker { draw, edge_of, open_page, open_with, part_names, saved_pattern, settings }
+import ../shape/plane { Bounds, point }
+import ../shape/strokes { box, circle, spans }
+import ./maker {
+  draw, edge_of, open_page, open_with, part_names, saved_pattern, selected_names, settings,
+}
 
 with test_tabs
 
@@ -89,4 +95,56 @@ test "the trunk isn't worn away by being tried this way and that, even across a 
   tab.click("Examples")
   tab.press("ctrl+z")
   expect tab.is_visible(role(:menu)) and saved_pattern(tab) == Sample.elephant.pattern()
+}
+
+test "an ear's mirror copy is on the other side of the head, with its settings but not its name" {
+  set_time_limit(3m)
+  ear = [point(330.0, 200.0), point(200.0, 120.0), point(220.0, 280.0)]
+  tab = open_with([box(300.0, 150.0, 500.0, 350.0), ear])
+  tab.type("Name", "Ear")
+  for button in ["Rose dots", "Thin", "Mirror copy"] { tab.click(button) }
+  expect part_names(tab) == ["Part 1", "Ear", "Part 3"] and selected_names(tab) == ["Part 3"]
+  expect spans(edge_of(tab, 2), 474.0, 126.0, 598.0, 275.0)
+  expect tab.attribute("Rose dots", "aria-pressed") == "true"
+    and settings(tab) == ["In line", "Thin"]
+  expect tab.has_text(css(".facts"), "Sewn to Part 1.")
+
+  // The two aren't linked.
+  original = edge_of(tab, 1)
+  tab.click("Larger")
+  expect edge_of(tab, 1) == original
+  for _ in 0..2 { tab.click("Undo") }
+  expect part_names(tab) == ["Part 1", "Ear"]
+}
+
+test "a puppet of 24 parts has no cloth for a mirror copy" {
+  set_time_limit(2m)
+  full = pattern_of(List.filled_by(24, i => circle(30.0 + 25.0 * F64(i), 50.0, 8.0)))
+  tab = open_page()
+  tab.store(
+    :unsent,
+    "puppet",
+    json.encode(Design { drawn: full, breathing: Rhythm.of(:asleep) }.saved()),
+  )
+  tab.reload()
+  for button in ["Part 1", "Mirror copy"] { tab.click(button) }
+  expect tab.is_visible("There's no cloth left for that. Remove a part to get some back.")
+  expect saved_pattern(tab) == full
+    and selected_names(tab) == ["Part 1"]
+    and tab.is_disabled("Undo")
+}
+
+test "a lone part is copied across the table's middle, and stays the chest when it's flipped" {
+  set_time_limit(2m)
+  tab = open_with([[point(50.0, 200.0), point(50.0, 400.0), point(230.0, 300.0)]])
+  tab.click("Mirror copy")
+  expect Bounds.of(edge_of(tab, 1)).high.x == 750.0 and selected_names(tab) == ["Part 2 loose"]
+  expect tab.is_visible("The chest is Part 1, for holding the largest circle.")
+  for button in ["Part 1", "Flip"] { tab.click(button) }
+  tab.reload()
+  flipped = edge_of(tab, 0)
+  expect Bounds.of(flipped).low.x == 0.0 and Bounds.of(flipped).high.x.is_near(172.0, 2.0)
+  expect plane.is_inside(flipped, point(165.0, 220.0))
+    and not plane.is_inside(flipped, point(10.0, 220.0))
+  expect tab.is_visible("The chest is Part 1, for holding the largest circle.")
 }

@@ -66,6 +66,20 @@ pub fn add_part(stroke: [Point]) {
     return
   }
 
+  show_added(id, next)
+}
+
+pub fn add_mirror_copy() {
+  var next = @drawn
+  id = next.add_mirror_copy(@selected else return) catch _ {
+    toasts.show(no_cloth_left)
+    return
+  }
+
+  show_added(id, next)
+}
+
+fn show_added(id: Int, take next: Pattern) {
   select(id)
   swelling.start(next.parts.size - 1)
   change_to(next)

@@ -100,12 +100,14 @@ pub fn Pattern.add(edit self, take outline: Outline, cloth: Cloth) -> ignorable 
       and (before.stuffing == :plump or part.stuffing == before.stuffing)
   }
 
-  id = (@parts.map(part => part.id).max() else 0) + 1
+  id = @next_id()
   was_within = @within_others() + [false]
   @parts.push(Part { id, name: "", pillow: Frozen.of(Pillow.inflate(outline)), cloth })
   @unbury(was_within)
   id
 }
+
+fn Pattern.next_id(self) -> Int { (@parts.map(part => part.id).max() else 0) + 1 }
 
 // Moves the part at this position, and unburies any part that needs it.
 pub fn Pattern.move(edit self, index: Int, offset: Point) {
@@ -136,6 +138,29 @@ pub fn Pattern.recut(edit self, index: Int, take outline: Outline) fails NoCloth
   if next.is_too_large() { fail NoCloth {} }
   next.unbury(@within_others())
   self = next
+}
+
+// Adds the mirror image of the part at this position, unburies any part that needs it, and returns
+// the new one's id.
+pub fn Pattern.add_mirror_copy(edit self, index: Int) -> Int fails NoCloth {
+  image = @parts[index].pillow.outline.mirrored(@mirror_line(index))
+  id = @next_id()
+  var next = copy self
+  next.parts.push(Part { ..@parts[index], id, name: "", pillow: Frozen.of(Pillow.inflate(image)) })
+  if next.is_too_large() { fail NoCloth {} }
+  next.unbury(@within_others() + [false])
+  self = next
+  id
+}
+
+// It's through the center of the roomiest part that this one overlaps, and the first of any equals.
+fn Pattern.mirror_line(self, index: Int) -> F64 {
+  own = @parts[index]
+  met = @parts.filter(
+    other => other.id != own.id and other.pillow.outline.overlaps(own.pillow.outline)
+  )
+  host = met.max_by(other => other.room()) else return plane.table_width / 2.0
+  host.pillow.outline.center().x
 }
 
 // A part that has just come to be mostly within roomier ones, as an eye is within a head, goes in

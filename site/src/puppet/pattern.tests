@@ -1,5 +1,5 @@
 import ../shape/plane { point }
-import ../shape/strokes { box, circle, scribble, traced }
+import ../shape/strokes { box, circle, scribble, spans, traced }
 import ./patterns { pattern_of }
 
 test "the chest holds the largest circle, even if another part has more cloth" {
@@ -115,4 +115,33 @@ test "an outline that needs more cloth than is left is refused, and a smaller on
   expect drawn.recut(2, traced(whole)) fails NoCloth {}
   expect drawn == before
   expect drawn.recut(2, traced(circle(50.0, 50.0, 16.0))) succeeds
+}
+
+test "a copy is mirrored across the roomiest part that it overlaps, or the first of two equals" {
+  (left, right) = (box(200.0, 100.0, 300.0, 400.0), box(400.0, 100.0, 500.0, 400.0))
+  (bar, far) = (box(280.0, 200.0, 420.0, 230.0), box(550.0, 0.0, 800.0, 250.0))
+  wider = box(400.0, 100.0, 520.0, 400.0)
+  (first, second, axis) = each((left, right, 250.0), (right, left, 450.0), (left, wider, 460.0))
+  var drawn = pattern_of([far, first, bar, second])
+  drawn.picked = 3
+  expect drawn.add_mirror_copy(2) == 5 and drawn.picked == 3
+  expect drawn.parts[4].pillow.outline.center().x.is_near(2.0 * axis - 350.0, 0.5)
+}
+
+test "a copy is mirrored across a smaller part too, and slides back onto the table" {
+  var drawn = pattern_of([box(20.0, 100.0, 300.0, 400.0), box(10.0, 200.0, 50.0, 240.0)])
+  _ = drawn.add_mirror_copy(0)
+  expect spans(drawn.parts[2].pillow.outline.corners, 0.0, 100.0, 280.0, 400.0)
+}
+
+test "a copy comes forward if it would be buried, and so does a part that it would bury" {
+  var eyes = pattern_of([circle(300.0, 300.0, 80.0), circle(270.0, 280.0, 10.0)])
+  eyes.parts[1] = Part { ..eyes.parts[1], side: :middle, stuffing: :plump }
+  _ = eyes.add_mirror_copy(1)
+  expect eyes.parts.map(part => part.side) == [:middle, :middle, :front]
+  expect eyes.parts.map(part => part.stuffing) == [:plump, :plump, :soft]
+
+  var heads = pattern_of([circle(200.0, 300.0, 80.0), circle(600.0, 280.0, 10.0)])
+  _ = heads.add_mirror_copy(0)
+  expect heads.parts.map(part => part.side) == [:middle, :front, :middle]
 }
