@@ -72,18 +72,19 @@ main {
 .pad .invitation { color: var(--chalk) }
 .snore { inset: 8% auto auto 9%; font-size: 2.6rem; letter-spacing: 0.15em }
 
-.cutting footer { display: flex; flex-wrap: wrap; align-items: center; gap: 0 12px; min-height: 32px; padding-inline: 16px 8px }
+.cutting footer { display: flex; flex-wrap: wrap; align-items: center; gap: 0 6px; min-height: 32px; padding-inline: 16px 8px }
 
 .legend { display: flex; gap: 12px; margin: 0; padding: 6px 0; list-style: none; color: var(--muted-foreground); font-size: 0.75rem }
 .legend li { display: flex; align-items: center; gap: 5px; margin: 0 }
 .legend li::before { content: ""; box-sizing: border-box; width: 12px; height: 12px; border-radius: 50% }
 .legend .middle-line::before { background: linear-gradient(#93a3bd 40%, #1f2433 0 60%, #93a3bd 0) }
 .legend .seam::before { content: "×"; background: #93a3bd; color: #a3202b; font-weight: bold; line-height: 12px; text-align: center }
-.legend .chest::before { border: 2px dashed var(--gold); background: #24493f }
+.legend .chest::before { background: #24493f; outline: 1px dashed var(--gold); outline-offset: -3px }
 .legend .breath::before { border: 2px solid #24493f; background: var(--gold) }
 
-.alterations { display: flex; flex: 1; align-items: center; justify-content: end }
-.alterations p { margin: 0 6px 0 0; font-size: 0.8125rem; font-variant-numeric: tabular-nums; white-space: nowrap }
+.size { margin: 0 0 0 auto; font-size: 0.8125rem; font-variant-numeric: tabular-nums; white-space: nowrap }
+.alterations { display: flex }
+.alterations span { display: none }
 
 .chips { display: flex; flex-wrap: wrap; gap: 5px; margin: 0; padding: 0 16px 10px; list-style: none }
 .chips li { margin: 0 }
@@ -137,6 +138,15 @@ main {
   .panel > header > p { order: 1; flex-basis: 100% }
   .editor .cloths { order: 1; flex-basis: 100% }
   .cloths button { width: 31px; height: 31px }
+
+  /* The buttons get a row too, with room for a finger and for the names that it can't hover for. */
+  .cutting footer { padding-inline: 8px }
+  .legend { gap: 7px }
+  .legend li { gap: 3px }
+  .size { font-size: 0.75rem }
+  .alterations { order: -1; flex-basis: 100%; padding-top: 4px }
+  .alterations button { flex: auto; flex-direction: column; gap: 2px; width: auto; min-width: 44px; height: 44px; padding: 0; font-size: 0.6875rem }
+  .alterations span { display: block }
 }
 
 @media (width < 900px) {

@@ -148,3 +148,18 @@ test "a lone part is copied across the table's middle, and stays the chest when 
     and not plane.is_inside(flipped, point(10.0, 220.0))
   expect tab.is_visible("The chest is Part 1, for holding the largest circle.")
 }
+
+test "on a phone, the buttons are one row just under the table, and each has room for a finger" {
+  set_time_limit(2m)
+  tab = open_page()
+  tab.resize(360, 740)
+  tab.click("Body")
+  table = tab.bounding_box(css("#table"))
+  for label in ["Smaller", "Larger", "Turn left", "Turn right", "Flip", "Mirror copy"] {
+    button = tab.bounding_box(role(:button, label))
+    expect button.width >= 44.0 and button.height >= 44.0
+    expect 0.0 <= button.y - (table.y + table.height) < 10.0
+  }
+
+  expect not tab.overflows_horizontally(css("html, .panel, .alterations button"))
+}
