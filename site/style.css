@@ -47,6 +47,10 @@ main {
 .pad { cursor: crosshair; touch-action: none; outline-offset: -3px }
 .moving .pad { cursor: move }
 
+.handle { position: absolute; display: grid; place-items: center; width: 22px; height: 22px; translate: -50% -50%; border-radius: 50%; background: var(--chalk); color: #1f2433; box-shadow: 0 0 0 1.5px #1f2433; pointer-events: none }
+.handle.idle { opacity: 0 }
+.handle svg { width: 14px; height: 14px }
+
 /* The keyboard's pen shows only while the keyboard is in use. */
 .pen, .pen-keys { display: none; position: absolute; pointer-events: none }
 .pad:focus-visible > :is(.pen, .pen-keys) { display: block }

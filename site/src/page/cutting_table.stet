@@ -1,7 +1,9 @@
 // The cutting table, where outlines are drawn. What moves has a canvas of its own, over the
 // pattern.
 import browser
+import icons { Icon }
 import ../picture/diagram
+import ../picture/handles { Handle, Handles }
 import ../puppet/pattern { Part }
 import ../shape/plane { Point, table_height, table_width }
 import ./alterations { Alterations }
@@ -20,11 +22,23 @@ const tap_reach = 6.0
 
 pub table Tool | label: Str | shortcut: Str | hint: Str {
   draw         | "Draw"     | "D"           | "Draw a loop to add a part, or tap one to change it."
-  move         | "Move"     | "M"           | "Drag a part to sew it on somewhere else."
+  move         | "Move"     | "M"           | "Drag a part to move it, or a handle to alter it."
 }
 
 var tool = Tool.draw
 var stroke: List<Point> = []
+
+// How many of the table's millimeters there are to a pixel of the screen.
+var pixel = 1.0
+
+live grips: Handles? = if @tool == :move and workshop.selected is some(index) {
+  Handles { edge: workshop.drawn.parts[index].pillow.outline, pixel: @pixel }
+} else {
+  none
+}
+
+// Whether a stroke is under way that would alter the selected part.
+pub live is_altering = pulled_by(@stroke) is not none
 
 live stitches = diagram.stitch_marks(workshop.puppet)
 live beads = diagram.beads_in(workshop.puppet)
@@ -39,8 +53,17 @@ fn dragged_by(path: [Point]) -> (Part, Point)? {
   (try workshop.drawn.part_at(from), to - from)
 }
 
+// The handle that a drag began on, and how far it has been dragged.
+fn pulled_by(path: [Point]) -> (Handle, Point)? {
+  (from, to) = (try path.first(), try path.last())
+  (try (try @grips).near(from), to - from)
+}
+
 fn finish(path: [Point]) {
-  if path.all(at => plane.distance(at, path[0]) < tap_reach) {
+  is_tap = path.all(at => plane.distance(at, path[0]) < tap_reach)
+  if @grips is some(grips) and pulled_by(path) is some((handle, offset)) {
+    if not is_tap { workshop.alter_selected(grips.alteration(handle, offset)) }
+  } else if is_tap {
     workshop.select(workshop.drawn.part_at(path[0])?.id)
   } else if @tool == :draw {
     workshop.add_part(path)
@@ -67,12 +90,15 @@ fn animate(canvas: HTMLCanvasElement) {
   pen = pen_for(canvas) else return
   loop {
     _ = await Window.next_frame()
+    if @tool == :move { @pixel = table_width / F64(canvas.client_width) }
     pen.clear_rect(0, 0, table_width, table_height)
     table_drawing.draw_beads(pen, @beads, workshop.breathing, clock.seconds)
-    if @tool == :move and dragged_by(@stroke) is some((part, offset)) {
-      table_drawing.draw_selection(pen, part.pillow.outline.moved(offset))
+    if @grips is some(grips) and pulled_by(@stroke) is some((handle, offset)) {
+      table_drawing.draw_selection(pen, grips.preview(handle, offset))
+    } else if @tool == :move and dragged_by(@stroke) is some((part, offset)) {
+      table_drawing.draw_selection(pen, part.pillow.outline.moved(offset).corners)
     } else if workshop.selected is some(index) {
-      table_drawing.draw_selection(pen, workshop.drawn.parts[index].pillow.outline)
+      table_drawing.draw_selection(pen, workshop.drawn.parts[index].pillow.outline.corners)
     }
 
     if @tool == :draw { table_drawing.draw_stroke(pen, @stroke) }
@@ -118,6 +144,9 @@ pub view CuttingTable() {
         aria-hidden="true"
         on.mount={await animate(element)}
       ></canvas>
+      if @grips is some(grips) {
+        for handle in Handle.all { <Grip handle={handle} place={grips.place_of(handle)}/> }
+      }
       if workshop.drawn.parts.is_empty() and @stroke.is_empty() {
         <p class="invitation">
           "Draw a big loop for the body. Then draw a head, ears and a trunk so that they overlap."
@@ -134,4 +163,26 @@ pub view CuttingTable() {
       if workshop.selected is some(index) { <Alterations part={workshop.drawn.parts[index]}/> }
     </footer>
   </section>
+}
+
+// It only marks the place. The pad hears the drag, whether that's a pointer's or the keyboard's.
+view Grip(handle: Handle, place: Point) {
+  live pull: Point? = if pulled_by(@stroke) is some((pulled, offset)) and pulled == handle {
+    offset
+  } else {
+    none
+  }
+
+  live at = place + (@pull else Point.zero())
+
+  <span
+    class="handle handle-{handle.name}"
+    class.idle={@pull is none and not @stroke.is_empty()}
+    role="img"
+    aria-label={handle.label}
+    style.left="{100.0 * @at.x / table_width}%"
+    style.top="{100.0 * @at.y / table_height}%"
+  >
+    <Icon name={if handle == :size { icons.move_diagonal_2 } else { icons.rotate_cw }}/>
+  </span>
 }

@@ -1,8 +1,9 @@
-import test_tabs { BrowserTab, css, wait }
+import test_tabs { BrowserTab, css, role, wait }
 import ../shape/plane { point }
-import ../shape/strokes { box }
+import ../shape/strokes { box, spans }
 import ./maker {
-  color_on, draw, open_page, part_names, press_along, press_keys, selected_names, settings, tap,
+  color_on, draw, edge_of, open_page, open_with, part_names, press_along, press_keys,
+  selected_names, settings, tap,
 }
 
 with test_tabs
@@ -161,4 +162,69 @@ test "the legend is under the table, so it covers no part" {
     (table, legend) = (tab.bounding_box(css("#table")), tab.bounding_box(css(".legend")))
     expect tab.is_visible("middle line") and legend.y >= table.y + table.height
   }
+}
+
+// Where the page shows a handle, in the table's millimeters.
+fn place_of(tab: BrowserTab, label: Str) -> Point {
+  (table, grip) = (tab.bounding_box(css("#table")), tab.bounding_box(role(:img, label)))
+  point(grip.x + grip.width / 2.0 - table.x, grip.y + grip.height / 2.0 - table.y)
+    * (800.0 / table.width)
+}
+
+fn open_on_a_bar() -> BrowserTab {
+  tab = open_with([box(300.0, 250.0, 500.0, 310.0)])
+  expect tab.count(css(".handle")) == 0
+  tab.press("m")
+  wait(400ms)
+  tab
+}
+
+test "the outline follows the size handle, and Escape calls that off" {
+  set_time_limit(3m)
+  tab = open_on_a_bar()
+  (center, grip, drawn) = (point(400.0, 280.0), place_of(tab, "Drag to resize"), edge_of(tab, 0))
+  drag = [grip, center + (grip - center) * 1.5]
+  press_along(tab, drag)
+  wait(400ms)
+  expect color_on(tab, "#table", 550.0, 280.0).a == 255
+    and color_on(tab, "#table", 500.0, 262.0).a == 0
+  tab.press("escape")
+  tab.pointer_up()
+  tap(tab, grip.x, grip.y)
+  expect edge_of(tab, 0) == drawn and selected_names(tab) == ["Part 1"]
+
+  draw(tab, drag)
+  expect spans(edge_of(tab, 0), 250.0, 235.0, 550.0, 325.0) and tab.is_visible("300 × 90 mm")
+  tab.click("Undo")
+  expect edge_of(tab, 0) == drawn
+  tab.click("Undo")
+  expect part_names(tab) == []
+}
+
+test "a finger on a phone turns a part by any angle, though it lands beside the handle" {
+  set_time_limit(2m)
+  tab = open_on_a_bar()
+  tab.resize(360, 740)
+  wait(400ms)
+  (center, grip) = (point(400.0, 280.0), place_of(tab, "Drag to turn"))
+  (beside, pixels) = (point(35.0, 0.0), tab.bounding_box(css("#table")).width / 800.0)
+  from = (grip + beside) * pixels
+  to = (center + plane.turned(grip - center, F64.to_radians(37.0)) + beside) * pixels
+  tab.finger_down(css("#table"), from.x, from.y)
+  tab.finger_move(css("#table"), to.x, to.y)
+  tab.finger_up()
+
+  // This is the middle of its right end, which has gone down by 3 for every 4 across.
+  expect plane.clearance(edge_of(tab, 0), point(480.0, 340.0)).abs() < 1.0
+  expect plane.clearance(edge_of(tab, 0), point(456.0, 322.0)).is_near(30.0, 1.5)
+}
+
+test "the keyboard's pen drags a handle" {
+  set_time_limit(2m)
+  tab = open_on_a_bar()
+  tab.focus("Draw or move a part")
+  expect plane.distance(place_of(tab, "Drag to turn"), point(400.0, 192.0)) < 1.0
+  press_keys(tab, [("up", 9), ("shift+down", 1), ("space", 1), ("right", 9), ("down", 9)])
+  press_keys(tab, [("shift+up", 1), ("enter", 1)])
+  expect spans(edge_of(tab, 0), 370.0, 180.0, 430.0, 380.0)
 }

@@ -28,7 +28,7 @@ pub fn press(event: KeyEvent) {
     :remove => workshop.remove_selected()
     :draw => cutting_table.take_up(:draw)
     :move => cutting_table.take_up(:move)
-    :cancel => workshop.select(none)
+    :cancel => if not cutting_table.is_altering { workshop.select(none) }
   }
 
   // Whatever a stroke was meant for may have just changed under it.

@@ -4,7 +4,6 @@ import ../picture/diagram { Bead }
 import ../picture/weave
 import ../puppet/pattern { Part, Pattern }
 import ../puppet/rhythm { Rhythm }
-import ../shape/outline { Outline }
 import ../shape/plane { Circle, Point, point, table_height, table_width }
 import ./drawing { Pen, add_circle, add_line, fill, stroke }
 
@@ -33,9 +32,9 @@ pub fn draw_beads(pen: Pen, beads: [Bead], breathing: Rhythm, seconds: F64) {
   fill(pen, gold)
 }
 
-pub fn draw_selection(pen: Pen, selected: Outline) {
+pub fn draw_selection(pen: Pen, corners: [Point]) {
   for (color, width) in [(ink, 7.0), (chalk, 4.0)] {
-    add_line(pen, selected.corners)
+    add_line(pen, corners)
     pen.close_path()
     stroke(pen, color, width)
   }
