@@ -2,6 +2,7 @@
 import json { Json }
 import ./plane { Bounds, Point, after }
 import ./pose { Alteration, Pose }
+import ./reshaping
 import ./resizing
 
 // A stroke gets a corner about this often, within the two limits below.
@@ -18,6 +19,7 @@ const closing_reach = 24.0
 
 pub type Unfit = too_small | too_thin
 pub data TooLarge {}
+pub data OffEdge {}
 
 // `original` has the corners as they were drawn or last reshaped, slid into the table's corner.
 // Each alteration starts again from those, so its rounding is never passed on to the next.
@@ -57,7 +59,7 @@ pub fn Outline.of(take corners: List<Point>) -> Outline? {
 }
 
 // Takes back the form that was saved with these corners, if it's sound.
-pub fn Outline.with_form(self, take form: Form) -> Outline? {
+pub fn Outline.with_form(take self, take form: Form) -> Outline? {
   if Outline.of(form.original) is none { none } else { Outline { ..self, form } }
 }
 
@@ -85,19 +87,33 @@ pub fn Outline.mirrored(self, axis: F64) -> Outline {
   Outline { corners: plane.mirrored(@corners, axis), form }.moved(Point.zero())
 }
 
+// Puts the line in place of the stretch of edge between its ends, whichever way round leaves more
+// area. The corners that are kept aren't smoothed again, so they stay just where they were.
+pub fn Outline.reshaped(self, stroke: [Point]) -> Outline fails Unfit | OffEdge {
+  if not reshaping.joins_edge(@corners, stroke) { fail OffEdge {} }
+  line = reshaping.landed(@corners, stroke.map(plane.onto_table))
+  spacing = min(corner_spacing, plane.perimeter(@corners) / F64(fewest_corners))
+  rings = reshaping.spliced(@corners, smoothed_line(line, spacing))
+  var corners = largest_of(rings.map(ring => untangled(ring, keeps_crossings: true)))
+  if plane.area(corners) < 0.0 { corners.reverse() }
+  if unfitness(corners) is some(reason) { fail reason }
+  Outline.unaltered(corners)
+}
+
 // They would fit on the table, but needn't be on it.
 fn Form.corners(self) -> List<Point> fails Unfit | TooLarge {
   posed = @pose.resized_and_turned(@original)
   if not fits_table(posed.map(plane.snapped)) { fail TooLarge {} }
   if unfitness(posed) is some(reason) { fail reason }
-  spaced: List<Point> = if @pose.growth == 0 {
-    posed
+  count = corner_count(plane.perimeter(posed))
+  spaced = if @pose.growth == 0 {
+    none
   } else {
-    resizing.respaced(posed, @pose.scale(), corner_count(plane.perimeter(posed)))
+    snapped_apart(resizing.respaced(posed, @pose.scale(), count))
   }
 
   // New edges could cross in a narrow gap, where the old ones don't.
-  corners = snapped_apart(spaced) else snapped_apart(posed) else fail Unfit.too_thin
+  corners = spaced else snapped_apart(posed) else fail Unfit.too_thin
   if unfitness(corners) is some(reason) { fail reason }
   if @pose.is_flipped { plane.mirrored(corners, 0.0) } else { corners }
 }
@@ -166,11 +182,15 @@ fn corner_count(length: F64) -> Int {
 }
 
 fn evenly_spaced(ring: [Point]) -> List<Point> {
-  length = plane.perimeter(ring)
-  count = corner_count(length)
+  spaced_along(ring + ring[..1], corner_count(plane.perimeter(ring)))
+}
+
+// Cuts the line into this many equal lengths, and returns where each begins.
+fn spaced_along(line: [Point], count: Int) -> List<Point> {
+  length = length_of(line)
   var spaced = List<Point>(), ahead = 0.0
-  for i, from in ring {
-    to = after(ring, i)
+  for i in 1..line.size {
+    (from, to) = (line[i - 1], line[i])
     span = plane.distance(from, to)
     while ahead < span and spaced.size < count {
       spaced.push(plane.snapped(from.mix(to, ahead / span)))
@@ -183,6 +203,15 @@ fn evenly_spaced(ring: [Point]) -> List<Point> {
   spaced
 }
 
+// Spaces and smooths an open line as a stroke would be, but leaves its ends where they are.
+fn smoothed_line(line: [Point], spacing: F64) -> List<Point> {
+  count = (length_of(line) / spacing).to_int_clamped(1, most_corners)
+  spaced = spaced_along(line, count) + [plane.snapped(line[line.size - 1])]
+  var even = smoothed(spaced)
+  for end in [0, spaced.size - 1] { even[end] = spaced[end] }
+  even
+}
+
 fn smoothed(ring: [Point]) -> List<Point> {
   List.filled_by(ring.size, i => {
     before = ring[(i - 1).floor_mod(ring.size)]
@@ -192,19 +221,29 @@ fn smoothed(ring: [Point]) -> List<Point> {
 
 // Cuts the ring at every crossing, and keeps the largest loop. A piece that's still tangled can't
 // be measured, since loops that turn opposite ways cancel out. Each cut leaves fewer corners in
-// each piece, so this ends.
-fn untangled(take tangle: List<Point>) -> List<Point> {
+// each piece, so this ends. With `keeps_crossings`, both pieces get a corner where they were cut.
+fn untangled(take tangle: List<Point>, keeps_crossings: Bool = false) -> List<Point> {
   var uncut: List<List<Point>> = [tangle], loops = List<List<Point>>()
   while uncut.pop() is some(ring) {
     match first_crossing(ring) {
       some((i, j)) => {
-        uncut.push(ring[i + 1..j + 1])
-        uncut.push(ring[..i + 1] + ring[j + 1..])
+        var cut = List<Point>()
+        if keeps_crossings
+            and plane.crossing(ring[i], ring[i + 1], ring[j], after(ring, j)) is some(at) {
+          cut.push(plane.snapped(at))
+        }
+
+        uncut.push(ring[i + 1..j + 1] + cut)
+        uncut.push(ring[..i + 1] + cut + ring[j + 1..])
       }
       none => loops.push(ring)
     }
   }
 
+  largest_of(loops)
+}
+
+fn largest_of(loops: [List<Point>]) -> List<Point> {
   loops.max_by(ring => plane.area(ring).abs()) else panic("every piece ends as loops")
 }
 

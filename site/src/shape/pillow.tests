@@ -1,6 +1,7 @@
 import math { pi }
+import random
 import ./plane { point }
-import ./strokes { box, circle, scribble, traced }
+import ./strokes { any_alteration, any_line, box, circle, scribble, traced }
 
 fn volume(pillow: Pillow) -> F64 {
   pillow.surface.triangles.sum(triangle => {
@@ -52,4 +53,14 @@ test "the smallest, the thinnest and the largest outlines all close" {
 
 test "any outline closes" (seed: u32) {
   expect_a_bag(Pillow.inflate(Outline.trace(scribble(seed)) catch _ { return }))
+}
+
+test "any outline closes, however it's reshaped and altered" (seed: u32) {
+  var rng = random.new(seed), outline = Outline.trace(scribble(seed)) catch _ { return }
+  for _ in 0..2 {
+    outline = outline.reshaped(any_line(outline.corners, edit rng)) catch _ { continue }
+    expect_a_bag(Pillow.inflate(outline))
+    outline = outline.altered(any_alteration(edit rng)) catch _ { continue }
+    expect_a_bag(Pillow.inflate(outline))
+  }
 }

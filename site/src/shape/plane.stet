@@ -78,6 +78,13 @@ pub fn segments_touch(a: Point, b: Point, c: Point, d: Point) -> Bool {
     and Bounds.of([a, b]).meets(Bounds.of([c, d]))
 }
 
+// Where those two segments meet, unless they're parallel.
+pub fn crossing(a: Point, b: Point, c: Point, d: Point) -> Point? {
+  (before, beyond) = (turn(c, d, a), turn(c, d, b))
+  if before == beyond or not segments_touch(a, b, c, d) { return none }
+  a.mix(b, before / (before - beyond))
+}
+
 pub fn after(ring: [Point], index: Int) -> read Point {
   ring[if index + 1 == ring.size { 0 } else { index + 1 }]
 }

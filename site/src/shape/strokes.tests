@@ -67,3 +67,13 @@ pub fn any_alteration(edit rng: random.Rng) -> Alteration {
     else => :flip
   }
 }
+
+// A jagged line from near one corner of the ring to near another, which may cross either of them.
+pub fn any_line(ring: [Point], edit rng: random.Rng) -> List<Point> {
+  (from, to) = (ring[rng.below(ring.size)], ring[rng.below(ring.size)])
+  (count, reach, miss) = (rng.between(2, 6), 400.0 * rng.float(), F64(10 * rng.below(3)))
+  List.filled_by(count, i => {
+    spread = if i == 0 or i == count - 1 { miss } else { reach }
+    from.mix(to, F64(i) / F64(count - 1)) + point(rng.float() - 0.5, rng.float() - 0.5) * spread
+  })
+}
