@@ -21,8 +21,9 @@ const canvas_height = table_height * pixels_a_millimeter
 const tap_reach = 6.0
 
 pub table Tool | label: Str | shortcut: Str | hint: Str {
-  draw         | "Draw"     | "D"           | "Draw a loop to add a part, or tap one to change it."
-  move         | "Move"     | "M"           | "Drag a part to move it, or a handle to alter it."
+  draw         | "Draw"     | "D"           | "Draw a loop to add a part, or tap one."
+  move         | "Move"     | "M"           | "Drag a part, or one of its handles."
+  reshape      | "Reshape"  | "R"           | "Draw from edge to edge to add or trim."
 }
 
 var tool = Tool.draw
@@ -31,14 +32,17 @@ var stroke: List<Point> = []
 // How many of the table's millimeters there are to a pixel of the screen.
 var pixel = 1.0
 
-live grips: Handles? = if @tool == :move and workshop.selected is some(index) {
-  Handles { edge: workshop.drawn.parts[index].pillow.outline, pixel: @pixel }
+live selected_edge = workshop.selected.map(index => workshop.drawn.parts[index].pillow.outline)
+
+live grips = if @tool == :move {
+  @selected_edge.map(edge => Handles { edge, pixel: @pixel })
 } else {
   none
 }
 
 // Whether a stroke is under way that would alter the selected part.
-pub live is_altering = pulled_by(@stroke) is not none
+pub live is_altering =
+  pulled_by(@stroke) is not none or (@tool == :reshape and not @stroke.is_empty())
 
 live stitches = diagram.stitch_marks(workshop.puppet)
 live beads = diagram.beads_in(workshop.puppet)
@@ -67,6 +71,8 @@ fn finish(path: [Point]) {
     workshop.select(workshop.drawn.part_at(path[0])?.id)
   } else if @tool == :draw {
     workshop.add_part(path)
+  } else if @tool == :reshape {
+    workshop.reshape_selected(path)
   } else if dragged_by(path) is some((part, offset)) {
     workshop.move_part(part.id, offset)
   }
@@ -97,11 +103,14 @@ fn animate(canvas: HTMLCanvasElement) {
       table_drawing.draw_selection(pen, grips.preview(handle, offset))
     } else if @tool == :move and dragged_by(@stroke) is some((part, offset)) {
       table_drawing.draw_selection(pen, part.pillow.outline.moved(offset).corners)
-    } else if workshop.selected is some(index) {
-      table_drawing.draw_selection(pen, workshop.drawn.parts[index].pillow.outline.corners)
+    } else if @selected_edge is some(edge) {
+      table_drawing.draw_selection(pen, edge.corners)
     }
 
     if @tool == :draw { table_drawing.draw_stroke(pen, @stroke) }
+    if @tool == :reshape {
+      table_drawing.draw_reshaping(pen, @selected_edge?.corners else [], @stroke)
+    }
   }
 }
 

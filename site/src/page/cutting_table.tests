@@ -2,7 +2,7 @@ import test_tabs { BrowserTab, css, role, wait }
 import ../shape/plane { point }
 import ../shape/strokes { box, spans }
 import ./maker {
-  color_on, draw, edge_of, open_page, open_with, part_names, press_along, press_keys,
+  color_on, draw, edge_of, open_page, open_with, part_names, press_along, press_keys, saved_pattern,
   selected_names, settings, tap,
 }
 
@@ -106,7 +106,7 @@ test "the cloth runs out before the page does" {
 test "a part can be drawn with the keyboard alone" {
   tab = open_page()
   tab.press_in("New puppet", "enter")
-  press_keys(tab, [("tab", 3), ("space", 1), ("right", 5), ("space", 1), ("down", 5), ("space", 1)])
+  press_keys(tab, [("tab", 4), ("space", 1), ("right", 5), ("space", 1), ("down", 5), ("space", 1)])
   press_keys(tab, [("left", 5), ("enter", 1)])
   expect part_names(tab) == ["Part 1"]
     and tab.has_text(css(".facts"), "Holds a circle 5 cm across.")
@@ -227,4 +227,60 @@ test "the keyboard's pen drags a handle" {
   press_keys(tab, [("up", 9), ("shift+down", 1), ("space", 1), ("right", 9), ("down", 9)])
   press_keys(tab, [("shift+up", 1), ("enter", 1)])
   expect spans(edge_of(tab, 0), 370.0, 180.0, 430.0, 380.0)
+}
+
+test "a bulge sews a loose part on, a trim takes a side off, and both outlast a reload" {
+  set_time_limit(3m)
+  tab = open_with([box(200.0, 200.0, 400.0, 400.0), box(480.0, 280.0, 560.0, 320.0)])
+  loose = edge_of(tab, 1)
+  tab.press("r")
+  tap(tab, 300.0, 300.0)
+  expect part_names(tab) == ["Part 1", "Part 2 loose"] and selected_names(tab) == ["Part 1"]
+  draw(tab, [point(400.0, 260.0), point(500.0, 260.0), point(500.0, 340.0), point(400.0, 340.0)])
+  expect tab.is_visible("300 × 200 mm") and part_names(tab) == ["Part 1", "Part 2"]
+  expect tab.has_text(css(".facts"), "Sewn to Part 2.")
+  bulging = saved_pattern(tab)
+  draw(tab, [point(250.0, 200.0), point(250.0, 400.0)])
+  expect spans(edge_of(tab, 0), 250.0, 200.0, 500.0, 400.0) and edge_of(tab, 1) == loose
+  trimmed = saved_pattern(tab)
+
+  draw(tab, [point(600.0, 100.0), point(700.0, 100.0)])
+  expect tab.is_visible("Start and end the line at the edge of the selected part.")
+  expect saved_pattern(tab) == trimmed and selected_names(tab) == ["Part 1"]
+  tab.click("Undo")
+  expect saved_pattern(tab) == bulging
+  tab.click("Redo")
+  tab.reload()
+
+  // A change of rhythm has the page save the parts as it read them.
+  for button in ["Asleep", "Part 1"] { tab.click(button) }
+  expect saved_pattern(tab) == trimmed and tab.is_visible("250 × 200 mm")
+}
+
+test "Escape calls off a reshaping line, and one with nothing selected is refused" {
+  set_time_limit(2m)
+  tab = open_page()
+  for button in ["Body", "Reshape"] { tab.click(button) }
+  across = [point(490.0, 125.0), point(490.0, 415.0)]
+  press_along(tab, across)
+  wait(400ms)
+  expect color_on(tab, "#table", 490.0, 200.0).a == 255
+  tab.press("escape")
+  tab.pointer_up()
+  expect selected_names(tab) == ["Body"]
+  tab.press("escape")
+  draw(tab, across)
+  expect tab.is_visible("No part is selected. Tap the one to reshape first.")
+  expect tab.is_disabled("Undo")
+}
+
+test "no tool's hint pushes the table down" {
+  set_time_limit(2m)
+  tab = open_page()
+  tab.resize(each(360, 1200), 800)
+  height = tab.bounding_box(css(".cutting > header")).height
+  for button in ["Move", "Reshape"] {
+    tab.click(button)
+    expect tab.bounding_box(css(".cutting > header")).height == height
+  }
 }

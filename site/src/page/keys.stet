@@ -5,7 +5,7 @@ import ./cutting_table
 import ./rhythm_strip
 import ./workshop
 
-type Shortcut = undo | redo | remove | draw | move | cancel
+type Shortcut = undo | redo | remove | draw | move | reshape | cancel
 
 const commands: List<Command<Shortcut>> = [
   Command { id: :undo, label: "Undo", keys: "mod+z" },
@@ -14,6 +14,7 @@ const commands: List<Command<Shortcut>> = [
   Command { id: :remove, label: "Remove the part", keys: "backspace" },
   Command { id: :draw, label: "Draw", keys: "d" },
   Command { id: :move, label: "Move", keys: "m" },
+  Command { id: :reshape, label: "Reshape", keys: "r" },
   Command { id: :cancel, label: "Cancel", keys: "escape" },
 ]
 
@@ -28,6 +29,7 @@ pub fn press(event: KeyEvent) {
     :remove => workshop.remove_selected()
     :draw => cutting_table.take_up(:draw)
     :move => cutting_table.take_up(:move)
+    :reshape => cutting_table.take_up(:reshape)
     :cancel => if not cutting_table.is_altering { workshop.select(none) }
   }
 

@@ -1,5 +1,6 @@
 import test_tabs { BrowserTab, css }
-import ./maker { draw, draw_line, open_page, part_names, press_keys }
+import ../shape/strokes { box }
+import ./maker { draw, draw_line, open_page, open_with, part_names, press_keys }
 
 with test_tabs
 
@@ -52,4 +53,12 @@ test "the keyboard's stroke ignores a passing mouse, and is dropped by Escape or
   }
 
   expect tab.has_text(css(".facts"), "Holds a circle 2 cm across.")
+}
+
+test "a part can be reshaped with the keyboard alone" {
+  set_time_limit(2m)
+  tab = open_with([box(350.0, 260.0, 450.0, 300.0)])
+  tab.focus("Draw or move a part")
+  press_keys(tab, [("r", 1), ("right", 2), ("up", 3), ("space", 1), ("down", 6), ("enter", 1)])
+  expect tab.is_visible("70 × 40 mm")
 }

@@ -5,6 +5,7 @@ import ../picture/weave
 import ../puppet/pattern { Part, Pattern }
 import ../puppet/rhythm { Rhythm }
 import ../shape/plane { Circle, Point, point, table_height, table_width }
+import ../shape/reshaping
 import ./drawing { Pen, add_circle, add_line, fill, stroke }
 
 const chalk = "#fff8e8"
@@ -38,6 +39,15 @@ pub fn draw_selection(pen: Pen, corners: [Point]) {
     pen.close_path()
     stroke(pen, color, width)
   }
+}
+
+// The band shows where the line has to start and end.
+pub fn draw_reshaping(pen: Pen, corners: [Point], path: [Point]) {
+  add_line(pen, corners)
+  pen.close_path()
+  stroke(pen, "{chalk}30", 2.0 * reshaping.edge_reach)
+  add_line(pen, path)
+  stroke(pen, chalk, 3.5)
 }
 
 // The dashes show how the loop would be closed if it were let go now.

@@ -8,7 +8,7 @@ import ../puppet/design { Design, Saved }
 import ../puppet/pattern { Cloth, NoCloth, Part, Pattern, Side, Stuffing }
 import ../puppet/rhythm { Rhythm }
 import ../puppet/samples { Sample }
-import ../shape/outline { Outline, TooLarge, Unfit }
+import ../shape/outline { OffEdge, Outline, TooLarge, Unfit }
 import ../shape/plane { Point }
 import ../shape/pose { Alteration }
 import ./cupboard
@@ -118,12 +118,20 @@ pub fn alter_selected(alteration: Alteration) {
   recut(@selected else return, edge => edge.altered(alteration))
 }
 
-fn recut(index: Int, changed: fn(Outline) -> Outline fails Unfit | TooLarge) {
+pub fn reshape_selected(line: [Point]) {
+  match @selected {
+    some(index) => recut(index, edge => edge.reshaped(line))
+    none => toasts.show("No part is selected. Tap the one to reshape first.")
+  }
+}
+
+fn recut(index: Int, changed: fn(Outline) -> Outline fails Unfit | TooLarge | OffEdge) {
   var next = @drawn
   next.recut(index, changed(next.parts[index].pillow.outline)) catch refusal {
     toasts.show(match refusal {
       Unfit(_) => "That would leave it too small or thin to stuff."
       TooLarge(_) => "That wouldn't fit on the table."
+      OffEdge(_) => "Start and end the line at the edge of the selected part."
       NoCloth(_) => no_cloth_left
     })
 

@@ -2,7 +2,7 @@
 import ./plane { Point, after }
 
 // A line has to start and end this close to the edge.
-const edge_reach = 15.0
+pub const edge_reach = 15.0
 
 // If it crosses the edge this close to an end, it has only overshot.
 const overshoot_reach = 20.0
