@@ -1,7 +1,7 @@
 import ../shape/plane { Point, point }
 import ../shape/strokes { box, circle }
 import ./pattern { Side, Stuffing }
-import ./patterns { huddle, jumble, pattern_of }
+import ./patterns { huddle, jumble, pattern_of, reworked }
 import ./rhythm { Mood, Rhythm }
 import ./samples { Sample }
 
@@ -316,6 +316,10 @@ test "no puppet stretches at its stitches" (seed: u32, mood: Mood, moment: u8) {
   for drawn in [jumble(seed), huddle(seed)] {
     expect_no_stretch(bring_to_life(drawn), mood, [0.25, 0.65, F64(moment) / 256.0])
   }
+}
+
+test "no altered puppet stretches at its stitches" (seed: u32, mood: Mood, moment: u8) {
+  expect_no_stretch(bring_to_life(reworked(seed)), mood, [0.25, 0.65, F64(moment) / 256.0])
 }
 
 test "any puppet breathes from its chest, and stays near its pattern" (seed: u32, tenths: u8) {

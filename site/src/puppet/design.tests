@@ -1,6 +1,5 @@
-import random
-import ../shape/strokes { any_alteration, box }
-import ./patterns { jumble, pattern_of }
+import ../shape/strokes { box }
+import ./patterns { jumble, pattern_of, reworked }
 import ./samples { Sample }
 
 test "any design comes back from its JSON just as it was" (seed: u32, picked: u8?) {
@@ -20,16 +19,7 @@ test "a save with a repeated id or a crossed outline is refused" {
 test "an altered part comes back from its JSON with all that it needs to be altered back" (
   seed: u32,
 ) {
-  var rng = random.new(seed), drawn = jumble(seed)
-  for edit part in drawn.parts {
-    var edge = part.pillow.outline
-    for _ in 0..3 {
-      edge = edge.altered(any_alteration(edit rng)) catch _ { continue }
-    }
-
-    part.pillow = Frozen.of(Pillow.inflate(edge))
-  }
-
+  drawn = reworked(seed)
   made = Design { drawn, breathing: Rhythm.of(:asleep) }
   expect json.decode<Saved>(json.encode(made.saved())).restored() == made
 }

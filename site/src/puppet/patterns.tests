@@ -2,7 +2,7 @@
 import random
 import ../shape/outline { Outline }
 import ../shape/plane { Point }
-import ../shape/strokes { box, circle, scribble, traced }
+import ../shape/strokes { any_alteration, any_line, box, circle, scribble, traced }
 import ./pattern { Pattern, Side, Stuffing }
 
 pub fn pattern_of(lines: [List<Point>]) -> Pattern {
@@ -35,6 +35,24 @@ pub fn huddle(seed: Int) -> Pattern {
 
   mix_up(edit drawn, edit rng)
   if rng.below(2) == 0 { drawn.picked = drawn.parts[rng.below(drawn.parts.size)].id }
+  drawn
+}
+
+// A huddle whose parts have then been altered, reshaped and copied, wherever that wasn't refused.
+pub fn reworked(seed: Int) -> Pattern {
+  var rng = random.new(seed), drawn = huddle(seed)
+  for _ in 0..6 {
+    index = rng.below(drawn.parts.size)
+    edge = copy drawn.parts[index].pillow.outline
+    {
+      match rng.below(5) {
+        0 => _ = drawn.add_mirror_copy(index)
+        1 | 2 => drawn.recut(index, edge.reshaped(any_line(edge.corners, edit rng)))
+        else => drawn.recut(index, edge.altered(any_alteration(edit rng)))
+      }
+    } catch _ { continue }
+  }
+
   drawn
 }
 

@@ -1,7 +1,7 @@
 import ../shape/plane { point }
 import ../shape/strokes { box, circle }
 import ./pattern { Pattern, Side }
-import ./patterns { huddle, jumble, pattern_of }
+import ./patterns { huddle, jumble, pattern_of, reworked }
 
 test "two balls are sewn all round the circle where they meet" {
   puppet = sew(pattern_of([circle(300.0, 300.0, 100.0), circle(460.0, 300.0, 100.0)]).parts)
@@ -44,8 +44,7 @@ fn groups_of(puppet: Puppet) -> List<Int> {
   groups
 }
 
-test "any parts that overlap are held together, and only those have seams" (seed: u32) {
-  parts = jumble(seed).parts
+fn expect_overlaps_held(parts: [Part]) {
   puppet = sew(parts)
   groups = groups_of(puppet)
   for index in 0..parts.size { expect puppet.panels.any(panel => panel.part == index) }
@@ -58,6 +57,16 @@ test "any parts that overlap are held together, and only those have seams" (seed
       }
     }
   }
+}
+
+test "any parts that overlap are held together, and only those have seams" (seed: u32) {
+  expect_overlaps_held(jumble(seed).parts)
+}
+
+test "altered parts are held together too, by stitches where their cloths cross" (seed: u32) {
+  parts = reworked(seed).parts
+  expect_overlaps_held(parts)
+  expect_stitches_at_crossings(parts)
 }
 
 test "a buried part gets one stitch, at the nearest spot of the cloth around it" {
