@@ -133,6 +133,20 @@ pub fn Pattern.move(edit self, index: Int, offset: Point) {
 
 // Gives the part at this position another outline, and unburies any part that needs it.
 pub fn Pattern.recut(edit self, index: Int, take outline: Outline) fails NoCloth {
+  spec recut = Part { ..(old @parts)[index], pillow: Frozen.of(Pillow.inflate(old outline)) }
+  spec placed = (old @parts).with_item_at(index, recut)
+  claim fails == needs_too_much(placed)
+  claim if fails { identical(self, old self) } else { is_unburied(@parts, placed, old @parts) }
+  claim if succeeds { identical(@parts[index].pillow.outline, old outline) }
+
+  // Whatever happens, no other part's outline changes, and the maker loses no name, cloth or pick.
+  claim @parts.size == old @parts.size and @picked == old @picked
+  claim every at, before in old @parts {
+    part = @parts[at]
+    (part.id, part.name, part.cloth) == (before.id, before.name, before.cloth)
+      and (at == index or identical(part.pillow.outline, before.pillow.outline))
+  }
+
   var next = copy self
   next.parts[index].pillow = Frozen.of(Pillow.inflate(outline))
   if next.is_too_large() { fail NoCloth {} }
@@ -143,6 +157,29 @@ pub fn Pattern.recut(edit self, index: Int, take outline: Outline) fails NoCloth
 // Adds the mirror image of the part at this position, unburies any part that needs it, and returns
 // the new one's id.
 pub fn Pattern.add_mirror_copy(edit self, index: Int) -> Int fails NoCloth {
+  spec original = (old @parts)[index]
+  spec mirrored = original.pillow.outline.mirrored(old @mirror_line(index))
+  spec added = Part {
+    ..original,
+    id: old @next_id(),
+    name: "",
+    pillow: Frozen.of(Pillow.inflate(mirrored)),
+  }
+
+  spec placed = old @parts + [added]
+  claim fails == needs_too_much(placed)
+  claim if fails { identical(self, old self) } else { is_unburied(@parts, placed, old @parts) }
+
+  // Whatever happens, the pick and the earlier parts' outlines stay, and the copy has its own id.
+  claim @picked == old @picked
+  claim every at, before in old @parts {
+    identical(@parts[at].pillow.outline, before.pillow.outline)
+  }
+
+  claim if succeeds {
+    @parts[@parts.size - 1].id == result and every part in old @parts { part.id != result }
+  }
+
   image = @parts[index].pillow.outline.mirrored(@mirror_line(index))
   id = @next_id()
   var next = copy self
@@ -161,6 +198,23 @@ fn Pattern.mirror_line(self, index: Int) -> F64 {
   )
   host = met.max_by(other => other.room()) else return plane.table_width / 2.0
   host.pillow.outline.center().x
+}
+
+// `parts` are just as they were `placed`, but for those in line that are newly within roomier ones.
+spec fn is_unburied(parts: [Part], placed: [Part], before: [Part]) -> Bool {
+  parts.size == placed.size and every at, part in placed {
+    was_within = at < before.size and before[at].is_within(before)
+    if part.side == :middle and part.is_within(placed) and not was_within {
+      softened: Stuffing = if part.stuffing == :thin { :thin } else { :soft }
+      identical(parts[at], Part { ..part, side: :front, stuffing: softened })
+    } else {
+      identical(parts[at], part)
+    }
+  }
+}
+
+spec fn needs_too_much(parts: [Part]) -> Bool {
+  parts.size > 24 or parts.sum(part => Int(part.pillow.spots.size)) > 18_000
 }
 
 // A part that has just come to be mostly within roomier ones, as an eye is within a head, goes in

@@ -50,7 +50,9 @@ pub fn reworked(seed: Int) -> Pattern {
         1 | 2 => drawn.recut(index, edge.reshaped(any_line(edge.corners, edit rng)))
         else => drawn.recut(index, edge.altered(any_alteration(edit rng)))
       }
-    } catch _ { continue }
+    } catch _ {
+      continue
+    }
   }
 
   drawn

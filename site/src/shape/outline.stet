@@ -65,6 +65,8 @@ pub fn Outline.with_form(take self, take form: Form) -> Outline? {
 
 // Slides the outline as far toward `offset` as the table's edges allow.
 pub fn Outline.moved(self, offset: Point) -> Outline {
+  claim identical(result.form, @form)
+
   bounds = Bounds.of(@corners)
   far_corner = plane.point(plane.table_width, plane.table_height)
   step = plane.snapped(offset).max(-bounds.low).min(far_corner - bounds.high)
@@ -75,6 +77,9 @@ pub fn Outline.center(self) -> Point { plane.center(@corners) }
 
 // Alters it about its center, and slides it back if it then runs off the table.
 pub fn Outline.altered(self, alteration: Alteration) -> Outline fails Unfit | TooLarge {
+  claim if succeeds { identical(result.form.original, @form.original) }
+  claim if succeeds { result.form.pose == @form.pose.altered(alteration) }
+
   if alteration is :flip { return @mirrored(@center().x) }
   form = Form { ..@form, pose: @form.pose.altered(alteration) }
   corners = form.corners()

@@ -102,8 +102,8 @@ pub fn area(ring: [Point]) -> F64 {
   twice / 2.0
 }
 
-// The center of the ring's area, snapped. It's measured from the first corner, so that it's the very
-// same point of a shape wherever that lies.
+// The center of the ring's area, snapped. It's measured from the first corner, so that it's the
+// very same point of a shape wherever that lies.
 pub fn center(ring: [Point]) -> Point {
   var moment = Point.zero(), twice_area = 0.0
   for i, at in ring {

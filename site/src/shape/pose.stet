@@ -28,6 +28,12 @@ pub fn Pose.altered(self, alteration: Alteration) -> Pose {
   }
 }
 
+pub proof fn opposites_cancel(pose: Pose, amount: i32) {
+  claim pose.altered(:grow(Int(amount))).altered(:grow(-Int(amount))) == pose
+  claim pose.altered(:turn(Int(amount))).altered(:turn(-Int(amount))) == pose
+  claim pose.altered(:flip).altered(:flip) == pose
+}
+
 pub fn Pose.scale(self) -> F64 { F64.pow(1.1, F64(@growth) / F64(one_size)) }
 
 // Resizes and turns the points about the origin, but doesn't flip them.

@@ -53,7 +53,8 @@ pub fn spans(ring: [Point], left: F64, top: F64, right: F64, bottom: F64) -> Boo
 pub fn gap_between(a: [Point], b: [Point]) -> F64 { max(straying(a, b), straying(b, a)) }
 
 fn straying(ring: [Point], other: [Point]) -> F64 {
-  by_hand(ring + ring[..1]).map(at => plane.clearance(other, at).abs()).max() else panic("it's a ring")
+  by_hand(ring + ring[..1]).map(at => plane.clearance(other, at).abs()).max()
+    else panic("it's a ring")
 }
 
 // What a button or a handle might ask for.
