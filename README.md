@@ -8,15 +8,19 @@ experimental, and this one has only been tried in Chromium.
     stet test           # runs the tests (needs Chromium)
     stet prove          # proves the claims
 
+**A question for the owner:** should a reshaping line that runs off the table slide the part back?
+That would move the edge that's kept, which may move by 1 mm at most. So for now the line follows
+the table's edge, as a drawn one does, and the part stays put.
+
 ## Using it
 
 - **Draw a loop** on the cutting table to add a part. Parts that overlap are sewn together.
 - **Tap a part** to name it, change its cloth or stuffing, or pick it as the chest. It can lie in
   line with the parts that it overlaps, in front of them or behind, or be a pair, as ears are.
-- **Alter the selected part** with the buttons under the table, beside its width and height: Smaller,
-  Larger, Turn left, Turn right, Flip and Mirror copy. With the Move tool it has two handles, which
-  resize and turn it by any amount. With Reshape, draw a line from its edge to its edge, outside it to
-  add a bulge or across it to trim it.
+- **Alter the selected part** with the buttons under the table, beside its width and height:
+  Smaller, Larger, Turn left, Turn right, Flip and Mirror copy. With the Move tool it has two
+  handles, which resize and turn it by any amount. With Reshape, draw a line from its edge to its
+  edge, outside it to add a bulge or across it to trim it.
 - **Draw a wavy line** on the strip to set the rhythm. What you draw repeats.
 - **Drag the puppet** to turn it. "Show breath" makes it glow wherever the breath has got to.
 - **Keys:** D to draw, M to move parts, R to reshape one, Delete to remove one, Escape to call off a
@@ -44,6 +48,8 @@ replaced. If a save can't be read, the page says so, and keeps its text in the b
 | The breath is deepest where the body is widest. | The formula for a breath's depth gives more to the wider of two places, if their radii differ by 0.01 mm or more. | Measuring the width, and how far the finished puppet really swells. |
 | Breath travels out from the chest. | | That it reaches just the parts that are joined to the chest, by the shortest way through cloth and stitches, at 400 mm a second. |
 | A move changes nothing but where one part lies, and the side and stuffing of parts that it would have buried. | Only the moved part gets another outline, and no name, cloth or pick changes. Just those parts that are in line, and are found to be newly within roomier ones, go in front and from plump to soft. | Sliding the outline. Finding whether a part is mostly within others. |
+| Altering or copying a part changes no other outline, and a refusal changes nothing. | Giving a part a new outline changes no other's, and no name, cloth, pick or place in the list. A copy goes last, with a new id, no name and the original's settings. Just those parts that are in line, and are found to be newly within roomier ones, come forward. Either is refused just if it would pass the limits on cloth, and the pattern is then as it was. | Making the new outline, and that it's on the table, closes and is sewn. Choosing the line to mirror across, and that a mirror image holds as large a circle. The other refusals, and that none adds a step to Undo. |
+| Trying things doesn't wear a shape away. | Resizing, turning, flipping and moving keep a copy of the outline as it was drawn or last reshaped. The record of its size, angle and flip is put back exactly by the opposite alteration. | That the outline is made afresh from those two, and so comes back corner for corner, even after a reload. That an enlarged one is smooth. |
 
 Sewing and breathing are tested on generated puppets of scribbles, circles and boxes, with any sides
 and stuffing, and with or without a picked chest. Their swell is measured from front to back, at
@@ -56,7 +62,8 @@ each part's widest place:
 It's also proved that adding a part leaves the pick and the earlier parts alone, but for the side of
 one that's in line and the stuffing of one that's plump.
 
-Tracing strokes, reading rhythms, painting, saving, deleting and the controls are only tested.
+Tracing strokes, reshaping, reading rhythms, painting, saving, deleting and the controls are only
+tested.
 
 The owner has also settled these:
 
@@ -67,10 +74,10 @@ The owner has also settled these:
 - **A part is resized, turned and flipped about the center of its area.** A press makes it 1.1 times
   as large or as small, or turns it by 15°. An enlarged part is as smooth as one drawn at that size,
   and pressing the opposite buttons brings the shape back, to 2 mm.
-- **Reshaping replaces the stretch of edge between the line's ends,** which must both be within 15 mm
-  of the selected part's edge. Of the two outlines that this could make, the one with more area is
-  kept, and of one that crosses itself, its largest loop. The edge that's kept moves by 1 mm at most,
-  except within 20 mm of the line's ends.
+- **Reshaping replaces the stretch of edge between the line's ends,** which must both be within 15
+  mm of the selected part's edge. Of the two outlines that this could make, the one with more area
+  is kept, and of one that crosses itself, its largest loop. The edge that's kept moves by 1 mm at
+  most, except within 20 mm of the line's ends.
 - **A mirror copy** lies across the upright line through the center of the roomiest part that the
   original overlaps (the first, on a tie), or else through the table's middle. It goes last and is
   selected, with the same cloth, side and stuffing, but no name or pick. Like a flipped part, it
@@ -78,8 +85,8 @@ The owner has also settled these:
 - **Altering or copying a part changes no other outline,** and no name, cloth, pick or place in the
   list. Parts that it would bury come forward, as after a move. A result that runs off the table
   slides back by the least that will do. One that can't fit, is too small or thin to stuff, or needs
-  more cloth than is left is refused with its reason, and changes nothing. Each press, drag or line is
-  one Undo.
+  more cloth than is left is refused with its reason, and changes nothing. Each press, drag or line
+  is one Undo.
 - **A kept puppet can be deleted,** but the three examples can't. The page asks first, and deletes
   just the one that it named, whatever another tab has done meanwhile. The rest keep their order and
   are numbered from 1, and one that's kept later goes last. The puppet on the table stays as it is.
@@ -105,15 +112,25 @@ The owner has also settled these:
   through what lies between them. That can also go for one that's wholly inside another.
 - A part's shadow lies under the whole stretch that it stands on, which may wobble by 4 mm and slope
   by about 3°. If it stands on two feet, one shadow spans both.
+- A part that slid back onto the table stays there when the opposite button is pressed. It gets its
+  shape back, and Undo gives it its place too.
+- The size handle is at a part's bottom right and the turning one is on top, unless the table ends
+  there. A tap on one does nothing. Escape keeps the part selected when it calls off a handle's drag
+  or a reshaping line.
+- A reshaping line that crosses the edge within 20 mm of its end is cut off there, so that it leaves
+  no spur. One that stops short is joined to the nearest point of the edge.
 - There's cloth for 24 parts, or to cover the table about twice.
 
 ## The code
 
-In site/src, `shape` turns a stroke into triangles, a middle line and a pillow. `puppet` layers and
+In site/src, `shape` turns a stroke into an outline, alters that, and makes it into triangles, a
+middle line and a pillow. `puppet` layers and
 sews the pillows and sends breath through them. `picture` paints the result a pixel at a time. That
 runs as Wasm, and so does easing the breath around seams. Only `page` and app.stet have vars and
 views. The rules for stitches are on the type `Puppet`, and puppet/seams.stet proves what follows.
 
 The page uses Stet's look, icons, dialog, menus, toasts, tooltips, shortcuts and extra/undo. It
 leaves extra/sortable and extra/tree_view, since the parts are a short row of buttons with no order
-to arrange, and their seams can form loops that a tree couldn't show.
+to arrange, and their seams can form loops that a tree couldn't show. It leaves extra/gestures and
+extra/zoomable too, since they pan and zoom a whole picture, and the keyboard's pen has to be able
+to drag a handle.
