@@ -124,10 +124,10 @@ The owner has also settled these:
 ## The code
 
 In site/src, `shape` turns a stroke into an outline, alters that, and makes it into triangles, a
-middle line and a pillow. `puppet` layers and
-sews the pillows and sends breath through them. `picture` paints the result a pixel at a time. That
-runs as Wasm, and so does easing the breath around seams. Only `page` and app.stet have vars and
-views. The rules for stitches are on the type `Puppet`, and puppet/seams.stet proves what follows.
+middle line and a pillow. `puppet` layers and sews the pillows and sends breath through them.
+`picture` paints the result a pixel at a time. That runs as Wasm, and so does easing the breath
+around seams. Only `page` and app.stet have vars and views. The rules for stitches are on the type
+`Puppet`, and puppet/seams.stet proves what follows.
 
 The page uses Stet's look, icons, dialog, menus, toasts, tooltips, shortcuts and extra/undo. It
 leaves extra/sortable and extra/tree_view, since the parts are a short row of buttons with no order
