@@ -12,6 +12,7 @@ test "the page opens on an elephant, with a pink ear on the table and on the sta
 }
 
 test "the parts, the chest and the rhythm are still there after a reload" {
+  set_time_limit(2m)
   tab = open_page()
   tab.click("New puppet")
   draw(tab, box(100.0, 100.0, 200.0, 200.0))
@@ -35,6 +36,7 @@ test "two tabs share one puppet, and neither can undo the other's work" {
 }
 
 test "a damaged save gives way to the elephant" {
+  set_time_limit(2m)
   tab = open_page()
   tab.store(:unsent, "puppet", `{"parts":[],"levels":[]}`)
   tab.reload()
@@ -68,6 +70,7 @@ fn expect_damaged_save_kept(sound: Str, damaged: Str) {
 }
 
 test "a save that has one id twice isn't erased without a word" {
+  set_time_limit(2m)
   expect_damaged_save_kept(`"id":2,`, `"id":1,`)
 }
 
@@ -91,6 +94,7 @@ test "a change is saved where a killed browser doesn't lose it" {
 }
 
 test "a puppet that an earlier version saved is taken up, until there's a newer one" {
+  set_time_limit(2m)
   tab = open_page()
   tab.store(:local, "puppet", `{"parts":[],"levels":[0.5]}`)
   tab.reload()

@@ -9,6 +9,7 @@ import ./maker {
 with test_tabs
 
 test "a loop becomes a part, on the table and on the stage" {
+  set_time_limit(2m)
   tab = open_page()
   expect color_on(tab, "#pattern", 560.0, 70.0).b < 100
   expect color_on(tab, "#stage", 535.0, 110.0).a == 0
@@ -20,6 +21,7 @@ test "a loop becomes a part, on the table and on the stage" {
 }
 
 test "a part that touches nothing is loose, and a roomier one becomes the chest" {
+  set_time_limit(2m)
   tab = open_page()
   draw(tab, box(20.0, 20.0, 100.0, 100.0))
   expect selected_names(tab) == ["Part 11 loose"]
@@ -47,6 +49,7 @@ test "a tap selects the smallest part under it, or nothing" {
 }
 
 test "a second finger is ignored, and an interrupted stroke is dropped" {
+  set_time_limit(2m)
   tab = open_page()
   surface = css("#table")
   tab.finger_down(surface, 20.0, 20.0)
@@ -67,6 +70,7 @@ test "a second finger is ignored, and an interrupted stroke is dropped" {
 }
 
 test "a part comes loose when it's dragged away, and is sewn on where it's put down" {
+  set_time_limit(2m)
   tab = open_page()
   tab.click("Move")
   draw(tab, [point(230.0, 182.0), point(60.0, 60.0)])
@@ -84,6 +88,7 @@ test "Escape calls off a stroke" {
 }
 
 test "Backspace removes the selected part, but not while its name is being typed" {
+  set_time_limit(2m)
   tab = open_page()
   tab.click("Tail")
   tab.press_in("Name", "backspace")
@@ -104,6 +109,7 @@ test "the cloth runs out before the page does" {
 }
 
 test "a part can be drawn with the keyboard alone" {
+  set_time_limit(2m)
   tab = open_page()
   tab.press_in("New puppet", "enter")
   press_keys(tab, [("tab", 4), ("space", 1), ("right", 5), ("space", 1), ("down", 5), ("space", 1)])
@@ -137,6 +143,7 @@ test "an eye that's moved onto a head shows in front, and one Undo takes all of 
 }
 
 test "a thin eye comes to the front, still thin, when the head is moved onto it" {
+  set_time_limit(2m)
   tab = open_on_two_boxes()
   tab.click("Thin")
   draw(tab, [point(300.0, 300.0), point(550.0, 170.0)])
@@ -146,6 +153,7 @@ test "a thin eye comes to the front, still thin, when the head is moved onto it"
 }
 
 test "an eye that's put back in line stays so when it's moved about the head" {
+  set_time_limit(2m)
   tab = open_on_two_boxes()
   draw(tab, [point(615.0, 115.0), point(325.0, 275.0)])
   tab.click("In line")

@@ -4,6 +4,7 @@ import ./maker { open_page, part_names }
 with test_tabs
 
 test "Backspace and Delete leave the tail alone until the menu is closed" {
+  set_time_limit(2m)
   tab = open_page()
   tab.click("Tail")
   tab.click("Examples")

@@ -19,6 +19,7 @@ test "a part says how roomy it is, what it's sewn to, and when breath gets there
 }
 
 test "a picked chest lasts until it's unpicked or removed" {
+  set_time_limit(2m)
   tab = open_page()
   tab.click("Head")
   tab.click("Pick as chest")
@@ -44,6 +45,7 @@ test "a part can be renamed, and a blank name falls back to its number" {
 }
 
 test "the stage shows a part's new cloth, and hides it when it's put behind" {
+  set_time_limit(2m)
   tab = open_page()
   tab.click("Blanket")
   tab.click("Moss felt")

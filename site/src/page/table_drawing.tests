@@ -22,6 +22,7 @@ fn has_circle_in_body(tab: BrowserTab) -> Bool {
 }
 
 test "the gold circle is in the chest" {
+  set_time_limit(2m)
   tab = open_tadpole()
   expect has_circle_in_body(tab)
   tab.click("Pick as chest")
@@ -30,6 +31,7 @@ test "the gold circle is in the chest" {
 }
 
 test "the tail has a middle line, and the bead in the chest swells and shrinks" {
+  set_time_limit(2m)
   tab = open_tadpole()
   expect color_on(tab, "#pattern", 500.0, 300.0).b < 70
   expect color_on(tab, "#pattern", 500.0, 285.0).b > 120

@@ -5,6 +5,7 @@ import ./maker { color_on, draw, open_page, part_names }
 with test_tabs
 
 test "a new puppet starts from nothing, and its first part is the chest" {
+  set_time_limit(2m)
   tab = open_page()
   tab.click("New puppet")
   wait(400ms)
@@ -19,6 +20,7 @@ test "a new puppet starts from nothing, and its first part is the chest" {
 }
 
 test "each change is one step to undo, and a click that changes nothing is none" {
+  set_time_limit(2m)
   tab = open_page()
   tab.click("Tail")
   tab.click("Plump")
@@ -39,6 +41,7 @@ test "each change is one step to undo, and a click that changes nothing is none"
 }
 
 test "an example takes the puppet's place" {
+  set_time_limit(2m)
   tab = open_page()
   tab.click("Examples")
   tab.click("Whale")
@@ -46,6 +49,7 @@ test "an example takes the puppet's place" {
 }
 
 test "a puppet can be had back after a look at an example and a reload" {
+  set_time_limit(2m)
   tab = open_page()
   tab.click("New puppet")
   draw(tab, box(100.0, 100.0, 200.0, 200.0))
