@@ -8,15 +8,12 @@ experimental, and this one has only been tried in Chromium.
     stet test           # runs the tests (needs Chromium)
     stet prove          # proves the claims
 
-**A question for the owner:** should a reshaping line that runs off the table slide the part back?
-That would move the edge that's kept, which may move by 1 mm at most. So for now the line follows
-the table's edge, as a drawn one does, and the part stays put.
-
 ## Using it
 
 - **Draw a loop** on the cutting table to add a part. Parts that overlap are sewn together.
 - **Tap a part** to name it, change its cloth or stuffing, or pick it as the chest. It can lie in
   line with the parts that it overlaps, in front of them or behind, or be a pair, as ears are.
+  Switch on "Stiff" for one that should keep its shape, as wood, a button or card would.
 - **Alter the selected part** with the buttons under the table, beside its width and height:
   Smaller, Larger, Turn left, Turn right, Flip and Mirror copy. With the Move tool it has two
   handles, which resize and turn it by any amount. With Reshape, draw a line from its edge to its
@@ -67,6 +64,12 @@ tested.
 
 The owner has also settled these:
 
+- **A stiff part neither swells nor bends.** At every moment of any rhythm, the distance between any
+  two of its points is within 1 mm of what it is with the breath out. It may be carried along as a
+  whole. The switch doesn't change how the puppet looks with the breath out, which part is the
+  chest, which are loose, or when breath arrives anywhere, and the other parts go on breathing.
+- **A part stays stiff** when it's moved, altered, copied, saved or kept. A newly drawn part isn't
+  stiff, nor is any in an older save or an example. Each change of the switch is one Undo.
 - **Moving brings a part to the front, as drawing does.** When a move leaves a part that's in line
   mostly within roomier ones, and it wasn't before, it goes in front, and from plump to soft. That's
   so whichever of them was moved. Any other part stays as you set it, and moving one out again
@@ -77,11 +80,12 @@ The owner has also settled these:
 - **Reshaping replaces the stretch of edge between the line's ends,** which must both be within 15
   mm of the selected part's edge. Of the two outlines that this could make, the one with more area
   is kept, and of one that crosses itself, its largest loop. The edge that's kept moves by 1 mm at
-  most, except within 20 mm of the line's ends.
+  most, except within 20 mm of the line's ends. A line that runs off the table follows the table's
+  edge, and the part stays put.
 - **A mirror copy** lies across the upright line through the center of the roomiest part that the
   original overlaps (the first, on a tie), or else through the table's middle. It goes last and is
-  selected, with the same cloth, side and stuffing, but no name or pick. Like a flipped part, it
-  holds exactly as large a circle as the original.
+  selected, with the same cloth, side, stuffing and stiffness, but no name or pick. Like a flipped
+  part, it holds exactly as large a circle as the original.
 - **Altering or copying a part changes no other outline,** and no name, cloth, pick or place in the
   list. Parts that it would bury come forward, as after a move. A result that runs off the table
   slides back by the least that will do. One that can't fit, is too small or thin to stuff, or needs
@@ -104,6 +108,8 @@ The owner has also settled these:
   A speck or a line is refused.
 - A part that isn't joined to the chest is marked "loose", gets no breath and keeps still.
 - Picking a chest changes where the breath starts. It's still deepest where the body is widest.
+- Each half of a stiff pair keeps its own shape, and rides on its own flank, so two button eyes move
+  apart as the head swells. The ticket's 7 mm for the tusks and 3 mm for the eyes are measured so.
 - Of two parts that are just as roomy, the first is the chest. Radii go in steps of 1/32 mm.
 - When drawing leaves a part mostly within roomier ones, it's put in front so that it isn't buried.
   If it was plump, it's made soft.
