@@ -22,6 +22,7 @@ type SavedPart {
   side: Side,
   stuffing: Stuffing,
   form: Form? = none,
+  is_stiff: Bool = false,
 }
 
 pub SavedPart is Json
@@ -35,6 +36,7 @@ pub fn Design.saved(self) -> Saved {
     side: part.side,
     stuffing: part.stuffing,
     form: if part.pillow.outline.form.pose == Pose {} { none } else { part.pillow.outline.form },
+    is_stiff: part.is_stiff,
   })
 
   Saved { parts, picked: @drawn.picked, levels: @breathing.levels }
@@ -67,5 +69,13 @@ fn SavedPart.restored(self) -> Part? {
   var edge = try Outline.of(@corners)
   if @form is some(form) { edge = try edge.with_form(form) }
   shape = Frozen.of(Pillow.inflate(edge))
-  Part { id: @id, name: @name, pillow: shape, cloth: @cloth, side: @side, stuffing: @stuffing }
+  Part {
+    id: @id,
+    name: @name,
+    pillow: shape,
+    cloth: @cloth,
+    side: @side,
+    stuffing: @stuffing,
+    is_stiff: @is_stiff,
+  }
 }

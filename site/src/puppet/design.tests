@@ -1,5 +1,5 @@
 import ../shape/strokes { box }
-import ./patterns { jumble, pattern_of, reworked }
+import ./patterns { jumble, partly_stiff, pattern_of, reworked }
 import ./samples { Sample }
 
 test "any design comes back from its JSON just as it was" (seed: u32, picked: u8?) {
@@ -29,4 +29,17 @@ test "a save with no forms opens, as old ones have none, and one with a damaged 
   text = json.encode(made.saved())
   expect not text.contains("form") and json.decode<Saved>(text).restored() == made
   expect read_save(text.replace(`"id":1`, `"id":1,"form":{"original":[]}`)) is none
+}
+
+test "stiff parts come back from their JSON stiff, and the others don't" (seed: u32) {
+  made = Design { drawn: partly_stiff(jumble(seed), seed), breathing: Rhythm.of(:asleep) }
+  expect json.decode<Saved>(json.encode(made.saved())).restored() == made
+}
+
+test "no part of an older save is stiff" {
+  made = Design { drawn: Sample.hen.pattern(), breathing: Rhythm.of(:asleep) }
+  older = json.encode(made.saved()).replace(`,"is_stiff":false`, "")
+  expect not older.contains("stiff")
+  expect json.decode<Saved>(older).restored() is some(opened)
+    and opened.drawn.parts.count(part => not part.is_stiff) == 8
 }

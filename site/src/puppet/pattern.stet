@@ -50,6 +50,7 @@ pub data Part {
   cloth: Cloth = :slate,
   side: Side = :middle,
   stuffing: Stuffing = :plump,
+  is_stiff: Bool = false,
 }
 
 pub fn Part.room(self) -> F64 { @pillow.middle.largest.radius }

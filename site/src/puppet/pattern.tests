@@ -145,3 +145,13 @@ test "a copy comes forward if it would be buried, and so does a part that it wou
   _ = heads.add_mirror_copy(0)
   expect heads.parts.map(part => part.side) == [:middle, :front, :middle]
 }
+
+test "a part stays stiff when it's moved, recut or copied, and a newly drawn one isn't" {
+  var drawn = pattern_of([circle(100.0, 300.0, 50.0), circle(400.0, 100.0, 50.0)])
+  drawn.parts[0].is_stiff = true
+  drawn.move(0, point(30.0, 0.0))
+  drawn.recut(0, traced(circle(130.0, 300.0, 60.0)))
+  _ = drawn.add_mirror_copy(0)
+  drawn.add(traced(circle(130.0, 300.0, 90.0)), :slate)
+  expect drawn.parts.map(part => part.is_stiff) == [true, false, true, false]
+}

@@ -58,6 +58,13 @@ pub fn reworked(seed: Int) -> Pattern {
   drawn
 }
 
+// The same pattern, with about half of its parts made stiff.
+pub fn partly_stiff(take drawn: Pattern, seed: Int) -> Pattern {
+  var rng = random.new(seed + 1)
+  for edit part in drawn.parts { part.is_stiff = rng.below(2) == 0 }
+  drawn
+}
+
 fn mix_up(edit drawn: Pattern, edit rng: random.Rng) {
   for edit part in drawn.parts {
     part.side = Side.all[rng.below(Side.all.size)]
