@@ -4,6 +4,7 @@ import ./easing
 import ./pattern { Pattern }
 import ./rig { Knot, Place }
 import ./sewing { Panel, Puppet }
+import ./stiffening
 import ./strain
 
 // In millimeters a second.
@@ -33,11 +34,16 @@ pub fn bring_to_life(drawn: Pattern) -> Puppet {
     }
   }
 
-  for i, swell in easing.eased(knots, neighbors) {
+  for i, swell in easing.eased(knots, neighbors, List.filled(knots.size, none)) {
     if distances[i].is_finite() { puppet.give_breath(i, swell, knots[i].delay) }
   }
 
   strain.limit_breath(edit puppet)
+  if drawn.parts.any(part => part.is_stiff) {
+    stiffening.stiffen(edit puppet, drawn.parts, neighbors)
+    strain.limit_breath(edit puppet)
+  }
+
   puppet
 }
 
@@ -113,8 +119,9 @@ fn neighbors_in(puppet: Puppet) -> List<List<Int>> {
   neighbors
 }
 
-// A stitch at `at` has to move by `by` more than its own piece's breath would move it.
-data Tug { at: Place, by: Place }
+// A stitch at `at` has to move by `by` more than its own piece's breath would move it. A stiff part
+// may also make it `lag` by some seconds.
+pub data Tug { at: Place, by: Place, lag: F64 = 0.0 }
 
 // A piece swells by itself, and is also carried along by its hosts, so that its seams don't pucker.
 fn swells_of(panel: Panel, knots: [Knot], widest: F64) -> List<Place> {
@@ -134,7 +141,7 @@ fn swells_of(panel: Panel, knots: [Knot], widest: F64) -> List<Place> {
 
 // Beside a seam, the nearest stitches count most. Further off they all count alike, which moves the
 // piece without squeezing its own breath out of it.
-fn carried(tugs: [Tug], at: Place) -> Place {
+pub fn carried(tugs: [Tug], at: Place) -> Place {
   if tugs.is_empty() { return Place.zero() }
   var total = Place.zero(), weighted = Place.zero(), total_weight = 0.0, nearest = F64.infinity()
   for tug in tugs {

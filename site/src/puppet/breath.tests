@@ -1,7 +1,7 @@
 import ../shape/plane { Point, point }
 import ../shape/strokes { box, circle }
 import ./pattern { Side, Stuffing }
-import ./patterns { huddle, jumble, pattern_of, reworked }
+import ./patterns { huddle, jumble, partly_stiff, pattern_of, reworked }
 import ./rhythm { Mood, Rhythm }
 import ./samples { Sample }
 
@@ -320,6 +320,29 @@ test "no puppet stretches at its stitches" (seed: u32, mood: Mood, moment: u8) {
 
 test "no altered puppet stretches at its stitches" (seed: u32, mood: Mood, moment: u8) {
   expect_no_stretch(bring_to_life(reworked(seed)), mood, [0.25, 0.65, F64(moment) / 256.0])
+}
+
+test "no puppet with stiff parts stretches at its stitches" (seed: u32, mood: Mood, moment: u8) {
+  set_time_limit(2m)
+  for drawn in [jumble(seed), huddle(seed)] {
+    puppet = bring_to_life(partly_stiff(drawn, seed))
+    expect_no_stretch(puppet, mood, [0.25, 0.65, F64(moment) / 256.0])
+  }
+}
+
+test "stiff parts don't stop the others swelling as far as their widths say" (seed: u32) {
+  set_time_limit(2m)
+  for pattern in [jumble(seed), huddle(seed)] {
+    drawn = partly_stiff(pattern, seed)
+    (puppet, soft) = (bring_to_life(drawn), bring_to_life(pattern))
+    seams = puppet.knots.filter(knot => knot.stitch is not none)
+    for panel in puppet.panels.filter(it => not drawn.parts[it.part].is_stiff) {
+      center = panel.pillow.middle.largest.center
+      if seams.any(knot => plane.distance(knot.rest.xy(), center) <= 45.0) { continue }
+      expected = thickening(soft, panel, center)
+      expect thickening(puppet, panel, center).is_near(expected, expected / 4.0 + 2.0)
+    }
+  }
 }
 
 test "any puppet breathes from its chest, and stays near its pattern" (seed: u32, tenths: u8) {

@@ -6,6 +6,9 @@ import ./rig { Knot, Place }
 
 const most_rounds = 200
 
+// A clump holds its ground for this many rounds, so it only gives where the cloth can't.
+const patient_rounds = 100
+
 // A smaller correction than this isn't worth making.
 const tolerance = 0.05
 
@@ -21,23 +24,36 @@ const moment_count = 10
 fn allowance(at_rest: F64) -> F64 { 1.18 * at_rest + 1.5 }
 
 // `knots` keep the swells that they came with. `levels` says how full each is at each moment, and
-// `moved` has those whose swells have changed in this round.
+// `moved` has those whose swells have changed in this round. `pulls` has the sum and the number of
+// this round's pulls on each clump.
 type Easing {
   knots: [Knot],
+  clumps: [Int?],
   levels: List<[F64; moment_count + 1]>,
   swells: List<Place>,
   moved: Set<Int> = Set(),
+  pulls: Map<Int, (Place, Int)> = Map(),
 }
 
-// Gives each knot's new swell. `neighbors` lists the knots that cloth or thread joins to each.
-export fn eased(knots: [Knot], neighbors: [List<Int>]) -> List<Place> {
-  var easing = Easing { knots, levels: levels_of(knots), swells: knots.map(knot => knot.swell) }
-  for i, knot in knots {
-    anchor = knot.stitch else continue
-    easing.nudge(i, anchor.among(easing.swells) - knot.swell)
+// Gives each knot's new swell. `neighbors` lists the knots that cloth or thread joins to each. The
+// knots of one of the `clumps` come with the same swell, and leave with the same.
+export fn eased(knots: [Knot], neighbors: [List<Int>], clumps: [Int?]) -> List<Place> {
+  var easing = Easing {
+    knots,
+    clumps,
+    levels: levels_of(knots),
+    swells: knots.map(knot => knot.swell),
   }
 
-  for _ in 0..most_rounds {
+  for i, knot in knots {
+    if clumps[i] is not none {
+      easing.moved.add(i)
+    } else if knot.stitch is some(anchor) {
+      easing.nudge(i, anchor.among(easing.swells) - knot.swell)
+    }
+  }
+
+  for round in 0..most_rounds {
     for i in replace(edit easing.moved, Set()) {
       for other in neighbors[i] {
         easing.shorten(i, other)
@@ -46,6 +62,9 @@ export fn eased(knots: [Knot], neighbors: [List<Int>]) -> List<Place> {
 
       easing.hold(i)
     }
+
+    pulls = replace(edit easing.pulls, Map())
+    if round >= patient_rounds and pulls.size > 0 { easing.move_clumps(pulls) }
   }
 
   easing.swells
@@ -74,9 +93,10 @@ fn levels_of(knots: [Knot]) -> List<[F64; moment_count + 1]> {
 // Draws an edge's ends together if it gets too long. Away from stitches an edge may stay as long as
 // it came, but it doesn't take on the stretch that a seam is spared.
 fn Easing.shorten(edit self, a: Int, b: Int) {
+  if @clumps[a] is not none and @clumps[a] == @clumps[b] { return }
   (edge, moment) = @at_longest(a, @swells[a], b, @swells[b])
   var limit = allowance((@knots[b].rest - @knots[a].rest).length())
-  if edge.length() > limit and @knots[a].stitch is none and @knots[b].stitch is none {
+  if edge.length() > limit and not @is_at_seam(a) and not @is_at_seam(b) {
     (as_it_came, _) = @at_longest(a, @knots[a].swell, b, @knots[b].swell)
     limit = max(limit, as_it_came.length())
   }
@@ -111,6 +131,25 @@ fn Easing.hold(edit self, knot: Int) {
 }
 
 fn Easing.nudge(edit self, knot: Int, by: Place) {
-  @swells[knot] += by
+  if @clumps[knot] is some(clump) {
+    edit pull = @pulls.get_or_insert(clump, (Place.zero(), 0))
+    pull = (pull.0 + by, pull.1 + 1)
+  } else {
+    @swells[knot] += by
+  }
+
   @moved.add(knot)
+}
+
+fn Easing.is_at_seam(self, knot: Int) -> Bool {
+  @knots[knot].stitch is not none or @clumps[knot] is not none
+}
+
+// Each clump goes by the average of its pulls.
+fn Easing.move_clumps(edit self, pulls: Map<Int, (Place, Int)>) {
+  for i, clump in @clumps {
+    (total, count) = pulls.get(clump else continue) else continue
+    @swells[i] += total / F64(count)
+    @moved.add(i)
+  }
 }

@@ -24,8 +24,14 @@ pub fn Anchor.shares(self) -> [(Int, F64); 3] {
   [(a, 1.0 - @along), (b, @along * (1.0 - @across)), (c, @along * @across)]
 }
 
+// A full breath moves a knot `by` this much, in time with the breath `delay` seconds from the
+// chest. One that `is_rigid` is on a stiff piece, or holds one.
+pub data Ride { by: Place, delay: F64, is_rigid: Bool = false }
+
 // A point of the cloth. Stuffing has raised it by `loft`, to `rest`. A full breath moves it on by
 // `swell`, `delay` seconds after the chest. One that has a `stitch` is sewn to other cloth there.
+// Stiff parts change none of that. They give it a `ride`, which it then takes in place of its
+// swell.
 pub data Knot {
   part: Int,
   rest: Place,
@@ -33,6 +39,13 @@ pub data Knot {
   swell: Place = Place.zero(),
   delay: F64 = 0.0,
   stitch: Anchor? = none,
+  ride: Ride? = none,
+}
+
+pub fn Knot.motion(self) -> Ride { @ride else Ride { by: @swell, delay: @delay } }
+
+pub fn Ride.shift(self, breathing: Rhythm, seconds: F64) -> Place {
+  @by * breathing.level_at(seconds, delay: @delay)
 }
 
 // How far the whole puppet, or one new part, has swelled from flat, which is 0, to stuffed at 1.
@@ -49,7 +62,7 @@ pub fn pose(knots: [Knot], breathing: Rhythm, seconds: F64, puff: Puff) -> List<
   for knot in knots {
     places.push(match knot.stitch {
       some(anchor) => anchor.among(places)
-      none => knot.moved(breathing.level_at(seconds, delay: knot.delay), puff)
+      none => knot.moved(knot.motion().shift(breathing, seconds), puff)
     })
   }
 
@@ -65,8 +78,8 @@ pub spec fn is_held(knot: Knot, at: Place, places: [Place]) -> Bool {
     and identical(at, places[a].mix(places[b].mix(places[c], anchor.across), anchor.along))
 }
 
-fn Knot.moved(self, level: F64, puff: Puff) -> Place {
-  var at = @rest + @swell * level
+fn Knot.moved(self, shift: Place, puff: Puff) -> Place {
+  var at = @rest + shift
   match puff {
     :whole(amount) => at.z *= amount
     :part(index, amount) => if index == @part { at.z -= @loft * (1.0 - amount) }

@@ -4,7 +4,7 @@ import ../shape/pillow { Pillow }
 import ./layering { Layer }
 import ./pattern { Part }
 import ./piece { Piece }
-import ./rig { Anchor, Knot, Place }
+import ./rig { Anchor, Knot, Place, Ride }
 
 // One piece's share of a puppet. Its knots begin at `start`, in the order of its pillow's spots.
 pub data Panel { part: Int, pillow: Frozen<Pillow>, start: Int }
@@ -69,7 +69,7 @@ spec fn knots_before(at: Int, panels: [Panel]) -> Int {
 
 pub fn Puppet.new() -> Puppet { Puppet {} }
 
-// Lets the breath reach a knot. This is all that other modules can change, so the stitches stay.
+// Lets the breath reach a knot. Other modules can only change how knots move, so the stitches stay.
 pub fn Puppet.give_breath(edit self, knot: Int, swell: Place, delay: F64) {
   claim identical(@panels, old @panels)
   claim every i, before in old @knots {
@@ -79,6 +79,21 @@ pub fn Puppet.give_breath(edit self, knot: Int, swell: Place, delay: F64) {
   @knots[knot].swell = swell
   @knots[knot].delay = delay
   @breathing.add(@knots[knot].part)
+}
+
+pub fn Puppet.give_rides(edit self, rides: [Ride]) {
+  claim identical(@panels, old @panels)
+
+  for i, edit knot in @knots { knot.ride = rides[i] }
+}
+
+// Every knot moves a tenth less far.
+pub fn Puppet.breathe_less(edit self) {
+  claim identical(@panels, old @panels)
+
+  for edit knot in @knots {
+    if edit knot.ride is some(ride) { ride.by *= 0.9 } else { knot.swell *= 0.9 }
+  }
 }
 
 pub fn Puppet.are_sewn(self, a: Int, b: Int) -> Bool { @seams.has((a, b)) or @seams.has((b, a)) }

@@ -33,9 +33,7 @@ pub fn limit_breath(edit puppet: Puppet) {
 
   for _ in 0..100 {
     if has_slack(puppet) { return }
-    for i, knot in copy puppet.knots {
-      if puppet.breathing.has(knot.part) { puppet.give_breath(i, knot.swell * 0.9, knot.delay) }
-    }
+    puppet.breathe_less()
   }
 
   panic("cloth that doesn't move can't stretch")

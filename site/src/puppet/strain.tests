@@ -18,6 +18,14 @@ test "a breath that stretches nothing is left alone" {
   expect puppet == lifted(1.9)
 }
 
+test "if it's the rides that would stretch a seam, they're made shallower, and the swells stay" {
+  var puppet = lifted(1.9)
+  puppet.give_rides(lifted(50.0).knots.map(knot => knot.motion()))
+  limit_breath(edit puppet)
+  knot = puppet.knots[puppet.panels[1].start]
+  expect 1.8 < knot.motion().by.z < 6.0 and knot.swell.z == 1.9
+}
+
 test "a breath that would stretch a seam is made shallower, and no more than that" {
   var puppet = lifted(50.0)
   limit_breath(edit puppet)

@@ -1,0 +1,109 @@
+import random
+import ../shape/strokes { box, circle, traced }
+import ./gauges { all_cloth, held_at, most_give, thickness }
+import ./pattern { Pattern }
+import ./patterns { huddle, jumble, partly_stiff, pattern_of, reworked }
+import ./rhythm { Mood, Rhythm }
+import ./samples { Sample }
+
+// The ticket allows 1 mm, but nothing should be left except rounding.
+const rounding = 1e-6
+
+// This goes from empty to full and back ten times a second.
+const shudder = Rhythm { levels: [0.0, 1.0] }
+
+fn with_stiff(take drawn: Pattern, parts: [Int]) -> Pattern {
+  for part in parts { drawn.parts[part].is_stiff = true }
+  drawn
+}
+
+test "any stiff part keeps its shape, in any rhythm" (seed: u32) {
+  set_time_limit(3m)
+  var rng = random.new(seed)
+  breathing = Rhythm { levels: List.filled_by(rng.between(1, 40), _ => rng.float()) }
+  for pattern in [jumble(seed), huddle(seed), reworked(seed)] {
+    drawn = partly_stiff(pattern, seed)
+    puppet = breath.bring_to_life(drawn)
+    for index, part in drawn.parts {
+      if part.is_stiff { expect most_give(puppet, index, breathing) < rounding }
+    }
+  }
+}
+
+test "each part of the elephant keeps its shape when it's stiff, and the rest go on breathing" {
+  set_time_limit(2m)
+  stiff = each(0..10)
+  puppet = breath.bring_to_life(with_stiff(Sample.elephant.pattern(), [stiff]))
+  expect most_give(puppet, stiff, shudder) < rounding
+  for part in 0..10 {
+    if part != stiff { expect most_give(puppet, part, Rhythm.of(:resting)) > 1.0 }
+  }
+}
+
+test "stiff tusks and eyes ride on the head, which breathes as deeply as before" {
+  soft = breath.bring_to_life(Sample.elephant.pattern())
+  puppet = breath.bring_to_life(with_stiff(Sample.elephant.pattern(), [8, 9]))
+  for part in [8, 9] {
+    expect most_give(soft, part, Rhythm.of(:winded)) > 3.0
+    for mood in Mood.all { expect most_give(puppet, part, Rhythm.of(mood)) < rounding }
+  }
+
+  // Of the 24 mm that the head gains, the tusks' seams hold back a little.
+  for part in [0, 1] {
+    expect thickness(puppet, part, 1.0).is_near(thickness(soft, part, 1.0), 1.0)
+  }
+
+  // Each eye goes out with its own cheek, and doesn't sink into it.
+  (full, before) = (held_at(puppet, 1.0), held_at(soft, 1.0))
+  for i, knot in puppet.knots {
+    if knot.part == 9 { expect (full[i] - before[i]).length() < 3.0 }
+  }
+}
+
+test "stiff parts change no knot's place with the breath out, nor when breath gets to it" (
+  seed: u32,
+) {
+  set_time_limit(2m)
+  for pattern in [jumble(seed), huddle(seed)] {
+    drawn = partly_stiff(pattern, seed)
+    (puppet, soft) = (breath.bring_to_life(drawn), breath.bring_to_life(pattern))
+    expect held_at(puppet, 0.0) == held_at(soft, 0.0)
+    expect puppet.knots.map(knot => Knot { ..knot, ride: none }) == soft.knots
+    expect soft.knots.all(knot => knot.ride is none)
+    expect drawn.chest() == pattern.chest() and puppet.breathing == soft.breathing
+  }
+}
+
+test "stiff parts that are loose keep still, and change nothing about the breath" (seed: u32) {
+  set_time_limit(2m)
+  var drawn = jumble(seed)
+  drawn.add(traced(circle(785.0, 15.0, 10.0)), :slate)
+  soft = breath.bring_to_life(drawn)
+  for index, edit part in drawn.parts { part.is_stiff = not soft.breathing.has(index) }
+  puppet = breath.bring_to_life(drawn)
+  for seconds in [0.2, 0.45, 0.8] {
+    expect rig.pose(puppet.knots, Rhythm.of(:winded), seconds, :whole(1.0))
+      == rig.pose(soft.knots, Rhythm.of(:winded), seconds, :whole(1.0))
+  }
+}
+
+test "a stiff chest stays put, and a limb on it swells as far and as late as it did" {
+  drawn =
+    with_stiff(pattern_of([box(100.0, 200.0, 300.0, 400.0), box(280.0, 250.0, 480.0, 350.0)]), [0])
+  (puppet, soft) = (breath.bring_to_life(drawn), breath.bring_to_life(all_cloth(drawn)))
+  expect thickness(puppet, 1, 1.0) - thickness(puppet, 1, 0.0) > 9.0
+  expect thickness(puppet, 1, 1.0).is_near(thickness(soft, 1, 1.0), 1.0)
+  full = held_at(puppet, 1.0)
+  for i, knot in puppet.knots {
+    expect if knot.part == 0 { full[i] == knot.rest } else { knot.motion().delay == knot.delay }
+  }
+}
+
+test "cloth beyond the reach of a stiff part that's carried keeps its own time" {
+  chain = [circle(150.0, 300.0, 100.0), box(220.0, 270.0, 430.0, 330.0), circle(480.0, 300.0, 80.0)]
+  puppet = breath.bring_to_life(with_stiff(pattern_of(chain), [1]))
+  expect puppet.knots.any(knot => knot.part == 1 and knot.motion().by.length() > 10.0)
+  for knot in puppet.knots {
+    if not (140.0 < knot.rest.x < 510.0) { expect knot.motion().delay == knot.delay }
+  }
+}
