@@ -3,6 +3,7 @@ import ../shape/strokes { box, circle, traced }
 import ./gauges { all_cloth, held_at, most_give, thickness }
 import ./pattern { Pattern }
 import ./patterns { huddle, jumble, partly_stiff, pattern_of, reworked }
+import ./piece { Piece }
 import ./rhythm { Mood, Rhythm }
 import ./samples { Sample }
 
@@ -106,4 +107,36 @@ test "cloth beyond the reach of a stiff part that's carried keeps its own time" 
   for knot in puppet.knots {
     if not (140.0 < knot.rest.x < 510.0) { expect knot.motion().delay == knot.delay }
   }
+}
+
+test "a body doesn't swell out through a stiff strap or shell, even in a shudder" {
+  set_time_limit(2m)
+  cover =
+    each(box(170.0, 275.0, 430.0, 325.0), circle(300.0, 300.0, 60.0), circle(370.0, 300.0, 60.0))
+  var drawn = with_stiff(pattern_of([circle(300.0, 300.0, 140.0), cover]), [1])
+  drawn.parts[1] = Part { ..drawn.parts[1], side: :both, stuffing: :thin }
+  puppet = breath.bring_to_life(drawn)
+  body = puppet.panels[0]
+  for moment in 0..10 {
+    places = rig.pose(puppet.knots, shudder, F64(moment) / 100.0, :whole(1.0))
+    for panel in puppet.panels[1..] {
+      shell = Piece(1, :near, panel.pillow, held_at(puppet, 0.0)[panel.start..panel.end()])
+      carried = places[panel.start] - puppet.knots[panel.start].rest
+      for i in body.start..body.end() {
+        if shell.cloth_around(puppet.knots[i].rest) is none { continue }
+        at = places[i] - carried
+        span = shell.span_at(at.xy()) else continue
+        expect span.bottom - rounding < at.z < span.top + rounding
+      }
+    }
+  }
+}
+
+test "a body goes on breathing under a stiff shell, however much of it that covers" {
+  var drawn =
+    pattern_of([circle(300.0, 300.0, 100.0), circle(300.0, 300.0, each(60.0, 98.0, 140.0))])
+  drawn.parts[0] = Part { ..drawn.parts[0], side: :middle, stuffing: :plump }
+  drawn.parts[1] = Part { ..drawn.parts[1], side: :both, stuffing: :thin, is_stiff: true }
+  puppet = breath.bring_to_life(drawn)
+  expect thickness(puppet, 0, 1.0) - thickness(puppet, 0, 0.0) > 15.0
 }
