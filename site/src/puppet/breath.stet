@@ -34,7 +34,7 @@ pub fn bring_to_life(drawn: Pattern) -> Puppet {
     }
   }
 
-  for i, swell in easing.eased(knots, neighbors, List.filled(knots.size, none)) {
+  for i, swell in easing.eased(knots, neighbors) {
     if distances[i].is_finite() { puppet.give_breath(i, swell, knots[i].delay) }
   }
 
@@ -119,9 +119,8 @@ fn neighbors_in(puppet: Puppet) -> List<List<Int>> {
   neighbors
 }
 
-// A stitch at `at` has to move by `by` more than its own piece's breath would move it. A stiff part
-// may also make it `lag` by some seconds.
-pub data Tug { at: Place, by: Place, lag: F64 = 0.0 }
+// A stitch at `at` has to move by `by` more than its own piece's breath would move it.
+pub data Tug { at: Place, by: Place }
 
 // A piece swells by itself, and is also carried along by its hosts, so that its seams don't pucker.
 fn swells_of(panel: Panel, knots: [Knot], widest: F64) -> List<Place> {

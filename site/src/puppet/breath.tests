@@ -1,6 +1,6 @@
 import ../shape/plane { Point, point }
 import ../shape/strokes { box, circle }
-import ./pattern { Side, Stuffing }
+import ./pattern { Part, Side, Stuffing }
 import ./patterns { huddle, jumble, partly_stiff, pattern_of, reworked }
 import ./rhythm { Mood, Rhythm }
 import ./samples { Sample }
@@ -328,6 +328,23 @@ test "no puppet with stiff parts stretches at its stitches" (seed: u32, mood: Mo
     puppet = bring_to_life(partly_stiff(drawn, seed))
     expect_no_stretch(puppet, mood, [0.25, 0.65, F64(moment) / 256.0])
   }
+}
+
+test "cloth that's caught between large stiff parts doesn't stretch as it pants" {
+  set_time_limit(2m)
+  var drawn = pattern_of([
+    box(66.72, 219.47, 446.9, 260.01), box(429.35, 48.66, 858.69, 391.44),
+    box(445.1, -31.09, 815.76, 261.33),
+  ])
+  drawn.parts[0] = Part { ..drawn.parts[0], side: :front, stuffing: :plump, is_stiff: true }
+  drawn.parts[1] = Part { ..drawn.parts[1], side: :both, stuffing: :thin }
+  drawn.parts[2] = Part { ..drawn.parts[2], side: :both, stuffing: :soft, is_stiff: true }
+  puppet = bring_to_life(drawn)
+  for mood in Mood.all { expect_no_stretch(puppet, mood, twentieths) }
+
+  // It's the stiff parts that slide less far. The cloth still takes a deep breath.
+  soft = puppet.panels.first_where(panel => panel.part == 1) else panic("it has a panel")
+  expect thickening(puppet, soft, point(620.0, 335.0)) > 20.0
 }
 
 test "stiff parts don't stop the others swelling as far as their widths say" (seed: u32) {

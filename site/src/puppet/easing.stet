@@ -6,9 +6,6 @@ import ./rig { Knot, Place }
 
 const most_rounds = 200
 
-// A clump holds its ground for this many rounds, so it only gives where the cloth can't.
-const patient_rounds = 100
-
 // A smaller correction than this isn't worth making.
 const tolerance = 0.05
 
@@ -24,36 +21,34 @@ const moment_count = 10
 fn allowance(at_rest: F64) -> F64 { 1.18 * at_rest + 1.5 }
 
 // `knots` keep the swells that they came with. `levels` says how full each is at each moment, and
-// `moved` has those whose swells have changed in this round. `pulls` has the sum and the number of
-// this round's pulls on each clump.
+// `slid` how far its ride has taken it, if there are rides. `moved` has those whose swells have
+// changed in this round.
 type Easing {
   knots: [Knot],
-  clumps: [Int?],
   levels: List<[F64; moment_count + 1]>,
+  slid: List<[Place; moment_count + 1]>,
   swells: List<Place>,
   moved: Set<Int> = Set(),
-  pulls: Map<Int, (Place, Int)> = Map(),
 }
 
-// Gives each knot's new swell. `neighbors` lists the knots that cloth or thread joins to each. The
-// knots of one of the `clumps` come with the same swell, and leave with the same.
-export fn eased(knots: [Knot], neighbors: [List<Int>], clumps: [Int?]) -> List<Place> {
+// Gives each knot's new swell. `neighbors` lists the knots that cloth or thread joins to each. A
+// ride's slide comes on top of the swell, and isn't changed. Nor is a rigid knot's swell.
+export fn eased(knots: [Knot], neighbors: [List<Int>]) -> List<Place> {
+  slid = if knots.any(knot => knot.ride is not none) { slid_of(knots) } else { [] }
   var easing = Easing {
     knots,
-    clumps,
     levels: levels_of(knots),
+    slid,
     swells: knots.map(knot => knot.swell),
   }
 
   for i, knot in knots {
-    if clumps[i] is not none {
-      easing.moved.add(i)
-    } else if knot.stitch is some(anchor) {
-      easing.nudge(i, anchor.among(easing.swells) - knot.swell)
-    }
+    if knot.is_rigid() { easing.moved.add(i) }
+    anchor = knot.stitch else continue
+    easing.nudge(i, anchor.among(easing.swells) - knot.swell)
   }
 
-  for round in 0..most_rounds {
+  for _ in 0..most_rounds {
     for i in replace(edit easing.moved, Set()) {
       for other in neighbors[i] {
         easing.shorten(i, other)
@@ -62,9 +57,6 @@ export fn eased(knots: [Knot], neighbors: [List<Int>], clumps: [Int?]) -> List<P
 
       easing.hold(i)
     }
-
-    pulls = replace(edit easing.pulls, Map())
-    if round >= patient_rounds and pulls.size > 0 { easing.move_clumps(pulls) }
   }
 
   easing.swells
@@ -90,13 +82,33 @@ fn levels_of(knots: [Knot]) -> List<[F64; moment_count + 1]> {
   levels
 }
 
+fn slid_of(knots: [Knot]) -> List<[Place; moment_count + 1]> {
+  panting = Rhythm.of(:winded)
+  var slid = List<[Place; moment_count + 1]>()
+  for knot in knots {
+    var row = [Place.zero(); moment_count + 1]
+    for moment, edit offset in row {
+      if knot.stitch is some(anchor) {
+        for (corner, share) in anchor.shares() { offset += slid[corner][moment] * share }
+      } else if knot.ride?.slide() is some(slide) {
+        seconds = panting.seconds() * F64(moment) / F64(moment_count)
+        offset = if moment == moment_count { slide.by } else { slide.offset(panting, seconds) }
+      }
+    }
+
+    slid.push(row)
+  }
+
+  slid
+}
+
 // Draws an edge's ends together if it gets too long. Away from stitches an edge may stay as long as
 // it came, but it doesn't take on the stretch that a seam is spared.
 fn Easing.shorten(edit self, a: Int, b: Int) {
-  if @clumps[a] is not none and @clumps[a] == @clumps[b] { return }
+  if @knots[a].is_rigid() and @knots[b].is_rigid() { return }
   (edge, moment) = @at_longest(a, @swells[a], b, @swells[b])
   var limit = allowance((@knots[b].rest - @knots[a].rest).length())
-  if edge.length() > limit and not @is_at_seam(a) and not @is_at_seam(b) {
+  if edge.length() > limit and not is_at_seam(@knots[a]) and not is_at_seam(@knots[b]) {
     (as_it_came, _) = @at_longest(a, @knots[a].swell, b, @knots[b].swell)
     limit = max(limit, as_it_came.length())
   }
@@ -104,17 +116,23 @@ fn Easing.shorten(edit self, a: Int, b: Int) {
   if edge.length() < limit + tolerance { return }
   (level_a, level_b) = (@levels[a][moment], @levels[b][moment])
   excess = edge * (1.0 - limit / edge.length())
-  pull = excess * (overpull / (level_a * level_a + level_b * level_b))
+
+  // A slide can stretch an edge while both its ends are empty, when no swell would help.
+  least_sway = if @slid.is_empty() { 0.0 } else { 0.5 }
+  pull = excess * (overpull / max(level_a * level_a + level_b * level_b, least_sway))
   @nudge(a, pull * level_a)
   @nudge(b, pull * -level_b)
 }
+
+fn is_at_seam(knot: Knot) -> Bool { knot.stitch is not none or knot.is_rigid() }
 
 // The edge from a to b when it's longest, and the moment at which that is.
 fn Easing.at_longest(self, a: Int, swell_a: Place, b: Int, swell_b: Place) -> (Place, Int) {
   at_rest = @knots[b].rest - @knots[a].rest
   var longest = (Place.zero(), 0)
   for moment in 0..=moment_count {
-    edge = at_rest + swell_b * @levels[b][moment] - swell_a * @levels[a][moment]
+    var edge = at_rest + swell_b * @levels[b][moment] - swell_a * @levels[a][moment]
+    if not @slid.is_empty() { edge += @slid[b][moment] - @slid[a][moment] }
     if edge.length_squared() > longest.0.length_squared() { longest = (edge, moment) }
   }
 
@@ -131,25 +149,7 @@ fn Easing.hold(edit self, knot: Int) {
 }
 
 fn Easing.nudge(edit self, knot: Int, by: Place) {
-  if @clumps[knot] is some(clump) {
-    edit pull = @pulls.get_or_insert(clump, (Place.zero(), 0))
-    pull = (pull.0 + by, pull.1 + 1)
-  } else {
-    @swells[knot] += by
-  }
-
+  if @knots[knot].is_rigid() { return }
+  @swells[knot] += by
   @moved.add(knot)
-}
-
-fn Easing.is_at_seam(self, knot: Int) -> Bool {
-  @knots[knot].stitch is not none or @clumps[knot] is not none
-}
-
-// Each clump goes by the average of its pulls.
-fn Easing.move_clumps(edit self, pulls: Map<Int, (Place, Int)>) {
-  for i, clump in @clumps {
-    (total, count) = pulls.get(clump else continue) else continue
-    @swells[i] += total / F64(count)
-    @moved.add(i)
-  }
 }

@@ -11,7 +11,7 @@ fn heights_when_eased(lifts: [F64; 2]) -> List<F64> {
   knots[3].stitch = Anchor { triangle: Triangle { a: 0, b: 1, c: 2 }, along: 0.5, across: 0.5 }
   for i, lift in lifts { knots[4 + i].swell.z = lift }
   neighbors: List<List<Int>> = [[1, 2, 3], [0, 2, 3], [0, 1, 3], [0, 1, 2, 4], [3, 5], [4]]
-  for i, swell in eased(knots, neighbors, List.filled(6, none)) { knots[i].swell = swell }
+  for i, swell in eased(knots, neighbors) { knots[i].swell = swell }
   rig.pose(knots, Rhythm { levels: [1.0] }, 0.0, :whole(1.0)).map(at => at.z)
 }
 
@@ -30,23 +30,23 @@ test "cloth away from a stitch keeps the stretch that it came with, as at a thin
   expect next - stitch < 14.0 and 18.0 < last - next < 20.1
 }
 
-// Two clumps of one knot each, with a free knot between them. A breath lifts them by `lifts`.
-fn eased_between_clumps(lifts: [F64; 3]) -> List<F64> {
+// A rigid knot that stays put, one that a breath slides up by `lift`, and a soft one between them.
+fn eased_between_rigid(lift: F64) -> List<F64> {
+  rides: List<rig.Ride> = [
+    :rigid(rig.Slide {}),
+    :soft(Place.zero(), rig.Slide {}),
+    :rigid(rig.Slide { by: place(0.0, 0.0, lift) }),
+  ]
   knots = List.filled_by(3, i => {
-    Knot {
-      part: 0,
-      rest: place(0.0, 0.0, 10.0 * F64(i)),
-      loft: 0.0,
-      swell: place(0.0, 0.0, lifts[i]),
-    }
+    Knot { part: 0, rest: place(0.0, 0.0, 10.0 * F64(i)), loft: 0.0, ride: rides[i] }
   })
 
-  eased(knots, [[1], [0, 2], [1]], [0, none, 2]).map(swell => swell.z)
+  eased(knots, [[1], [0, 2], [1]]).map(swell => swell.z)
 }
 
-test "a clump holds its ground if the cloth can give, and gives if it can't" {
-  [low, middle, high] = eased_between_clumps([0.0, 0.0, 6.0]) else panic("there are three knots")
-  expect low == 0.0 and high == 6.0 and 2.6 < middle < 3.4
-  [first, _, last] = eased_between_clumps([0.0, 0.0, 20.0]) else panic("there are three knots")
-  expect first > 0.0 and last < 20.0 and last - first < 6.8
+test "cloth gives to a rigid knot's slide, and a rigid knot gives to nothing" {
+  [low, middle, high] = eased_between_rigid(6.0) else panic("there are three knots")
+  expect low == 0.0 and high == 0.0 and 2.6 < middle < 3.4
+  torn = eased_between_rigid(30.0)
+  expect torn[0] == 0.0 and torn[2] == 0.0
 }

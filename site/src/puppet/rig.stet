@@ -24,9 +24,16 @@ pub fn Anchor.shares(self) -> [(Int, F64); 3] {
   [(a, 1.0 - @along), (b, @along * (1.0 - @across)), (c, @along * @across)]
 }
 
-// A full breath moves a knot `by` this much, in time with the breath `delay` seconds from the
-// chest. One that `is_rigid` is on a stiff piece, or holds one.
-pub data Ride { by: Place, delay: F64, is_rigid: Bool = false }
+// A full breath carries something `by` this much, in time with the breath at this `delay`.
+pub data Slide { by: Place = Place.zero(), delay: F64 = 0.0 }
+
+pub fn Slide.offset(self, breathing: Rhythm, seconds: F64) -> Place {
+  @by * breathing.level_at(seconds, delay: @delay)
+}
+
+// A rigid knot is on a stiff piece or holds one, and only slides. Any other may be dragged along by
+// such a slide, and swells besides, when the breath gets to it.
+pub type Ride = rigid(Slide) | soft(swell: Place, dragged: Slide)
 
 // A point of the cloth. Stuffing has raised it by `loft`, to `rest`. A full breath moves it on by
 // `swell`, `delay` seconds after the chest. One that has a `stitch` is sewn to other cloth there.
@@ -42,10 +49,28 @@ pub data Knot {
   ride: Ride? = none,
 }
 
-pub fn Knot.motion(self) -> Ride { @ride else Ride { by: @swell, delay: @delay } }
+fn Knot.offset(self, breathing: Rhythm, seconds: F64) -> Place {
+  match @ride {
+    none => @swell * breathing.level_at(seconds, delay: @delay)
+    some(:rigid(slide)) => slide.offset(breathing, seconds)
+    some(:soft(swell, dragged)) =>
+      swell * breathing.level_at(seconds, delay: @delay) + dragged.offset(breathing, seconds)
+  }
+}
 
-pub fn Ride.shift(self, breathing: Rhythm, seconds: F64) -> Place {
-  @by * breathing.level_at(seconds, delay: @delay)
+pub fn Knot.is_rigid(self) -> Bool { @ride is some(:rigid(_)) }
+
+pub fn Ride.slide(self) -> Slide {
+  match self {
+    :rigid(slide) | :soft(_, slide) => slide
+  }
+}
+
+pub fn Ride.scaled(self, share: F64) -> Ride {
+  match self {
+    :rigid(slide) => :rigid(Slide { ..slide, by: slide.by * share })
+    :soft(swell, dragged) => :soft(swell * share, Slide { ..dragged, by: dragged.by * share })
+  }
 }
 
 // How far the whole puppet, or one new part, has swelled from flat, which is 0, to stuffed at 1.
@@ -62,7 +87,7 @@ pub fn pose(knots: [Knot], breathing: Rhythm, seconds: F64, puff: Puff) -> List<
   for knot in knots {
     places.push(match knot.stitch {
       some(anchor) => anchor.among(places)
-      none => knot.moved(knot.motion().shift(breathing, seconds), puff)
+      none => knot.moved(knot.offset(breathing, seconds), puff)
     })
   }
 
@@ -78,8 +103,8 @@ pub spec fn is_held(knot: Knot, at: Place, places: [Place]) -> Bool {
     and identical(at, places[a].mix(places[b].mix(places[c], anchor.across), anchor.along))
 }
 
-fn Knot.moved(self, shift: Place, puff: Puff) -> Place {
-  var at = @rest + shift
+fn Knot.moved(self, offset: Place, puff: Puff) -> Place {
+  var at = @rest + offset
   match puff {
     :whole(amount) => at.z *= amount
     :part(index, amount) => if index == @part { at.z -= @loft * (1.0 - amount) }

@@ -92,7 +92,7 @@ pub fn Puppet.breathe_less(edit self) {
   claim identical(@panels, old @panels)
 
   for edit knot in @knots {
-    if edit knot.ride is some(ride) { ride.by *= 0.9 } else { knot.swell *= 0.9 }
+    if knot.ride is some(ride) { knot.ride = ride.scaled(0.9) } else { knot.swell *= 0.9 }
   }
 }
 

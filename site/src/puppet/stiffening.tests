@@ -88,7 +88,7 @@ test "stiff parts that are loose keep still, and change nothing about the breath
   }
 }
 
-test "a stiff chest stays put, and a limb on it swells as far and as late as it did" {
+test "a stiff chest stays put, and a limb on it swells as far as it did" {
   drawn =
     with_stiff(pattern_of([box(100.0, 200.0, 300.0, 400.0), box(280.0, 250.0, 480.0, 350.0)]), [0])
   (puppet, soft) = (breath.bring_to_life(drawn), breath.bring_to_life(all_cloth(drawn)))
@@ -96,16 +96,30 @@ test "a stiff chest stays put, and a limb on it swells as far and as late as it 
   expect thickness(puppet, 1, 1.0).is_near(thickness(soft, 1, 1.0), 1.0)
   full = held_at(puppet, 1.0)
   for i, knot in puppet.knots {
-    expect if knot.part == 0 { full[i] == knot.rest } else { knot.motion().delay == knot.delay }
+    if knot.part == 0 { expect full[i] == knot.rest }
   }
 }
 
-test "cloth beyond the reach of a stiff part that's carried keeps its own time" {
+// From front to back, at the part's knots that stand out furthest with the breath out.
+fn girth(puppet: Puppet, part: Int, places: [Place]) -> F64 {
+  own = List.filled_by(places.size, i => Int(i)).filter(i => puppet.knots[i].part == part)
+  front = own.max_by(i => puppet.knots[i].rest.z) else panic("it has knots")
+  back = own.min_by(i => puppet.knots[i].rest.z) else panic("it has knots")
+  places[front].z - places[back].z
+}
+
+test "a head beyond a stiff neck is carried along, and swells just when it did" {
   chain = [circle(150.0, 300.0, 100.0), box(220.0, 270.0, 430.0, 330.0), circle(480.0, 300.0, 80.0)]
-  puppet = breath.bring_to_life(with_stiff(pattern_of(chain), [1]))
-  expect puppet.knots.any(knot => knot.part == 1 and knot.motion().by.length() > 10.0)
-  for knot in puppet.knots {
-    if not (140.0 < knot.rest.x < 510.0) { expect knot.motion().delay == knot.delay }
+  drawn = with_stiff(pattern_of(chain), [1])
+  (puppet, soft) = (breath.bring_to_life(drawn), breath.bring_to_life(all_cloth(drawn)))
+  neck = puppet.knots.find_where(knot => knot.part == 1) else panic("it has knots")
+  expect held_at(puppet, 1.0)[neck].x - puppet.knots[neck].rest.x > 10.0
+  for tenths in 0..10 {
+    [now, before] = [puppet, soft].map(it => {
+      girth(it, 2, rig.pose(it.knots, Rhythm.of(:winded), F64(tenths) / 10.0, :whole(1.0)))
+    }) else panic("there are two")
+
+    expect now.is_near(before, 0.5)
   }
 }
 

@@ -5,6 +5,7 @@ import ./rig { Knot, Place }
 import ./sewing { Puppet }
 
 const full_breath = Rhythm { levels: [1.0] }
+const moment_count = 20
 
 // At a full breath, each edge that ends at a stitch is under 1.2 times its length at rest, plus 2
 // mm.
@@ -39,17 +40,33 @@ pub fn limit_breath(edit puppet: Puppet) {
   panic("cloth that doesn't move can't stretch")
 }
 
+// Whether the bound holds at a full breath, and all through the fastest ready-made rhythm too.
+pub fn can_pant(puppet: Puppet) -> Bool {
+  panting = Rhythm.of(:winded)
+  for moment in 0..moment_count {
+    seconds = panting.seconds() * F64(moment) / F64(moment_count)
+    if not has_slack_at(rig.pose(puppet.knots, panting, seconds, :whole(1.0)), puppet) {
+      return false
+    }
+  }
+
+  has_slack(puppet)
+}
+
 fn has_slack(puppet: Puppet) -> Bool {
   claim result == hardly_stretches(puppet)
 
+  has_slack_at(rig.pose(puppet.knots, full_breath, 0.0, :whole(1.0)), puppet)
+}
+
+fn has_slack_at(places: [Place], puppet: Puppet) -> Bool {
   knots = puppet.knots
-  full = rig.pose(knots, full_breath, 0.0, :whole(1.0))
   for panel in puppet.panels {
     for triangle in panel.pillow.surface.triangles {
       it = triangle.shifted(panel.start)
-      if is_tight(it.a, it.b, knots, full)
-          or is_tight(it.b, it.c, knots, full)
-          or is_tight(it.c, it.a, knots, full) {
+      if is_tight(it.a, it.b, knots, places)
+          or is_tight(it.b, it.c, knots, places)
+          or is_tight(it.c, it.a, knots, places) {
         return false
       }
     }
@@ -58,7 +75,8 @@ fn has_slack(puppet: Puppet) -> Bool {
   true
 }
 
-fn is_tight(a: Int, b: Int, knots: [Knot], full: [Place]) -> Bool {
+fn is_tight(a: Int, b: Int, knots: [Knot], places: [Place]) -> Bool {
   (knots[a].stitch is not none or knots[b].stitch is not none)
-    and not ((full[a] - full[b]).length() < 1.2 * (knots[a].rest - knots[b].rest).length() + 2.0)
+    and not ((places[a] - places[b]).length()
+      < 1.2 * (knots[a].rest - knots[b].rest).length() + 2.0)
 }

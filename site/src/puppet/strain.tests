@@ -20,10 +20,11 @@ test "a breath that stretches nothing is left alone" {
 
 test "if it's the rides that would stretch a seam, they're made shallower, and the swells stay" {
   var puppet = lifted(1.9)
-  puppet.give_rides(lifted(50.0).knots.map(knot => knot.motion()))
+  puppet.give_rides(lifted(50.0).knots
+    .map(knot => :rigid(rig.Slide { by: knot.swell, delay: 0.25 })))
   limit_breath(edit puppet)
   knot = puppet.knots[puppet.panels[1].start]
-  expect 1.8 < knot.motion().by.z < 6.0 and knot.swell.z == 1.9
+  expect knot.ride is some(:rigid(slide)) and 1.8 < slide.by.z < 6.0 and knot.swell.z == 1.9
 }
 
 test "a breath that would stretch a seam is made shallower, and no more than that" {
