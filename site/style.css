@@ -100,7 +100,8 @@ main {
 
 .editor { display: grid; gap: 8px; padding: 10px 16px; border-top: 1px dashed var(--border) }
 .editor .row { --gap: 8px }
-.editor input { width: 7.5rem; min-height: 30px; padding-block: 0 }
+.editor input:not([role="switch"]) { width: 7.5rem; min-height: 30px; padding-block: 0 }
+.editor .switch { padding-block: 5px; font-size: 0.8125rem }
 .facts { color: var(--muted-foreground); font-size: 0.8125rem }
 
 .cloths { display: flex; gap: 5px; margin-inline: 4px }

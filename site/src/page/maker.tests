@@ -1,7 +1,7 @@
 // What a puppet maker does and sees, for the page's tests. Points are in the table's millimeters.
 import json
 import test_tabs { BrowserTab, TestColor, css, open_blank_tab, wait }
-import ../puppet/design { Saved }
+import ../puppet/design { Design, Saved }
 import ../puppet/pattern { Pattern }
 import ../shape/plane { Point, point }
 
@@ -23,10 +23,12 @@ pub fn open_with(lines: [List<Point>]) -> BrowserTab {
 }
 
 // What the page would open on after a reload.
-pub fn saved_pattern(tab: BrowserTab) -> Pattern {
+pub fn saved_design(tab: BrowserTab) -> Design {
   text = tab.stored(:unsent, "puppet") else panic("it's saved")
-  (json.try_decode<Saved>(text)?.restored() else panic("the save is sound")).drawn
+  json.try_decode<Saved>(text)?.restored() else panic("the save is sound")
 }
+
+pub fn saved_pattern(tab: BrowserTab) -> Pattern { saved_design(tab).drawn }
 
 pub fn edge_of(tab: BrowserTab, index: Int) -> List<Point> {
   saved_pattern(tab).parts[index].pillow.outline.corners

@@ -39,20 +39,32 @@ pub view PartEditor(index: Int, part: Part) {
           </button>
         }
       </div>
-      <div class="segmented" role="group" aria-label="Stuffing">
-        for stuffing in Stuffing.all {
-          <button
-            class="small"
-            aria-pressed={part.stuffing == stuffing}
-            on.click={workshop.set_stuffing(stuffing)}
-          >
-            {stuffing.label}
-          </button>
-        }
+      <div class="row">
+        <div class="segmented" role="group" aria-label="Stuffing">
+          for stuffing in Stuffing.all {
+            <button
+              class="small"
+              aria-pressed={part.stuffing == stuffing}
+              on.click={workshop.set_stuffing(stuffing)}
+            >
+              {stuffing.label}
+            </button>
+          }
+        </div>
+        <label class="switch">
+          <input
+            type="checkbox"
+            role="switch"
+            checked={part.is_stiff}
+            on.change={workshop.set_stiff(checked)}
+          />
+          "Stiff"
+        </label>
       </div>
     </div>
     <p class="facts">
       "Holds a circle {(part.room() / 5.0).to_fixed(0)} cm across. {seam_note(index)} {breath_note(index)}"
+      if part.is_stiff { " It keeps its shape." }
     </p>
   </div>
 }

@@ -107,6 +107,8 @@ pub fn set_side(side: Side) { change_selected(part => Part { ..part, side }) }
 
 pub fn set_stuffing(stuffing: Stuffing) { change_selected(part => Part { ..part, stuffing }) }
 
+pub fn set_stiff(is_stiff: Bool) { change_selected(part => Part { ..part, is_stiff }) }
+
 pub fn move_part(id: Int, offset: Point) {
   select(id)
   var next = @drawn

@@ -1,6 +1,6 @@
 // A clump slides all at once, while the breath passes along it. Its seams would jerk in a quick
-// rhythm, so the cloth around it is dragged in its time. Every place is compared with every grip, so
-// the page runs this as Wasm.
+// rhythm, so the cloth around it is dragged in its time. Every place is compared with every grip,
+// so the page runs this as Wasm.
 import ./rig { Place, Slide }
 
 // Cloth follows a grip wholly up to the first of these distances, and not at all past the second.
