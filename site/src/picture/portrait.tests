@@ -2,7 +2,7 @@ import math { pi }
 import random
 import ../puppet/breath
 import ../puppet/pattern { Pattern }
-import ../puppet/patterns { huddle, jumble, pattern_of }
+import ../puppet/patterns { huddle, jumble, partly_stiff, pattern_of }
 import ../puppet/samples { Sample }
 import ../shape/plane { point }
 import ../shape/strokes { circle, traced }
@@ -54,6 +54,26 @@ test "any puppet can be painted from any side, and is never cut off" (seed: u32,
   drawn = jumble(seed)
   picture = picture_of(drawn, level: 1.0, turn: F64(tenths) / 10.0)
   expect (picture.radius() == 0.0) == drawn.parts.is_empty()
+  expect picture.top > 0 and picture.left > 0 and picture.left + picture.width < 1000
+}
+
+// This ball swells so far that the camera stands back for it.
+test "a stiff ball is painted just as a soft one is with the breath out, however full it is" {
+  var ball = pattern_of([circle(400.0, 280.0, 250.0)])
+  soft = picture_of(ball)
+  ball.parts[0].is_stiff = true
+  expect picture_of(ball, level: each(0.0, 1.0)) == soft
+}
+
+test "stiff parts change no pixel with the breath out, and are never cut off" (
+  seed: u32,
+  tenths: i8,
+) {
+  set_time_limit(3m)
+  (soft, turn) = (huddle(seed), F64(tenths) / 10.0)
+  drawn = partly_stiff(soft, seed)
+  expect picture_of(drawn, turn: turn) == picture_of(soft, turn: turn)
+  picture = picture_of(drawn, level: 1.0, turn: turn)
   expect picture.top > 0 and picture.left > 0 and picture.left + picture.width < 1000
 }
 
@@ -165,6 +185,13 @@ fn at_full_breath(puppet: Puppet, turn: F64) -> Shot {
 test "the elephant is painted with each stitch on its point of the cloth, at a full breath" {
   elephant = breath.bring_to_life(Sample.elephant.pattern())
   expect_painted_together(elephant, at_full_breath(elephant, each(0.4, 2.0, 4.0)))
+}
+
+test "stiff tusks, ears and eyes are painted where they're sewn, too" {
+  var drawn = Sample.elephant.pattern()
+  for edit part in drawn.parts[7..] { part.is_stiff = true }
+  elephant = breath.bring_to_life(drawn)
+  expect_painted_together(elephant, at_full_breath(elephant, 0.4))
 }
 
 test "each of 24 parts in a chain is painted where it's sewn" {

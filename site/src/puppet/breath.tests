@@ -306,6 +306,8 @@ test "a heap of 24 parts doesn't stretch at its stitches" {
   }
 
   expect_no_stretch(bring_to_life(drawn), :winded, twentieths)
+  for i, edit part in drawn.parts { part.is_stiff = i % 5 == 4 }
+  expect_no_stretch(bring_to_life(drawn), :winded, twentieths)
 }
 
 test "no sample stretches at its stitches" {

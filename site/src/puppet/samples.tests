@@ -1,4 +1,6 @@
 import ./breath
+import ./rhythm { Rhythm }
+import ./rig
 
 test "in every sample, the body is the chest, and its breath reaches all of the parts" {
   for sample in Sample.all {
@@ -14,5 +16,21 @@ test "no part of a sample is stiff, and one with a stiff part is the maker's own
     expect drawn.parts.all(part => not part.is_stiff)
     drawn.parts[1].is_stiff = true
     expect not sample.matches(drawn)
+  }
+}
+
+// Each figure is how far all the knots are from rest, added up over three moments. They were taken
+// before a part could be stiff.
+test "the samples breathe exactly as they did" {
+  for i, expected in [253618.72997, 109513.98066, 109650.10124] {
+    puppet = breath.bring_to_life(Sample.all[i].pattern())
+    var total = 0.0
+    for seconds in [0.2, 0.45, 0.8] {
+      for knot, at in rig.pose(puppet.knots, Rhythm.of(:winded), seconds, :whole(1.0)) {
+        total += (at - puppet.knots[knot].rest).length()
+      }
+    }
+
+    expect total.is_near(expected, 0.001)
   }
 }
