@@ -3,6 +3,7 @@ import ../shape/plane
 import ./easing
 import ./pattern { Pattern }
 import ./rig { Knot, Place }
+import ./rigidity
 import ./sewing { Panel, Puppet }
 import ./stiffening
 import ./strain
@@ -19,6 +20,10 @@ const seam_reach = 30.0
 pub fn bring_to_life(drawn: Pattern) -> Puppet {
   claim sewing.are_cut_from(result.panels, drawn.parts)
   claim strain.hardly_stretches(result)
+  claim rigidity.is_braced(result, drawn.parts)
+  claim if not any part in drawn.parts { part.is_stiff } {
+    every knot in result.knots { knot.ride is none }
+  }
 
   var puppet = sewing.sew(drawn.parts)
   chest = drawn.chest() else return puppet
@@ -35,6 +40,8 @@ pub fn bring_to_life(drawn: Pattern) -> Puppet {
   }
 
   for i, swell in easing.eased(knots, neighbors) {
+    invariant every knot in puppet.knots { knot.ride is none }
+
     if distances[i].is_finite() { puppet.give_breath(i, swell, knots[i].delay) }
   }
 

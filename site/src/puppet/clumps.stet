@@ -1,5 +1,6 @@
 // Finds the knots that have to move as one, so that stiff pieces keep their shape. A stitch goes
 // wherever its triangle does, so a stiff piece takes along the cloth that it's sewn to.
+import ../shape/surface { Triangle }
 import ./pattern { Part }
 import ./piece { Piece }
 import ./rig { Knot }
@@ -7,10 +8,26 @@ import ./sewing { Panel, Puppet }
 
 // Gives the same number to each knot of a clump, and none to a knot that's free.
 pub fn clumps_in(puppet: Puppet, parts: [Part]) -> List<Int?> {
+  claim result.size == puppet.knots.size
+  claim every panel in puppet.panels {
+    if panel.is_stiff(parts) { is_one_clump(panel, result) }
+  }
+
+  claim every i, knot in puppet.knots { takes_triangle_along(knot, result[i], result) }
+
   var clumps: List<Int?> = List.filled(puppet.knots.size, none)
-  for panel in puppet.panels {
+  for at, panel in puppet.panels {
+    invariant clumps.size == puppet.knots.size
+    invariant every done in puppet.panels[..at] {
+      if done.is_stiff(parts) { is_one_clump(done, clumps) }
+    }
+
     if not parts[panel.part].is_stiff { continue }
+    spec before = clumps
     for i in covered_by(panel, puppet.knots) {
+      invariant clumps.size == before.size
+      invariant every j, was in before { was is none or clumps[j] == was }
+
       if clumps[i] is none { clumps[i] = panel.start }
     }
 
@@ -19,14 +36,42 @@ pub fn clumps_in(puppet: Puppet, parts: [Part]) -> List<Int?> {
 
   // A triangle's corners may be stitches too. They come earlier, so their turn is still to come.
   for i, knot in reverse puppet.knots {
+    invariant clumps.size == puppet.knots.size
+    invariant every panel in puppet.panels {
+      if panel.is_stiff(parts) { is_one_clump(panel, clumps) }
+    }
+
+    invariant every later in i + 1..clumps.size {
+      takes_triangle_along(puppet.knots[later], clumps[later], clumps)
+    }
+
     anchor = knot.stitch else continue
     clump = clumps[i] else continue
-    join(edit clumps, anchor.triangle.a, clump)
-    join(edit clumps, anchor.triangle.b, clump)
-    join(edit clumps, anchor.triangle.c, clump)
+    spec before = clumps
+    prove anchor.is_before(i)
+    join_triangle(edit clumps, anchor.triangle, clump)
+    prove takes_triangle_along(knot, clumps[i], clumps)
+    prove every later in i + 1..clumps.size {
+      takes_triangle_along(puppet.knots[later], clumps[later], clumps)
+    } by {
+      prove takes_triangle_along(puppet.knots[later], before[later], before)
+      prove (before[later] is none) == (clumps[later] is none)
+    }
   }
 
   clumps
+}
+
+spec fn is_one_clump(panel: Panel, clumps: [Int?]) -> Bool {
+  every i in panel.start..panel.start + panel.pillow.spots.size {
+    clumps[i] is not none and clumps[i] == clumps[panel.start]
+  }
+}
+
+spec fn takes_triangle_along(knot: Knot, clump: Int?, clumps: [Int?]) -> Bool {
+  anchor = knot.stitch else return true
+  (a, b, c) = (anchor.triangle.a, anchor.triangle.b, anchor.triangle.c)
+  clump is none or (clumps[a] == clump and clumps[b] == clump and clumps[c] == clump)
 }
 
 // The earlier knots that are inside a stiff piece, and so near its face that they could swell out
@@ -44,11 +89,25 @@ fn covered_by(panel: Panel, knots: [Knot]) -> List<Int> {
   covered
 }
 
-// If the knot is in another clump already, the two become one.
-fn join(edit clumps: List<Int?>, knot: Int, clump: Int) {
-  if clumps[knot] is some(other) and other != clump {
-    clumps = clumps.map(it => if it == other { clump } else { it })
-  } else {
-    clumps[knot] = clump
+// If a corner is in another clump already, the two become one.
+fn join_triangle(edit clumps: List<Int?>, triangle: Triangle, clump: Int) {
+  spec before = old clumps
+  claim clumps.size == before.size
+  claim every i, was in before {
+    (a, b, c) = (triangle.a, triangle.b, triangle.c)
+    is_met = if was is none {
+      i == a or i == b or i == c
+    } else {
+      was == before[a] or was == before[b] or was == before[c]
+    }
+
+    clumps[i] == if is_met { some(clump) } else { was }
+  }
+
+  corners = [triangle.a, triangle.b, triangle.c]
+  met = corners.map(corner => clumps[corner])
+  for corner in corners { clumps[corner] = clump }
+  if met.any(other => other is not none and other != clump) {
+    clumps = clumps.map(it => if it is not none and met.has(it) { clump } else { it })
   }
 }

@@ -18,6 +18,10 @@ pub fn Anchor.among(self, places: [Place]) -> Place {
   places[@triangle.a].mix(places[@triangle.b].mix(places[@triangle.c], @across), @along)
 }
 
+pub spec fn Anchor.is_before(self, knot: Int) -> Bool {
+  0 <= @triangle.a < knot and 0 <= @triangle.b < knot and 0 <= @triangle.c < knot
+}
+
 // Each corner of the triangle, and how much of its movement the point follows.
 pub fn Anchor.shares(self) -> [(Int, F64); 3] {
   (a, b, c) = (@triangle.a, @triangle.b, @triangle.c)
@@ -66,10 +70,13 @@ pub fn Ride.slide(self) -> Slide {
   }
 }
 
-pub fn Ride.scaled(self, share: F64) -> Ride {
-  match self {
-    :rigid(slide) => :rigid(Slide { ..slide, by: slide.by * share })
-    :soft(swell, dragged) => :soft(swell * share, Slide { ..dragged, by: dragged.by * share })
+// The same knot, but a breath moves it a tenth less far.
+pub fn Knot.shallower(self) -> Knot {
+  ride = @ride else return Knot { ..self, swell: @swell * 0.9 }
+  slide = Slide { ..ride.slide(), by: ride.slide().by * 0.9 }
+  Knot {
+    ..self,
+    ride: if ride is :soft(swell, _) { :soft(swell * 0.9, slide) } else { :rigid(slide) },
   }
 }
 
@@ -82,6 +89,9 @@ pub fn pose(knots: [Knot], breathing: Rhythm, seconds: F64, puff: Puff) -> List<
 
   // Sewn parts never drift apart: a sewn knot is always at the same point of the same triangle.
   claim every i, knot in knots { is_held(knot, result[i], result) }
+
+  // Any other knot that's rigid is just where its slide takes it.
+  claim every i, knot in knots { has_slid(knot, result[i], breathing, seconds, puff) }
 
   var places = List<Place>()
   for knot in knots {
@@ -103,7 +113,12 @@ pub spec fn is_held(knot: Knot, at: Place, places: [Place]) -> Bool {
     and identical(at, places[a].mix(places[b].mix(places[c], anchor.across), anchor.along))
 }
 
-fn Knot.moved(self, offset: Place, puff: Puff) -> Place {
+pub spec fn has_slid(knot: Knot, at: Place, breathing: Rhythm, seconds: F64, puff: Puff) -> Bool {
+  some(:rigid(slide)) = knot.ride else return true
+  knot.stitch is not none or identical(at, knot.moved(slide.offset(breathing, seconds), puff))
+}
+
+pub fn Knot.moved(self, offset: Place, puff: Puff) -> Place {
   var at = @rest + offset
   match puff {
     :whole(amount) => at.z *= amount

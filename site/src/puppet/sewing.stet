@@ -20,6 +20,10 @@ pub spec fn Panel.overlaps(self, other: Panel) -> Bool {
   @part != other.part and @pillow.outline.overlaps(other.pillow.outline)
 }
 
+pub spec fn Panel.is_stiff(self, parts: [Part]) -> Bool {
+  0 <= @part < parts.size and parts[@part].is_stiff
+}
+
 pub spec fn Panel.has_stitch(self, knots: [Knot]) -> Bool {
   any i in @start..@start + @pillow.spots.size { knots[i].stitch is not none }
 }
@@ -46,6 +50,9 @@ pub type Puppet {
   claim every panel in @panels {
     0 <= panel.start and panel.start + panel.pillow.spots.size <= @knots.size
   }
+  claim every later, panel in @panels {
+    every earlier in @panels[..later] { earlier.start + earlier.pillow.spots.size <= panel.start }
+  }
   // Every stitch is on a real triangle of another part, which overlaps its own.
   claim every at, panel in @panels {
     every i in panel.start..panel.start + panel.pillow.spots.size {
@@ -53,6 +60,10 @@ pub type Puppet {
         any host in 0..at { panel.may_be_sewn_to(@panels[host], anchor) }
       }
     }
+  }
+  // A stitch comes after the knots that it's sewn to.
+  claim every i, knot in @knots {
+    if knot.stitch is some(anchor) { anchor.is_before(i) }
   }
   // A panel is left unsewn only if nothing from there on overlaps anything before it.
   claim every later, panel in @panels {
@@ -82,18 +93,17 @@ pub fn Puppet.give_breath(edit self, knot: Int, swell: Place, delay: F64) {
 }
 
 pub fn Puppet.give_rides(edit self, rides: [Ride]) {
-  claim identical(@panels, old @panels)
+  claim identical(@panels, old @panels) and identical(@breathing, old @breathing)
+  claim every i, before in old @knots { identical(@knots[i], Knot { ..before, ride: rides[i] }) }
 
   for i, edit knot in @knots { knot.ride = rides[i] }
 }
 
-// Every knot moves a tenth less far.
 pub fn Puppet.breathe_less(edit self) {
   claim identical(@panels, old @panels)
+  claim every i, before in old @knots { identical(@knots[i], before.shallower()) }
 
-  for edit knot in @knots {
-    if knot.ride is some(ride) { knot.ride = ride.scaled(0.9) } else { knot.swell *= 0.9 }
-  }
+  for edit knot in @knots { knot = knot.shallower() }
 }
 
 pub fn Puppet.are_sewn(self, a: Int, b: Int) -> Bool { @seams.has((a, b)) or @seams.has((b, a)) }
@@ -114,11 +124,13 @@ pub spec fn are_cut_from(panels: [Panel], parts: [Part]) -> Bool {
 
 pub fn sew(parts: [Part]) -> Puppet {
   claim are_cut_from(result.panels, parts)
+  claim every knot in result.knots { knot.ride is none }
 
   layers = layering.lay_out(parts)
   var puppet = Puppet()
   for at, layer in layers {
     invariant puppet.panels.size == at
+    invariant every knot in puppet.knots { knot.ride is none }
     invariant every i, panel in puppet.panels {
       panel.part == layers[i].piece.part and identical(panel.pillow, layers[i].piece.pillow)
     }
@@ -155,6 +167,10 @@ fn Puppet.add(edit self, added: Piece, part: Part, stitches: Map<Int, Stitch>) {
   )
   claim every panel in old @panels {
     if panel.has_stitch(old @knots) { panel.has_stitch(@knots) }
+  }
+
+  claim every i, knot in @knots {
+    knot.ride is none or (i < old @knots.size and (old @knots)[i].ride is not none)
   }
 
   claim stitches.size == 0 or @panels[@panels.size - 1].has_stitch(@knots)

@@ -6,6 +6,7 @@ import ./dragging { Grip }
 import ./easing
 import ./pattern { Part }
 import ./rig { Knot, Place, Ride, Slide }
+import ./rigidity
 import ./sewing { Panel, Puppet }
 import ./strain
 
@@ -22,28 +23,52 @@ type Stiffening {
 }
 
 pub fn stiffen(edit puppet: Puppet, parts: [Part], neighbors: [List<Int>]) {
+  claim rigidity.is_braced(puppet, parts)
+
+  // Nothing changes but the rides: not where a knot rests, nor whether or when breath gets to it.
+  claim identical(puppet.panels, old puppet.panels)
+  claim identical(puppet.breathing, old puppet.breathing)
+  claim every i, before in old puppet.knots {
+    identical(puppet.knots[i], Knot { ..before, ride: puppet.knots[i].ride })
+  }
+
   clump_of = clumps.clumps_in(puppet, parts)
   for boldness in boldnesses {
-    var stiffening = Stiffening { knots: puppet.knots, clump_of }
-    for panel in puppet.panels {
-      stiffening.choose_slides(panel, if parts[panel.part].is_stiff { 0.0 } else { boldness })
-      stiffening.carry(panel)
-    }
-
-    var knots = stiffening.riding(puppet.breathing, neighbors)
-
-    // Easing again would change the breath a little, and a loose part mustn't.
-    if puppet.breathing.any(part => parts[part].is_stiff) {
-      for i, swell in easing.eased(knots, neighbors) { knots[i].swell = swell }
-    }
-
-    puppet.give_rides(knots.map(knot => match knot.ride else panic("it was given one") {
-      :rigid(slide) => Ride.rigid(slide)
-      :soft(_, dragged) => Ride.soft(knot.swell, dragged)
-    }))
-
+    puppet.give_rides(rides_for(puppet, parts, clump_of, neighbors, boldness))
     if strain.can_pant(puppet) { return }
   }
+}
+
+fn rides_for(
+  puppet: Puppet,
+  parts: [Part],
+  clump_of: [Int?],
+  neighbors: [List<Int>],
+  boldness: F64,
+) -> List<Ride> {
+  claim result.size == clump_of.size
+  claim every i, clump in clump_of { (result[i] is :rigid(_)) == (clump is not none) }
+  claim every i, clump in clump_of {
+    every j, other in clump_of {
+      if clump is not none and other == clump { identical(result[i], result[j]) }
+    }
+  }
+
+  var stiffening = Stiffening { knots: puppet.knots, clump_of }
+  for panel in puppet.panels {
+    stiffening.choose_slides(panel, if parts[panel.part].is_stiff { 0.0 } else { boldness })
+    stiffening.carry(panel)
+  }
+
+  knots = stiffening.riding(puppet.breathing, neighbors)
+
+  // Easing again would change the breath a little, and a loose part mustn't.
+  is_changed = puppet.breathing.any(part => parts[part].is_stiff)
+  swells = if is_changed { easing.eased(knots, neighbors) } else { knots.map(knot => knot.swell) }
+  List.filled_by(clump_of.size, i => match clump_of[i] {
+    some(clump) => Ride.rigid(stiffening.slides.get(clump) else panic("every clump has a slide"))
+    none => Ride.soft(swells[i], knots[i].ride?.slide() else panic("every knot has a ride"))
+  })
 }
 
 // A clump slides by this share of the way that the first cloth that it holds would go, on average.

@@ -1,7 +1,9 @@
 // Has the last word on how far a breath stretches the cloth at a stitch, so that the code that
 // works out the swells needs no proof.
+import ./pattern { Part }
 import ./rhythm { Rhythm }
 import ./rig { Knot, Place }
+import ./rigidity
 import ./sewing { Puppet }
 
 const full_breath = Rhythm { levels: [1.0] }
@@ -10,7 +12,12 @@ const moment_count = 20
 // At a full breath, each edge that ends at a stitch is under 1.2 times its length at rest, plus 2
 // mm.
 pub spec fn hardly_stretches(puppet: Puppet) -> Bool {
-  full = rig.pose(puppet.knots, full_breath, 0.0, :whole(1.0))
+  keeps_bound_at(rig.pose(puppet.knots, full_breath, 0.0, :whole(1.0)), puppet)
+}
+
+spec fn keeps_bound_at(full: [Place], puppet: Puppet) -> Bool {
+  require full.size == puppet.knots.size
+
   every panel in puppet.panels {
     every it in panel.pillow.surface.triangles {
       (a, b, c) = (panel.start + it.a, panel.start + it.b, panel.start + it.c)
@@ -31,6 +38,15 @@ pub fn limit_breath(edit puppet: Puppet) {
   claim hardly_stretches(puppet)
   claim identical(puppet.panels, old puppet.panels)
   claim if hardly_stretches(old puppet) { identical(puppet, old puppet) }
+
+  // Knots that rode alike still do, and none gains a ride.
+  claim every parts: List<Part> {
+    if rigidity.is_braced(old puppet, parts) { rigidity.is_braced(puppet, parts) }
+  }
+
+  claim every i, before in old puppet.knots {
+    if before.ride is none { puppet.knots[i].ride is none }
+  }
 
   for _ in 0..100 {
     if has_slack(puppet) { return }
@@ -60,6 +76,9 @@ fn has_slack(puppet: Puppet) -> Bool {
 }
 
 fn has_slack_at(places: [Place], puppet: Puppet) -> Bool {
+  require places.size == puppet.knots.size
+  claim result == keeps_bound_at(places, puppet)
+
   knots = puppet.knots
   for panel in puppet.panels {
     for triangle in panel.pillow.surface.triangles {
