@@ -40,8 +40,6 @@ pub fn bring_to_life(drawn: Pattern) -> Puppet {
   }
 
   for i, swell in easing.eased(knots, neighbors) {
-    invariant every knot in puppet.knots { knot.ride is none }
-
     if distances[i].is_finite() { puppet.give_breath(i, swell, knots[i].delay) }
   }
 

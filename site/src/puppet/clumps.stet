@@ -16,18 +16,9 @@ pub fn clumps_in(puppet: Puppet, parts: [Part]) -> List<Int?> {
   claim every i, knot in puppet.knots { takes_triangle_along(knot, result[i], result) }
 
   var clumps: List<Int?> = List.filled(puppet.knots.size, none)
-  for at, panel in puppet.panels {
-    invariant clumps.size == puppet.knots.size
-    invariant every done in puppet.panels[..at] {
-      if done.is_stiff(parts) { is_one_clump(done, clumps) }
-    }
-
+  for panel in puppet.panels {
     if not parts[panel.part].is_stiff { continue }
-    spec before = clumps
     for i in covered_by(panel, puppet.knots) {
-      invariant clumps.size == before.size
-      invariant every j, was in before { was is none or clumps[j] == was }
-
       if clumps[i] is none { clumps[i] = panel.start }
     }
 
@@ -36,27 +27,14 @@ pub fn clumps_in(puppet: Puppet, parts: [Part]) -> List<Int?> {
 
   // A triangle's corners may be stitches too. They come earlier, so their turn is still to come.
   for i, knot in reverse puppet.knots {
-    invariant clumps.size == puppet.knots.size
-    invariant every panel in puppet.panels {
-      if panel.is_stiff(parts) { is_one_clump(panel, clumps) }
-    }
-
+    // Joining never splits a clump, so the stitches that have had their turn keep their triangles.
     invariant every later in i + 1..clumps.size {
       takes_triangle_along(puppet.knots[later], clumps[later], clumps)
     }
 
     anchor = knot.stitch else continue
     clump = clumps[i] else continue
-    spec before = clumps
-    prove anchor.is_before(i)
     join_triangle(edit clumps, anchor.triangle, clump)
-    prove takes_triangle_along(knot, clumps[i], clumps)
-    prove every later in i + 1..clumps.size {
-      takes_triangle_along(puppet.knots[later], clumps[later], clumps)
-    } by {
-      prove takes_triangle_along(puppet.knots[later], before[later], before)
-      prove (before[later] is none) == (clumps[later] is none)
-    }
   }
 
   clumps

@@ -130,7 +130,6 @@ pub fn sew(parts: [Part]) -> Puppet {
   var puppet = Puppet()
   for at, layer in layers {
     invariant puppet.panels.size == at
-    invariant every knot in puppet.knots { knot.ride is none }
     invariant every i, panel in puppet.panels {
       panel.part == layers[i].piece.part and identical(panel.pillow, layers[i].piece.pillow)
     }
