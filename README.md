@@ -42,6 +42,8 @@ replaced. If a save can't be read, the page says so, and keeps its text in the b
 | Sewn parts stay together in the picture. | Standing the puppet on the floor leaves two knots that were at one place together, if both their parts breathe or neither does. | That sewn parts both breathe or neither does. That each stitch is on its point of the cloth as the camera sees it, and that the cloth's pixels and the threads are painted just there. |
 | The cloth beside stitches hardly stretches: an edge at a stitch stays under 1.2 times its length at rest, plus 2 mm. | At a full, held breath, this is checked each time a puppet is sewn, and the breath is made shallower until it passes. The check is proved to accept just those puppets that keep the bound. | That the breath stays deep all the same, and that the bound holds throughout the four ready-made rhythms. It can fail in a drawn one (see below). |
 | Overlapping parts are sewn together. | Every part is in the puppet. Two that were found to overlap are joined by stitches, directly or through others. | Finding whether two outlines overlap. That two parts whose cloths cross are sewn directly to each other, and that a part lies against one that it barely overlaps. |
+| A stiff part keeps its shape. | At every moment of any rhythm, all of a stiff part, or of each half of a pair, is just where it would be if the puppet had been moved by one offset with its breath out. That includes its stitches. | Adding the offset, and that rounding changes no distance by a millionth of a millimeter. Choosing the offset, so that it rides on what it's sewn to. That a body doesn't swell out through a stiff strap or shell. |
+| The Stiff switch changes nothing else. | The step that stiffens a puppet changes no knot's place at rest, no stitch, and nothing about which parts breath reaches or when. With no stiff part, every knot moves by its own swell alone. | That the picture with the breath out is the same, pixel for pixel. That other parts swell as far as they did, within a quarter plus 2 mm, over 45 mm from any stitch. That the examples breathe as they did before there was a switch. |
 | The breath is deepest where the body is widest. | The formula for a breath's depth gives more to the wider of two places, if their radii differ by 0.01 mm or more. | Measuring the width, and how far the finished puppet really swells. |
 | Breath travels out from the chest. | | That it reaches just the parts that are joined to the chest, by the shortest way through cloth and stitches, at 400 mm a second. |
 | A move changes nothing but where one part lies, and the side and stuffing of parts that it would have buried. | Only the moved part gets another outline, and no name, cloth or pick changes. Just those parts that are in line, and are found to be newly within roomier ones, go in front and from plump to soft. | Sliding the outline. Finding whether a part is mostly within others. |
@@ -49,8 +51,8 @@ replaced. If a save can't be read, the page says so, and keeps its text in the b
 | Trying things doesn't wear a shape away. | Resizing, turning, flipping and moving keep a copy of the outline as it was drawn or last reshaped. The record of its size, angle and flip is put back exactly by the opposite alteration. | That the outline is made afresh from those two, and so comes back corner for corner, even after a reload. That an enlarged one is smooth. |
 
 Sewing and breathing are tested on generated puppets of scribbles, circles and boxes, with any sides
-and stuffing, and with or without a picked chest. Their swell is measured from front to back, at
-each part's widest place:
+and stuffing, with or without a picked chest, and with or without stiff parts. With none, their
+swell is measured from front to back, at each part's widest place:
 
 - Over 45 mm from any stitch, it's within a quarter of the formula's, plus 2 mm.
 - A part that's under three quarters as wide as the widest swells less than that one does. If a
@@ -109,7 +111,16 @@ The owner has also settled these:
 - A part that isn't joined to the chest is marked "loose", gets no breath and keeps still.
 - Picking a chest changes where the breath starts. It's still deepest where the body is widest.
 - Each half of a stiff pair keeps its own shape, and rides on its own flank, so two button eyes move
-  apart as the head swells. The ticket's 7 mm for the tusks and 3 mm for the eyes are measured so.
+  apart as the head swells.
+- A stiff part slides without turning, as the cloth under it would on average. Stiff parts that are
+  sewn together, or to the same scrap of cloth, slide as one. If seams can't keep up with them, they
+  slide less far.
+- The cloth that a stiff part is sewn to is held with it, so it swells less there. Cloth within 12
+  cm is partly dragged along in the stiff part's time, but still swells when the breath gets to it.
+- A stiff part can still count as the widest, and glows with "Show breath". The camera stands as far
+  back as if it were cloth.
+- Coming on stage isn't a breath. A stiff part still puffs up from flat then, and its stitches
+  follow a new part that's puffing up under it.
 - Of two parts that are just as roomy, the first is the chest. Radii go in steps of 1/32 mm.
 - When drawing leaves a part mostly within roomier ones, it's put in front so that it isn't buried.
   If it was plump, it's made soft.
@@ -130,10 +141,11 @@ The owner has also settled these:
 ## The code
 
 In site/src, `shape` turns a stroke into an outline, alters that, and makes it into triangles, a
-middle line and a pillow. `puppet` layers and sews the pillows and sends breath through them.
-`picture` paints the result a pixel at a time. That runs as Wasm, and so does easing the breath
-around seams. Only `page` and app.stet have vars and views. The rules for stitches are on the type
-`Puppet`, and puppet/seams.stet proves what follows.
+middle line and a pillow. `puppet` layers and sews the pillows and sends breath through them as if
+all were cloth, and then stiffens those that aren't. `picture` paints the result a pixel at a time.
+That runs as Wasm, and so do easing the breath around seams and dragging cloth beside stiff parts.
+Only `page` and app.stet have vars and views. The rules for stitches are on the type `Puppet`, and
+puppet/seams.stet proves what follows. puppet/rigidity.stet does that for stiff parts.
 
 The page uses Stet's look, icons, dialog, menus, toasts, tooltips, shortcuts and extra/undo. It
 leaves extra/sortable and extra/tree_view, since the parts are a short row of buttons with no order
