@@ -34,25 +34,34 @@ replaced. If a save can't be read, the page says so, and keeps its text in the b
 
 ## The rules
 
+The proofs are about where the puppet's cloth is, and they share two gaps, which are only tested:
+
+- **Measuring the outlines:** each part's largest circle, to half a millimeter, whether two parts
+  overlap, and whether one is mostly within others. Where the table says "found", the proof takes
+  that measurement on trust.
+- **Showing the puppet:** that the camera and the painting put the cloth and threads where the
+  proofs have them. Of that, it's only proved that standing the puppet on the floor keeps touching
+  cloth together, if both parts breathe or neither does.
+
 | Rule | Proved | Only tested |
 |-|-|-|
 | Every inflated part is a closed surface. | This is checked each time a part is inflated. The check is proved to accept just those surfaces where each edge is shared by exactly two triangles, and no part can exist without passing it. | That inflating an outline always passes the check, and gives one bag with its right side out. |
-| The part holding the largest circle is the chest, unless you pick another. | A part that you picked is the chest. Otherwise, of the circles that were found, no part has a larger one than the chest, and no earlier part has one as large. Removing a part drops its pick, and keeps the other parts. | Finding each part's largest circle, to half a millimeter on the 800 mm table. That a shape gets the same radius wherever it lies, and so do boxes of one width. |
-| Sewn parts never drift apart. | Each stitch is on one of the triangles of another part, which was found to overlap its own. At every moment of any rhythm, it's on the same point of that triangle. | That stitches are put where the two cloths cross, apart from a lone tack. |
-| Sewn parts stay together in the picture. | Standing the puppet on the floor leaves two knots that were at one place together, if both their parts breathe or neither does. | That sewn parts both breathe or neither does. That each stitch is on its point of the cloth as the camera sees it, and that the cloth's pixels and the threads are painted just there. |
-| The cloth beside stitches hardly stretches: an edge at a stitch stays under 1.2 times its length at rest, plus 2 mm. | At a full, held breath, this is checked each time a puppet is sewn, and the breath is made shallower until it passes. The check is proved to accept just those puppets that keep the bound. | That the breath stays deep all the same, and that the bound holds throughout the four ready-made rhythms. It can fail in a drawn one (see below). |
-| Overlapping parts are sewn together. | Every part is in the puppet. Two that were found to overlap are joined by stitches, directly or through others. | Finding whether two outlines overlap. That two parts whose cloths cross are sewn directly to each other, and that a part lies against one that it barely overlaps. |
-| A stiff part keeps its shape. | At every moment of any rhythm, all of a stiff part, or of each half of a pair, is just where it would be if the puppet had been moved by one offset with its breath out. That includes its stitches. | Adding the offset, and that rounding changes no distance by a millionth of a millimeter. Choosing the offset, so that it rides on what it's sewn to. That a body doesn't swell out through a stiff strap or shell. |
-| The Stiff switch changes nothing else. | The step that stiffens a puppet changes no knot's place at rest, no stitch, and nothing about which parts breath reaches or when. With no stiff part, every knot moves by its own swell alone. | That the picture with the breath out is the same, pixel for pixel. That other parts swell as far as they did, within a quarter plus 2 mm, over 45 mm from any stitch. That the examples breathe as they did before there was a switch. |
+| The part holding the largest circle is the chest, unless you pick another. | A part that you picked is the chest. Otherwise it's the first of those with the largest circle that was found. Removing a part drops its pick, and keeps the other parts. | That a shape gets the same circle wherever it lies, and so do boxes of one width. |
+| Sewn parts never drift apart. | Each stitch is on the cloth of another part, which was found to overlap its own. At every moment of any rhythm, it's on the same point of that cloth. | That stitches are put where the two cloths cross, apart from a lone tack. That sewn parts both breathe or neither does. |
+| The cloth at a stitch hardly stretches: an edge that ends there stays under 1.2 times its length at rest, plus 2 mm. | At a full, held breath, this is checked each time a puppet is sewn, and the breath is made shallower until it passes. The check is proved to accept just those puppets that keep the bound. Other edges have no bound, and those near a stiff part can stretch further. | That the breath stays deep all the same, and that the bound holds throughout the four ready-made rhythms. It can fail in a drawn one (see below). |
+| Overlapping parts are sewn together. | Every part is in the puppet. Two that were found to overlap are joined by stitches, directly or through others. | That two parts whose cloths cross are sewn directly to each other, and that a part lies against one that it barely overlaps. |
+| A stiff part keeps its shape. | At every moment of any rhythm, the breath gives every point of a stiff part the same shift, stitches included. For a pair, that's proved of each half alone, and the halves can move apart. | That making the shift changes no distance by a millionth of a millimeter. That the part rides on what it's sewn to. That a body doesn't swell out through a stiff strap or shell. |
+| The Stiff switch doesn't change the puppet with its breath out, or when breath arrives. | The step that stiffens a sewn puppet leaves the cloth at rest and the stitches where they were, and doesn't change which parts breath reaches, or when. | That no other step changes those, so the picture with the breath out is the same, pixel for pixel. That the examples breathe as they did before there was a switch. |
+| Parts that aren't stiff go on breathing. | | That a part's widest place swells as far as it did, within a quarter plus 2 mm, if it's over 45 mm from any stitch. A close-fitting stiff shell can stop a part breathing altogether (see REVIEWS.md). |
 | The breath is deepest where the body is widest. | The formula for a breath's depth gives more to the wider of two places, if their radii differ by 0.01 mm or more. | Measuring the width, and how far the finished puppet really swells. |
 | Breath travels out from the chest. | | That it reaches just the parts that are joined to the chest, by the shortest way through cloth and stitches, at 400 mm a second. |
-| A move changes nothing but where one part lies, and the side and stuffing of parts that it would have buried. | Only the moved part gets another outline, and no name, cloth or pick changes. Just those parts that are in line, and are found to be newly within roomier ones, go in front and from plump to soft. | Sliding the outline. Finding whether a part is mostly within others. |
-| Altering or copying a part changes no other outline, and a refusal changes nothing. | Giving a part a new outline changes no other's, and no name, cloth, pick or place in the list. A copy goes last, with a new id, no name and the original's settings. Just those parts that are in line, and are found to be newly within roomier ones, come forward. Either is refused just if it would pass the limits on cloth, and the pattern is then as it was. | Making the new outline, and that it's on the table, closes and is sewn. Choosing the line to mirror across, and that a mirror image holds as large a circle. The other refusals, and that none adds a step to Undo. |
-| Trying things doesn't wear a shape away. | Resizing, turning, flipping and moving keep a copy of the outline as it was drawn or last reshaped. The record of its size, angle and flip is put back exactly by the opposite alteration. | That the outline is made afresh from those two, and so comes back corner for corner, even after a reload. That an enlarged one is smooth. |
+| A move changes nothing but where one part lies, and the side and stuffing of parts that it would have buried. | Only the moved part gets another outline, and no name, cloth, stiffness or pick changes. Just those parts that are in line, and are found to be newly within roomier ones, go in front and from plump to soft. | Sliding the outline. |
+| Altering or copying a part changes no other outline, and a refusal changes nothing. | Giving a part a new outline changes no other's, and no name, cloth, stiffness, pick or place in the list. A copy goes last, with no name and the original's settings. Parts come forward just as after a move. Either is refused for want of cloth just when it would pass the limits, and nothing changes then. | Making the new outline, and that it's on the table, closes and is sewn. Choosing the line to mirror across, and that a mirror image holds as large a circle. The other refusals, and that none adds a step to Undo. |
+| Trying things doesn't wear a shape away. | Resizing, turning, flipping and moving keep a copy of the outline as it was drawn or last reshaped. The record of its size, angle and flip is put back exactly by the opposite alteration. | That the outline is made afresh from that copy and record, and so comes back corner for corner, even after a reload. That an enlarged one is smooth. |
 
 Sewing and breathing are tested on generated puppets of scribbles, circles and boxes, with any sides
-and stuffing, with or without a picked chest, and with or without stiff parts. With none, their
-swell is measured from front to back, at each part's widest place:
+and stuffing, with or without a picked chest, and with or without stiff parts. Where no part is
+stiff, the swell is measured from front to back, at each part's widest place:
 
 - Over 45 mm from any stitch, it's within a quarter of the formula's, plus 2 mm.
 - A part that's under three quarters as wide as the widest swells less than that one does. If a
