@@ -4,7 +4,7 @@ import ../puppet/patterns { pattern_of }
 import ../puppet/rhythm { Rhythm }
 import ../shape/plane { Point }
 import ../shape/strokes { box }
-import ./maker { draw, open_page, part_names, press_keys }
+import ./maker { draw, open_page, open_with, part_names, press_keys }
 
 with test_tabs
 
@@ -137,4 +137,34 @@ test "no key removes a part from behind the question, even after a click outside
   tab.press("delete")
   expect part_names(tab).size == 9
   expect_listed(tab, [1])
+}
+
+const question = "This puppet can't be kept. Replace it anyway?"
+
+// A box is on the table and in the save, and then the device has no more room.
+fn open_with_no_room() -> BrowserTab {
+  tab = open_with([box(200.0, 150.0, 450.0, 400.0)])
+  tab.reload()
+  tab.set_storage_full(true)
+  wait(400ms)
+  tab
+}
+
+test "a puppet that can't be kept stays on the table and in its save, until the maker agrees" {
+  set_time_limit(3m)
+  tab = open_with_no_room()
+  tab.click("New puppet")
+  wait(400ms)
+  expect tab.is_visible(question) and part_names(tab) == ["Part 1"]
+  tab.click("Cancel")
+  expect part_names(tab) == ["Part 1"]
+  expect_listed(tab, [])
+  tab.reload()
+  expect part_names(tab) == ["Part 1"]
+
+  tab.click("New puppet")
+  wait(400ms)
+  tab.click("Replace")
+  expect part_names(tab) == []
+  expect_listed(tab, [])
 }
