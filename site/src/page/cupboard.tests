@@ -168,3 +168,39 @@ test "a puppet that can't be kept stays on the table and in its save, until the 
   expect part_names(tab) == []
   expect_listed(tab, [])
 }
+
+// The numbers of parts of the puppets that the menu lists.
+fn listed(tab: BrowserTab) -> List<Int> {
+  wait(400ms)
+  tab.click("Examples")
+  names = tab.texts(css(".kept [role=menuitem]:not(.bin)"))
+  tab.press("escape")
+  names.filter_map(name => (try name.cut('(').1).cut(' ').0.to_int())
+}
+
+// Puppets are told apart by their numbers of parts. One of two is kept, and one of three is on the
+// table. It's replaced twice over, and the room on the device may come and go in between.
+test "whatever replaces a puppet, only a yes can lose it, and what's listed outlasts a reload" {
+  set_time_limit(3m)
+  (buttons, new_count) = each(
+    (["New puppet"][..], 0),
+    (["Examples", "Whale"][..], 6),
+    (["Examples", "Your puppet 1 (2 parts)"][..], 2),
+  )
+  has_room = each([true][..], [false, false][..], [false, true][..])
+  tab = open_with(boxes(3))
+  store_puppet(tab, "000000 a", 2)
+  for is_roomy in has_room {
+    tab.set_storage_full(not is_roomy)
+    for button in buttons { tab.click(button) }
+    wait(400ms)
+    expect tab.is_visible(question) == not is_roomy
+    if not is_roomy { tab.press("escape") }
+    expect part_names(tab).size == if is_roomy { new_count } else { 3 }
+    expect listed(tab) == if is_roomy { [2, 3] } else { [2] }
+  }
+
+  (on_table, kept) = (part_names(tab), listed(tab))
+  tab.reload()
+  expect part_names(tab) == on_table and listed(tab) == kept
+}
