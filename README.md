@@ -102,6 +102,10 @@ The owner has also settled these:
   slides back by the least that will do. One that can't fit, is too small or thin to stuff, or needs
   more cloth than is left is refused with its reason, and changes nothing. Each press, drag or line
   is one Undo.
+- **A saved puppet is never lost unless you delete it or agree to lose it.** One that's replaced by
+  a new puppet, an example or a kept one stays on the table until the browser has stored it. If the
+  browser won't, the page says so and asks, and doesn't list it as kept. If the puppet changes
+  meanwhile, as in another tab, the page starts again with the changed one.
 - **A kept puppet can be deleted,** but the three examples can't. The page asks first, and deletes
   just the one that it named, whatever another tab has done meanwhile. The rest keep their order and
   are numbered from 1, and one that's kept later goes last. The puppet on the table stays as it is.

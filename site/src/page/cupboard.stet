@@ -16,14 +16,25 @@ pub live puppets =
 
 fn Kept.rank(self) -> Int { @id.cut(' ').0.to_int() else 0 }
 
-pub fn keep(made: Design) {
-  if made.drawn.parts.is_empty() or Sample.all.any(sample => sample.matches(made.drawn)) { return }
+// Returns true once it's safe to replace the puppet, and false if the device wouldn't take it.
+pub fn keep(made: Design) -> Bool {
+  if made.drawn.parts.is_empty() or Sample.all.any(sample => sample.matches(made.drawn)) {
+    return true
+  }
+
   saved = made.saved()
-  if @puppets.any(kept => kept.saved.has_pattern_of(saved)) { return }
+  if @puppets.any(kept => kept.saved.has_pattern_of(saved)) { return true }
 
   // The time puts it after any that this tab hasn't read yet, but a clock can be set back.
   rank = max(Clock.now().ms(), (@puppets.last()?.rank() else 0) + 1)
-  @records.set("{rank} {page.uuid()}", saved)
+  id = "{rank} {page.uuid()}"
+  @records.set(id, saved)
+  await until @records.is_saved or @records.has_failed
+  if @records.is_saved { return true }
+
+  // A record is listed from the moment that it's set, even if it never reaches the disk.
+  @records.remove(id)
+  false
 }
 
 // It goes by the id, since another tab can renumber the puppets while the question is open.

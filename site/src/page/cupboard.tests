@@ -204,3 +204,15 @@ test "whatever replaces a puppet, only a yes can lose it, and what's listed outl
   tab.reload()
   expect part_names(tab) == on_table and listed(tab) == kept
 }
+
+test "a yes doesn't lose what another tab has made since the question was asked" {
+  set_time_limit(3m)
+  asking = open_with_no_room()
+  asking.click("New puppet")
+  wait(400ms)
+  asking.set_storage_full(false)
+  draw(open_page(), box(20.0, 20.0, 90.0, 90.0))
+  wait(400ms)
+  asking.click("Replace")
+  expect listed(asking) == [2] and part_names(asking) == []
+}

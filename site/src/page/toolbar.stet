@@ -72,7 +72,8 @@ fn bring_back(kept: Saved) {
   }
 }
 
-fn start_from(take drawn: Pattern) {
-  workshop.start_from(drawn)
-  cutting_table.take_up(:draw)
+action start_from(drawn: Pattern) {
+  skip if running
+
+  if await workshop.start_from(drawn) { cutting_table.take_up(:draw) }
 }

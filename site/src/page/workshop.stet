@@ -2,6 +2,7 @@
 import json
 import storage
 import extra/undo { History }
+import widgets/dialog
 import widgets/toasts
 import ../puppet/breath
 import ../puppet/design { Design, Saved }
@@ -161,11 +162,28 @@ pub fn trace_rhythm(stroke: [Point]) {
 
 pub fn set_rhythm(take next: Rhythm) { step_to(Design { ..@made, breathing: next }) }
 
-pub fn start_from(take next: Pattern) {
-  cupboard.keep(@made)
+// Returns false if the puppet on the table can't be kept, and the maker would rather not lose it.
+pub fn start_from(take next: Pattern) -> Bool {
+  // It can change during either wait, here or in another tab, and then it has to be kept afresh.
+  loop {
+    outgoing = copy @made
+    if not await cupboard.keep(outgoing) and not await agrees_to_lose() { return false }
+    if outgoing.drawn == @drawn { break }
+  }
+
   @selected_id = none
   swelling.start(none)
   change_to(next)
+  true
+}
+
+fn agrees_to_lose() -> Bool {
+  await dialog.confirm(
+    "This puppet can't be kept. Replace it anyway?",
+    detail: "The browser has no room for it, or won't store it. If you replace it, it'll be lost.",
+    accept: "Replace",
+    is_destructive: true,
+  )
 }
 
 pub fn undo_step() {
