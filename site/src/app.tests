@@ -1,5 +1,6 @@
-import test_tabs { css, wait }
+import test_tabs { BoundingBox, BrowserTab, css, open_blank_tab, wait }
 import ./page/maker { color_on, draw, open_page, part_names }
+import ./shape/plane { Point, point }
 import ./shape/strokes { box }
 
 with test_tabs
@@ -102,4 +103,63 @@ test "a puppet that an earlier version saved is taken up, until there's a newer 
   tab.click("Asleep")
   tab.reload()
   expect part_names(tab) == [] and tab.is_visible("Asleep, at 10 breaths a minute.")
+}
+
+fn open_on_touch_screen(width: Int, height: Int) -> BrowserTab {
+  tab = open_blank_tab()
+  tab.set_frame_rate(5)
+  tab.add_touch_screen()
+  tab.resize(width, height)
+  tab.visit("/")
+  wait(400ms)
+  tab
+}
+
+// Slides a finger along a path, which is in pixels from the screen's top left corner.
+fn slide_finger(tab: BrowserTab, path: [Point]) {
+  for i, at in path {
+    y = at.y - tab.bounding_box(css("main")).y
+    if i == 0 {
+      tab.finger_down(css("main"), at.x, y)
+    } else {
+      tab.finger_move(css("main"), at.x, y)
+    }
+  }
+
+  tab.finger_up()
+}
+
+// The middle of a square of 40 pixels that's clear of all that a finger would draw on, if the page
+// is scrolled on by this much. It tries the screen's two sides, from the top down.
+fn place_to_swipe(pads: [BoundingBox], screen: Point, scrolled: F64 = 0.0) -> Point? {
+  for top in 0..=(screen.y - 40.0).to_int_clamped() {
+    for x in [0.0, screen.x - 40.0] {
+      square = BoundingBox { x, y: F64(top) + scrolled, width: 40.0, height: 40.0 }
+      if not pads.any(pad => pad.overlaps(square)) { return point(x + 20.0, F64(top) + 20.0) }
+    }
+  }
+
+  none
+}
+
+test "on a phone that's held sideways, swipes reach the whole page, and a finger still draws" {
+  set_time_limit(3m)
+  tab = open_on_touch_screen(844, 390)
+  tab.scroll_by(css("h1"), 0.0, 260.0)
+  expect tab.bounding_box(css("#table")).height <= 390.0
+  for (target, way) in [("#stage", -100.0), ("#strip", -100.0), ("h1", 200.0)] {
+    for _ in 0..20 {
+      if 0.0 <= tab.bounding_box(css(target)).y < 300.0 { break }
+      from = place_to_swipe(tab.bounding_boxes(css(".pad")), point(844.0, 390.0))
+        else panic("there's somewhere to swipe")
+      slide_finger(tab, [from, from + point(0.0, way)])
+    }
+
+    expect 0.0 <= tab.bounding_box(css(target)).y < 300.0
+  }
+
+  expect part_names(tab).size == 10 and not tab.is_visible(css(".toast"))
+  table = tab.bounding_box(css("#table"))
+  slide_finger(tab, box(10.0, 10.0, 50.0, 50.0).map(at => at + point(table.x, table.y)))
+  expect part_names(tab).size == 11
 }
