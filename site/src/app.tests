@@ -163,3 +163,22 @@ test "on a phone that's held sideways, swipes reach the whole page, and a finger
   slide_finger(tab, box(10.0, 10.0, 50.0, 50.0).map(at => at + point(table.x, table.y)))
   expect part_names(tab).size == 11
 }
+
+test "on any screen the table fits, and there's somewhere to swipe, however far it's scrolled" {
+  set_time_limit(3m)
+  tab = open_on_touch_screen(360, 740)
+  for width in [280, 360, 480, 568, 599, 667, 740, 844, 899, 932, 1180, 1366, 1920] {
+    for height in [240, 320, 390, 430, 600, 820] {
+      tab.resize(width, height)
+      screen = point(F64(width), F64(height))
+      (table, page) = (tab.bounding_box(css("#table")), tab.bounding_box(css("main")))
+      expect table.width <= screen.x and table.height <= screen.y
+      expect table.width.is_near(table.height * 800.0 / 560.0, 1.0)
+      expect tab.bounding_box(css(".cutting .pad")) == table
+      pads = tab.bounding_boxes(css(".pad"))
+      for scrolled in 0..=(page.height - screen.y).to_int_clamped() {
+        expect place_to_swipe(pads, screen, scrolled: page.y + F64(scrolled)) is not none
+      }
+    }
+  }
+}
