@@ -106,6 +106,9 @@ The owner has also settled these:
   a new puppet, an example or a kept one stays on the table until the browser has stored it. If the
   browser won't, the page says so and asks, and doesn't list it as kept. If the puppet changes
   meanwhile, as in another tab, the page starts again with the changed one.
+- **The whole table fits on the screen,** and shrinks on a low one. However far the page is
+  scrolled, there's a place of 40 by 40 pixels where a swipe scrolls it. A finger on the table
+  draws.
 - **A kept puppet can be deleted,** but the three examples can't. The page asks first, and deletes
   just the one that it named, whatever another tab has done meanwhile. The rest keep their order and
   are numbered from 1, and one that's kept later goes last. The puppet on the table stays as it is.

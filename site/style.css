@@ -47,6 +47,9 @@ main {
 .pad { cursor: crosshair; touch-action: none; outline-offset: -3px }
 .moving .pad { cursor: move }
 
+/* A finger on the table draws, so it leaves 40 pixels above or below it for a swipe that scrolls. */
+.cutting .pad { align-self: center; width: min(100%, (100svh - 82px) * 800 / 560) }
+
 .handle { position: absolute; display: grid; place-items: center; width: 22px; height: 22px; translate: -50% -50%; border-radius: 50%; background: var(--chalk); color: #1f2433; box-shadow: 0 0 0 1.5px #1f2433; pointer-events: none }
 .handle.idle { opacity: 0 }
 .handle svg { width: 14px; height: 14px }

@@ -129,17 +129,9 @@ fn slide_finger(tab: BrowserTab, path: [Point]) {
   tab.finger_up()
 }
 
-// The middle of a square of 40 pixels that's clear of all that a finger would draw on, if the page
-// is scrolled on by this much. It tries the screen's two sides, from the top down.
-fn place_to_swipe(pads: [BoundingBox], screen: Point, scrolled: F64 = 0.0) -> Point? {
-  for top in 0..=(screen.y - 40.0).to_int_clamped() {
-    for x in [0.0, screen.x - 40.0] {
-      square = BoundingBox { x, y: F64(top) + scrolled, width: 40.0, height: 40.0 }
-      if not pads.any(pad => pad.overlaps(square)) { return point(x + 20.0, F64(top) + 20.0) }
-    }
-  }
-
-  none
+// Whether a square of 40 pixels at this corner is clear of all that a finger would draw on.
+fn is_clear(pads: [BoundingBox], x: F64, y: F64) -> Bool {
+  not pads.any(pad => pad.overlaps(BoundingBox { x, y, width: 40.0, height: 40.0 }))
 }
 
 test "on a phone that's held sideways, swipes reach the whole page, and a finger still draws" {
@@ -147,12 +139,13 @@ test "on a phone that's held sideways, swipes reach the whole page, and a finger
   tab = open_on_touch_screen(844, 390)
   tab.scroll_by(css("h1"), 0.0, 260.0)
   expect tab.bounding_box(css("#table")).height <= 390.0
-  for (target, way) in [("#stage", -100.0), ("#strip", -100.0), ("h1", 200.0)] {
+  for (target, way) in [("#stage", -100.0), ("#strip", -100.0), ("h1", 100.0)] {
     for _ in 0..20 {
       if 0.0 <= tab.bounding_box(css(target)).y < 300.0 { break }
-      from = place_to_swipe(tab.bounding_boxes(css(".pad")), point(844.0, 390.0))
+      pads = tab.bounding_boxes(css(".pad"))
+      y = [100.0, 150.0, 200.0, 280.0].first_where(it => is_clear(pads, 0.0, it - 20.0))
         else panic("there's somewhere to swipe")
-      slide_finger(tab, [from, from + point(0.0, way)])
+      slide_finger(tab, [point(20.0, y), point(20.0, y + way)])
     }
 
     expect 0.0 <= tab.bounding_box(css(target)).y < 300.0
@@ -177,7 +170,8 @@ test "on any screen the table fits, and there's somewhere to swipe, however far 
       expect tab.bounding_box(css(".cutting .pad")) == table
       pads = tab.bounding_boxes(css(".pad"))
       for scrolled in 0..=(page.height - screen.y).to_int_clamped() {
-        expect place_to_swipe(pads, screen, scrolled: page.y + F64(scrolled)) is not none
+        tops = List.filled_by(height - 39, top => page.y + F64(scrolled + top))
+        expect tops.any(y => is_clear(pads, 0.0, y) or is_clear(pads, screen.x - 40.0, y))
       }
     }
   }
