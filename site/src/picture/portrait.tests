@@ -1,11 +1,11 @@
 import math { pi }
 import random
 import ../puppet/breath
-import ../puppet/pattern { Pattern }
+import ../puppet/pattern { Pattern, Stuffing }
 import ../puppet/patterns { huddle, jumble, partly_stiff, pattern_of }
 import ../puppet/samples { Sample }
 import ../shape/plane { point }
-import ../shape/strokes { circle, traced }
+import ../shape/strokes { box, circle, traced }
 import ./camera { Framing }
 
 fn picture_of(drawn: Pattern, level: F64 = 0.0, turn: F64 = 0.0) -> Patch {
@@ -214,4 +214,28 @@ test "sewn parts are painted together, on any puppet and at any moment" (seed: u
   }
 
   expect_painted_together(puppet, shot)
+}
+
+// Satin is dyed white, and slate black.
+fn satin_pixels(take shown: Figure, shot: Shot) -> Int {
+  picture = dyed_picture_of(Figure { ..shown, threads: [] }, shot)
+  List.filled_by(picture.pixels.size / 4, i => picture.pixels[4 * i]).count(red => red == 255)
+}
+
+test "on stage, a head hides less than a quarter of a narrow mouth, all through a breath" {
+  set_time_limit(2m)
+  var face = pattern_of([circle(400.0, 280.0, 150.0), box(350.0, 300.0, 450.0, each(308.0, 306.0))])
+  face.parts[1].stuffing = each(Stuffing.soft, :thin)
+  puppet = breath.bring_to_life(face)
+  shown = Figure.of(puppet, [:slate, :jet])
+  mouth = Figure { ..shown, triangles: shown.triangles.filter(it => shown.knots[it.a].part == 1) }
+  for step in 0..8 {
+    shot = Shot {
+      ..at_full_breath(puppet, 0.0),
+      breathing: Rhythm.of(:resting),
+      seconds: F64(step) / 2.0,
+    }
+
+    expect 4 * satin_pixels(shown, shot) > 3 * satin_pixels(mouth, shot) > 3 * 1200
+  }
 }

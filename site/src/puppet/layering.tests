@@ -1,7 +1,10 @@
 import random
 import ../shape/plane { point }
-import ../shape/strokes { box, circle }
+import ../shape/strokes { box, circle, oval }
+import ./breath
+import ./pattern { Stuffing }
 import ./patterns { pattern_of }
+import ./sights { ahead, expect_shown }
 
 fn span_of(layer: Layer, x: F64, y: F64) -> Span {
   layer.piece.span_at(point(x, y)) else panic("the piece should be there")
@@ -71,4 +74,19 @@ test "of two parts in front that only cross, the later lies on top, even if it's
     circle(300.0, 300.0, 120.0), box(200.0, 290.0, 400.0, 310.0), box(270.0, 220.0, 330.0, 380.0),
   ])
   expect part_seen(drawn.parts, 300.0, 300.0) == 2
+}
+
+test "a narrow mouth shows on a head, all through a breath" {
+  mouth = box(350.0, 300.0, 450.0, each(308.0, 306.0))
+  var face = pattern_of([circle(400.0, 280.0, 150.0), mouth])
+  expect face.parts[1].side == :front and face.parts[1].stuffing == :soft
+  face.parts[1].stuffing = each(Stuffing.soft, :thin)
+  expect_shown(breath.bring_to_life(face), 1, [0], ahead)
+}
+
+test "a belt is one unbroken band, with no body showing through it" {
+  var drawn = pattern_of([oval(400.0, 300.0, 300.0, 360.0), box(240.0, 280.0, 560.0, 320.0)])
+  (stuffing, is_stiff) = (each(Stuffing.soft, :thin), each(false, true))
+  drawn.parts[1] = Part { ..drawn.parts[1], side: :front, stuffing, is_stiff }
+  expect_shown(breath.bring_to_life(drawn), 1, [0], ahead)
 }

@@ -12,6 +12,10 @@ pub fn circle(x: F64, y: F64, radius: F64) -> List<Point> {
   })
 }
 
+pub fn oval(x: F64, y: F64, width: F64, height: F64) -> List<Point> {
+  circle(0.0, 0.0, 0.5).map(at => point(x + width * at.x, y + height * at.y))
+}
+
 pub fn box(left: F64, top: F64, right: F64, bottom: F64) -> List<Point> {
   [point(left, top), point(right, top), point(right, bottom), point(left, bottom)]
 }
