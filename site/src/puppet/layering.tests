@@ -3,8 +3,8 @@ import ../shape/plane { point }
 import ../shape/strokes { box, circle, oval }
 import ./breath
 import ./pattern { Stuffing }
-import ./patterns { pattern_of }
-import ./sights { ahead, expect_shown }
+import ./patterns { decorated, partly_stiff, pattern_of }
+import ./sights { ahead, behind, expect_shown }
 
 fn span_of(layer: Layer, x: F64, y: F64) -> Span {
   layer.piece.span_at(point(x, y)) else panic("the piece should be there")
@@ -89,4 +89,14 @@ test "a belt is one unbroken band, with no body showing through it" {
   (stuffing, is_stiff) = (each(Stuffing.soft, :thin), each(false, true))
   drawn.parts[1] = Part { ..drawn.parts[1], side: :front, stuffing, is_stiff }
   expect_shown(breath.bring_to_life(drawn), 1, [0], ahead)
+}
+
+test "any strip or patch shows on a head from its own side, stiff or not" (seed: u32) {
+  set_time_limit(3m)
+  cloth = decorated(seed, 1)
+  for drawn in [cloth, partly_stiff(cloth, seed)] {
+    puppet = breath.bring_to_life(drawn)
+    if drawn.parts[1].side != :back { expect_shown(puppet, 1, [0], ahead) }
+    if drawn.parts[1].side != :front { expect_shown(puppet, 1, [0], behind) }
+  }
 }

@@ -1,8 +1,8 @@
 // Patterns for other tests to sew.
 import random
 import ../shape/outline { Outline }
-import ../shape/plane { Point }
-import ../shape/strokes { any_alteration, any_line, box, circle, scribble, traced }
+import ../shape/plane { Point, point }
+import ../shape/strokes { any_alteration, any_line, any_strip, box, circle, scribble, traced }
 import ./pattern { Pattern, Side, Stuffing }
 
 pub fn pattern_of(lines: [List<Point>]) -> Pattern {
@@ -35,6 +35,32 @@ pub fn huddle(seed: Int) -> Pattern {
 
   mix_up(edit drawn, edit rng)
   if rng.below(2) == 0 { drawn.picked = drawn.parts[rng.below(drawn.parts.size)].id }
+  drawn
+}
+
+// A round or square head, with this many strips and patches on it, or running off its edge. They're
+// in front, behind or pairs, and everything has any stuffing.
+pub fn decorated(seed: Int, count: Int) -> Pattern {
+  var rng = random.new(seed)
+  reach = 50.0 + 200.0 * rng.float()
+  heads = [circle(400.0, 280.0, reach), box(400.0 - reach, 280.0 - reach, 400.0 + reach, 380.0)]
+  var drawn = pattern_of([heads[rng.below(2)]])
+  while drawn.parts.size <= count {
+    at = point(400.0, 280.0) + point(rng.float() - 0.5, rng.float() - 0.5) * (1.4 * reach)
+    stroke = if rng.below(4) == 0 {
+      circle(at.x, at.y, 5.0 + reach * rng.float() * rng.float())
+    } else {
+      any_strip(at, edit rng)
+    }
+
+    drawn.add(Outline.trace(stroke) catch _ { continue }, :jet)
+  }
+
+  for i, edit part in drawn.parts {
+    part.side = if i == 0 { :middle } else { [Side.front, :back, :both][rng.below(3)] }
+    part.stuffing = Stuffing.all[rng.below(Stuffing.all.size)]
+  }
+
   drawn
 }
 

@@ -29,6 +29,17 @@ pub fn scribble(seed: Int) -> List<Point> {
   List.filled_by(count, _ => middle + point(rng.float() - 0.5, rng.float() - 0.5) * reach)
 }
 
+// A strip about this point, at any angle. It's often as narrow as can be stuffed, and may be bent.
+pub fn any_strip(middle: Point, edit rng: random.Rng) -> List<Point> {
+  width = 4.5 + 40.0 * rng.float() * rng.float() * rng.float()
+  length = 20.0 + 300.0 * rng.float() * rng.float()
+  bend = F64(rng.below(2)) * (rng.float() - 0.5) * 2.0 / length
+  angle = tau * rng.float()
+  edge = List.filled_by(21, i => length * (F64(i) / 20.0 - 0.5)).map(x => point(x, bend * x * x))
+  ring = edge + edge.reversed().map(at => at + point(0.0, width))
+  ring.map(at => middle + plane.turned(at, angle))
+}
+
 pub fn traced(stroke: [Point]) -> Outline {
   Outline.trace(stroke) catch _ { panic("the stroke should make an outline") }
 }
