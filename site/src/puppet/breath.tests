@@ -186,7 +186,9 @@ fn expect_deepest_where_widest(drawn: Pattern) {
   puppet = bring_to_life(drawn)
   panels = puppet.panels.filter(panel => puppet.breathing.has(panel.part))
   widest = panels.max_by(panel => panel.pillow.room()) else return
-  deepest = thickening(puppet, widest, widest.pillow.middle.largest.center)
+  halves = panels.filter(panel => panel.part == widest.part)
+  deepest =
+    halves.map(it => thickening(puppet, it, it.pillow.middle.largest.center)).max() else return
   stitches = puppet.knots.filter(knot => knot.stitch is not none)
   for panel in panels {
     (center, radius) = (panel.pillow.middle.largest.center, panel.pillow.room())

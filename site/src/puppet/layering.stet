@@ -1,6 +1,7 @@
 // Lays the parts of a pattern against each other, in depth. A piece rests on its hosts, which are
 // the pieces before it that it overlaps.
 import ../shape/plane { Point }
+import ./lifting
 import ./pattern { Part, Side }
 import ./piece { Flank, Piece, Span }
 import ./rig
@@ -8,7 +9,7 @@ import ./rig
 // The shape of what's under a piece is judged from about this many points.
 const most_soundings = 150
 
-// A piece that lies on another is pressed in this far, so that their cloth crosses and can be sewn.
+// A piece that lies on another is pressed in this far, until lifting brings its face clear.
 const sinking = 1.0
 
 pub data Layer { piece: Piece, hosts: List<Int> }
@@ -120,10 +121,16 @@ fn layers_for(index: Int, part: Part, under: [Int], layers: [Layer]) -> List<Lay
       rig.place(spot.at.x, spot.at.y, base + spot.height * part.stuffing.plumpness)
     })
 
+    var laid = Piece(index, flank, part.pillow, places)
+    if flank != :center and part.side != :middle {
+      met: List<read Piece> = under.map(i => layers[i].piece)
+      lifting.lift_clear(edit laid, met)
+    }
+
     // It's sewn to the other flank's pieces too, if it runs into them. But it isn't sewn to both
     // halves of a pair, since they'd pull it open as the breath parts them.
     hosts = bed + under.filter(i => bed.all(j => layers[j].piece.part != layers[i].piece.part))
-    Layer { piece: Piece(index, flank, part.pillow, places), hosts }
+    Layer { piece: laid, hosts }
   })
 }
 
@@ -162,8 +169,7 @@ fn sound_rim(part: Part, host: Piece) -> Sounding {
 }
 
 fn resting_height(span: Span, side: Side, flank: Flank) -> F64 {
-  if side == :middle { return (span.top + span.bottom) / 2.0 }
-  if flank == :near { span.top - sinking } else { span.bottom + sinking }
+  if side == :middle { span.middle() } else { span.height_on(flank) - sinking * flank.way() }
 }
 
 // Blends the soundings, with the nearest counting most, so that a piece bends gently over its hosts

@@ -9,6 +9,13 @@ const cell_size = 16.0
 // Which flank of the puppet a piece is on.
 pub type Flank = center | near | far
 
+// The way that z runs, going out from the puppet on this flank.
+pub table Flank.way(self) -> F64 {
+  :center => 0.0
+  :near   => 1.0
+  :far    => -1.0
+}
+
 // There's a place for each of the pillow's spots. `cells` divides the table into squares, and lists
 // the triangles of the front that may be in each.
 pub data Piece {
@@ -21,6 +28,13 @@ pub data Piece {
 
 // The two sheets of a piece over one point of the table, and how high each of them is there.
 pub data Span { front: Anchor, back: Anchor, top: F64, bottom: F64 }
+
+// The height of the sheet that faces this flank.
+pub fn Span.height_on(self, flank: Flank) -> F64 {
+  if flank == :far { @bottom } else { @top }
+}
+
+pub fn Span.middle(self) -> F64 { (@top + @bottom) / 2.0 }
 
 pub fn Piece.new(
   part: Int,

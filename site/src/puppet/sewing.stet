@@ -6,6 +6,8 @@ import ./pattern { Part }
 import ./piece { Piece }
 import ./rig { Anchor, Knot, Place, Ride }
 
+const narrow_room = 8.0
+
 // One piece's share of a puppet. Its knots begin at `start`, in the order of its pillow's spots.
 pub data Panel { part: Int, pillow: Frozen<Pillow>, start: Int }
 
@@ -237,12 +239,20 @@ fn sew_seam(edit stitches: Map<Int, Stitch>, sewn: Piece, host: Int, onto: Piece
       (inside, outside) = (sewn.places[inner], sewn.places[outer])
       anchor = crossing(onto, inside, outside) else nearest
       at = anchor.among(onto.places)
-      spot = if (at - inside).length() < (at - outside).length() { inner } else { outer }
+      is_nearer = (at - inside).length() < (at - outside).length()
+      spot = if is_nearer or is_narrow_edge(sewn, outer) { inner } else { outer }
       pull = (at - sewn.places[spot]).length()
       if stitches.get(spot) is some(earlier) and earlier.pull <= pull { continue }
       stitches[spot] = Stitch { host, anchor, pull }
     }
   }
+}
+
+// A narrow piece that lies on another has no width to lose, so its outline isn't drawn in.
+fn is_narrow_edge(sewn: Piece, spot: Int) -> Bool {
+  sewn.flank != :center
+    and spot < sewn.pillow.outline.corners.size
+    and sewn.pillow.spots[spot].room < narrow_room
 }
 
 // Halves the edge again and again. Returns none if the crossing is right by its inner end.

@@ -106,7 +106,11 @@ fn expect_stitches_at_crossings(parts: [Part]) {
       for (from, to) in triangle.shifted(panel.start).edges() {
         anchor = puppet.knots[from].stitch else continue
         (edge, pull) = (laid[to] - laid[from], anchor.among(laid) - laid[from])
-        gap = (pull - edge * (pull.dot(edge) / edge.length_squared()).clamp(0.0, 0.5)).length()
+
+        // It's the nearer end that's sewn, unless that's on the outline of a narrow piece.
+        end = panel.pillow.spots[to - panel.start]
+        furthest = if end.height == 0.0 and end.room < 8.0 { 1.0 } else { 0.5 }
+        gap = (pull - edge * (pull.dot(edge) / edge.length_squared()).clamp(0.0, furthest)).length()
         gaps[from] = min(gap, gaps.get(from) else gap)
       }
     }

@@ -33,7 +33,9 @@ pub fn expect_shown(puppet: Puppet, part: Int, over: [Int], way: F64) {
     expect sight.seen >= 0.75 * sight.whole and sight.flaws == 0
 
     // Sewing could make it all show by drawing its edges in.
-    if i == 0 { expect sight.seen >= 0.75 * plane.area(panel.pillow.outline.corners) }
+    if i == 0 {
+      expect sight.seen >= 0.75 * plane.area(panel.pillow.outline.corners)
+    }
   }
 }
 
