@@ -75,6 +75,9 @@ tested.
 
 The owner has also settled these:
 
+- **A part in front shows over what it lies on.** Seen from straight ahead, throughout a breath, at
+  least three quarters of it shows, with no holes. That goes for any stuffing, stiff or not, and for
+  Behind and A pair from their own sides.
 - **A stiff part neither swells nor bends.** At every moment of any rhythm, the distance between any
   two of its points is within 1 mm of what it is with the breath out. It may be carried along as a
   whole. The switch doesn't change how the puppet looks with the breath out, which part is the

@@ -6,6 +6,7 @@ import ./rig { Knot, Place }
 import ./rigidity
 import ./sewing { Panel, Puppet }
 import ./stiffening
+import ./stopping
 import ./strain
 
 // In millimeters a second.
@@ -46,9 +47,12 @@ pub fn bring_to_life(drawn: Pattern) -> Puppet {
   strain.limit_breath(edit puppet)
   if drawn.parts.any(part => part.is_stiff) {
     stiffening.stiffen(edit puppet, drawn.parts, neighbors)
-    strain.limit_breath(edit puppet)
   }
 
+  // The bound on stretch comes first, so a stop that strains a seam is taken out again.
+  puppet.give_stops(stopping.stops_in(puppet, drawn.parts))
+  puppet.give_stops(easing.harmless_stops(puppet.knots, neighbors))
+  strain.limit_breath(edit puppet)
   puppet
 }
 

@@ -2,7 +2,6 @@
 // wherever its triangle does, so a stiff piece takes along the cloth that it's sewn to.
 import ../shape/surface { Triangle }
 import ./pattern { Part }
-import ./piece { Piece }
 import ./rig { Knot }
 import ./sewing { Panel, Puppet }
 
@@ -18,7 +17,7 @@ pub fn clumps_in(puppet: Puppet, parts: [Part]) -> List<Int?> {
   var clumps: List<Int?> = List.filled(puppet.knots.size, none)
   for panel in puppet.panels {
     if not parts[panel.part].is_stiff { continue }
-    for i in covered_by(panel, puppet.knots) {
+    for i in covered_by(panel, puppet) {
       if clumps[i] is none { clumps[i] = panel.start }
     }
 
@@ -54,11 +53,10 @@ spec fn takes_triangle_along(knot: Knot, clump: Int?, clumps: [Int?]) -> Bool {
 
 // The earlier knots that are inside a stiff piece, and so near its face that they could swell out
 // through it. Those that have room are left to breathe.
-fn covered_by(panel: Panel, knots: [Knot]) -> List<Int> {
-  places = knots[panel.start..panel.end()].map(knot => knot.rest)
-  cover = Piece(panel.part, :center, panel.pillow, places)
+fn covered_by(panel: Panel, puppet: Puppet) -> List<Int> {
+  cover = puppet.piece_of(panel)
   var covered = List<Int>()
-  for i, knot in knots[..panel.start] {
+  for i, knot in puppet.knots[..panel.start] {
     span = cover.span_at(knot.rest.xy()) else continue
     room = min(span.top - knot.rest.z, knot.rest.z - span.bottom)
     if 0.0 <= room < knot.swell.length() { covered.push(i) }

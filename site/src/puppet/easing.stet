@@ -2,7 +2,7 @@
 // as when a plump one grips both faces of a thin one. Each then gives a little, so that the cloth
 // between them doesn't have to stretch. That can take many rounds, so the page runs this as Wasm.
 import ./rhythm { Rhythm }
-import ./rig { Knot, Place }
+import ./rig { Knot, Place, Stop }
 
 const most_rounds = 200
 
@@ -152,4 +152,50 @@ fn Easing.nudge(edit self, knot: Int, by: Place) {
   if @knots[knot].is_rigid() { return }
   @swells[knot] += by
   @moved.add(knot)
+}
+
+// Gives each knot's stop, but none for one that strains a seam at a full breath or as it pants.
+export fn harmless_stops(take knots: List<Knot>, neighbors: [List<Int>]) -> List<Stop?> {
+  (panting, full) = (Rhythm.of(:winded), Rhythm { levels: [1.0] })
+  loop {
+    var has_dropped = drop_stops(edit knots, neighbors, full, 0.0)
+    for moment in 0..2 * moment_count {
+      seconds = panting.seconds() * F64(moment) / F64(2 * moment_count)
+      if drop_stops(edit knots, neighbors, panting, seconds) { has_dropped = true }
+    }
+
+    if not has_dropped { return knots.map(knot => knot.stop) }
+  }
+}
+
+// Drops the stops that push on a strained edge at this moment, and says whether there were any.
+fn drop_stops(edit knots: [Knot], neighbors: [List<Int>], breathing: Rhythm, seconds: F64) -> Bool {
+  places = rig.pose(knots, breathing, seconds, :whole(1.0))
+  var suspects = strained_ends(knots, neighbors, places), has_dropped = false
+  while suspects.pop() is some(i) {
+    if knots[i].stitch is some(anchor) {
+      for (corner, _) in anchor.shares() { suspects.push(corner) }
+    } else if knots[i].stop is some(stop) and stop.overrun(places[i], places) > -1e-6 {
+      knots[i].stop = none
+      has_dropped = true
+    }
+  }
+
+  has_dropped
+}
+
+// Both ends of each edge at a stitch that's clearly longer than easing would have left it.
+fn strained_ends(knots: [Knot], neighbors: [List<Int>], places: [Place]) -> List<Int> {
+  var ends = List<Int>()
+  for i, knot in knots {
+    if knot.stitch is none { continue }
+    for other in neighbors[i] {
+      limit = allowance((knots[other].rest - knot.rest).length()) + 5.0 * tolerance
+      if knots[other].part == knot.part and (places[other] - places[i]).length() > limit {
+        ends.extend([i, other])
+      }
+    }
+  }
+
+  ends
 }

@@ -4,6 +4,7 @@ import ../shape/strokes { box, circle, oval }
 import ./breath
 import ./pattern { Stuffing }
 import ./patterns { decorated, partly_stiff, pattern_of }
+import ./rhythm { Rhythm }
 import ./sights { ahead, behind, expect_shown }
 
 fn span_of(layer: Layer, x: F64, y: F64) -> Span {
@@ -98,5 +99,17 @@ test "any strip or patch shows on a head from its own side, stiff or not" (seed:
     puppet = breath.bring_to_life(drawn)
     if drawn.parts[1].side != :back { expect_shown(puppet, 1, [0], ahead) }
     if drawn.parts[1].side != :front { expect_shown(puppet, 1, [0], behind) }
+  }
+}
+
+// Its face will stand 36 mm high. Keeping it out of the head mustn't raise it by a tenth of that.
+test "a patch that's new on the stage still starts out flat on its head" {
+  face = pattern_of([circle(400.0, 280.0, 150.0), circle(400.0, 280.0, 60.0)])
+  puppet = breath.bring_to_life(face)
+  [head, patch] = puppet.panels else panic("there are two pieces")
+  (puff, head_puff) = each((rig.Puff.whole(0.03), 0.03), (:part(1, 0.03), 1.0))
+  under = puppet.piece_of(head)
+  for at in rig.pose(puppet.knots, Rhythm { levels: [0.0] }, 0.0, puff)[patch.start..] {
+    expect under.span_at(at.xy()) is some(span) and at.z < span.top * head_puff + 3.6
   }
 }

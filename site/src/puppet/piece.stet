@@ -34,6 +34,10 @@ pub fn Span.height_on(self, flank: Flank) -> F64 {
   if flank == :far { @bottom } else { @top }
 }
 
+pub fn Span.anchor_on(self, flank: Flank) -> Anchor {
+  if flank == :far { @back } else { @front }
+}
+
 pub fn Span.middle(self) -> F64 { (@top + @bottom) / 2.0 }
 
 pub fn Piece.new(

@@ -28,6 +28,25 @@ pub fn Anchor.shares(self) -> [(Int, F64); 3] {
   [(a, 1.0 - @along), (b, @along * (1.0 - @across)), (c, @along * @across)]
 }
 
+// The same point, in a list that has `count` more knots at its start.
+pub fn Anchor.shifted(self, count: Int) -> Anchor {
+  Anchor { ..self, triangle: @triangle.shifted(count) }
+}
+
+// The way that its triangle faces, as a vector of length 1.
+pub fn Anchor.facing(self, places: [Place]) -> Place {
+  corner = places[@triangle.a]
+  (places[@triangle.b] - corner).cross(places[@triangle.c] - corner).normalize_or_zero()
+}
+
+// Keeps a knot at least `gap` from a point of other cloth, measured along `away`.
+pub data Stop { anchor: Anchor, away: Place, gap: F64 }
+
+// How far a knot at this place would have gone past the stop.
+pub fn Stop.overrun(self, at: Place, places: [Place]) -> F64 {
+  @gap - (at - @anchor.among(places)).dot(@away)
+}
+
 // A full breath carries something `by` this much, in time with the breath at this `delay`.
 pub data Slide { by: Place = Place.zero(), delay: F64 = 0.0 }
 
@@ -42,7 +61,7 @@ pub type Ride = rigid(Slide) | soft(swell: Place, dragged: Slide)
 // A point of the cloth. Stuffing has raised it by `loft`, to `rest`. A full breath moves it on by
 // `swell`, `delay` seconds after the chest. One that has a `stitch` is sewn to other cloth there.
 // Stiff parts change none of that. They give it a `ride`, which it then takes in place of its
-// swell.
+// swell. A `stop` keeps it from passing through cloth that it lies against.
 pub data Knot {
   part: Int,
   rest: Place,
@@ -51,6 +70,7 @@ pub data Knot {
   delay: F64 = 0.0,
   stitch: Anchor? = none,
   ride: Ride? = none,
+  stop: Stop? = none,
 }
 
 fn Knot.offset(self, breathing: Rhythm, seconds: F64) -> Place {
@@ -60,6 +80,13 @@ fn Knot.offset(self, breathing: Rhythm, seconds: F64) -> Place {
     some(:soft(swell, dragged)) =>
       swell * breathing.level_at(seconds, delay: @delay) + dragged.offset(breathing, seconds)
   }
+}
+
+// A rigid knot gives way to nothing. One that's still puffing up keeps less of a gap.
+fn Knot.stopped(self, at: Place, places: [Place], puff: Puff) -> Place {
+  stop = @stop else return at
+  overrun = stop.overrun(at, places) - stop.gap.abs() * max(1.0 - puff.amount_of(@part), 0.0)
+  if overrun > 0.0 and not @is_rigid() { at + stop.away * overrun } else { at }
 }
 
 pub fn Knot.is_rigid(self) -> Bool { @ride is some(:rigid(_)) }
@@ -83,7 +110,14 @@ pub fn Knot.shallower(self) -> Knot {
 // How far the whole puppet, or one new part, has swelled from flat, which is 0, to stuffed at 1.
 pub type Puff = whole(F64) | part(index: Int, amount: F64)
 
-// A stitch has to be anchored to knots that come before it, so that they've been placed already.
+fn Puff.amount_of(self, part: Int) -> F64 {
+  match self {
+    :whole(amount) => amount
+    :part(index, amount) => if index == part { amount } else { 1.0 }
+  }
+}
+
+// A stitch or a stop has to be anchored to knots that come before it, which have been placed.
 pub fn pose(knots: [Knot], breathing: Rhythm, seconds: F64, puff: Puff) -> List<Place> {
   claim result.size == knots.size
 
@@ -97,7 +131,7 @@ pub fn pose(knots: [Knot], breathing: Rhythm, seconds: F64, puff: Puff) -> List<
   for knot in knots {
     places.push(match knot.stitch {
       some(anchor) => anchor.among(places)
-      none => knot.moved(knot.offset(breathing, seconds), puff)
+      none => knot.stopped(knot.moved(knot.offset(breathing, seconds), puff), places, puff)
     })
   }
 

@@ -3,13 +3,13 @@
 import ../shape/pillow { Pillow }
 import ./layering { Layer }
 import ./pattern { Part }
-import ./piece { Piece }
-import ./rig { Anchor, Knot, Place, Ride }
+import ./piece { Flank, Piece }
+import ./rig { Anchor, Knot, Place, Ride, Stop }
 
 const narrow_room = 8.0
 
 // One piece's share of a puppet. Its knots begin at `start`, in the order of its pillow's spots.
-pub data Panel { part: Int, pillow: Frozen<Pillow>, start: Int }
+pub data Panel { part: Int, flank: Flank, pillow: Frozen<Pillow>, start: Int }
 
 pub fn Panel.end(self) -> Int { @start + @pillow.spots.size }
 
@@ -101,11 +101,24 @@ pub fn Puppet.give_rides(edit self, rides: [Ride]) {
   for i, edit knot in @knots { knot.ride = rides[i] }
 }
 
+pub fn Puppet.give_stops(edit self, stops: [Stop?]) {
+  claim identical(@panels, old @panels)
+  claim every i, before in old @knots { identical(@knots[i], Knot { ..before, stop: stops[i] }) }
+
+  for i, edit knot in @knots { knot.stop = stops[i] }
+}
+
 pub fn Puppet.breathe_less(edit self) {
   claim identical(@panels, old @panels)
   claim every i, before in old @knots { identical(@knots[i], before.shallower()) }
 
   for edit knot in @knots { knot = knot.shallower() }
+}
+
+// The panel as it lies with the breath out.
+pub fn Puppet.piece_of(self, panel: Panel) -> Piece {
+  places = @knots[panel.start..panel.end()].map(knot => knot.rest)
+  Piece(panel.part, panel.flank, panel.pillow, places)
 }
 
 pub fn Puppet.are_sewn(self, a: Int, b: Int) -> Bool { @seams.has((a, b)) or @seams.has((b, a)) }
@@ -164,7 +177,9 @@ fn Puppet.add(edit self, added: Piece, part: Part, stitches: Map<Int, Stitch>) {
 
   claim identical(
     @panels,
-    old @panels + [Panel { part: added.part, pillow: added.pillow, start: old @knots.size }],
+    old @panels + [
+      Panel { part: added.part, flank: added.flank, pillow: added.pillow, start: old @knots.size },
+    ],
   )
   claim every panel in old @panels {
     if panel.has_stitch(old @knots) { panel.has_stitch(@knots) }
@@ -177,7 +192,7 @@ fn Puppet.add(edit self, added: Piece, part: Part, stitches: Map<Int, Stitch>) {
   claim stitches.size == 0 or @panels[@panels.size - 1].has_stitch(@knots)
 
   start = @knots.size
-  @panels.push(Panel { part: added.part, pillow: added.pillow, start })
+  @panels.push(Panel { part: added.part, flank: added.flank, pillow: added.pillow, start })
   for i, spot in added.pillow.spots {
     loft = spot.height * part.stuffing.plumpness
     @knots.push(Knot { part: added.part, rest: added.places[i], loft })
@@ -186,7 +201,7 @@ fn Puppet.add(edit self, added: Piece, part: Part, stitches: Map<Int, Stitch>) {
   places = @knots.map(knot => knot.rest)
   for i, stitch in stitches {
     host = @panels[stitch.host]
-    anchor = Anchor { ..stitch.anchor, triangle: stitch.anchor.triangle.shifted(host.start) }
+    anchor = stitch.anchor.shifted(host.start)
     @knots[start + i].rest = anchor.among(places)
     @knots[start + i].stitch = anchor
     @seams.add((added.part, host.part))

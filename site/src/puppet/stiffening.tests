@@ -69,7 +69,8 @@ test "stiff parts change no knot's place with the breath out, nor when breath ge
     drawn = partly_stiff(pattern, seed)
     (puppet, soft) = (breath.bring_to_life(drawn), breath.bring_to_life(pattern))
     expect held_at(puppet, 0.0) == held_at(soft, 0.0)
-    expect puppet.knots.map(knot => Knot { ..knot, ride: none }) == soft.knots
+    expect puppet.knots.map(knot => Knot { ..knot, ride: none, stop: none })
+      == soft.knots.map(knot => Knot { ..knot, stop: none })
     expect soft.knots.all(knot => knot.ride is none)
     expect drawn.chest() == pattern.chest() and puppet.breathing == soft.breathing
   }

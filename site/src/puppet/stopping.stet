@@ -1,0 +1,66 @@
+// A piece swells by another amount than what it lies on, and at another time, so its face could
+// sink in. Wherever that face is over other cloth, one of the two gets a stop.
+import ../shape/surface { Triangle }
+import ./pattern { Part }
+import ./rig { Anchor, Place, Stop }
+import ./sewing { Puppet }
+
+// A face may sink until it's this far above other cloth, plus half of its own loft.
+const least_gap = 1.0
+
+// One that starts lower than that may still sink a hair, so no stop is met with the breath out.
+const least_play = 0.02
+
+// Each knot keeps the stop that's nearest to it, and `nearest` says how far off that is.
+type Stopping { places: List<Place>, stops: List<Stop?>, nearest: List<F64> }
+
+pub fn stops_in(puppet: Puppet, parts: [Part]) -> List<Stop?> {
+  var stopping = Stopping {
+    places: puppet.knots.map(knot => knot.rest),
+    stops: List.filled(puppet.knots.size, none),
+    nearest: List.filled(puppet.knots.size, F64.infinity()),
+  }
+
+  lying = puppet.panels.filter(it => it.flank != :center and parts[it.part].side != :middle)
+  for lower in puppet.panels {
+    uppers =
+      lying.filter(it => it.part != lower.part and it.pillow.outline.overlaps(lower.pillow.outline))
+    if uppers.is_empty() { continue }
+    bed = puppet.piece_of(lower)
+    for upper in uppers {
+      for i in upper.start..upper.end() {
+        loft = puppet.knots[i].loft * upper.flank.way()
+        if loft < 0.0 { continue }
+        span = bed.span_at(stopping.places[i].xy()) else continue
+        if (stopping.places[i].z - span.height_on(upper.flank)) * upper.flank.way() <= 0.0 {
+          continue
+        }
+
+        stopping.keep_apart(i, loft, span.anchor_on(upper.flank).shifted(lower.start))
+      }
+    }
+  }
+
+  stopping.stops
+}
+
+// A knot can only give way to cloth that's posed before it. So if what's under the face comes
+// later, that gives way instead.
+fn Stopping.keep_apart(edit self, face: Int, loft: F64, under: Anchor) {
+  away = under.facing(@places)
+  gap = (@places[face] - under.among(@places)).dot(away)
+  play = max(gap - least_gap - loft / 2.0, least_play)
+  if under.triangle.a < face {
+    @offer(face, under, away, play)
+  } else {
+    at_face = Anchor { triangle: Triangle { a: face, b: face, c: face }, along: 0.0, across: 0.0 }
+    for (corner, _) in under.shares() { @offer(corner, at_face, -away, play) }
+  }
+}
+
+fn Stopping.offer(edit self, knot: Int, anchor: Anchor, away: Place, play: F64) {
+  offset = @places[knot] - anchor.among(@places)
+  if offset.length() >= @nearest[knot] { return }
+  @nearest[knot] = offset.length()
+  @stops[knot] = Stop { anchor, away, gap: offset.dot(away) - play }
+}
