@@ -2,7 +2,7 @@ import random
 import ../shape/plane { point }
 import ../shape/strokes { box, circle, oval }
 import ./breath
-import ./pattern { Stuffing }
+import ./pattern { Side, Stuffing }
 import ./patterns { decorated, partly_stiff, pattern_of }
 import ./rhythm { Rhythm }
 import ./sights { ahead, behind, expect_shown }
@@ -112,4 +112,28 @@ test "a patch that's new on the stage still starts out flat on its head" {
   for at in rig.pose(puppet.knots, Rhythm { levels: [0.0] }, 0.0, puff)[patch.start..] {
     expect under.span_at(at.xy()) is some(span) and at.z < span.top * head_puff + 3.6
   }
+}
+
+test "a pupil shows on an eye that lies on a patch, whichever side the patch is on" {
+  (eye, pupil) = each((1, 2), (2, 1))
+  var lines = List.filled(3, circle(400.0, 280.0, 200.0)) + [circle(445.0, 260.0, 110.0)]
+  lines[eye] = circle(370.0, 260.0, 50.0)
+  lines[pupil] = circle(338.0, 260.0, 10.0)
+  var face = pattern_of(lines)
+  expect face.parts[1..].all(part => part.side == :front)
+  face.parts[3].side = each(Side.front, :back)
+  puppet = breath.bring_to_life(face)
+  expect_shown(puppet, eye, [0, 3], ahead)
+  expect_shown(puppet, pupil, [0, eye, 3], ahead)
+}
+
+test "an arm lies across a ball that was drawn before it, though only the arm holds that on" {
+  var drawn = pattern_of([
+    circle(250.0, 280.0, 120.0), circle(480.0, 280.0, 90.0), box(340.0, 265.0, 500.0, 295.0),
+  ])
+  drawn.parts[1].side = each(Side.front, :middle, :back)
+  drawn.parts[2].side = :front
+  puppet = breath.bring_to_life(drawn)
+  expect_shown(puppet, 2, [0, 1], ahead)
+  expect part_seen(drawn.parts, 498.0, 280.0) == 2 and puppet.are_sewn(1, 2)
 }
