@@ -2,10 +2,11 @@ import random
 import ../shape/plane { point }
 import ../shape/strokes { box, circle, oval }
 import ./breath
-import ./pattern { Side, Stuffing }
-import ./patterns { decorated, partly_stiff, pattern_of }
+import ./pattern { Pattern, Side, Stuffing }
+import ./patterns { decorated, partly_stiff, patchwork, pattern_of }
 import ./rhythm { Rhythm }
-import ./sights { ahead, behind, expect_shown }
+import ./sewing
+import ./sights { ahead, behind, expect_shown, panel_seen, sight_of }
 
 fn span_of(layer: Layer, x: F64, y: F64) -> Span {
   layer.piece.span_at(point(x, y)) else panic("the piece should be there")
@@ -136,4 +137,81 @@ test "an arm lies across a ball that was drawn before it, though only the arm ho
   puppet = breath.bring_to_life(drawn)
   expect_shown(puppet, 2, [0, 1], ahead)
   expect part_seen(drawn.parts, 498.0, 280.0) == 2 and puppet.are_sewn(1, 2)
+}
+
+// Each two parts on this side that overlap enough to tell, with the one that's seen on top first.
+fn seen_order(drawn: Pattern, side: Side) -> Set<(Int, Int)> {
+  puppet = sewing.sew(drawn.parts)
+  places = puppet.knots.map(knot => knot.rest)
+  way = if side == :front { ahead } else { behind }
+  own = List
+    .filled_by(drawn.parts.size, i => Int(i))
+    .filter(i => drawn.parts[i].side == side or drawn.parts[i].side == :both)
+  var order = Set<(Int, Int)>()
+  for a in own {
+    for b in own.filter(it => it > a and overlap(drawn.parts, a, it)) {
+      hidden = [(a, b), (b, a)].map(((part, other)) => {
+        sight =
+          sight_of(panel_seen(puppet, part, way), [panel_seen(puppet, other, way)], places, way)
+        sight.whole - sight.seen
+      })
+
+      if hidden[0] > hidden[1] + 20.0 { order.add((b, a)) }
+      if hidden[1] > hidden[0] + 20.0 { order.add((a, b)) }
+    }
+  }
+
+  order
+}
+
+// Whether a chain of these leads down from one part to the other.
+fn leads_down(links: [(Int, Int)], from: Int, to: Int) -> Bool {
+  var reached = Set.of([from])
+  for _ in links {
+    for (upper, lower) in links {
+      if reached.has(upper) { reached.add(lower) }
+    }
+  }
+
+  reached.has(to)
+}
+
+test "a part lies on one that it's within, and otherwise the later does if it can" (seed: u32) {
+  set_time_limit(3m)
+  drawn = patchwork(seed)
+  parts = drawn.parts
+  for side in [Side.front, :back] {
+    order = seen_order(drawn, side)
+
+    // What may lie on what. Two that barely overlap could be either way round.
+    var links = List<(Int, Int)>()
+    for a, upper in parts {
+      for b, lower in parts {
+        is_alongside = [upper.side, lower.side].all(it => it == side or it == :both)
+        if is_alongside and overlap(parts, a, b) and not order.has((b, a)) { links.push((a, b)) }
+      }
+    }
+
+    for (upper, lower) in order {
+      expect not parts[lower].is_within([parts[upper]])
+      if upper < lower and not parts[upper].is_within([parts[lower]]) {
+        expect leads_down(links.filter(it => it != (upper, lower)), upper, lower)
+        expect links.any(((a, b)) => a < b and parts[a].is_within([parts[b]]))
+      }
+    }
+  }
+}
+
+test "parts that are behind don't change the order of those in front" (seed: u32) {
+  set_time_limit(3m)
+  drawn = patchwork(seed)
+  var kept = List<Int>()
+  for i, part in drawn.parts {
+    if part.side != :back { kept.push(i) }
+  }
+
+  order = seen_order(drawn, :front)
+  for (upper, lower) in seen_order(Pattern { parts: kept.map(i => drawn.parts[i]) }, :front) {
+    expect not order.has((kept[lower], kept[upper]))
+  }
 }

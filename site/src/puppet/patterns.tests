@@ -64,6 +64,25 @@ pub fn decorated(seed: Int, count: Int) -> Pattern {
   drawn
 }
 
+// A head, with four to six round or square patches that crowd each other, on any side but in line.
+// They're often within each other, and some are only held on by another.
+pub fn patchwork(seed: Int) -> Pattern {
+  var rng = random.new(seed), drawn = pattern_of([circle(300.0, 280.0, 90.0)])
+  for _ in 0..rng.between(4, 6) {
+    (x, y) = (350.0 + 110.0 * rng.float(), 250.0 + 60.0 * rng.float())
+    reach = 10.0 + 70.0 * rng.float() * rng.float()
+    shapes = [circle(x, y, reach), box(x - reach, y - 0.7 * reach, x + reach, y + 0.7 * reach)]
+    drawn.add(traced(shapes[rng.below(2)]), :slate)
+  }
+
+  for edit part in drawn.parts[1..] {
+    part.side = [Side.front, :front, :back, :both][rng.below(4)]
+    part.stuffing = Stuffing.all[rng.below(Stuffing.all.size)]
+  }
+
+  drawn
+}
+
 // A huddle whose parts have then been altered, reshaped and copied, wherever that wasn't refused.
 pub fn reworked(seed: Int) -> Pattern {
   var rng = random.new(seed), drawn = huddle(seed)
