@@ -78,6 +78,9 @@ The owner has also settled these:
 - **A part in front shows over what it lies on.** Seen from straight ahead, throughout a breath, at
   least three quarters of it shows, with no holes. That goes for any stuffing, stiff or not, and for
   Behind and A pair from their own sides.
+- **On one side, a part that's mostly within a roomier one always lies on top of it.** Otherwise the
+  later lies on top, as far as that allows. A part that's Behind never changes the order of those in
+  front, nor the other way round.
 - **A stiff part neither swells nor bends.** At every moment of any rhythm, the distance between any
   two of its points is within 1 mm of what it is with the breath out. It may be carried along as a
   whole. The switch doesn't change how the puppet looks with the breath out, which part is the
@@ -143,7 +146,10 @@ The owner has also settled these:
 - Of two parts that are just as roomy, the first is the chest. Radii go in steps of 1/32 mm.
 - When drawing leaves a part mostly within roomier ones, it's put in front so that it isn't buried.
   If it was plump, it's made soft.
-- Of two parts on one side, the later lies on top, unless the earlier is mostly within it.
+- Where the later parts can't all lie on top, the latest gets its way first.
+- A part in line that's only held on by an arm in front or behind lies under that arm if it was
+  drawn first, or if the arm is mostly within it. Otherwise it lies in line with the arm and covers
+  its end, as a hand does. One on a pair makes a pair, unless the pair is mostly within it.
 - Two parts that overlap on the table but don't touch, such as a near ear and a far one, are joined
   through what lies between them. That can also go for one that's wholly inside another.
 - A part's shadow lies under the whole stretch that it stands on, which may wobble by 4 mm and slope

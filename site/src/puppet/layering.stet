@@ -1,16 +1,11 @@
-// Lays the parts of a pattern against each other, in depth. A piece rests on its hosts, which are
-// the pieces before it that it overlaps.
-import ../shape/plane { Point }
-import ./lifting
+// Lays the parts of a pattern against each other. A piece is sewn to its hosts, which are pieces
+// before it that it overlaps. It usually lies on them too, but a ball that's only held on by an arm
+// can lie under that arm.
+import ./draping
 import ./pattern { Part, Side }
-import ./piece { Flank, Piece, Span }
+import ./piece { Flank, Piece }
 import ./rig
-
-// The shape of what's under a piece is judged from about this many points.
-const most_soundings = 150
-
-// A piece that lies on another is pressed in this far, until lifting brings its face clear.
-const sinking = 1.0
+import ./stacking { Stacks }
 
 pub data Layer { piece: Piece, hosts: List<Int> }
 
@@ -58,9 +53,26 @@ pub fn lay_out(parts: [Part]) -> List<Layer> {
 
   claim is_stacked(result, parts)
 
+  stacks = Stacks.of(parts)
+  var layers = flat_layers(parts, stacks)
+  draped = draping.draped(layers.map(layer => layer.piece), parts, stacks)
+  for at, edit layer in layers {
+    layer.piece.places = List.filled_by(layer.piece.places.size, i => draped[at][i])
+  }
+
+  layers
+}
+
+// Parts that are in line go first, from the roomiest down, and then the rest as they were drawn.
+fn flat_layers(parts: [Part], stacks: Stacks) -> List<Layer> {
+  claim every index in 0..parts.size {
+    any layer in result { layer.piece.part == index }
+  }
+
+  claim is_stacked(result, parts)
+
   var waiting = List.filled_by(parts.size, i => Int(i))
-  turns = waiting.map(i => turn_of(i, parts))
-  waiting.sort_by(i => (turns[i], -parts[i].room()))
+  waiting.sort_by(i => if parts[i].side == :middle { -parts[i].room() } else { 0.0 })
 
   var layers = List<Layer>(), under = List.filled(parts.size, List<Int>())
   while not waiting.is_empty() {
@@ -78,8 +90,8 @@ pub fn lay_out(parts: [Part]) -> List<Layer> {
       }
     }
 
-    index = waiting.remove(waiting.find_where(i => not under[i].is_empty()) else 0)
-    added = layers_for(index, parts[index], under[index], layers)
+    index = waiting.remove(next_of(waiting, under, stacks))
+    added = layers_for(index, parts, under[index], layers)
     positions = List.filled_by(added.size, i => layers.size + i)
     layers.append(added)
     under = List.filled_by(parts.size, i => {
@@ -90,20 +102,25 @@ pub fn lay_out(parts: [Part]) -> List<Layer> {
   layers
 }
 
-// Parts that are in line go first, and then the rest as they were drawn. But one that's within a
-// later part waits for that one's turn, or it would be buried under it.
-fn turn_of(index: Int, parts: [Part]) -> Int {
-  if parts[index].side == :middle { return -1 }
-  around = parts.find_last_where(other => other.side != :middle and parts[index].is_within([other]))
-  max(index, around else index)
+// The next part has to be joined to those before it, if any is. It lets whatever it lies on go
+// first, where that allows.
+fn next_of(waiting: [Int], under: [List<Int>], stacks: Stacks) -> Int {
+  is_ready = List.filled_by(under.size, i => {
+    not waiting.any(other => Flank.all.any(flank => stacks.lies_on(i, other, flank)))
+  })
+
+  waiting.find_where(i => not under[i].is_empty() and is_ready[i])
+    else waiting.find_where(i => not under[i].is_empty())
+    else waiting.find_where(i => is_ready[i])
+    else 0
 }
 
-fn layers_for(index: Int, part: Part, under: [Int], layers: [Layer]) -> List<Layer> {
+fn layers_for(index: Int, parts: [Part], under: [Int], layers: [Layer]) -> List<Layer> {
   claim if under.is_empty() { result.size == 1 } else { result.size > 0 }
   claim every layer in result {
     layer.piece.part == index
-      and identical(layer.piece.pillow, part.pillow)
-      and layer.piece.places.size == part.pillow.spots.size
+      and identical(layer.piece.pillow, parts[index].pillow)
+      and layer.piece.places.size == parts[index].pillow.spots.size
   }
 
   claim every layer in result { layer.hosts.is_empty() == under.is_empty() }
@@ -111,27 +128,33 @@ fn layers_for(index: Int, part: Part, under: [Int], layers: [Layer]) -> List<Lay
     every host in layer.hosts { under.has(host) }
   }
 
-  flanks_of(part.side, under.map(i => layers[i].piece.flank)).map(flank => {
+  part = parts[index]
+  followed = under.map(i => {
+    if lies_across(layers[i].piece.part, index, parts) {
+      Flank.center
+    } else {
+      layers[i].piece.flank
+    }
+  })
+
+  flanks_of(part.side, followed).map(flank => {
     alongside =
       under.filter(i => layers[i].piece.flank == flank or layers[i].piece.flank == :center)
     bed: List<Int> = if alongside.is_empty() or flank == :center { under } else { alongside }
-    soundings = if flank == :center { [] } else { sound(part, flank, bed, layers) }
-    places = part.pillow.spots.map(spot => {
-      base = drape(soundings, spot.at, (0.2 + part.stuffing.plumpness) * part.room() + 8.0)
-      rig.place(spot.at.x, spot.at.y, base + spot.height * part.stuffing.plumpness)
-    })
-
-    var laid = Piece(index, flank, part.pillow, places)
-    if flank != :center and part.side != :middle {
-      met: List<read Piece> = under.map(i => layers[i].piece)
-      lifting.lift_clear(edit laid, met)
-    }
+    places = part.pillow.spots.map(spot => rig.place(spot.at.x, spot.at.y, 0.0))
 
     // It's sewn to the other flank's pieces too, if it runs into them. But it isn't sewn to both
     // halves of a pair, since they'd pull it open as the breath parts them.
     hosts = bed + under.filter(i => bed.all(j => layers[j].piece.part != layers[i].piece.part))
-    Layer { piece: laid, hosts }
+    Layer { piece: Piece(index, flank, part.pillow, places), hosts }
   })
+}
+
+// Whether a host should lie across a part that's in line, which then stays in the center. A pair
+// only does if it would be buried, since feet may well be drawn before their legs.
+fn lies_across(host: Int, index: Int, parts: [Part]) -> Bool {
+  side = parts[host].side
+  side != :middle and (parts[host].is_within([parts[index]]) or (side != :both and host > index))
 }
 
 // A part that's in line follows what it's on, so a foot on a pair of legs makes a pair of feet.
@@ -143,46 +166,4 @@ fn flanks_of(side: Side, under: [Flank]) -> List<Flank> {
     :back => [:far]
     :both => [:near, :far]
   }
-}
-
-// The height that a piece's middle would have at one point, if it followed its hosts exactly.
-data Sounding { at: Point, height: F64 }
-
-fn sound(part: Part, flank: Flank, hosts: [Int], layers: [Layer]) -> List<Sounding> {
-  soundings = part.pillow.spots.filter_map(spot => {
-    spans = hosts.filter_map(i => layers[i].piece.span_at(spot.at))
-    heights = spans.map(span => resting_height(span, part.side, flank))
-    Sounding { at: spot.at, height: try if flank == :near { heights.max() } else { heights.min() } }
-  })
-
-  if soundings.is_empty() { return hosts.map(i => sound_rim(part, layers[i].piece)) }
-  stride = soundings.size / most_soundings + 1
-  List.filled_by(soundings.size / stride, i => soundings[i * stride])
-}
-
-// A host's tip can reach in between a part's spots. The part then lies level with that tip.
-fn sound_rim(part: Part, host: Piece) -> Sounding {
-  rim = host.places[..host.pillow.outline.corners.size]
-  ring = part.pillow.outline.corners
-  tip = rim.max_by(at => plane.clearance(ring, at.xy())) else panic("an outline has corners")
-  Sounding { at: tip.xy(), height: tip.z }
-}
-
-fn resting_height(span: Span, side: Side, flank: Flank) -> F64 {
-  if side == :middle { span.middle() } else { span.height_on(flank) - sinking * flank.way() }
-}
-
-// Blends the soundings, with the nearest counting most, so that a piece bends gently over its hosts
-// and carries on past their edges. A greater `stiffness` bridges wider dips.
-fn drape(soundings: [Sounding], at: Point, stiffness: F64) -> F64 {
-  if soundings.is_empty() { return 0.0 }
-  var total = 0.0, total_weight = 0.0
-  for sounding in soundings {
-    spread = (sounding.at - at).length_squared() + stiffness * stiffness
-    weight = 1.0 / (spread * spread * spread)
-    total += sounding.height * weight
-    total_weight += weight
-  }
-
-  total / total_weight
 }

@@ -4,6 +4,7 @@ import ../shape/strokes { box, circle, oval }
 import ./breath
 import ./pattern { Pattern, Side, Stuffing }
 import ./patterns { decorated, partly_stiff, patchwork, pattern_of }
+import ./piece { Span }
 import ./rhythm { Rhythm }
 import ./sewing
 import ./sights { ahead, behind, expect_shown, panel_seen, sight_of }

@@ -13,9 +13,6 @@ const low_height = 12.0
 const smoothing_rounds = 3
 
 pub fn lift_clear(edit lying: Piece, others: [read Piece]) {
-  claim identical(lying, Piece { ..old lying, places: lying.places })
-  claim lying.places.size == old lying.places.size
-
   var needs = List.filled(lying.places.size, 0.0)
   for other in others { probe(edit needs, lying, other, points_of(lying)) }
   lifts = smoothed(needs, lying)

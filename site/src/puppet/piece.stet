@@ -102,6 +102,11 @@ pub fn Piece.cloth_around(self, at: Place) -> Anchor? {
   if span.top - at.z <= at.z - span.bottom { span.front } else { span.back }
 }
 
+// Whether they're of two different parts, whose outlines overlap.
+pub fn Piece.overlaps(self, other: Piece) -> Bool {
+  @part != other.part and @pillow.outline.overlaps(other.pillow.outline)
+}
+
 // Whether either piece is partly inside the other.
 pub fn Piece.crosses(self, other: Piece) -> Bool { @holds_some(other) or other.holds_some(self) }
 
