@@ -19,6 +19,11 @@ pub fn thickness(puppet: Puppet, part: Int, level: F64) -> F64 {
   (heights.max() else 0.0) - (heights.min() else 0.0)
 }
 
+// How much thicker a full breath makes it.
+pub fn gain_of(puppet: Puppet, part: Int) -> F64 {
+  thickness(puppet, part, 1.0) - thickness(puppet, part, 0.0)
+}
+
 // No distance between two points of one of the part's pieces changes by more than this, at twenty
 // moments of the rhythm. It's twice the furthest that any strays from the way that the first moves.
 pub fn most_give(puppet: Puppet, part: Int, breathing: Rhythm) -> F64 {

@@ -1,7 +1,8 @@
 import random
-import ../shape/strokes { box, circle, traced }
-import ./gauges { all_cloth, held_at, most_give, thickness }
-import ./pattern { Pattern }
+import ../shape/plane { Point }
+import ../shape/strokes { box, circle, oval, traced }
+import ./gauges { all_cloth, gain_of, held_at, most_give, thickness }
+import ./pattern { Pattern, Stuffing }
 import ./patterns { huddle, jumble, partly_stiff, pattern_of, reworked }
 import ./piece { Piece }
 import ./rhythm { Mood, Rhythm }
@@ -154,4 +155,35 @@ test "a body goes on breathing under a stiff shell, however much of it that cove
   drawn.parts[1] = Part { ..drawn.parts[1], side: :both, stuffing: :thin, is_stiff: true }
   puppet = breath.bring_to_life(drawn)
   expect thickness(puppet, 0, 1.0) - thickness(puppet, 0, 0.0) > 15.0
+}
+
+fn under_stiff_pair(
+  body: [Point],
+  stuffing: Stuffing,
+  pair: [Point],
+  pair_stuffing: Stuffing,
+) -> Pattern {
+  var drawn = pattern_of([body, pair])
+  drawn.parts[0] = Part { ..drawn.parts[0], side: :middle, stuffing }
+  drawn.parts[1] = Part { ..drawn.parts[1], side: :both, stuffing: pair_stuffing, is_stiff: true }
+  drawn
+}
+
+// What the first part gains with the switch on, and with it off.
+fn gains_of(drawn: Pattern) -> (F64, F64) {
+  (gain_of(breath.bring_to_life(drawn), 0), gain_of(breath.bring_to_life(all_cloth(drawn)), 0))
+}
+
+test "a body keeps half of its breath under a close-fitting stiff shell" {
+  inset = each(1.0, 5.0)
+  shell = box(200.0 + inset, 200.0 + inset, 500.0 - inset, 250.0 - inset)
+  (kept, full) = gains_of(under_stiff_pair(box(200.0, 200.0, 500.0, 250.0), :soft, shell, :thin))
+  expect full.is_near(6.5, 0.3) and kept > full / 2.0
+}
+
+test "a body keeps half of its breath between stiff arms, even if they stick out past its side" {
+  left = each(380.0, 280.0)
+  arms = box(left, 280.0, left + 240.0, 320.0)
+  (kept, full) = gains_of(under_stiff_pair(oval(400.0, 300.0, 300.0, 360.0), :plump, arms, :thin))
+  expect full.is_near(41.9, 0.3) and kept > full / 2.0
 }
