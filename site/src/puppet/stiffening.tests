@@ -187,3 +187,25 @@ test "a body keeps half of its breath between stiff arms, even if they stick out
   (kept, full) = gains_of(under_stiff_pair(oval(400.0, 300.0, 300.0, 360.0), :plump, arms, :thin))
   expect full.is_near(41.9, 0.3) and kept > full / 2.0
 }
+
+// A round or square body, with a shell of nearly its own size, or with arms that lie anywhere.
+fn any_stiff_pair(seed: Int) -> Pattern {
+  var rng = random.new(seed)
+  (across, down) = (40.0 + 120.0 * rng.float(), 35.0 + 90.0 * rng.float())
+  shape = rng.below(2)
+  [body, shell] = [0.0, 12.0 * rng.float() - 4.0].map(inset => {
+    (x, y) = (across - inset, down - inset)
+    [oval(400.0, 300.0, 2.0 * x, 2.0 * y), box(400.0 - x, 300.0 - y, 400.0 + x, 300.0 + y)][shape]
+  }) else panic("there are two")
+
+  (x, y) = (400.0 + across * (1.6 * rng.float() - 0.8), 300.0 + down * (rng.float() - 0.5))
+  (length, width) = (10.0 + 150.0 * rng.float(), 5.0 + 40.0 * rng.float())
+  pair = if rng.below(2) == 0 { shell } else { box(x - length, y - width, x + length, y + width) }
+  under_stiff_pair(body, Stuffing.all[rng.below(3)], pair, Stuffing.all[rng.below(3)])
+}
+
+test "a body keeps half of its breath under any stiff pair" (seed: u32) {
+  set_time_limit(3m)
+  (kept, full) = gains_of(any_stiff_pair(seed))
+  expect full > 4.0 and kept >= full / 2.0
+}
