@@ -58,11 +58,14 @@ test "breath starts from a picked chest" {
 }
 
 test "on any side, breath enters a part where it overlaps" (choices: [(Side, Stuffing); 3]) {
+  // A pair isn't sewn at its host's rim, so breath has a little further to go to its seam.
+  furthest = if choices.any(((side, _)) => side == :both) { 36.0 } else { 33.0 }
+
   // The millimeters from the chest's center to where each part begins. Overlaps are 30 mm long.
   for (picked, distances) in [(1, [0.0, 70.0, 300.0]), (3, [250.0, 20.0, 0.0])] {
     puppet = bring_to_life(Pattern { ..creature_with(choices), picked })
     for part, distance in distances {
-      expect arrival(puppet, part) is some(delay) and distance < 400.0 * delay < distance + 33.0
+      expect arrival(puppet, part) is some(delay) and distance < 400.0 * delay < distance + furthest
     }
   }
 }

@@ -52,11 +52,12 @@ spec fn takes_triangle_along(knot: Knot, clump: Int?, clumps: [Int?]) -> Bool {
 }
 
 // The earlier knots that are inside a stiff piece, and so near its face that they could swell out
-// through it. Those that have room are left to breathe.
+// through it. Those that have room are left to breathe, and so are those that face another flank.
 fn covered_by(panel: Panel, puppet: Puppet) -> List<Int> {
   cover = puppet.piece_of(panel)
   var covered = List<Int>()
   for i, knot in puppet.knots[..panel.start] {
+    if panel.flank != :center and knot.loft * panel.flank.way() <= 0.0 { continue }
     span = cover.span_at(knot.rest.xy()) else continue
     room = min(span.top - knot.rest.z, knot.rest.z - span.bottom)
     if 0.0 <= room < knot.swell.length() { covered.push(i) }

@@ -102,6 +102,11 @@ pub fn Piece.cloth_around(self, at: Place) -> Anchor? {
   if span.top - at.z <= at.z - span.bottom { span.front } else { span.back }
 }
 
+// Whether the anchor's whole triangle is on the sheet that faces this flank, and off the rim.
+pub fn Piece.is_on_face(self, anchor: Anchor, flank: Flank) -> Bool {
+  anchor.shares().all(((corner, _)) => @pillow.spots[corner].height * flank.way() > 0.0)
+}
+
 // Whether they're of two different parts, whose outlines overlap.
 pub fn Piece.overlaps(self, other: Piece) -> Bool {
   @part != other.part and @pillow.outline.overlaps(other.pillow.outline)

@@ -220,7 +220,8 @@ fn stitches_for(layer: Layer, layers: [Layer]) -> Map<Int, Stitch> {
 
   var stitches = Map<Int, Stitch>()
   for host in layer.hosts {
-    sew_seam(edit stitches, layer.piece, host, layers[host].piece)
+    is_shared = layers.count(it => it.piece.part == layer.piece.part and it.hosts.has(host)) > 1
+    sew_seam(edit stitches, layer.piece, host, layers[host].piece, is_shared)
   }
 
   // A host's tip can poke in between the piece's spots, so that no edge is found going into it.
@@ -239,8 +240,10 @@ fn stitches_for(layer: Layer, layers: [Layer]) -> Map<Int, Stitch> {
   stitches
 }
 
-// Wherever an edge of the piece goes into the host, its nearer end is sewn to that point.
-fn sew_seam(edit stitches: Map<Int, Stitch>, sewn: Piece, host: Int, onto: Piece) {
+// Wherever an edge of the piece goes into the host, its nearer end is sewn to that point. If the
+// host `is_shared` by the halves of a pair, each keeps to its own face and off the rim. Otherwise
+// stiff halves would hold the same scrap of cloth, and couldn't part.
+fn sew_seam(edit stitches: Map<Int, Stitch>, sewn: Piece, host: Int, onto: Piece, is_shared: Bool) {
   claim every spot, stitch in stitches {
     identical((old stitches).get(spot), some(stitch))
       or (0 <= spot < sewn.places.size and stitch.host == host and onto.bears(stitch.anchor))
@@ -253,6 +256,7 @@ fn sew_seam(edit stitches: Map<Int, Stitch>, sewn: Piece, host: Int, onto: Piece
       nearest = around[inner] else continue
       (inside, outside) = (sewn.places[inner], sewn.places[outer])
       anchor = crossing(onto, inside, outside) else nearest
+      if is_shared and not onto.is_on_face(anchor, sewn.flank) { continue }
       at = anchor.among(onto.places)
       is_nearer = (at - inside).length() < (at - outside).length()
       spot = if is_nearer or is_narrow_edge(sewn, outer) { inner } else { outer }

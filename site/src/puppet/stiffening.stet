@@ -84,11 +84,25 @@ fn Stiffening.choose_slides(edit self, panel: Panel, share: F64) {
   }
 
   for clump, knots in held {
-    var total = Place.zero()
-    for knot in knots { total += knot.swell + breath.carried(tugs, knot.rest) }
-    count = F64(knots.size)
-    delay = knots.sum(knot => knot.delay) / count
-    @slides[clump] = Slide { by: total * (share / count), delay }
+    by = mean_of(knots.map(knot => knot.swell + breath.carried(tugs, knot.rest)))
+    delay = knots.sum(knot => knot.delay) / F64(knots.size)
+    @slides[clump] = Slide { by: by * share, delay }
+  }
+}
+
+// In depth, the cloth that would go furthest counts most. A plain average would let the cloth at a
+// body's rim, which hardly rises, pin down its crest.
+fn mean_of(moves: [Place]) -> Place {
+  var total = Place.zero(), weighted = 0.0, total_weight = 0.0
+  for it in moves {
+    total += it
+    weighted += it.z * it.z.abs()
+    total_weight += it.z.abs()
+  }
+
+  Place {
+    ..total / F64(moves.size),
+    z: if total_weight > 0.0 { weighted / total_weight } else { 0.0 },
   }
 }
 
