@@ -85,6 +85,9 @@ The owner has also settled these:
   two of its points is within 1 mm of what it is with the breath out. It may be carried along as a
   whole. The switch doesn't change how the puppet looks with the breath out, which part is the
   chest, which are loose, or when breath arrives anywhere, and the other parts go on breathing.
+- **A cloth part that would gain 4 mm or more from front to back keeps at least half of that,**
+  whatever is stiff. Stitches, their bound on stretch and stiff shapes come first. Where they don't
+  allow half, the part's facts end with "A stiff part holds it back."
 - **A part stays stiff** when it's moved, altered, copied, saved or kept. A newly drawn part isn't
   stiff, nor is any in an older save or an example. Each change of the switch is one Undo.
 - **Moving brings a part to the front, as drawing does.** When a move leaves a part that's in line

@@ -2,9 +2,12 @@
 import icons { Icon }
 import ../puppet/breath
 import ../puppet/pattern { Cloth, Part, Side, Stuffing }
+import ../puppet/stiffening
 import ./workshop
 
 pub view PartEditor(index: Int, part: Part) {
+  live is_held_back = stiffening.is_held_back(workshop.puppet, workshop.drawn.parts, index)
+
   <div class="editor">
     <div class="row">
       <input
@@ -65,6 +68,7 @@ pub view PartEditor(index: Int, part: Part) {
     <p class="facts">
       "Holds a circle {(part.room() / 5.0).to_fixed(0)} cm across. {seam_note(index)} {breath_note(index)}"
       if part.is_stiff { " It keeps its shape." }
+      if @is_held_back { " A stiff part holds it back." }
     </p>
   </div>
 }

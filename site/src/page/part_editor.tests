@@ -1,6 +1,6 @@
 import json
 import test_tabs { BrowserTab, css, open_blank_tab, role, wait }
-import ../puppet/gauges { held_at, most_give, thickness }
+import ../puppet/gauges { gain_of, held_at, most_give, thickness }
 import ../puppet/rhythm { Mood, Rhythm }
 import ../puppet/sewing { Puppet }
 import ../shape/plane { point }
@@ -211,4 +211,24 @@ test "on a phone, the switch is beside the stuffing, and a finger turns it on an
 
   tab.tap("Undo")
   expect tab.is_checked("Stiff")
+}
+
+test "a body that breathes under a close stiff shell isn't said to be held back" {
+  set_time_limit(3m)
+  tab = open_with([box(200.0, 200.0, 500.0, 250.0), box(201.0, 201.0, 499.0, 249.0)])
+  for button in ["A pair", "Thin", "Stiff", "Part 1", "Soft"] { tab.click(button) }
+  expect facts(tab).ends_with("Breath starts here.") and gain_of(puppet_in(tab), 0) > 3.3
+}
+
+test "a belt that can't swell with a stiff body says so, until the switch is off again" {
+  set_time_limit(3m)
+  tab = open_with([square, box(205.0, 260.0, 445.0, 280.0)])
+  (before, full) = (facts(tab), gain_of(puppet_in(tab), 1))
+  for button in ["Part 1", "Stiff"] { tab.click(button) }
+  expect facts(tab).ends_with("It keeps its shape.")
+  tab.click("Part 2")
+  expect facts(tab) == "{before} A stiff part holds it back."
+  expect full > 4.0 and gain_of(puppet_in(tab), 1) < full / 2.0
+  tab.click("Undo")
+  expect facts(tab) == before
 }

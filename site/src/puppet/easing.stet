@@ -1,7 +1,7 @@
 // Eases the breath around seams. Pieces that are sewn together may swell in different directions,
 // as when a plump one grips both faces of a thin one. Each then gives a little, so that the cloth
 // between them doesn't have to stretch. That can take many rounds, so the page runs this as Wasm.
-import ./rhythm { Rhythm }
+import ./rhythm { Rhythm, full_breath }
 import ./rig { Knot, Place, Stop }
 
 const most_rounds = 200
@@ -156,9 +156,9 @@ fn Easing.nudge(edit self, knot: Int, by: Place) {
 
 // Gives each knot's stop, but none for one that strains a seam at a full breath or as it pants.
 export fn harmless_stops(take knots: List<Knot>, neighbors: [List<Int>]) -> List<Stop?> {
-  (panting, full) = (Rhythm.of(:winded), Rhythm { levels: [1.0] })
+  panting = Rhythm.of(:winded)
   loop {
-    var has_dropped = drop_stops(edit knots, neighbors, full, 0.0)
+    var has_dropped = drop_stops(edit knots, neighbors, full_breath, 0.0)
     for moment in 0..2 * moment_count {
       seconds = panting.seconds() * F64(moment) / F64(2 * moment_count)
       if drop_stops(edit knots, neighbors, panting, seconds) { has_dropped = true }

@@ -34,6 +34,8 @@ pub type Levels = List<F64>
 
 pub data Rhythm { levels: Levels }
 
+pub const full_breath = Rhythm { levels: [1.0] }
+
 // One smooth breath, which is quicker going in than going out.
 pub fn Rhythm.of(mood: Mood) -> Rhythm {
   count = samples_in(60.0 / mood.breaths_a_minute)

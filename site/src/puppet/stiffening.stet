@@ -5,6 +5,7 @@ import ./clumps
 import ./dragging { Grip }
 import ./easing
 import ./pattern { Part }
+import ./rhythm { full_breath }
 import ./rig { Knot, Place, Ride, Slide }
 import ./rigidity
 import ./sewing { Panel, Puppet }
@@ -12,6 +13,9 @@ import ./strain
 
 // Cloth that's sewn between two clumps may not reach as they part. They then slide less far.
 const boldnesses = [1.0, 0.6, 0.3, 0.0]
+
+// A smaller gain than this, in millimeters, isn't missed if it's held back.
+const least_missed = 4.0
 
 // `slides` has each clump's slide. For each knot so far, `changes` says how much further a full
 // breath moves it than it would in a puppet that's all cloth.
@@ -37,6 +41,26 @@ pub fn stiffen(edit puppet: Puppet, parts: [Part], neighbors: [List<Int>]) {
     puppet.give_rides(rides_for(puppet, parts, clump_of, neighbors, boldness))
     if strain.can_pant(puppet) { return }
   }
+}
+
+// Whether stiff parts leave a cloth part less than half of what it would gain from front to back,
+// if that's enough to be missed. Either half of a pair counts.
+pub fn is_held_back(puppet: Puppet, parts: [Part], part: Int) -> Bool {
+  if parts[part].is_stiff or not parts.any(it => it.is_stiff) { return false }
+  full = rig.pose(puppet.knots, full_breath, 0.0, :whole(1.0))
+  all_cloth = puppet.knots.map(knot => Knot { ..knot, ride: none })
+  unhindered = rig.pose(all_cloth, full_breath, 0.0, :whole(1.0))
+  rests = puppet.knots.map(knot => knot.rest)
+  puppet.panels.filter(panel => panel.part == part).any(panel => {
+    would_gain = depth_of(panel, unhindered) - depth_of(panel, rests)
+    would_gain >= least_missed and depth_of(panel, full) - depth_of(panel, rests) < would_gain / 2.0
+  })
+}
+
+// From its nearest point to its furthest.
+fn depth_of(panel: Panel, places: [Place]) -> F64 {
+  heights = places[panel.start..panel.end()].map(at => at.z).sorted()
+  heights[heights.size - 1] - heights[0]
 }
 
 fn rides_for(

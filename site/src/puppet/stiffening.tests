@@ -3,7 +3,7 @@ import ../shape/plane { Point }
 import ../shape/strokes { box, circle, oval, traced }
 import ./gauges { all_cloth, gain_of, held_at, most_give, thickness }
 import ./pattern { Pattern, Stuffing }
-import ./patterns { huddle, jumble, partly_stiff, pattern_of, reworked }
+import ./patterns { decorated, huddle, jumble, partly_stiff, pattern_of, reworked }
 import ./piece { Piece }
 import ./rhythm { Mood, Rhythm }
 import ./samples { Sample }
@@ -208,4 +208,31 @@ test "a body keeps half of its breath under any stiff pair" (seed: u32) {
   set_time_limit(3m)
   (kept, full) = gains_of(any_stiff_pair(seed))
   expect full > 4.0 and kept >= full / 2.0
+}
+
+fn panel_gain(puppet: Puppet, panel: Panel) -> F64 {
+  [empty, full] = [0.0, 1.0].map(level => {
+    heights = held_at(puppet, level)[panel.start..panel.end()].map(at => at.z)
+    (heights.max() else 0.0) - (heights.min() else 0.0)
+  }) else panic("there are two")
+
+  full - empty
+}
+
+test "a cloth part is said to be held back just when it loses over half of 4 mm or more" (
+  seed: u32,
+) {
+  set_time_limit(3m)
+  for cloth in [huddle(seed), decorated(seed, 2)] {
+    drawn = partly_stiff(cloth, seed)
+    (puppet, soft) = (breath.bring_to_life(drawn), breath.bring_to_life(cloth))
+    for index, part in drawn.parts {
+      has_lost = puppet.panels.filter(panel => panel.part == index).any(panel => {
+        (kept, full) = (panel_gain(puppet, panel), panel_gain(soft, panel))
+        full >= 4.0 and kept < full / 2.0
+      })
+
+      expect is_held_back(puppet, drawn.parts, index) == (has_lost and not part.is_stiff)
+    }
+  }
 }

@@ -1,12 +1,11 @@
 // Has the last word on how far a breath stretches the cloth at a stitch, so that the code that
 // works out the swells needs no proof.
 import ./pattern { Part }
-import ./rhythm { Rhythm }
+import ./rhythm { Rhythm, full_breath }
 import ./rig { Knot, Place }
 import ./rigidity
 import ./sewing { Puppet }
 
-const full_breath = Rhythm { levels: [1.0] }
 const moment_count = 20
 
 // At a full breath, each edge that ends at a stitch is under 1.2 times its length at rest, plus 2
