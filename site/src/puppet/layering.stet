@@ -90,7 +90,7 @@ fn flat_layers(parts: [Part], stacks: Stacks) -> List<Layer> {
       }
     }
 
-    index = waiting.remove(next_of(waiting, under, stacks))
+    index = waiting.remove(next_of(waiting, under, parts, stacks))
     added = layers_for(index, parts, under[index], layers)
     positions = List.filled_by(added.size, i => layers.size + i)
     layers.append(added)
@@ -102,17 +102,24 @@ fn flat_layers(parts: [Part], stacks: Stacks) -> List<Layer> {
   layers
 }
 
-// The next part has to be joined to those before it, if any is. It lets whatever it lies on go
-// first, where that allows.
-fn next_of(waiting: [Int], under: [List<Int>], stacks: Stacks) -> Int {
-  is_ready = List.filled_by(under.size, i => {
-    not waiting.any(other => Flank.all.any(flank => stacks.lies_on(i, other, flank)))
-  })
+// The next part has to be joined to those before it, if any is. It's the lowest of those, so that
+// it's sewn to cloth that it touches.
+fn next_of(waiting: [Int], under: [List<Int>], parts: [Part], stacks: Stacks) -> Int {
+  claim 0 <= result < waiting.size
+  claim if under[waiting[result]].is_empty() {
+    every part in waiting { under[part].is_empty() }
+  }
 
-  waiting.find_where(i => not under[i].is_empty() and is_ready[i])
-    else waiting.find_where(i => not under[i].is_empty())
-    else waiting.find_where(i => is_ready[i])
-    else 0
+  turns = List.filled_by(waiting.size, at => Int(at))
+  joined = turns.filter(at => not under[waiting[at]].is_empty())
+  candidates = if joined.is_empty() { turns } else { joined }
+  candidates.min_by(at => {
+    part = waiting[at]
+    height = waiting.count(other => Flank.all.any(flank => stacks.lies_on(part, other, flank)))
+
+    // A pair that begins a cluster is one piece in the center, so it can't lie on anything.
+    (joined.is_empty() and parts[part].side == :both and height > 0, height)
+  }) else panic("a part is waiting")
 }
 
 fn layers_for(index: Int, parts: [Part], under: [Int], layers: [Layer]) -> List<Layer> {
@@ -159,7 +166,7 @@ fn lies_across(host: Int, index: Int, parts: [Part]) -> Bool {
 
 // A part that's in line follows what it's on, so a foot on a pair of legs makes a pair of feet.
 fn flanks_of(side: Side, under: [Flank]) -> List<Flank> {
-  if under.is_empty() { return [:center] }
+  if under.is_empty() and side is :middle | :both { return [:center] }
   match side {
     :middle => if under.has(:center) { [:center] } else { Flank.all.filter(it => under.has(it)) }
     :front => [:near]

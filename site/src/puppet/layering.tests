@@ -177,9 +177,7 @@ fn leads_down(links: [(Int, Int)], from: Int, to: Int) -> Bool {
   reached.has(to)
 }
 
-test "a part lies on one that it's within, and otherwise the later does if it can" (seed: u32) {
-  set_time_limit(3m)
-  drawn = patchwork(seed)
+fn expect_stacked_by_rule(drawn: Pattern) {
   parts = drawn.parts
   for side in [Side.front, :back] {
     order = seen_order(drawn, side)
@@ -203,9 +201,7 @@ test "a part lies on one that it's within, and otherwise the later does if it ca
   }
 }
 
-test "parts that are behind don't change the order of those in front" (seed: u32) {
-  set_time_limit(3m)
-  drawn = patchwork(seed)
+fn expect_front_order_its_own(drawn: Pattern) {
   var kept = List<Int>()
   for i, part in drawn.parts {
     if part.side != :back { kept.push(i) }
@@ -215,4 +211,20 @@ test "parts that are behind don't change the order of those in front" (seed: u32
   for (upper, lower) in seen_order(Pattern { parts: kept.map(i => drawn.parts[i]) }, :front) {
     expect not order.has((kept[lower], kept[upper]))
   }
+}
+
+test "a part lies on one that it's within, and otherwise the later does if it can" (seed: u32) {
+  set_time_limit(3m)
+  expect_stacked_by_rule(patchwork(seed))
+}
+
+test "parts that are behind don't change the order of those in front" (seed: u32) {
+  set_time_limit(3m)
+  expect_front_order_its_own(patchwork(seed))
+}
+
+test "the order holds where the top of a heap touches the head, or the flanks disagree on a bottom" {
+  drawn = patchwork(each(208, 989))
+  expect_stacked_by_rule(drawn)
+  expect_front_order_its_own(drawn)
 }
