@@ -97,10 +97,19 @@ test "a belt is one unbroken band, with no body showing through it" {
 test "any strip or patch shows on a head from its own side, stiff or not" (seed: u32) {
   set_time_limit(3m)
   cloth = decorated(seed, 1)
+
+  // README.md gives this limit, which seeds 1099 and 1909 meet.
+  [head, lying] = cloth.parts else panic("there are two parts")
+  may_have_holes = lying.room() < 6.0 and lying.stuffing == :thin and head.room() > 200.0
   for drawn in [cloth, partly_stiff(cloth, seed)] {
     puppet = breath.bring_to_life(drawn)
-    if drawn.parts[1].side != :back { expect_shown(puppet, 1, [0], ahead) }
-    if drawn.parts[1].side != :front { expect_shown(puppet, 1, [0], behind) }
+    if lying.side != :back {
+      expect_shown(puppet, 1, [0], ahead, may_have_holes: may_have_holes)
+    }
+
+    if lying.side != :front {
+      expect_shown(puppet, 1, [0], behind, may_have_holes: may_have_holes)
+    }
   }
 }
 
@@ -227,4 +236,30 @@ test "the order holds where the top of a heap touches the head, or the flanks di
   drawn = patchwork(each(208, 989))
   expect_stacked_by_rule(drawn)
   expect_front_order_its_own(drawn)
+}
+
+// README.md gives the limit: in a crowd, under 1 piece in 100 has a flaw at some moment.
+test "in crowds of strips and patches, each piece shows over all that isn't on top of it" {
+  set_time_limit(3m)
+  var count = 0, flawed = 0
+  for seed in 0..60 {
+    for cloth in [decorated(seed, 4), patchwork(seed)] {
+      drawn = if seed % 2 == 0 { cloth } else { partly_stiff(cloth, seed) }
+      (puppet, stacks) = (breath.bring_to_life(drawn), Stacks.of(drawn.parts))
+      poses = sights.poses_of(puppet)
+      for panel in puppet.panels.filter(it => it.flank != :center) {
+        others = puppet.panels.filter(it => {
+          overlap(drawn.parts, it.part, panel.part)
+            and not (it.flank == panel.flank and stacks.lies_on(it.part, panel.part, it.flank))
+        })
+
+        seen = poses.map(places => sight_of(panel, others, places, panel.flank.way()))
+        expect seen.all(sight => sight.seen >= 0.75 * sight.whole)
+        count += 1
+        if seen.any(sight => sight.flaws > 0) { flawed += 1 }
+      }
+    }
+  }
+
+  expect count > 600 and 100 * flawed < count
 }

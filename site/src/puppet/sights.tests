@@ -25,12 +25,18 @@ pub fn poses_of(puppet: Puppet) -> List<List<Place>> {
 }
 
 // Throughout a breath, three quarters of the part shows over these others, whole and with no holes.
-pub fn expect_shown(puppet: Puppet, part: Int, over: [Int], way: F64) {
+pub fn expect_shown(
+  puppet: Puppet,
+  part: Int,
+  over: [Int],
+  way: F64,
+  may_have_holes: Bool = false,
+) {
   panel = panel_seen(puppet, part, way)
   others = puppet.panels.filter(it => over.has(it.part))
   for i, places in poses_of(puppet) {
     sight = sight_of(panel, others, places, way)
-    expect sight.seen >= 0.75 * sight.whole and sight.flaws == 0
+    expect sight.seen >= 0.75 * sight.whole and (sight.flaws == 0 or may_have_holes)
 
     // Sewing could make it all show by drawing its edges in.
     if i == 0 {

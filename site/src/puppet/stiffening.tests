@@ -206,8 +206,12 @@ fn any_stiff_pair(seed: Int) -> Pattern {
 
 test "a body keeps half of its breath under any stiff pair" (seed: u32) {
   set_time_limit(3m)
-  (kept, full) = gains_of(any_stiff_pair(seed))
-  expect full > 4.0 and kept >= full / 2.0
+  drawn = any_stiff_pair(seed)
+  (kept, full) = gains_of(drawn)
+
+  // README.md gives this limit, and the last test here has such a pair.
+  is_only_tacked = sewing.sew(drawn.parts).knots.count(knot => knot.stitch is not none) == 2
+  expect full > 4.0 and (kept >= full / 2.0 or is_only_tacked)
 }
 
 fn panel_gain(puppet: Puppet, panel: Panel) -> F64 {
@@ -235,4 +239,11 @@ test "a cloth part is said to be held back just when it loses over half of 4 mm 
       expect is_held_back(puppet, drawn.parts, index) == (has_lost and not part.is_stiff)
     }
   }
+}
+
+test "a shell that's only tacked to a body's rim pinches it, and is said to hold it back" {
+  drawn = any_stiff_pair(957)
+  puppet = breath.bring_to_life(drawn)
+  expect puppet.knots.count(knot => knot.stitch is not none) == 2
+  expect is_held_back(puppet, drawn.parts, 0) and not is_held_back(puppet, drawn.parts, 1)
 }
