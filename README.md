@@ -27,10 +27,10 @@ experimental, and this one has only been tried in Chromium.
   Space starts a line or turns a corner, and Enter ends it. A line that starts on a handle drags it.
 
 The browser keeps your puppet. If "New puppet" or an example replaces one that you've made or
-changed, it's listed under "Examples", with a bin beside it to delete it. One that was deleted while
-it was on the table is kept anew when it's replaced. The rhythm stays as it is when the puppet is
-replaced. If a save can't be read, the page says so, and keeps its text in the browser as
-"puppet.unread".
+changed, it's listed under "Examples", with a bin beside it to delete it. If there's no room to keep
+it, the page asks first. One that was deleted while it was on the table is kept anew when it's
+replaced. The rhythm stays as it is when the puppet is replaced. If a save can't be read, the page
+says so, and keeps its text in the browser as "puppet.unread".
 
 ## The rules
 
@@ -52,7 +52,8 @@ The proofs are about where the puppet's cloth is, and they share two gaps, which
 | Overlapping parts are sewn together. | Every part is in the puppet. Two that were found to overlap are joined by stitches, directly or through others. | That two parts whose cloths cross are sewn directly to each other, and that a part lies against one that it barely overlaps. |
 | A stiff part keeps its shape. | At every moment of any rhythm, the breath gives every point of a stiff part the same shift, stitches included. For a pair, that's proved of each half alone, and the halves can move apart. | That making the shift changes no distance by a millionth of a millimeter. That the part rides on what it's sewn to. That a body doesn't swell out through a stiff strap or shell. |
 | The Stiff switch doesn't change the puppet with its breath out, or when breath arrives. | The step that stiffens a sewn puppet leaves the cloth at rest and the stitches where they were, and doesn't change which parts breath reaches, or when. | That no other step changes those, so the picture with the breath out is the same, pixel for pixel. That the examples breathe as they did before there was a switch. |
-| Parts that aren't stiff go on breathing. | | That a part's widest place swells as far as it did, within a quarter plus 2 mm, if it's over 45 mm from any stitch. A close-fitting stiff shell can stop a part breathing altogether (see REVIEWS.md). |
+| Parts that aren't stiff go on breathing. | | That a part's widest place swells as far as it did, within a quarter plus 2 mm, if it's over 45 mm from any stitch. That a body keeps half of its gain under a stiff pair, and that a part's facts say it's held back just when it keeps less (see Limits). |
+| A part in front shows, and parts lie in the right order. | | That three quarters of a strip or patch shows on a head, with no holes, at rest, at a full breath and while panting (see Limits). That crowds of patches lie as the rule says, and that those behind don't reorder those in front. |
 | The breath is deepest where the body is widest. | The formula for a breath's depth gives more to the wider of two places, if their radii differ by 0.01 mm or more. | Measuring the width, and how far the finished puppet really swells. |
 | Breath travels out from the chest. | | That it reaches just the parts that are joined to the chest, by the shortest way through cloth and stitches, at 400 mm a second. |
 | A move changes nothing but where one part lies, and the side and stuffing of parts that it would have buried. | Only the moved part gets another outline, and no name, cloth, stiffness or pick changes. Just those parts that are in line, and are found to be newly within roomier ones, go in front and from plump to soft. | Sliding the outline. |
@@ -70,8 +71,8 @@ stiff, the swell is measured from front to back, at each part's widest place:
 It's also proved that adding a part leaves the pick and the earlier parts alone, but for the side of
 one that's in line and the stuffing of one that's plump.
 
-Tracing strokes, reshaping, reading rhythms, painting, saving, deleting and the controls are only
-tested.
+Tracing strokes, reshaping, reading rhythms, painting, saving, keeping, deleting, the layout and the
+controls are only tested.
 
 The owner has also settled these:
 
@@ -85,6 +86,8 @@ The owner has also settled these:
   two of its points is within 1 mm of what it is with the breath out. It may be carried along as a
   whole. The switch doesn't change how the puppet looks with the breath out, which part is the
   chest, which are loose, or when breath arrives anywhere, and the other parts go on breathing.
+- **Each half of a stiff pair keeps its own shape,** and the halves may part, as two button eyes do
+  when the head swells.
 - **A cloth part that would gain 4 mm or more from front to back keeps at least half of that,**
   whatever is stiff. Stitches, their bound on stretch and stiff shapes come first. Where they don't
   allow half, the part's facts end with "A stiff part holds it back."
@@ -121,6 +124,8 @@ The owner has also settled these:
 - **A kept puppet can be deleted,** but the three examples can't. The page asks first, and deletes
   just the one that it named, whatever another tab has done meanwhile. The rest keep their order and
   are numbered from 1, and one that's kept later goes last. The puppet on the table stays as it is.
+- **A move of under 6 mm is a tap,** from the keyboard too.
+- **Only cloth at stitches has a bound on stretch,** and a deep heap of parts may be slow to sew.
 - **A drawn rhythm is played as drawn.** A quick one may stretch the cloth for a moment, though the
   stitches hold. On the elephant, the bound on stretch is passed by 2.5 mm at 120 breaths a minute,
   and by 18 mm for an upright line. Even a zigzag that's no steeper than "Out of breath" passes it
@@ -135,11 +140,12 @@ The owner has also settled these:
   A speck or a line is refused.
 - A part that isn't joined to the chest is marked "loose", gets no breath and keeps still.
 - Picking a chest changes where the breath starts. It's still deepest where the body is widest.
-- Each half of a stiff pair keeps its own shape, and rides on its own flank, so two button eyes move
-  apart as the head swells.
-- A stiff part slides without turning, as the cloth under it would on average. Stiff parts that are
-  sewn together, or to the same scrap of cloth, slide as one. If seams can't keep up with them, they
-  slide less far.
+- Each half of a pair is sewn to its own face of a part, and not at the rim, so that they can part.
+- A stiff part slides without turning, as the cloth under it would on average. From front to back,
+  the cloth that would go furthest counts most. Stiff parts that are sewn together, or to the same
+  scrap of cloth, slide as one. If seams can't keep up with them, they slide less far.
+- A part's gain is in the depth from its nearest point to its furthest, and each half of a pair has
+  its own. So a belt is held back by a stiff body, which it would have swelled around.
 - The cloth that a stiff part is sewn to is held with it, so it swells less there. Cloth within 12
   cm is partly dragged along in the stiff part's time, but still swells when the breath gets to it.
 - A stiff part can still count as the widest, and glows with "Show breath". The camera stands as far
@@ -166,14 +172,40 @@ The owner has also settled these:
   no spur. One that stops short is joined to the nearest point of the edge.
 - There's cloth for 24 parts, or to cover the table about twice.
 
+## Limits
+
+The figures are from some thousands of generated puppets, at rest, at a full breath and panting.
+
+- **A part can still have a small hole or gap, where what's under it shows.** Alone on a head, that
+  was about 1 part in 500. All were strips under 12 mm wide, and most were Thin, on a head over 400
+  mm across. In crowds of parts it was under 1 in 100, and some of those were wide. The bound on
+  stretch comes before showing, and a drawn rhythm that's quicker than "Out of breath" opens more.
+- **Less than three quarters can show for part of a breath,** in under 1 part in 1,000. That's been
+  seen of strips under 12 mm wide that barely reach over a part's edge, or lie where the cloth
+  puckers beside a stiff part.
+- **An arm that's all that holds on the ball under it does worse.** About 1 in 20 had a gap, and 1
+  in 100 showed less than three quarters. Most of those were under 12 mm wide.
+- **A stiff part can hold back over half of a cloth part's gain,** whose facts then say so. That
+  happens to a part that lies on a stiff one, and to one whose two faces are sewn to a stiff part,
+  or to stiff parts that are joined. A pair on its own seldom does it, as when a shell overhangs a
+  small body and is only tacked to its rim.
+- **A small limb that's drawn first can be cut off, if the pen hooks inward as it lifts.** A beak of
+  20 by 10 mm is lost that way, and nothing is said.
+- **The end of a rhythm that fills the strip is dropped,** to make room for easing back to its
+  start. A gasp in the last second can be lost.
+- **"A pair" gives one piece if there's nothing for it to be on both sides of when its turn comes.**
+  So an ear that's drawn before a head that's set In front is one ear. Draw the head first, or leave
+  it in line.
+
 ## The code
 
 In site/src, `shape` turns a stroke into an outline, alters that, and makes it into triangles, a
-middle line and a pillow. `puppet` layers and sews the pillows and sends breath through them as if
-all were cloth, and then stiffens those that aren't. `picture` paints the result a pixel at a time.
-That runs as Wasm, and so do easing the breath around seams and dragging cloth beside stiff parts.
-Only `page` and app.stet have vars and views. The rules for stitches are on the type `Puppet`, and
-puppet/seams.stet proves what follows. puppet/rigidity.stet does that for stiff parts.
+middle line and a pillow. `puppet` stacks, drapes and sews the pillows, and sends breath through
+them as if all were cloth. It then stiffens those that aren't, and stops each face from sinking into
+what it lies on. `picture` paints the result a pixel at a time. That runs as Wasm, and so do easing
+the breath around seams and dragging cloth beside stiff parts. Only `page` and app.stet have vars
+and views. The rules for stitches are on the type `Puppet`, and puppet/seams.stet proves what
+follows. puppet/rigidity.stet does that for stiff parts.
 
 The page uses Stet's look, icons, dialog, menus, toasts, tooltips, shortcuts and extra/undo. It
 leaves extra/sortable and extra/tree_view, since the parts are a short row of buttons with no order
