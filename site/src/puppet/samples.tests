@@ -19,10 +19,9 @@ test "no part of a sample is stiff, and one with a stiff part is the maker's own
   }
 }
 
-// Each figure is how far all the knots are from rest, added up over three moments. They were taken
-// before a part could be stiff, and before parts were lifted clear of what they lie on.
-test "the samples breathe about as deeply as they did" {
-  for i, expected in [253618.72997, 109513.98066, 109650.10124] {
+// Each figure is how far all the knots are from rest, added up over three moments.
+test "the samples breathe exactly as they did" {
+  for i, expected in [255716.684, 109950.401, 110065.581] {
     puppet = breath.bring_to_life(Sample.all[i].pattern())
     var total = 0.0
     for seconds in [0.2, 0.45, 0.8] {
@@ -31,6 +30,6 @@ test "the samples breathe about as deeply as they did" {
       }
     }
 
-    expect total.is_near(expected, 0.02 * expected)
+    expect total.is_near(expected, 0.001)
   }
 }

@@ -107,9 +107,11 @@ fn expect_stitches_at_crossings(parts: [Part]) {
         anchor = puppet.knots[from].stitch else continue
         (edge, pull) = (laid[to] - laid[from], anchor.among(laid) - laid[from])
 
-        // It's the nearer end that's sewn, unless that's on the outline of a narrow piece.
+        // It's the nearer end that's sewn, unless that's on the outline of a narrow piece that's
+        // off center.
         end = panel.pillow.spots[to - panel.start]
-        furthest = if end.height == 0.0 and end.room < 8.0 { 1.0 } else { 0.5 }
+        is_spared = panel.flank != :center and end.height == 0.0 and end.room < 8.0
+        furthest = if is_spared { 1.0 } else { 0.5 }
         gap = (pull - edge * (pull.dot(edge) / edge.length_squared()).clamp(0.0, furthest)).length()
         gaps[from] = min(gap, gaps.get(from) else gap)
       }
