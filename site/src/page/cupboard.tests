@@ -4,7 +4,7 @@ import ../puppet/patterns { pattern_of }
 import ../puppet/rhythm { Rhythm }
 import ../shape/plane { Point }
 import ../shape/strokes { box }
-import ./maker { draw, open_page, open_with, part_names, press_keys }
+import ./maker { draw, open_page, open_with, part_names, press_keys, selected_names }
 
 with test_tabs
 
@@ -167,6 +167,46 @@ test "a puppet that can't be kept stays on the table and in its save, until the 
   tab.click("Replace")
   expect part_names(tab) == []
   expect_listed(tab, [])
+}
+
+test "the tool becomes Draw only once the puppet is replaced, and Undo brings back one that's lost" {
+  set_time_limit(3m)
+  tab = open_with_no_room()
+  tab.click("Move")
+  for (answer, tool, part_count) in [("Cancel", "Move", 1), ("Replace", "Draw", 0)] {
+    tab.click("New puppet")
+    wait(400ms)
+    tab.click(answer)
+    expect tab.texts(css("[aria-label=Tool] [aria-pressed=true]")) == [tool]
+    expect part_names(tab).size == part_count
+  }
+
+  tab.click("Undo")
+  expect part_names(tab) == ["Part 1"]
+}
+
+test "a kept puppet doesn't bring its rhythm back, and isn't kept again for another rhythm" {
+  set_time_limit(2m)
+  tab = open_with([box(200.0, 150.0, 450.0, 400.0)])
+  for button in ["Asleep", "New puppet"] { tab.click(button) }
+  wait(400ms)
+  for button in ["Trotting", "Examples", "Your puppet 1 (1 part)"] { tab.click(button) }
+  expect part_names(tab) == ["Part 1"] and tab.is_visible("Trotting, at 30 breaths a minute.")
+  tab.click("New puppet")
+  expect_listed(tab, [1])
+}
+
+test "a kept puppet that's damaged can't be opened, and the one on the table is left alone" {
+  set_time_limit(2m)
+  tab = open_with([box(200.0, 150.0, 450.0, 400.0)])
+  made = Design { drawn: pattern_of(boxes(1)), breathing: Rhythm.of(:resting) }
+  damaged = json.encode(made.saved()).replace(`"corners":[`, `"corners":[{"x":900,"y":0},`)
+  tab.store_file("cupboard/000000 a", damaged.bytes)
+  wait(400ms)
+  for button in ["Examples", "Your puppet 1 (1 part)"] { tab.click(button) }
+  expect tab.is_visible("That puppet couldn't be read.")
+  expect selected_names(tab) == ["Part 1"] and tab.is_visible("250 × 250 mm")
+  expect_listed(tab, [1])
 }
 
 // The numbers of parts of the puppets that the menu lists.

@@ -79,6 +79,22 @@ test "a part comes loose when it's dragged away, and is sewn on where it's put d
   expect tab.has_text(css(".facts"), "Sewn to Body.") and part_names(tab).size == 10
 }
 
+test "a drag of under 6 mm is a tap, and one that begins on no part does nothing" {
+  set_time_limit(2m)
+  tab = open_with([box(200.0, 150.0, 450.0, 400.0)])
+  drawn = edge_of(tab, 0)
+  tab.click("Move")
+  tap(tab, 700.0, 50.0)
+  expect selected_names(tab) == []
+  draw(tab, [point(300.0, 300.0), point(305.0, 300.0)])
+  expect selected_names(tab) == ["Part 1"] and edge_of(tab, 0) == drawn
+  moved = drawn.map(at => at + point(7.0, 0.0))
+  for (from, to) in [((300.0, 300.0), (307.0, 300.0)), ((700.0, 50.0), (300.0, 300.0))] {
+    draw(tab, [point(from.0, from.1), point(to.0, to.1)])
+    expect selected_names(tab) == ["Part 1"] and edge_of(tab, 0) == moved
+  }
+}
+
 test "Escape calls off a stroke" {
   tab = open_page()
   press_along(tab, box(20.0, 20.0, 100.0, 100.0))
@@ -106,6 +122,18 @@ test "the cloth runs out before the page does" {
   for _ in 0..2 { draw(tab, box(30.0, 30.0, 900.0, 660.0)) }
   expect tab.is_visible("There's no cloth left for that. Remove a part to get some back.")
   expect selected_names(tab) == ["Part 11"] and part_names(tab).size == 11
+}
+
+test "a 25th part is refused, and changes neither the selection nor what Undo takes back" {
+  set_time_limit(3m)
+  tab = open_with(
+    List.filled_by(24, i => box(10.0 + 30.0 * F64(i), 50.0, 30.0 + 30.0 * F64(i), 70.0))
+  )
+  draw(tab, box(100.0, 200.0, 200.0, 300.0))
+  expect tab.is_visible("There's no cloth left for that. Remove a part to get some back.")
+  expect part_names(tab).size == 24 and selected_names(tab) == ["Part 24 loose"]
+  tab.click("Undo")
+  expect part_names(tab).size == 23
 }
 
 test "a part can be drawn with the keyboard alone" {

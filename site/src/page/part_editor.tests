@@ -232,3 +232,17 @@ test "a belt that can't swell with a stiff body says so, until the switch is off
   tab.click("Undo")
   expect facts(tab) == before
 }
+
+test "a stiff head holds back the trunk and the tusks, and a stiff body the blanket and the ears" {
+  set_time_limit(3m)
+  (stiff, expected) = each(("Head", "Trunk, Tusks"), ("Body", "Blanket, Ears"))
+  tab = open_page()
+  for button in [stiff, "Stiff"] { tab.click(button) }
+  var held_back = List<Text>()
+  for name in part_names(tab) {
+    tab.click(name)
+    if facts(tab).ends_with("A stiff part holds it back.") { held_back.push(name) }
+  }
+
+  expect held_back.join(", ") == expected
+}

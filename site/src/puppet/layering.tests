@@ -149,6 +149,27 @@ test "an arm lies across a ball that was drawn before it, though only the arm ho
   expect part_seen(drawn.parts, 498.0, 280.0) == 2 and puppet.are_sewn(1, 2)
 }
 
+test "a hand that's in line covers the end of an arm in front, unless it was drawn first" {
+  (arm, hand) = each((1, 2), (2, 1))
+  var lines = List.filled(3, circle(250.0, 280.0, 120.0))
+  lines[arm] = box(340.0, 265.0, 500.0, 295.0)
+  lines[hand] = circle(520.0, 280.0, 45.0)
+  var drawn = pattern_of(lines)
+  drawn.parts[arm].side = :front
+  expect drawn.parts[hand].side == :middle and part_seen(drawn.parts, 492.0, 280.0) == 2
+}
+
+test "a pair of ears is one ear only if it's drawn before a head that's in front" {
+  (ear, head, side, count) =
+    each((0, 1, Side.middle, 2), (0, 1, Side.front, 1), (1, 0, Side.front, 2))
+  var lines = List.filled(2, circle(400.0, 180.0, 50.0))
+  lines[head] = circle(400.0, 300.0, 110.0)
+  var drawn = pattern_of(lines)
+  drawn.parts[ear].side = :both
+  drawn.parts[head].side = side
+  expect lay_out(drawn.parts).count(layer => layer.piece.part == ear) == count
+}
+
 // Each two parts on this side that overlap enough to tell, with the one that's seen on top first.
 fn seen_order(drawn: Pattern, side: Side) -> Set<(Int, Int)> {
   puppet = sewing.sew(drawn.parts)
