@@ -1,7 +1,7 @@
 // Eases the breath around seams. Pieces that are sewn together may swell in different directions,
 // as when a plump one grips both faces of a thin one. Each then gives a little, so that the cloth
 // between them doesn't have to stretch. That can take many rounds, so the page runs this as Wasm.
-import ./rhythm { Rhythm, full_breath }
+import ./panting { rough_count, rough_trials }
 import ./rig { Knot, Place, Stop }
 
 const most_rounds = 200
@@ -12,10 +12,6 @@ const tolerance = 0.05
 // Pulling an edge in further than it needs to go saves rounds.
 const overpull = 1.5
 
-// One end of an edge gets the breath before the other. So besides at a full breath, it's tried at
-// this many moments of the fastest ready-made rhythm.
-const moment_count = 10
-
 // How long an edge may get. It's a little short of what's promised, to leave room for the moments
 // that aren't tried and the corrections that aren't made.
 fn allowance(at_rest: F64) -> F64 { 1.18 * at_rest + 1.5 }
@@ -25,8 +21,8 @@ fn allowance(at_rest: F64) -> F64 { 1.18 * at_rest + 1.5 }
 // changed in this round.
 type Easing {
   knots: [Knot],
-  levels: List<[F64; moment_count + 1]>,
-  slid: List<[Place; moment_count + 1]>,
+  levels: List<[F64; rough_count]>,
+  slid: List<[Place; rough_count]>,
   swells: List<Place>,
   moved: Set<Int> = Set(),
 }
@@ -62,17 +58,15 @@ export fn eased(knots: [Knot], neighbors: [List<Int>]) -> List<Place> {
   easing.swells
 }
 
-fn levels_of(knots: [Knot]) -> List<[F64; moment_count + 1]> {
-  panting = Rhythm.of(:winded)
-  var levels = List<[F64; moment_count + 1]>()
+fn levels_of(knots: [Knot]) -> List<[F64; rough_count]> {
+  var levels = List<[F64; rough_count]>()
   for knot in knots {
-    var row = [1.0; moment_count + 1]
-    for moment in 0..moment_count {
-      seconds = panting.seconds() * F64(moment) / F64(moment_count)
+    var row = [1.0; rough_count]
+    for moment, trial in rough_trials[..rough_count - 1] {
       row[moment] = match knot.stitch {
         // A stitch keeps time with the cloth that it's sewn to.
         some(anchor) => anchor.shares().sum(((corner, share)) => levels[corner][moment] * share)
-        none => panting.level_at(seconds, delay: knot.delay)
+        none => trial.breathing.level_at(trial.seconds, delay: knot.delay)
       }
     }
 
@@ -82,17 +76,15 @@ fn levels_of(knots: [Knot]) -> List<[F64; moment_count + 1]> {
   levels
 }
 
-fn slid_of(knots: [Knot]) -> List<[Place; moment_count + 1]> {
-  panting = Rhythm.of(:winded)
-  var slid = List<[Place; moment_count + 1]>()
+fn slid_of(knots: [Knot]) -> List<[Place; rough_count]> {
+  var slid = List<[Place; rough_count]>()
   for knot in knots {
-    var row = [Place.zero(); moment_count + 1]
+    var row = [Place.zero(); rough_count]
     for moment, edit offset in row {
       if knot.stitch is some(anchor) {
         for (corner, share) in anchor.shares() { offset += slid[corner][moment] * share }
       } else if knot.ride?.slide() is some(slide) {
-        seconds = panting.seconds() * F64(moment) / F64(moment_count)
-        offset = if moment == moment_count { slide.by } else { slide.offset(panting, seconds) }
+        offset = slide.offset(rough_trials[moment].breathing, rough_trials[moment].seconds)
       }
     }
 
@@ -130,7 +122,7 @@ fn is_at_seam(knot: Knot) -> Bool { knot.stitch is not none or knot.is_rigid() }
 fn Easing.at_longest(self, a: Int, swell_a: Place, b: Int, swell_b: Place) -> (Place, Int) {
   at_rest = @knots[b].rest - @knots[a].rest
   var longest = (Place.zero(), 0)
-  for moment in 0..=moment_count {
+  for moment in 0..rough_count {
     var edge = at_rest + swell_b * @levels[b][moment] - swell_a * @levels[a][moment]
     if not @slid.is_empty() { edge += @slid[b][moment] - @slid[a][moment] }
     if edge.length_squared() > longest.0.length_squared() { longest = (edge, moment) }
@@ -156,21 +148,18 @@ fn Easing.nudge(edit self, knot: Int, by: Place) {
 
 // Gives each knot's stop, but none for one that strains a seam at a full breath or as it pants.
 export fn harmless_stops(take knots: List<Knot>, neighbors: [List<Int>]) -> List<Stop?> {
-  panting = Rhythm.of(:winded)
   loop {
-    var has_dropped = drop_stops(edit knots, neighbors, full_breath, 0.0)
-    for moment in 0..2 * moment_count {
-      seconds = panting.seconds() * F64(moment) / F64(2 * moment_count)
-      if drop_stops(edit knots, neighbors, panting, seconds) { has_dropped = true }
+    var has_dropped = false
+    for trial in panting.fine_trials {
+      if drop_stops(edit knots, neighbors, trial.pose(knots)) { has_dropped = true }
     }
 
     if not has_dropped { return knots.map(knot => knot.stop) }
   }
 }
 
-// Drops the stops that push on a strained edge at this moment, and says whether there were any.
-fn drop_stops(edit knots: [Knot], neighbors: [List<Int>], breathing: Rhythm, seconds: F64) -> Bool {
-  places = rig.pose(knots, breathing, seconds, :whole(1.0))
+// Drops the stops that push on an edge that's strained in this pose, and says if there were any.
+fn drop_stops(edit knots: [Knot], neighbors: [List<Int>], places: [Place]) -> Bool {
   var suspects = strained_ends(knots, neighbors, places), has_dropped = false
   while suspects.pop() is some(i) {
     if knots[i].stitch is some(anchor) {

@@ -1,4 +1,5 @@
 import ../shape/surface { Triangle }
+import ./rhythm { Rhythm }
 import ./rig { Anchor, place }
 
 // A triangle that doesn't swell, a stitch in its middle, and two more knots in a row above that,

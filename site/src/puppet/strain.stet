@@ -1,12 +1,11 @@
 // Has the last word on how far a breath stretches the cloth at a stitch, so that the code that
 // works out the swells needs no proof.
+import ./panting
 import ./pattern { Part }
-import ./rhythm { Rhythm, full_breath }
+import ./rhythm { full_breath }
 import ./rig { Knot, Place }
 import ./rigidity
 import ./sewing { Puppet }
-
-const moment_count = 20
 
 // At a full breath, each edge that ends at a stitch is under 1.2 times its length at rest, plus 2
 // mm.
@@ -57,15 +56,7 @@ pub fn limit_breath(edit puppet: Puppet) {
 
 // Whether the bound holds at a full breath, and all through the fastest ready-made rhythm too.
 pub fn can_pant(puppet: Puppet) -> Bool {
-  panting = Rhythm.of(:winded)
-  for moment in 0..moment_count {
-    seconds = panting.seconds() * F64(moment) / F64(moment_count)
-    if not has_slack_at(rig.pose(puppet.knots, panting, seconds, :whole(1.0)), puppet) {
-      return false
-    }
-  }
-
-  has_slack(puppet)
+  panting.fine_trials.all(trial => has_slack_at(trial.pose(puppet.knots), puppet))
 }
 
 fn has_slack(puppet: Puppet) -> Bool {
