@@ -9,9 +9,7 @@ import ./page/rhythm_strip { RhythmStrip }
 import ./page/stage { Stage }
 import ./page/toolbar { Toolbar }
 
-const config = site.Config {
-  wasm: ["site/src/picture/portrait", "site/src/puppet/dragging", "site/src/puppet/easing"],
-}
+const config = site.Config { wasm: ["site/src/picture/portrait", "site/src/puppet/heavy"] }
 
 view Page() {
   <main on.keydown={keys.press(event)}>

@@ -1,6 +1,6 @@
 // Works out when a breath reaches each knot of a puppet, and how far it moves it.
 import ../shape/plane
-import ./easing
+import ./heavy
 import ./pattern { Pattern }
 import ./rig { Knot, Place }
 import ./rigidity
@@ -40,7 +40,7 @@ pub fn bring_to_life(drawn: Pattern) -> Puppet {
     }
   }
 
-  for i, swell in easing.eased(knots, neighbors) {
+  for i, swell in heavy.eased(knots, neighbors) {
     if distances[i].is_finite() { puppet.give_breath(i, swell, knots[i].delay) }
   }
 
@@ -51,7 +51,7 @@ pub fn bring_to_life(drawn: Pattern) -> Puppet {
 
   // The bound on stretch comes first, so a stop that strains a seam is taken out again.
   puppet.give_stops(stopping.stops_in(puppet, drawn.parts))
-  puppet.give_stops(easing.harmless_stops(puppet.knots, neighbors))
+  puppet.give_stops(heavy.harmless_stops(puppet.knots, neighbors))
   strain.limit_breath(edit puppet)
   puppet
 }

@@ -1,6 +1,5 @@
 // A clump slides all at once, while the breath passes along it. Its seams would jerk in a quick
-// rhythm, so the cloth around it is dragged in its time. Every place is compared with every grip,
-// so the page runs this as Wasm.
+// rhythm, so the cloth around it is dragged in its time.
 import ./rig { Place, Slide }
 
 // Cloth follows a grip wholly up to the first of these distances, and not at all past the second.
@@ -10,7 +9,7 @@ const furthest_reach = 120.0
 // A knot at the edge of a clump.
 pub data Grip { at: Place, slide: Slide }
 
-export fn drags_at(places: [Place], grips: [Grip]) -> List<Slide> {
+pub fn drags_at(places: [Place], grips: [Grip]) -> List<Slide> {
   places.map(at => drag_at(at, grips))
 }
 

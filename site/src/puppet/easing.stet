@@ -1,8 +1,8 @@
 // Eases the breath around seams. Pieces that are sewn together may swell in different directions,
 // as when a plump one grips both faces of a thin one. Each then gives a little, so that the cloth
-// between them doesn't have to stretch. That can take many rounds, so the page runs this as Wasm.
+// between them doesn't have to stretch.
 import ./panting { rough_count, rough_trials }
-import ./rig { Knot, Place, Stop }
+import ./rig { Knot, Place }
 
 const most_rounds = 200
 
@@ -15,6 +15,11 @@ const overpull = 1.5
 // How long an edge may get. It's a little short of what's promised, to leave room for the moments
 // that aren't tried and the corrections that aren't made.
 fn allowance(at_rest: F64) -> F64 { 1.18 * at_rest + 1.5 }
+
+// An edge that's longer than this wasn't left so by easing. That lets an edge end up a tolerance
+// over its allowance, and each of its ends a tolerance off its stitch. Five are clear of all three,
+// and still short of what's promised.
+pub fn longest_eased(at_rest: F64) -> F64 { allowance(at_rest) + 5.0 * tolerance }
 
 // `knots` keep the swells that they came with. `levels` says how full each is at each moment, and
 // `slid` how far its ride has taken it, if there are rides. `moved` has those whose swells have
@@ -29,7 +34,7 @@ type Easing {
 
 // Gives each knot's new swell. `neighbors` lists the knots that cloth or thread joins to each. A
 // ride's slide comes on top of the swell, and isn't changed. Nor is a rigid knot's swell.
-export fn eased(knots: [Knot], neighbors: [List<Int>]) -> List<Place> {
+pub fn eased(knots: [Knot], neighbors: [List<Int>]) -> List<Place> {
   slid = if knots.any(knot => knot.ride is not none) { slid_of(knots) } else { [] }
   var easing = Easing {
     knots,
@@ -144,47 +149,4 @@ fn Easing.nudge(edit self, knot: Int, by: Place) {
   if @knots[knot].is_rigid() { return }
   @swells[knot] += by
   @moved.add(knot)
-}
-
-// Gives each knot's stop, but none for one that strains a seam at a full breath or as it pants.
-export fn harmless_stops(take knots: List<Knot>, neighbors: [List<Int>]) -> List<Stop?> {
-  loop {
-    var has_dropped = false
-    for trial in panting.fine_trials {
-      if drop_stops(edit knots, neighbors, trial.pose(knots)) { has_dropped = true }
-    }
-
-    if not has_dropped { return knots.map(knot => knot.stop) }
-  }
-}
-
-// Drops the stops that push on an edge that's strained in this pose, and says if there were any.
-fn drop_stops(edit knots: [Knot], neighbors: [List<Int>], places: [Place]) -> Bool {
-  var suspects = strained_ends(knots, neighbors, places), has_dropped = false
-  while suspects.pop() is some(i) {
-    if knots[i].stitch is some(anchor) {
-      for (corner, _) in anchor.shares() { suspects.push(corner) }
-    } else if knots[i].stop is some(stop) and stop.overrun(places[i], places) > -1e-6 {
-      knots[i].stop = none
-      has_dropped = true
-    }
-  }
-
-  has_dropped
-}
-
-// Both ends of each edge at a stitch that's clearly longer than easing would have left it.
-fn strained_ends(knots: [Knot], neighbors: [List<Int>], places: [Place]) -> List<Int> {
-  var ends = List<Int>()
-  for i, knot in knots {
-    if knot.stitch is none { continue }
-    for other in neighbors[i] {
-      limit = allowance((knots[other].rest - knot.rest).length()) + 5.0 * tolerance
-      if knots[other].part == knot.part and (places[other] - places[i]).length() > limit {
-        ends.extend([i, other])
-      }
-    }
-  }
-
-  ends
 }

@@ -3,7 +3,7 @@
 import ./breath { Tug }
 import ./clumps
 import ./dragging { Grip }
-import ./easing
+import ./heavy
 import ./pattern { Part }
 import ./rhythm { full_breath }
 import ./rig { Knot, Place, Ride, Slide }
@@ -88,7 +88,7 @@ fn rides_for(
 
   // Easing again would change the breath a little, and a loose part mustn't.
   is_changed = puppet.breathing.any(part => parts[part].is_stiff)
-  swells = if is_changed { easing.eased(knots, neighbors) } else { knots.map(knot => knot.swell) }
+  swells = if is_changed { heavy.eased(knots, neighbors) } else { knots.map(knot => knot.swell) }
   List.filled_by(clump_of.size, i => match clump_of[i] {
     some(clump) => Ride.rigid(stiffening.slides.get(clump) else panic("every clump has a slide"))
     none => Ride.soft(swells[i], knots[i].ride?.slide() else panic("every knot has a ride"))
@@ -155,7 +155,7 @@ fn Stiffening.riding(self, breathing: Set<Int>, neighbors: [List<Int>]) -> List<
     if neighbors[i].any(it => @clump_of[it] is none) { grips.push(Grip { at: knot.rest, slide }) }
   }
 
-  drags = dragging.drags_at(@knots.map(knot => knot.rest), grips)
+  drags = heavy.drags_at(@knots.map(knot => knot.rest), grips)
   List.filled_by(@knots.size, i => {
     knot = @knots[i]
     if @slide_of(i) is some(slide) {
