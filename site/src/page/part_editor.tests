@@ -9,6 +9,7 @@ import ./maker {
   color_on, draw, draw_line, open_page, open_with, part_names, saved_design, saved_pattern,
   settings,
 }
+import ../puppet/life
 
 with test_tabs
 
@@ -70,7 +71,7 @@ test "the stage shows a part's new cloth, and hides it when it's put behind" {
 
 const square = box(200.0, 150.0, 450.0, 400.0)
 
-fn puppet_in(tab: BrowserTab) -> Puppet { breath.bring_to_life(saved_pattern(tab)) }
+fn puppet_in(tab: BrowserTab) -> Puppet { life.bring_to_life(saved_pattern(tab)) }
 
 fn facts(tab: BrowserTab) -> Text { tab.texts(css(".editor .facts")).join("") }
 

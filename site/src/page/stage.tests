@@ -1,10 +1,10 @@
 import test_tabs { BrowserTab, css, open_blank_tab, wait }
-import ../puppet/breath
 import ../puppet/patterns { pattern_of }
 import ../puppet/rig
 import ../shape/plane { point }
 import ../shape/strokes { box }
 import ./maker { color_on, draw, is_back_raised, open_page, press_keys }
+import ../puppet/life
 
 with test_tabs
 
@@ -66,7 +66,7 @@ test "the floor is shaded all along a box or a bar, level or askew, as it's turn
   var stroke = box(100.0, top, 700.0, 400.0)
   stroke[2].y += right_drop
   stroke[3].y += left_drop
-  framed = Framing.of(breath.bring_to_life(pattern_of([stroke])))
+  framed = Framing.of(life.bring_to_life(pattern_of([stroke])))
 
   tab = open_page()
   tab.click("New puppet")

@@ -4,7 +4,6 @@ import storage
 import extra/undo { History }
 import widgets/dialog
 import widgets/toasts
-import ../puppet/breath
 import ../puppet/design { Design, Saved }
 import ../puppet/pattern { Cloth, NoCloth, Part, Pattern, Side, Stuffing }
 import ../puppet/rhythm { Rhythm }
@@ -14,6 +13,7 @@ import ../shape/plane { Point }
 import ../shape/pose { Alteration }
 import ./cupboard
 import ./swelling
+import ../puppet/life
 
 const no_cloth_left = "There's no cloth left for that. Remove a part to get some back."
 
@@ -34,7 +34,7 @@ pub live breathing = @made.breathing
 pub var revision = 0
 
 // This isn't a live value, since sewing takes too long to do for each letter of a part's name.
-pub var puppet = breath.bring_to_life(@drawn)
+pub var puppet = life.bring_to_life(@drawn)
 
 // New parts are cut from the cloth that was last chosen.
 pub var cloth = Cloth.slate
@@ -216,7 +216,7 @@ fn step_to(take next: Design) {
 
 fn put_up(take next: Design) {
   if next.drawn != @drawn {
-    @puppet = breath.bring_to_life(next.drawn)
+    @puppet = life.bring_to_life(next.drawn)
     @revision += 1
   }
 

@@ -1,11 +1,11 @@
-import ../puppet/breath
 import ../puppet/patterns { pattern_of }
 import ../shape/strokes { box, circle }
+import ../puppet/life
 
 // A body with a long tail, and a loose ball.
 fn tadpole() -> Puppet {
   parts = [circle(200.0, 300.0, 100.0), box(270.0, 280.0, 700.0, 320.0), circle(600.0, 100.0, 40.0)]
-  breath.bring_to_life(pattern_of(parts))
+  life.bring_to_life(pattern_of(parts))
 }
 
 test "stitches are marked where the tail leaves the body" {

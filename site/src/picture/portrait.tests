@@ -1,15 +1,15 @@
 import math { pi }
 import random
-import ../puppet/breath
 import ../puppet/pattern { Pattern, Stuffing }
 import ../puppet/patterns { huddle, jumble, partly_stiff, pattern_of }
 import ../puppet/samples { Sample }
 import ../shape/plane { point }
 import ../shape/strokes { box, circle, traced }
 import ./camera { Framing }
+import ../puppet/life
 
 fn picture_of(drawn: Pattern, level: F64 = 0.0, turn: F64 = 0.0) -> Patch {
-  puppet = breath.bring_to_life(drawn)
+  puppet = life.bring_to_life(drawn)
   var painter = Portrait()
   painter.show(Figure.of(puppet, drawn.parts.map(part => part.cloth)))
   view = Camera(Framing.of(puppet), turn)
@@ -183,27 +183,27 @@ fn at_full_breath(puppet: Puppet, turn: F64) -> Shot {
 }
 
 test "the elephant is painted with each stitch on its point of the cloth, at a full breath" {
-  elephant = breath.bring_to_life(Sample.elephant.pattern())
+  elephant = life.bring_to_life(Sample.elephant.pattern())
   expect_painted_together(elephant, at_full_breath(elephant, each(0.4, 2.0, 4.0)))
 }
 
 test "stiff tusks, ears and eyes are painted where they're sewn, too" {
   var drawn = Sample.elephant.pattern()
   for edit part in drawn.parts[7..] { part.is_stiff = true }
-  elephant = breath.bring_to_life(drawn)
+  elephant = life.bring_to_life(drawn)
   expect_painted_together(elephant, at_full_breath(elephant, 0.4))
 }
 
 test "each of 24 parts in a chain is painted where it's sewn" {
   links = List.filled_by(24, i => circle(50.0 + 30.0 * F64(i), 300.0, 20.0))
-  chain = breath.bring_to_life(pattern_of(links))
+  chain = life.bring_to_life(pattern_of(links))
   expect_painted_together(chain, at_full_breath(chain, 0.4))
 }
 
 test "sewn parts are painted together, on any puppet and at any moment" (seed: u32) {
   set_time_limit(2m)
   var rng = random.new(seed)
-  puppet = breath.bring_to_life(if rng.below(2) == 0 { jumble(seed) } else { huddle(seed) })
+  puppet = life.bring_to_life(if rng.below(2) == 0 { jumble(seed) } else { huddle(seed) })
   amount = 0.03 + 1.1 * rng.float()
   shot = Shot {
     view: Camera(Framing.of(puppet), 2.0 * pi * rng.float()),
@@ -226,7 +226,7 @@ test "on stage, a head hides less than a quarter of a narrow mouth, all through 
   set_time_limit(2m)
   var face = pattern_of([circle(400.0, 280.0, 150.0), box(350.0, 300.0, 450.0, each(308.0, 306.0))])
   face.parts[1].stuffing = each(Stuffing.soft, :thin)
-  puppet = breath.bring_to_life(face)
+  puppet = life.bring_to_life(face)
   shown = Figure.of(puppet, [:slate, :jet])
   mouth = Figure { ..shown, triangles: shown.triangles.filter(it => shown.knots[it.a].part == 1) }
   for step in 0..8 {

@@ -1,13 +1,10 @@
-// Works out when a breath reaches each knot of a puppet, and how far it moves it.
+// Works out when a breath reaches each knot of a puppet, and how far it would move it if no part
+// were stiff.
 import ../shape/plane
 import ./heavy
-import ./pattern { Pattern }
 import ./rig { Knot, Place }
-import ./rigidity
 import ./sewing { Panel, Puppet }
-import ./stiffening
-import ./stopping
-import ./strain
+import ./tugging { Tug }
 
 // In millimeters a second.
 const breath_speed = 400.0
@@ -15,20 +12,8 @@ const breath_speed = 400.0
 // A full breath makes the widest place this much wider.
 const deepest_swell = 0.14
 
-// At this distance from a seam, cloth feels half of its pull.
-const seam_reach = 30.0
-
-pub fn bring_to_life(drawn: Pattern) -> Puppet {
-  claim sewing.are_cut_from(result.panels, drawn.parts)
-  claim strain.hardly_stretches(result)
-  claim rigidity.is_braced(result, drawn.parts)
-  claim if not any part in drawn.parts { part.is_stiff } {
-    every knot in result.knots { knot.ride is none }
-  }
-
-  var puppet = sewing.sew(drawn.parts)
-  chest = drawn.chest() else return puppet
-  neighbors = neighbors_in(puppet)
+// Gives a swell and a delay to each knot that's joined to the chest.
+pub fn send_through(edit puppet: Puppet, chest: Int, neighbors: [List<Int>]) {
   distances = distances_from(puppet, chest, neighbors)
   reached = puppet.panels.filter(panel => distances[panel.start].is_finite())
   widest = reached.map(panel => panel.pillow.room()).max() else panic("the chest is reached")
@@ -43,17 +28,6 @@ pub fn bring_to_life(drawn: Pattern) -> Puppet {
   for i, swell in heavy.eased(knots, neighbors) {
     if distances[i].is_finite() { puppet.give_breath(i, swell, knots[i].delay) }
   }
-
-  strain.limit_breath(edit puppet)
-  if drawn.parts.any(part => part.is_stiff) {
-    stiffening.stiffen(edit puppet, drawn.parts, neighbors)
-  }
-
-  // The bound on stretch comes first, so a stop that strains a seam is taken out again.
-  puppet.give_stops(stopping.stops_in(puppet, drawn.parts))
-  puppet.give_stops(heavy.harmless_stops(puppet.knots, neighbors))
-  strain.limit_breath(edit puppet)
-  puppet
 }
 
 // How long a breath takes to get to a part. It never reaches one that isn't sewn to the chest.
@@ -109,28 +83,6 @@ fn heart_of(puppet: Puppet, chest: Int) -> List<(F64, Int)> {
 
 fn is_nearer(a: (F64, Int), b: (F64, Int)) -> Bool { a.0 < b.0 }
 
-fn neighbors_in(puppet: Puppet) -> List<List<Int>> {
-  var neighbors = List.filled(puppet.knots.size, List<Int>())
-  for panel in puppet.panels {
-    for triangle in panel.pillow.surface.triangles {
-      for (from, to) in triangle.shifted(panel.start).edges() { neighbors[from].push(to) }
-    }
-  }
-
-  for i, knot in puppet.knots {
-    anchor = knot.stitch else continue
-    for (corner, _) in anchor.triangle.edges() {
-      neighbors[i].push(corner)
-      neighbors[corner].push(i)
-    }
-  }
-
-  neighbors
-}
-
-// A stitch at `at` has to move by `by` more than its own piece's breath would move it.
-pub data Tug { at: Place, by: Place }
-
 // A piece swells by itself, and is also carried along by its hosts, so that its seams don't pucker.
 fn swells_of(panel: Panel, knots: [Knot], widest: F64) -> List<Place> {
   own = knots[panel.start..panel.end()]
@@ -144,23 +96,5 @@ fn swells_of(panel: Panel, knots: [Knot], widest: F64) -> List<Place> {
     tugs.push(Tug { at: knot.rest, by: anchor.among(host_swells) - swells[i] })
   }
 
-  List.filled_by(own.size, i => swells[i] + carried(tugs, own[i].rest))
-}
-
-// Beside a seam, the nearest stitches count most. Further off they all count alike, which moves the
-// piece without squeezing its own breath out of it.
-pub fn carried(tugs: [Tug], at: Place) -> Place {
-  if tugs.is_empty() { return Place.zero() }
-  var total = Place.zero(), weighted = Place.zero(), total_weight = 0.0, nearest = F64.infinity()
-  for tug in tugs {
-    spread = (tug.at - at).length_squared() + 1.0
-    weight = 1.0 / (spread * spread)
-    total += tug.by
-    weighted += tug.by * weight
-    total_weight += weight
-    nearest = min(nearest, spread)
-  }
-
-  closeness = 1.0 / (1.0 + nearest / (seam_reach * seam_reach))
-  (total / F64(tugs.size)).mix(weighted / total_weight, closeness)
+  List.filled_by(own.size, i => swells[i] + tugging.carried(tugs, own[i].rest))
 }

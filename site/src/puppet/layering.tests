@@ -1,13 +1,13 @@
 import random
 import ../shape/plane { point }
 import ../shape/strokes { box, circle, oval }
-import ./breath
 import ./pattern { Pattern, Side, Stuffing }
 import ./patterns { decorated, partly_stiff, patchwork, pattern_of }
 import ./piece { Span }
 import ./rhythm { Rhythm }
 import ./sewing
 import ./sights { ahead, behind, expect_shown, panel_seen, sight_of }
+import ./life
 
 fn span_of(layer: Layer, x: F64, y: F64) -> Span {
   layer.piece.span_at(point(x, y)) else panic("the piece should be there")
@@ -84,14 +84,14 @@ test "a narrow mouth shows on a head, all through a breath" {
   var face = pattern_of([circle(400.0, 280.0, 150.0), mouth])
   expect face.parts[1].side == :front and face.parts[1].stuffing == :soft
   face.parts[1].stuffing = each(Stuffing.soft, :thin)
-  expect_shown(breath.bring_to_life(face), 1, [0], ahead)
+  expect_shown(life.bring_to_life(face), 1, [0], ahead)
 }
 
 test "a belt is one unbroken band, with no body showing through it" {
   var drawn = pattern_of([oval(400.0, 300.0, 300.0, 360.0), box(240.0, 280.0, 560.0, 320.0)])
   (stuffing, is_stiff) = (each(Stuffing.soft, :thin), each(false, true))
   drawn.parts[1] = Part { ..drawn.parts[1], side: :front, stuffing, is_stiff }
-  expect_shown(breath.bring_to_life(drawn), 1, [0], ahead)
+  expect_shown(life.bring_to_life(drawn), 1, [0], ahead)
 }
 
 test "any strip or patch shows on a head from its own side, stiff or not" (seed: u32) {
@@ -102,7 +102,7 @@ test "any strip or patch shows on a head from its own side, stiff or not" (seed:
   [head, lying] = cloth.parts else panic("there are two parts")
   may_have_holes = lying.room() < 6.0 and lying.stuffing == :thin and head.room() > 200.0
   for drawn in [cloth, partly_stiff(cloth, seed)] {
-    puppet = breath.bring_to_life(drawn)
+    puppet = life.bring_to_life(drawn)
     if lying.side != :back {
       expect_shown(puppet, 1, [0], ahead, may_have_holes: may_have_holes)
     }
@@ -116,7 +116,7 @@ test "any strip or patch shows on a head from its own side, stiff or not" (seed:
 // Its face will stand 36 mm high. Keeping it out of the head mustn't raise it by a tenth of that.
 test "a patch that's new on the stage still starts out flat on its head" {
   face = pattern_of([circle(400.0, 280.0, 150.0), circle(400.0, 280.0, 60.0)])
-  puppet = breath.bring_to_life(face)
+  puppet = life.bring_to_life(face)
   [head, patch] = puppet.panels else panic("there are two pieces")
   (puff, head_puff) = each((rig.Puff.whole(0.03), 0.03), (:part(1, 0.03), 1.0))
   under = puppet.piece_of(head)
@@ -133,7 +133,7 @@ test "a pupil shows on an eye that lies on a patch, whichever side the patch is 
   var face = pattern_of(lines)
   expect face.parts[1..].all(part => part.side == :front)
   face.parts[3].side = each(Side.front, :back)
-  puppet = breath.bring_to_life(face)
+  puppet = life.bring_to_life(face)
   expect_shown(puppet, eye, [0, 3], ahead)
   expect_shown(puppet, pupil, [0, eye, 3], ahead)
 }
@@ -144,7 +144,7 @@ test "an arm lies across a ball that was drawn before it, though only the arm ho
   ])
   drawn.parts[1].side = each(Side.front, :middle, :back)
   drawn.parts[2].side = :front
-  puppet = breath.bring_to_life(drawn)
+  puppet = life.bring_to_life(drawn)
   expect_shown(puppet, 2, [0, 1], ahead)
   expect part_seen(drawn.parts, 498.0, 280.0) == 2 and puppet.are_sewn(1, 2)
 }
@@ -266,7 +266,7 @@ test "in crowds of strips and patches, each piece shows over all that isn't on t
   for seed in 0..60 {
     for cloth in [decorated(seed, 4), patchwork(seed)] {
       drawn = if seed % 2 == 0 { cloth } else { partly_stiff(cloth, seed) }
-      (puppet, stacks) = (breath.bring_to_life(drawn), Stacks.of(drawn.parts))
+      (puppet, stacks) = (life.bring_to_life(drawn), Stacks.of(drawn.parts))
       poses = sights.poses_of(puppet)
       for panel in puppet.panels.filter(it => it.flank != :center) {
         others = puppet.panels.filter(it => {

@@ -121,6 +121,26 @@ pub fn Puppet.piece_of(self, panel: Panel) -> Piece {
   Piece(panel.part, panel.flank, panel.pillow, places)
 }
 
+// For each knot, those that cloth or thread joins to it.
+pub fn Puppet.neighbors(self) -> List<List<Int>> {
+  var neighbors = List.filled(@knots.size, List<Int>())
+  for panel in @panels {
+    for triangle in panel.pillow.surface.triangles {
+      for (from, to) in triangle.shifted(panel.start).edges() { neighbors[from].push(to) }
+    }
+  }
+
+  for i, knot in @knots {
+    anchor = knot.stitch else continue
+    for (corner, _) in anchor.triangle.edges() {
+      neighbors[i].push(corner)
+      neighbors[corner].push(i)
+    }
+  }
+
+  neighbors
+}
+
 pub fn Puppet.are_sewn(self, a: Int, b: Int) -> Bool { @seams.has((a, b)) or @seams.has((b, a)) }
 
 // The anchor is on the layer `host`. The knot has to move by `pull` to reach it.

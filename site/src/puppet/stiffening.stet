@@ -1,6 +1,5 @@
 // Works out how a puppet moves when some of its parts are stiff, from how it would if none were.
 // Each clump slides as a whole, and the cloth around it gives.
-import ./breath { Tug }
 import ./clumps
 import ./dragging { Grip }
 import ./heavy
@@ -10,6 +9,7 @@ import ./rig { Knot, Place, Ride, Slide }
 import ./rigidity
 import ./sewing { Panel, Puppet }
 import ./strain
+import ./tugging { Tug }
 
 // Cloth that's sewn between two clumps may not reach as they part. They then slide less far.
 const boldnesses = [1.0, 0.6, 0.3, 0.0]
@@ -108,7 +108,7 @@ fn Stiffening.choose_slides(edit self, panel: Panel, share: F64) {
   }
 
   for clump, knots in held {
-    by = mean_of(knots.map(knot => knot.swell + breath.carried(tugs, knot.rest)))
+    by = mean_of(knots.map(knot => knot.swell + tugging.carried(tugs, knot.rest)))
     delay = knots.sum(knot => knot.delay) / F64(knots.size)
     @slides[clump] = Slide { by: by * share, delay }
   }
@@ -135,7 +135,7 @@ fn Stiffening.carry(edit self, panel: Panel) {
   var tugs = List<Tug>()
   for i in panel.start..panel.end() { tugs.push(@tug_on(i) else continue) }
   for i in panel.start..panel.end() {
-    @changes.push(@tug_on(i)?.by else breath.carried(tugs, @knots[i].rest))
+    @changes.push(@tug_on(i)?.by else tugging.carried(tugs, @knots[i].rest))
   }
 }
 

@@ -7,6 +7,7 @@ import ./patterns { decorated, huddle, jumble, partly_stiff, pattern_of, reworke
 import ./piece { Piece }
 import ./rhythm { Mood, Rhythm }
 import ./samples { Sample }
+import ./life { bring_to_life }
 
 // The ticket allows 1 mm, but nothing should be left except rounding.
 const rounding = 1e-6
@@ -25,7 +26,7 @@ test "any stiff part keeps its shape, in any rhythm" (seed: u32) {
   breathing = Rhythm { levels: List.filled_by(rng.between(1, 40), _ => rng.float()) }
   for pattern in [jumble(seed), huddle(seed), reworked(seed)] {
     drawn = partly_stiff(pattern, seed)
-    puppet = breath.bring_to_life(drawn)
+    puppet = bring_to_life(drawn)
     for index, part in drawn.parts {
       if part.is_stiff { expect most_give(puppet, index, breathing) < rounding }
     }
@@ -35,7 +36,7 @@ test "any stiff part keeps its shape, in any rhythm" (seed: u32) {
 test "each part of the elephant keeps its shape when it's stiff, and the rest go on breathing" {
   set_time_limit(2m)
   stiff = each(0..10)
-  puppet = breath.bring_to_life(with_stiff(Sample.elephant.pattern(), [stiff]))
+  puppet = bring_to_life(with_stiff(Sample.elephant.pattern(), [stiff]))
   expect most_give(puppet, stiff, shudder) < rounding
   for part in 0..10 {
     if part != stiff { expect most_give(puppet, part, Rhythm.of(:resting)) > 1.0 }
@@ -43,8 +44,8 @@ test "each part of the elephant keeps its shape when it's stiff, and the rest go
 }
 
 test "stiff tusks and eyes ride on the head, which breathes as deeply as before" {
-  soft = breath.bring_to_life(Sample.elephant.pattern())
-  puppet = breath.bring_to_life(with_stiff(Sample.elephant.pattern(), [8, 9]))
+  soft = bring_to_life(Sample.elephant.pattern())
+  puppet = bring_to_life(with_stiff(Sample.elephant.pattern(), [8, 9]))
   for part in [8, 9] {
     expect most_give(soft, part, Rhythm.of(:winded)) > 3.0
     for mood in Mood.all { expect most_give(puppet, part, Rhythm.of(mood)) < rounding }
@@ -68,7 +69,7 @@ test "stiff parts change no knot's place with the breath out, nor when breath ge
   set_time_limit(2m)
   for pattern in [jumble(seed), huddle(seed)] {
     drawn = partly_stiff(pattern, seed)
-    (puppet, soft) = (breath.bring_to_life(drawn), breath.bring_to_life(pattern))
+    (puppet, soft) = (bring_to_life(drawn), bring_to_life(pattern))
     expect held_at(puppet, 0.0) == held_at(soft, 0.0)
     expect puppet.knots.map(knot => Knot { ..knot, ride: none, stop: none })
       == soft.knots.map(knot => Knot { ..knot, stop: none })
@@ -81,9 +82,9 @@ test "stiff parts that are loose keep still, and change nothing about the breath
   set_time_limit(2m)
   var drawn = jumble(seed)
   drawn.add(traced(circle(785.0, 15.0, 10.0)), :slate)
-  soft = breath.bring_to_life(drawn)
+  soft = bring_to_life(drawn)
   for index, edit part in drawn.parts { part.is_stiff = not soft.breathing.has(index) }
-  puppet = breath.bring_to_life(drawn)
+  puppet = bring_to_life(drawn)
   for seconds in [0.2, 0.45, 0.8] {
     expect rig.pose(puppet.knots, Rhythm.of(:winded), seconds, :whole(1.0))
       == rig.pose(soft.knots, Rhythm.of(:winded), seconds, :whole(1.0))
@@ -93,7 +94,7 @@ test "stiff parts that are loose keep still, and change nothing about the breath
 test "a stiff chest stays put, and a limb on it swells as far as it did" {
   drawn =
     with_stiff(pattern_of([box(100.0, 200.0, 300.0, 400.0), box(280.0, 250.0, 480.0, 350.0)]), [0])
-  (puppet, soft) = (breath.bring_to_life(drawn), breath.bring_to_life(all_cloth(drawn)))
+  (puppet, soft) = (bring_to_life(drawn), bring_to_life(all_cloth(drawn)))
   expect thickness(puppet, 1, 1.0) - thickness(puppet, 1, 0.0) > 9.0
   expect thickness(puppet, 1, 1.0).is_near(thickness(soft, 1, 1.0), 1.0)
   full = held_at(puppet, 1.0)
@@ -113,7 +114,7 @@ fn girth(puppet: Puppet, part: Int, places: [Place]) -> F64 {
 test "a head beyond a stiff neck is carried along, and swells just when it did" {
   chain = [circle(150.0, 300.0, 100.0), box(220.0, 270.0, 430.0, 330.0), circle(480.0, 300.0, 80.0)]
   drawn = with_stiff(pattern_of(chain), [1])
-  (puppet, soft) = (breath.bring_to_life(drawn), breath.bring_to_life(all_cloth(drawn)))
+  (puppet, soft) = (bring_to_life(drawn), bring_to_life(all_cloth(drawn)))
   neck = puppet.knots.find_where(knot => knot.part == 1) else panic("it has knots")
   expect held_at(puppet, 1.0)[neck].x - puppet.knots[neck].rest.x > 10.0
   for tenths in 0..10 {
@@ -131,7 +132,7 @@ test "a body doesn't swell out through a stiff strap or shell, even in a shudder
     each(box(170.0, 275.0, 430.0, 325.0), circle(300.0, 300.0, 60.0), circle(370.0, 300.0, 60.0))
   var drawn = with_stiff(pattern_of([circle(300.0, 300.0, 140.0), cover]), [1])
   drawn.parts[1] = Part { ..drawn.parts[1], side: :both, stuffing: :thin }
-  puppet = breath.bring_to_life(drawn)
+  puppet = bring_to_life(drawn)
   body = puppet.panels[0]
   for moment in 0..10 {
     places = rig.pose(puppet.knots, shudder, F64(moment) / 100.0, :whole(1.0))
@@ -153,7 +154,7 @@ test "a body goes on breathing under a stiff shell, however much of it that cove
     pattern_of([circle(300.0, 300.0, 100.0), circle(300.0, 300.0, each(60.0, 98.0, 140.0))])
   drawn.parts[0] = Part { ..drawn.parts[0], side: :middle, stuffing: :plump }
   drawn.parts[1] = Part { ..drawn.parts[1], side: :both, stuffing: :thin, is_stiff: true }
-  puppet = breath.bring_to_life(drawn)
+  puppet = bring_to_life(drawn)
   expect thickness(puppet, 0, 1.0) - thickness(puppet, 0, 0.0) > 15.0
 }
 
@@ -171,7 +172,7 @@ fn under_stiff_pair(
 
 // What the first part gains with the switch on, and with it off.
 fn gains_of(drawn: Pattern) -> (F64, F64) {
-  (gain_of(breath.bring_to_life(drawn), 0), gain_of(breath.bring_to_life(all_cloth(drawn)), 0))
+  (gain_of(bring_to_life(drawn), 0), gain_of(bring_to_life(all_cloth(drawn)), 0))
 }
 
 test "a body keeps half of its breath under a close-fitting stiff shell" {
@@ -229,7 +230,7 @@ test "a cloth part is said to be held back just when it loses over half of 4 mm 
   set_time_limit(3m)
   for cloth in [huddle(seed), decorated(seed, 2)] {
     drawn = partly_stiff(cloth, seed)
-    (puppet, soft) = (breath.bring_to_life(drawn), breath.bring_to_life(cloth))
+    (puppet, soft) = (bring_to_life(drawn), bring_to_life(cloth))
     for index, part in drawn.parts {
       has_lost = puppet.panels.filter(panel => panel.part == index).any(panel => {
         (kept, full) = (panel_gain(puppet, panel), panel_gain(soft, panel))
@@ -243,7 +244,7 @@ test "a cloth part is said to be held back just when it loses over half of 4 mm 
 
 test "a shell that's only tacked to a body's rim pinches it, and is said to hold it back" {
   drawn = any_stiff_pair(957)
-  puppet = breath.bring_to_life(drawn)
+  puppet = bring_to_life(drawn)
   expect puppet.knots.count(knot => knot.stitch is not none) == 2
   expect is_held_back(puppet, drawn.parts, 0) and not is_held_back(puppet, drawn.parts, 1)
 }
