@@ -1,6 +1,7 @@
 // Works out when a breath reaches each knot of a puppet, and how far it would move it if no part
 // were stiff.
 import ../shape/plane
+import ./easing { Motion }
 import ./heavy
 import ./rig { Knot, Place }
 import ./sewing { Panel, Puppet }
@@ -17,16 +18,21 @@ pub fn send_through(edit puppet: Puppet, chest: Int, neighbors: [List<Int>]) {
   distances = distances_from(puppet, chest, neighbors)
   reached = puppet.panels.filter(panel => distances[panel.start].is_finite())
   widest = reached.map(panel => panel.pillow.room()).max() else panic("the chest is reached")
-  var knots = copy puppet.knots
+  var swells = List.filled(puppet.knots.size, Place.zero())
   for panel in reached {
-    for i, swell in swells_of(panel, knots, widest) {
-      knots[panel.start + i].swell = swell
-      knots[panel.start + i].delay = distances[panel.start + i] / breath_speed
-    }
+    for i, swell in swells_of(panel, puppet.knots, swells, widest) { swells[panel.start + i] = swell }
   }
 
-  for i, swell in heavy.eased(knots, neighbors) {
-    if distances[i].is_finite() { puppet.give_breath(i, swell, knots[i].delay) }
+  motions = List.filled_by(swells.size, i => Motion {
+    rest: puppet.knots[i].rest,
+    stitch: puppet.knots[i].stitch,
+    delay: if distances[i].is_finite() { distances[i] / breath_speed } else { 0.0 },
+    swell: swells[i],
+  })
+
+  // Only swells stretch an edge here, so one that's too long always has some sway.
+  for i, swell in heavy.eased(motions, neighbors, 0.0) {
+    if distances[i].is_finite() { puppet.give_breath(i, swell, motions[i].delay) }
   }
 }
 
@@ -84,12 +90,11 @@ fn heart_of(puppet: Puppet, chest: Int) -> List<(F64, Int)> {
 fn is_nearer(a: (F64, Int), b: (F64, Int)) -> Bool { a.0 < b.0 }
 
 // A piece swells by itself, and is also carried along by its hosts, so that its seams don't pucker.
-fn swells_of(panel: Panel, knots: [Knot], widest: F64) -> List<Place> {
+fn swells_of(panel: Panel, knots: [Knot], host_swells: [Place], widest: F64) -> List<Place> {
   own = knots[panel.start..panel.end()]
   outward = rig.outward(own.map(knot => knot.rest), panel.pillow.surface.triangles)
   swells = List.filled_by(own.size, i => outward[i] * depth(panel.pillow.spots[i].room, widest))
 
-  host_swells = knots.map(knot => knot.swell)
   var tugs = List<Tug>()
   for i, knot in own {
     anchor = knot.stitch else continue

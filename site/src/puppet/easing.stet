@@ -2,7 +2,7 @@
 // as when a plump one grips both faces of a thin one. Each then gives a little, so that the cloth
 // between them doesn't have to stretch.
 import ./panting { rough_count, rough_trials }
-import ./rig { Knot, Place }
+import ./rig { Anchor, Place, Slide }
 
 const most_rounds = 200
 
@@ -21,32 +21,40 @@ fn allowance(at_rest: F64) -> F64 { 1.18 * at_rest + 1.5 }
 // and still short of what's promised.
 pub fn longest_eased(at_rest: F64) -> F64 { allowance(at_rest) + 5.0 * tolerance }
 
-// `knots` keep the swells that they came with. `levels` says how full each is at each moment, and
-// `slid` how far its ride has taken it, if there are rides. `moved` has those whose swells have
-// changed in this round.
+// How a breath moves one knot. Easing may change its `swell`, unless it's rigid. Its `slide` comes
+// on top of that, and is never changed.
+pub data Motion {
+  rest: Place,
+  stitch: Anchor? = none,
+  delay: F64 = 0.0,
+  swell: Place = Place.zero(),
+  slide: Slide = Slide {},
+  is_rigid: Bool = false,
+}
+
+// How full a knot is at one of the trials, and how far it has slid.
+data Phase { level: F64 = 1.0, slid: Place = Place.zero() }
+
+// `motions` keep the swells that they came with. `moved` has the knots whose swells have changed in
+// this round.
 type Easing {
-  knots: [Knot],
-  levels: List<[F64; rough_count]>,
-  slid: List<[Place; rough_count]>,
+  motions: [Motion],
+  phases: List<[Phase; rough_count]>,
+  least_sway: F64,
   swells: List<Place>,
   moved: Set<Int> = Set(),
 }
 
-// Gives each knot's new swell. `neighbors` lists the knots that cloth or thread joins to each. A
-// ride's slide comes on top of the swell, and isn't changed. Nor is a rigid knot's swell.
-pub fn eased(knots: [Knot], neighbors: [List<Int>]) -> List<Place> {
-  slid = if knots.any(knot => knot.ride is not none) { slid_of(knots) } else { [] }
-  var easing = Easing {
-    knots,
-    levels: levels_of(knots),
-    slid,
-    swells: knots.map(knot => knot.swell),
-  }
-
-  for i, knot in knots {
-    if knot.is_rigid() { easing.moved.add(i) }
-    anchor = knot.stitch else continue
-    easing.nudge(i, anchor.among(easing.swells) - knot.swell)
+// Gives each knot's new swell. `neighbors` lists the knots that cloth or thread joins to each. The
+// emptier an edge's ends are, the less their swells sway it, so the more those have to change. It's
+// taken to have at least `least_sway`, where each full end counts for 1.
+pub fn eased(motions: [Motion], neighbors: [List<Int>], least_sway: F64) -> List<Place> {
+  swells = motions.map(motion => motion.swell)
+  var easing = Easing { motions, phases: phases_of(motions), least_sway, swells }
+  for i, motion in motions {
+    if motion.is_rigid { easing.moved.add(i) }
+    anchor = motion.stitch else continue
+    easing.nudge(i, anchor.among(easing.swells) - motion.swell)
   }
 
   for _ in 0..most_rounds {
@@ -63,74 +71,72 @@ pub fn eased(knots: [Knot], neighbors: [List<Int>]) -> List<Place> {
   easing.swells
 }
 
-fn levels_of(knots: [Knot]) -> List<[F64; rough_count]> {
-  var levels = List<[F64; rough_count]>()
-  for knot in knots {
-    var row = [1.0; rough_count]
-    for moment, trial in rough_trials[..rough_count - 1] {
-      row[moment] = match knot.stitch {
+fn phases_of(motions: [Motion]) -> List<[Phase; rough_count]> {
+  var phases = List<[Phase; rough_count]>()
+  for motion in motions {
+    var row = [Phase {}; rough_count]
+    for at, trial in rough_trials {
+      row[at] = match motion.stitch {
         // A stitch keeps time with the cloth that it's sewn to.
-        some(anchor) => anchor.shares().sum(((corner, share)) => levels[corner][moment] * share)
-        none => trial.breathing.level_at(trial.seconds, delay: knot.delay)
+        some(anchor) => blended(anchor, corner => phases[corner][at])
+        none => Phase {
+          level: trial.breathing.level_at(trial.seconds, delay: motion.delay),
+          slid: motion.slide.offset(trial.breathing, trial.seconds),
+        }
       }
     }
 
-    levels.push(row)
+    // The last trial is a full breath, though a stitch's shares may not add up to exactly 1.
+    row[rough_count - 1].level = 1.0
+    phases.push(row)
   }
 
-  levels
+  phases
 }
 
-fn slid_of(knots: [Knot]) -> List<[Place; rough_count]> {
-  var slid = List<[Place; rough_count]>()
-  for knot in knots {
-    var row = [Place.zero(); rough_count]
-    for moment, edit offset in row {
-      if knot.stitch is some(anchor) {
-        for (corner, share) in anchor.shares() { offset += slid[corner][moment] * share }
-      } else if knot.ride?.slide() is some(slide) {
-        offset = slide.offset(rough_trials[moment].breathing, rough_trials[moment].seconds)
-      }
-    }
-
-    slid.push(row)
+fn blended(anchor: Anchor, phase_of: fn(Int) -> Phase) -> Phase {
+  var blend = Phase { level: 0.0 }
+  for (corner, share) in anchor.shares() {
+    phase = phase_of(corner)
+    blend.level += phase.level * share
+    blend.slid += phase.slid * share
   }
 
-  slid
+  blend
 }
 
 // Draws an edge's ends together if it gets too long. Away from stitches an edge may stay as long as
 // it came, but it doesn't take on the stretch that a seam is spared.
 fn Easing.shorten(edit self, a: Int, b: Int) {
-  if @knots[a].is_rigid() and @knots[b].is_rigid() { return }
-  (edge, moment) = @at_longest(a, @swells[a], b, @swells[b])
-  var limit = allowance((@knots[b].rest - @knots[a].rest).length())
-  if edge.length() > limit and not is_at_seam(@knots[a]) and not is_at_seam(@knots[b]) {
-    (as_it_came, _) = @at_longest(a, @knots[a].swell, b, @knots[b].swell)
+  if @motions[a].is_rigid and @motions[b].is_rigid { return }
+  (edge, trial) = @at_longest(a, @swells[a], b, @swells[b])
+  var limit = allowance((@motions[b].rest - @motions[a].rest).length())
+  if edge.length() > limit and not @motions[a].is_at_seam() and not @motions[b].is_at_seam() {
+    (as_it_came, _) = @at_longest(a, @motions[a].swell, b, @motions[b].swell)
     limit = max(limit, as_it_came.length())
   }
 
   if edge.length() < limit + tolerance { return }
-  (level_a, level_b) = (@levels[a][moment], @levels[b][moment])
+  (level_a, level_b) = (@phases[a][trial].level, @phases[b][trial].level)
   excess = edge * (1.0 - limit / edge.length())
-
-  // A slide can stretch an edge while both its ends are empty, when no swell would help.
-  least_sway = if @slid.is_empty() { 0.0 } else { 0.5 }
-  pull = excess * (overpull / max(level_a * level_a + level_b * level_b, least_sway))
+  pull = excess * (overpull / max(level_a * level_a + level_b * level_b, @least_sway))
   @nudge(a, pull * level_a)
   @nudge(b, pull * -level_b)
 }
 
-fn is_at_seam(knot: Knot) -> Bool { knot.stitch is not none or knot.is_rigid() }
+fn Motion.is_at_seam(self) -> Bool { @stitch is not none or @is_rigid }
 
-// The edge from a to b when it's longest, and the moment at which that is.
+// The edge from a to b when it's longest, and the trial at which that is.
 fn Easing.at_longest(self, a: Int, swell_a: Place, b: Int, swell_b: Place) -> (Place, Int) {
-  at_rest = @knots[b].rest - @knots[a].rest
-  var longest = (Place.zero(), 0)
-  for moment in 0..rough_count {
-    var edge = at_rest + swell_b * @levels[b][moment] - swell_a * @levels[a][moment]
-    if not @slid.is_empty() { edge += @slid[b][moment] - @slid[a][moment] }
-    if edge.length_squared() > longest.0.length_squared() { longest = (edge, moment) }
+  at_rest = @motions[b].rest - @motions[a].rest
+  var longest = (Place.zero(), 0), most_squared = 0.0
+  for trial in 0..rough_count {
+    (from, to) = (@phases[a][trial], @phases[b][trial])
+    edge = at_rest + swell_b * to.level - swell_a * from.level + (to.slid - from.slid)
+    if edge.length_squared() > most_squared {
+      longest = (edge, trial)
+      most_squared = edge.length_squared()
+    }
   }
 
   longest
@@ -138,7 +144,7 @@ fn Easing.at_longest(self, a: Int, swell_a: Place, b: Int, swell_b: Place) -> (P
 
 // A stitch that has been pulled takes its triangle along. The four knots share the move equally.
 fn Easing.hold(edit self, knot: Int) {
-  anchor = @knots[knot].stitch else return
+  anchor = @motions[knot].stitch else return
   gap = anchor.among(@swells) - @swells[knot]
   if gap.length() < tolerance { return }
   @nudge(knot, gap * 0.75)
@@ -146,7 +152,7 @@ fn Easing.hold(edit self, knot: Int) {
 }
 
 fn Easing.nudge(edit self, knot: Int, by: Place) {
-  if @knots[knot].is_rigid() { return }
+  if @motions[knot].is_rigid { return }
   @swells[knot] += by
   @moved.add(knot)
 }

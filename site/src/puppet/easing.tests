@@ -1,6 +1,6 @@
 import ../shape/surface { Triangle }
 import ./rhythm { Rhythm }
-import ./rig { Anchor, place }
+import ./rig { Knot, place }
 
 // A triangle that doesn't swell, a stitch in its middle, and two more knots in a row above that,
 // 10 mm apart. A full breath lifts those two by `lifts`. This gives all six knots' heights then.
@@ -10,9 +10,10 @@ fn heights_when_eased(lifts: [F64; 2]) -> List<F64> {
     (0.0, 0.0, 20.0),
   ].map(((x, y, z)) => Knot { part: 0, rest: place(x, y, z), loft: 0.0 })
   knots[3].stitch = Anchor { triangle: Triangle { a: 0, b: 1, c: 2 }, along: 0.5, across: 0.5 }
-  for i, lift in lifts { knots[4 + i].swell.z = lift }
+  var motions = knots.map(knot => Motion { rest: knot.rest, stitch: knot.stitch })
+  for i, lift in lifts { motions[4 + i].swell.z = lift }
   neighbors: List<List<Int>> = [[1, 2, 3], [0, 2, 3], [0, 1, 3], [0, 1, 2, 4], [3, 5], [4]]
-  for i, swell in eased(knots, neighbors) { knots[i].swell = swell }
+  for i, swell in eased(motions, neighbors, 0.0) { knots[i].swell = swell }
   rig.pose(knots, Rhythm { levels: [1.0] }, 0.0, :whole(1.0)).map(at => at.z)
 }
 
@@ -33,16 +34,16 @@ test "cloth away from a stitch keeps the stretch that it came with, as at a thin
 
 // A rigid knot that stays put, one that a breath slides up by `lift`, and a soft one between them.
 fn eased_between_rigid(lift: F64) -> List<F64> {
-  rides: List<rig.Ride> = [
-    :rigid(rig.Slide {}),
-    :soft(Place.zero(), rig.Slide {}),
-    :rigid(rig.Slide { by: place(0.0, 0.0, lift) }),
+  motions = [
+    Motion { rest: place(0.0, 0.0, 0.0), is_rigid: true },
+    Motion { rest: place(0.0, 0.0, 10.0) },
+    Motion {
+      rest: place(0.0, 0.0, 20.0),
+      slide: Slide { by: place(0.0, 0.0, lift) },
+      is_rigid: true,
+    },
   ]
-  knots = List.filled_by(3, i => {
-    Knot { part: 0, rest: place(0.0, 0.0, 10.0 * F64(i)), loft: 0.0, ride: rides[i] }
-  })
-
-  eased(knots, [[1], [0, 2], [1]]).map(swell => swell.z)
+  eased(motions, [[1], [0, 2], [1]], 0.5).map(swell => swell.z)
 }
 
 test "cloth gives to a rigid knot's slide, and a rigid knot gives to nothing" {

@@ -2,6 +2,7 @@
 // Each clump slides as a whole, and the cloth around it gives.
 import ./clumps
 import ./dragging { Grip }
+import ./easing { Motion }
 import ./heavy
 import ./pattern { Part }
 import ./rhythm { full_breath }
@@ -13,6 +14,10 @@ import ./tugging { Tug }
 
 // Cloth that's sewn between two clumps may not reach as they part. They then slide less far.
 const boldnesses = [1.0, 0.6, 0.3, 0.0]
+
+// A slide can stretch an edge while both its ends are empty, when no swell would help. Easing takes
+// such an edge to have this much sway, or it would pull without limit.
+const least_sway = 0.5
 
 // A smaller gain than this, in millimeters, isn't missed if it's held back.
 const least_missed = 4.0
@@ -84,14 +89,14 @@ fn rides_for(
     stiffening.carry(panel)
   }
 
-  knots = stiffening.riding(puppet.breathing, neighbors)
+  motions = stiffening.motions(puppet.breathing, neighbors)
 
   // Easing again would change the breath a little, and a loose part mustn't.
   is_changed = puppet.breathing.any(part => parts[part].is_stiff)
-  swells = if is_changed { heavy.eased(knots, neighbors) } else { knots.map(knot => knot.swell) }
+  leftovers = if is_changed { heavy.eased(motions, neighbors, least_sway) } else { motions.map(motion => motion.swell) }
   List.filled_by(clump_of.size, i => match clump_of[i] {
     some(clump) => Ride.rigid(stiffening.slides.get(clump) else panic("every clump has a slide"))
-    none => Ride.soft(swells[i], knots[i].ride?.slide() else panic("every knot has a ride"))
+    none => Ride.soft(leftovers[i], motions[i].slide)
   })
 }
 
@@ -147,8 +152,8 @@ fn Stiffening.tug_on(self, index: Int) -> Tug? {
 
 fn Stiffening.slide_of(self, index: Int) -> Slide? { @slides.get(try @clump_of[index]) }
 
-// The knots with their rides, as easing takes them: each one's swell is what its slide leaves over.
-fn Stiffening.riding(self, breathing: Set<Int>, neighbors: [List<Int>]) -> List<Knot> {
+// Each knot slides with its clump, or is dragged by those nearby and swells the rest of its way.
+fn Stiffening.motions(self, breathing: Set<Int>, neighbors: [List<Int>]) -> List<Motion> {
   var grips = List<Grip>()
   for i, knot in @knots {
     slide = @slide_of(i) else continue
@@ -158,12 +163,9 @@ fn Stiffening.riding(self, breathing: Set<Int>, neighbors: [List<Int>]) -> List<
   drags = heavy.drags_at(@knots.map(knot => knot.rest), grips)
   List.filled_by(@knots.size, i => {
     knot = @knots[i]
-    if @slide_of(i) is some(slide) {
-      return Knot { ..knot, swell: Place.zero(), ride: :rigid(slide) }
-    }
-
+    still = Motion { rest: knot.rest, stitch: knot.stitch, delay: knot.delay }
+    if @slide_of(i) is some(slide) { return Motion { ..still, slide, is_rigid: true } }
     dragged = if breathing.has(knot.part) { drags[i] } else { Slide {} }
-    swell = knot.swell + @changes[i] - dragged.by
-    Knot { ..knot, swell, ride: :soft(swell, dragged) }
+    Motion { ..still, swell: knot.swell + @changes[i] - dragged.by, slide: dragged }
   })
 }
