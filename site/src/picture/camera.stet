@@ -12,7 +12,8 @@ const closest_scale = 1.7
 // `floor` is the y that the puppet stands at.
 pub data Framing { center: Place, scale: F64, floor: F64 }
 
-// Fits the puppet in the picture, whichever way it's turned and however full it is.
+// Fits the puppet in the picture, whichever way it's turned and however full it is. It leaves
+// room for every part to swell as cloth, so that making one stiff doesn't move the camera.
 pub fn Framing.of(puppet: Puppet) -> Framing {
   knots = puppet.knots
   empty = knots.map(knot => knot.rest)
@@ -23,7 +24,8 @@ pub fn Framing.of(puppet: Puppet) -> Framing {
   }
 
   var center = low.mix(high, 0.5)
-  full = standing(knots.map(knot => knot.rest + knot.swell), knots, puppet.breathing, high.y)
+  swollen = knots.map(knot => knot.rest + knot.all_cloth_swell)
+  full = standing(swollen, knots, puppet.breathing, high.y)
   scale = min(scale_to_fit(empty, center, 0.455, 0.41), scale_to_fit(full, center, 0.49, 0.48))
 
   // A short puppet is lowered, or it would hang above the stage's floor.

@@ -75,8 +75,9 @@ fn Portrait.corner(self, knot: Int, at: Place, normal: Place, shot: Shot) -> Cor
   }
 }
 
+// A stiff part glows too, so this goes by whether the knot would have swelled.
 fn breath_in(knot: Knot, shot: Shot) -> F32 {
-  if knot.swell == Place.zero() {
+  if knot.all_cloth_swell == Place.zero() {
     0
   } else {
     F32(shot.breathing.level_at(shot.seconds, delay: knot.delay))

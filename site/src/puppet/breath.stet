@@ -20,7 +20,9 @@ pub fn send_through(edit puppet: Puppet, chest: Int, neighbors: [List<Int>]) {
   widest = reached.map(panel => panel.pillow.room()).max() else panic("the chest is reached")
   var swells = List.filled(puppet.knots.size, Place.zero())
   for panel in reached {
-    for i, swell in swells_of(panel, puppet.knots, swells, widest) { swells[panel.start + i] = swell }
+    for i, swell in swells_of(panel, puppet.knots, swells, widest) {
+      swells[panel.start + i] = swell
+    }
   }
 
   motions = List.filled_by(swells.size, i => Motion {

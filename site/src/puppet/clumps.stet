@@ -60,7 +60,7 @@ fn covered_by(panel: Panel, puppet: Puppet) -> List<Int> {
     if panel.flank != :center and knot.loft * panel.flank.way() <= 0.0 { continue }
     span = cover.span_at(knot.rest.xy()) else continue
     room = min(span.top - knot.rest.z, knot.rest.z - span.bottom)
-    if 0.0 <= room < knot.swell.length() { covered.push(i) }
+    if 0.0 <= room < knot.all_cloth_swell.length() { covered.push(i) }
   }
 
   covered

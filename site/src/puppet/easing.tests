@@ -13,7 +13,7 @@ fn heights_when_eased(lifts: [F64; 2]) -> List<F64> {
   var motions = knots.map(knot => Motion { rest: knot.rest, stitch: knot.stitch })
   for i, lift in lifts { motions[4 + i].swell.z = lift }
   neighbors: List<List<Int>> = [[1, 2, 3], [0, 2, 3], [0, 1, 3], [0, 1, 2, 4], [3, 5], [4]]
-  for i, swell in eased(motions, neighbors, 0.0) { knots[i].swell = swell }
+  for i, swell in eased(motions, neighbors, 0.0) { knots[i].all_cloth_swell = swell }
   rig.pose(knots, Rhythm { levels: [1.0] }, 0.0, :whole(1.0)).map(at => at.z)
 }
 

@@ -54,19 +54,20 @@ pub fn Slide.offset(self, breathing: Rhythm, seconds: F64) -> Place {
   @by * breathing.level_at(seconds, delay: @delay)
 }
 
-// A rigid knot is on a stiff piece or holds one, and only slides. Any other may be dragged along by
-// such a slide, and swells besides, when the breath gets to it.
-pub type Ride = rigid(Slide) | soft(swell: Place, dragged: Slide)
+// A rigid knot is on a stiff piece or holds one, and only slides. Any other may be `dragged` along
+// by such a slide. It swells by what that leaves over of its way, when the breath gets to it.
+pub type Ride = rigid(Slide) | soft(leftover: Place, dragged: Slide)
 
-// A point of the cloth. Stuffing has raised it by `loft`, to `rest`. A full breath moves it on by
-// `swell`, `delay` seconds after the chest. One that has a `stitch` is sewn to other cloth there.
-// Stiff parts change none of that. They give it a `ride`, which it then takes in place of its
-// swell. A `stop` keeps it from passing through cloth that it lies against.
+// A point of the cloth. Stuffing has raised it by `loft`, to `rest`. Breath gets to it `delay`
+// seconds after the chest, and a full one would move it on by `all_cloth_swell` if no part were
+// stiff. One that has a `stitch` is sewn to other cloth there. Stiff parts change none of that. If
+// there are any, every knot has a `ride`, and moves by that instead. A `stop` keeps it from passing
+// through cloth that it lies against.
 pub data Knot {
   part: Int,
   rest: Place,
   loft: F64,
-  swell: Place = Place.zero(),
+  all_cloth_swell: Place = Place.zero(),
   delay: F64 = 0.0,
   stitch: Anchor? = none,
   ride: Ride? = none,
@@ -75,10 +76,10 @@ pub data Knot {
 
 fn Knot.offset(self, breathing: Rhythm, seconds: F64) -> Place {
   match @ride {
-    none => @swell * breathing.level_at(seconds, delay: @delay)
+    none => @all_cloth_swell * breathing.level_at(seconds, delay: @delay)
     some(:rigid(slide)) => slide.offset(breathing, seconds)
-    some(:soft(swell, dragged)) =>
-      swell * breathing.level_at(seconds, delay: @delay) + dragged.offset(breathing, seconds)
+    some(:soft(leftover, dragged)) =>
+      leftover * breathing.level_at(seconds, delay: @delay) + dragged.offset(breathing, seconds)
   }
 }
 
@@ -91,21 +92,20 @@ fn Knot.stopped(self, at: Place, places: [Place], puff: Puff) -> Place {
 
 pub fn Knot.is_rigid(self) -> Bool { @ride is some(:rigid(_)) }
 
-pub fn Ride.slide(self) -> Slide {
-  match self {
-    :rigid(slide) | :soft(_, slide) => slide
+// The same knot, but a breath moves it a tenth less far. If it has a ride, only that shrinks, so
+// that stiff parts don't change how it would have moved without them.
+pub fn Knot.shallower(self) -> Knot {
+  match @ride {
+    none => Knot { ..self, all_cloth_swell: @all_cloth_swell * 0.9 }
+    some(:rigid(slide)) => Knot { ..self, ride: :rigid(slide.shorter()) }
+    some(:soft(leftover, dragged)) => Knot {
+      ..self,
+      ride: :soft(leftover * 0.9, dragged.shorter()),
+    }
   }
 }
 
-// The same knot, but a breath moves it a tenth less far.
-pub fn Knot.shallower(self) -> Knot {
-  ride = @ride else return Knot { ..self, swell: @swell * 0.9 }
-  slide = Slide { ..ride.slide(), by: ride.slide().by * 0.9 }
-  Knot {
-    ..self,
-    ride: if ride is :soft(swell, _) { :soft(swell * 0.9, slide) } else { :rigid(slide) },
-  }
-}
+fn Slide.shorter(self) -> Slide { Slide { ..self, by: @by * 0.9 } }
 
 // How far the whole puppet, or one new part, has swelled from flat, which is 0, to stuffed at 1.
 pub type Puff = whole(F64) | part(index: Int, amount: F64)

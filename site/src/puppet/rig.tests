@@ -2,7 +2,7 @@
 const gasp = Rhythm { levels: [0.0, 1.0] }
 
 fn knot_at(x: F64, y: F64) -> Knot {
-  Knot { part: 0, rest: place(x, y, 10.0), loft: 4.0, swell: place(0.0, 0.0, 8.0) }
+  Knot { part: 0, rest: place(x, y, 10.0), loft: 4.0, all_cloth_swell: place(0.0, 0.0, 8.0) }
 }
 
 test "a knot swells with the breath, after its delay" {
@@ -12,7 +12,7 @@ test "a knot swells with the breath, after its delay" {
 
 test "a sewn knot rides on its triangle, whatever its own swell is" {
   anchor = Anchor { triangle: Triangle { a: 0, b: 1, c: 2 }, along: 0.5, across: 0.25 }
-  sewn = Knot { ..knot_at(99.0, 99.0), swell: place(50.0, 0.0, 0.0), stitch: anchor }
+  sewn = Knot { ..knot_at(99.0, 99.0), all_cloth_swell: place(50.0, 0.0, 0.0), stitch: anchor }
   knots = [knot_at(0.0, 0.0), knot_at(8.0, 0.0), knot_at(0.0, 8.0), sewn]
   expect pose(knots, gasp, 0.0, :whole(1.0))[3] == place(3.0, 1.0, 10.0)
   expect pose(knots, gasp, 0.05, :whole(1.0))[3] == place(3.0, 1.0, 18.0)

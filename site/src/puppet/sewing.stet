@@ -83,13 +83,13 @@ spec fn knots_before(at: Int, panels: [Panel]) -> Int {
 pub fn Puppet.new() -> Puppet { Puppet {} }
 
 // Lets the breath reach a knot. Other modules can only change how knots move, so the stitches stay.
-pub fn Puppet.give_breath(edit self, knot: Int, swell: Place, delay: F64) {
+pub fn Puppet.give_breath(edit self, knot: Int, all_cloth_swell: Place, delay: F64) {
   claim identical(@panels, old @panels)
   claim every i, before in old @knots {
-    identical(@knots[i], if i == knot { Knot { ..before, swell, delay } } else { before })
+    identical(@knots[i], if i == knot { Knot { ..before, all_cloth_swell, delay } } else { before })
   }
 
-  @knots[knot].swell = swell
+  @knots[knot].all_cloth_swell = all_cloth_swell
   @knots[knot].delay = delay
   @breathing.add(@knots[knot].part)
 }

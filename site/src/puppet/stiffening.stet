@@ -53,6 +53,8 @@ pub fn stiffen(edit puppet: Puppet, parts: [Part], neighbors: [List<Int>]) {
 pub fn is_held_back(puppet: Puppet, parts: [Part], part: Int) -> Bool {
   if parts[part].is_stiff or not parts.any(it => it.is_stiff) { return false }
   full = rig.pose(puppet.knots, full_breath, 0.0, :whole(1.0))
+
+  // Without its ride, a knot moves by its all-cloth swell.
   all_cloth = puppet.knots.map(knot => Knot { ..knot, ride: none })
   unhindered = rig.pose(all_cloth, full_breath, 0.0, :whole(1.0))
   rests = puppet.knots.map(knot => knot.rest)
@@ -93,7 +95,12 @@ fn rides_for(
 
   // Easing again would change the breath a little, and a loose part mustn't.
   is_changed = puppet.breathing.any(part => parts[part].is_stiff)
-  leftovers = if is_changed { heavy.eased(motions, neighbors, least_sway) } else { motions.map(motion => motion.swell) }
+  leftovers = if is_changed {
+    heavy.eased(motions, neighbors, least_sway)
+  } else {
+    motions.map(motion => motion.swell)
+  }
+
   List.filled_by(clump_of.size, i => match clump_of[i] {
     some(clump) => Ride.rigid(stiffening.slides.get(clump) else panic("every clump has a slide"))
     none => Ride.soft(leftovers[i], motions[i].slide)
@@ -113,7 +120,7 @@ fn Stiffening.choose_slides(edit self, panel: Panel, share: F64) {
   }
 
   for clump, knots in held {
-    by = mean_of(knots.map(knot => knot.swell + tugging.carried(tugs, knot.rest)))
+    by = mean_of(knots.map(knot => knot.all_cloth_swell + tugging.carried(tugs, knot.rest)))
     delay = knots.sum(knot => knot.delay) / F64(knots.size)
     @slides[clump] = Slide { by: by * share, delay }
   }
@@ -146,7 +153,10 @@ fn Stiffening.carry(edit self, panel: Panel) {
 
 fn Stiffening.tug_on(self, index: Int) -> Tug? {
   knot = @knots[index]
-  if @slide_of(index) is some(slide) { return Tug { at: knot.rest, by: slide.by - knot.swell } }
+  if @slide_of(index) is some(slide) {
+    return Tug { at: knot.rest, by: slide.by - knot.all_cloth_swell }
+  }
+
   Tug { at: knot.rest, by: (try knot.stitch).among(@changes) }
 }
 
@@ -166,6 +176,6 @@ fn Stiffening.motions(self, breathing: Set<Int>, neighbors: [List<Int>]) -> List
     still = Motion { rest: knot.rest, stitch: knot.stitch, delay: knot.delay }
     if @slide_of(i) is some(slide) { return Motion { ..still, slide, is_rigid: true } }
     dragged = if breathing.has(knot.part) { drags[i] } else { Slide {} }
-    Motion { ..still, swell: knot.swell + @changes[i] - dragged.by, slide: dragged }
+    Motion { ..still, swell: knot.all_cloth_swell + @changes[i] - dragged.by, slide: dragged }
   })
 }

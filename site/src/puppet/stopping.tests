@@ -8,7 +8,7 @@ fn keeps_stop(lift: F64) -> Bool {
     (-6.0, 0.0, 0.0), (6.0, 6.0, 0.0), (6.0, -6.0, 0.0), (0.0, 0.0, 4.0), (0.0, 0.0, 0.0),
     (0.0, 0.0, 5.0),
   ].map(((x, y, z)) => Knot { part: 0, rest: place(x, y, z), loft: 0.0 })
-  knots[3].swell.z = lift
+  knots[3].all_cloth_swell.z = lift
   knots[4].stitch = Anchor { triangle: Triangle { a: 0, b: 1, c: 2 }, along: 0.5, across: 0.5 }
   under = Anchor { triangle: Triangle { a: 3, b: 3, c: 3 }, along: 0.0, across: 0.0 }
   knots[5].stop = Stop { anchor: under, away: place(0.0, 0.0, 1.0), gap: 0.5 }

@@ -18,19 +18,21 @@ test "a breath that stretches nothing is left alone" {
   expect puppet == lifted(1.9)
 }
 
-test "if it's the rides that would stretch a seam, they're made shallower, and the swells stay" {
+test "if it's the rides that would stretch a seam, they're made shallower, and nothing else is" {
   var puppet = lifted(1.9)
   puppet.give_rides(lifted(50.0).knots
-    .map(knot => :rigid(rig.Slide { by: knot.swell, delay: 0.25 })))
+    .map(knot => :rigid(rig.Slide { by: knot.all_cloth_swell, delay: 0.25 })))
   limit_breath(edit puppet)
   knot = puppet.knots[puppet.panels[1].start]
-  expect knot.ride is some(:rigid(slide)) and 1.8 < slide.by.z < 6.0 and knot.swell.z == 1.9
+  expect knot.ride is some(:rigid(slide))
+    and 1.8 < slide.by.z < 6.0
+    and knot.all_cloth_swell.z == 1.9
 }
 
 test "a breath that would stretch a seam is made shallower, and no more than that" {
   var puppet = lifted(50.0)
   limit_breath(edit puppet)
-  lift = puppet.knots[puppet.panels[1].start].swell.z
+  lift = puppet.knots[puppet.panels[1].start].all_cloth_swell.z
   expect 1.8 < lift < 6.0 and not has_slack(lifted(lift * 1.12))
   expect puppet == lifted(lift)
 }
