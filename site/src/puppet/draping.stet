@@ -1,10 +1,10 @@
 // Puts flat pieces in their places, in depth. Each is draped over those that are there already.
 import ../shape/plane { Point }
 import ./lifting
+import ./ordering { Stacks }
 import ./pattern { Part, Side }
 import ./piece { Flank, Piece, Span }
 import ./rig { Place }
-import ./stacking { Stacks }
 
 // The shape of what's under a piece is judged from about this many points.
 const most_soundings = 150
@@ -14,7 +14,7 @@ const sinking = 1.0
 
 // The pieces come in the order that they're sewn. This gives the places of each.
 pub fn draped(take pieces: List<Piece>, parts: [Part], stacks: Stacks) -> List<List<Place>> {
-  order = laying_order(pieces, stacks)
+  order = ordering.draping_order(pieces, stacks)
   for turn, at in order {
     own = copy pieces[at]
     met: List<read Piece> = order[..turn]
@@ -24,29 +24,6 @@ pub fn draped(take pieces: List<Piece>, parts: [Part], stacks: Stacks) -> List<L
   }
 
   pieces.map(it => it.places)
-}
-
-// On each flank, pieces go as they're sewn, but one is brought forward to go before any that lies
-// on it. The center goes first. Then the flanks take turns so that roomier pieces go sooner, or a
-// ball that's behind would have to be bent around an arm in front.
-fn laying_order(pieces: [Piece], stacks: Stacks) -> List<Int> {
-  numbers = List.filled_by(pieces.size, i => Int(i))
-  stacked = numbers.sorted_by(at => {
-    (part, flank) = (pieces[at].part, pieces[at].flank)
-    upper =
-      pieces[..at].find_where(it => it.flank == flank and stacks.lies_on(it.part, part, flank))
-    (upper else at, pieces.count(it => stacks.lies_on(part, it.part, flank)))
-  })
-
-  // A piece is as urgent as the roomiest that has to wait for it.
-  var urgencies = List.filled(pieces.size, 0.0), roomiest = [F64.infinity(), 0.0, 0.0]
-  for _, at in reverse stacked {
-    edit room = roomiest[Int(pieces[at].flank)]
-    room = max(room, pieces[at].pillow.room())
-    urgencies[at] = room
-  }
-
-  stacked.sorted_by(at => -urgencies[at])
 }
 
 // `met` has the pieces that it overlaps, of those that are in place.

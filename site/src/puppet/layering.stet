@@ -2,10 +2,10 @@
 // before it that it overlaps. It usually lies on them too, but a ball that's only held on by an arm
 // can lie under that arm.
 import ./draping
+import ./ordering { Stacks }
 import ./pattern { Part, Side }
 import ./piece { Flank, Piece }
 import ./rig
-import ./stacking { Stacks }
 
 pub data Layer { piece: Piece, hosts: List<Int> }
 
@@ -63,7 +63,7 @@ pub fn lay_out(parts: [Part]) -> List<Layer> {
   layers
 }
 
-// Parts that are in line go first, from the roomiest down, and then the rest as they were drawn.
+// The layers come in the order that they're sewn, and have no depth yet.
 fn flat_layers(parts: [Part], stacks: Stacks) -> List<Layer> {
   claim every index in 0..parts.size {
     any layer in result { layer.piece.part == index }
@@ -71,9 +71,7 @@ fn flat_layers(parts: [Part], stacks: Stacks) -> List<Layer> {
 
   claim is_stacked(result, parts)
 
-  var waiting = List.filled_by(parts.size, i => Int(i))
-  waiting.sort_by(i => if parts[i].side == :middle { -parts[i].room() } else { 0.0 })
-
+  var waiting = ordering.sewing_queue(parts)
   var layers = List<Layer>(), under = List.filled(parts.size, List<Int>())
   while not waiting.is_empty() {
     invariant is_stacked(layers, parts)
@@ -90,7 +88,7 @@ fn flat_layers(parts: [Part], stacks: Stacks) -> List<Layer> {
       }
     }
 
-    index = waiting.remove(next_of(waiting, under, parts, stacks))
+    index = waiting.remove(ordering.next_to_sew(waiting, under, parts, stacks))
     added = layers_for(index, parts, under[index], layers)
     positions = List.filled_by(added.size, i => layers.size + i)
     layers.append(added)
@@ -100,26 +98,6 @@ fn flat_layers(parts: [Part], stacks: Stacks) -> List<Layer> {
   }
 
   layers
-}
-
-// The next part has to be joined to those before it, if any is. It's the lowest of those, so that
-// it's sewn to cloth that it touches.
-fn next_of(waiting: [Int], under: [List<Int>], parts: [Part], stacks: Stacks) -> Int {
-  claim 0 <= result < waiting.size
-  claim if under[waiting[result]].is_empty() {
-    every part in waiting { under[part].is_empty() }
-  }
-
-  turns = List.filled_by(waiting.size, at => Int(at))
-  joined = turns.filter(at => not under[waiting[at]].is_empty())
-  candidates = if joined.is_empty() { turns } else { joined }
-  candidates.min_by(at => {
-    part = waiting[at]
-    height = waiting.count(other => Flank.all.any(flank => stacks.lies_on(part, other, flank)))
-
-    // A pair that begins a cluster is one piece in the center, so it can't lie on anything.
-    (joined.is_empty() and parts[part].side == :both and height > 0, height)
-  }) else panic("a part is waiting")
 }
 
 fn layers_for(index: Int, parts: [Part], under: [Int], layers: [Layer]) -> List<Layer> {
@@ -137,7 +115,7 @@ fn layers_for(index: Int, parts: [Part], under: [Int], layers: [Layer]) -> List<
 
   part = parts[index]
   followed = under.map(i => {
-    if lies_across(layers[i].piece.part, index, parts) {
+    if ordering.lies_across(layers[i].piece.part, index, parts) {
       Flank.center
     } else {
       layers[i].piece.flank
@@ -155,13 +133,6 @@ fn layers_for(index: Int, parts: [Part], under: [Int], layers: [Layer]) -> List<
     hosts = bed + under.filter(i => bed.all(j => layers[j].piece.part != layers[i].piece.part))
     Layer { piece: Piece(index, flank, part.pillow, places), hosts }
   })
-}
-
-// Whether a host should lie across a part that's in line, which then stays in the center. A pair
-// only does if it would be buried, since feet may well be drawn before their legs.
-fn lies_across(host: Int, index: Int, parts: [Part]) -> Bool {
-  side = parts[host].side
-  side != :middle and (parts[host].is_within([parts[index]]) or (side != :both and host > index))
 }
 
 // A part that's in line follows what it's on, so a foot on a pair of legs makes a pair of feet.
