@@ -2,7 +2,7 @@
 import ../shape/plane { Point }
 import ./lifting
 import ./ordering { Stacks }
-import ./pattern { Part, Side }
+import ./pattern { Part, Side, overlap }
 import ./piece { Flank, Piece, Span }
 import ./rig { Place }
 
@@ -18,7 +18,7 @@ pub fn draped(take pieces: List<Piece>, parts: [Part], stacks: Stacks) -> List<L
   for turn, at in order {
     own = copy pieces[at]
     met: List<read Piece> = order[..turn]
-      .filter(i => own.flank != :center and own.overlaps(pieces[i]))
+      .filter(i => own.flank != :center and overlap(parts, own.part, pieces[i].part))
       .map(i => pieces[i])
     pieces[at] = laid_on(met, own, parts[own.part], stacks)
   }
@@ -29,7 +29,7 @@ pub fn draped(take pieces: List<Piece>, parts: [Part], stacks: Stacks) -> List<L
 // `met` has the pieces that it overlaps, of those that are in place.
 fn laid_on(met: [read Piece], take own: Piece, part: Part, stacks: Stacks) -> Piece {
   flank = own.flank
-  var bed = met.filter(it => it.flank == flank or it.flank == :center)
+  var bed = met.filter(it => it.flank.has_face_on(flank))
   if bed.is_empty() {
     bed = met.filter(it => not stacks.lies_on(it.part, own.part, it.flank))
   }
@@ -49,7 +49,7 @@ fn laid_on(met: [read Piece], take own: Piece, part: Part, stacks: Stacks) -> Pi
     own.places[i].z = base + spot.height * plumpness
   }
 
-  if flank != :center and part.side != :middle { lifting.lift_clear(edit own, met) }
+  if ordering.is_overlay(flank, part.side) { lifting.lift_clear(edit own, met) }
   own
 }
 

@@ -3,7 +3,7 @@
 // can lie under that arm.
 import ./draping
 import ./ordering { Stacks }
-import ./pattern { Part, Side }
+import ./pattern { Part, Side, overlap }
 import ./piece { Flank, Piece }
 import ./rig
 
@@ -14,11 +14,6 @@ pub spec fn is_cut_from(cut: Piece, parts: [Part]) -> Bool {
   0 <= cut.part < parts.size
     and identical(cut.pillow, parts[cut.part].pillow)
     and cut.places.size == cut.pillow.spots.size
-}
-
-// Whether these are two different parts, whose outlines overlap.
-pub fn overlap(parts: [Part], a: Int, b: Int) -> Bool {
-  a != b and parts[a].pillow.outline.overlaps(parts[b].pillow.outline)
 }
 
 // Each of `hosts` is one of the first `count` layers, and overlaps the part.
@@ -123,8 +118,7 @@ fn layers_for(index: Int, parts: [Part], under: [Int], layers: [Layer]) -> List<
   })
 
   flanks_of(part.side, followed).map(flank => {
-    alongside =
-      under.filter(i => layers[i].piece.flank == flank or layers[i].piece.flank == :center)
+    alongside = under.filter(i => layers[i].piece.flank.has_face_on(flank))
     bed: List<Int> = if alongside.is_empty() or flank == :center { under } else { alongside }
     places = part.pillow.spots.map(spot => rig.place(spot.at.x, spot.at.y, 0.0))
 

@@ -35,7 +35,7 @@ fn probe(edit needs: [F64], lying: Piece, other: Piece, points: [Point]) {
     own = lying.span_at(at) else continue
     under = other.span_at(at) else continue
     room = lying.pillow.spots[own.front.triangle.a].room
-    need = clearance(room) + shortfall(own, lying.flank, under, other.flank)
+    need = edge_height(room) + shortfall(own, lying.flank, under, other.flank)
     for anchor in [own.front, own.back] {
       for (corner, share) in anchor.shares() {
         if share > 0.0 { needs[corner] = max(needs[corner], need) }
@@ -47,7 +47,7 @@ fn probe(edit needs: [F64], lying: Piece, other: Piece, points: [Point]) {
 fn shortfall(own: Span, flank: Flank, other: Span, other_flank: Flank) -> F64 {
   wanted = least_share * (own.top - own.bottom) / 2.0
   on_top = wanted - (own.height_on(flank) - other.height_on(flank)) * flank.way()
-  if other_flank == flank or other_flank == :center { return on_top }
+  if other_flank.has_face_on(flank) { return on_top }
 
   // Nor may its underside come out through the face of a piece on the other flank.
   max(on_top, (other.middle() - own.height_on(other_flank)) * flank.way())
@@ -56,7 +56,7 @@ fn shortfall(own: Span, flank: Flank, other: Span, other_flank: Flank) -> F64 {
 // How far an edge has to lie above other cloth, where the piece has this much room. A narrow piece
 // can spare none of its width, though much more would lift it right off. A wide one's sides are so
 // steep that only an edge that's sunk a little is sure to be caught by the seam.
-fn clearance(room: F64) -> F64 { (0.55 - 0.05 * room).clamp(-1.0, 0.15) }
+fn edge_height(room: F64) -> F64 { (0.55 - 0.05 * room).clamp(-1.0, 0.15) }
 
 // Spreads each need to the spots nearby, without lessening it.
 fn smoothed(needs: [F64], lying: Piece) -> List<F64> {

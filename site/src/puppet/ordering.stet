@@ -2,13 +2,15 @@
 // - Stacking is the rule that the maker sees: which of two overlapping parts is on top.
 // - Sewing says which piece has the stitches, since a piece is only sewn to earlier ones. It goes
 //   up each stack if it can, but a part has to wait for one that joins it to the rest.
-// - Draping says which piece bends, since a piece is only laid over earlier ones. It needs no joins,
-//   so it always goes up each stack.
-// So a ball that lies under the only arm that holds it on is sewn after that arm, and draped before.
-import ./pattern { Part, Side }
+// - Draping says which piece bends, since a piece is only laid over earlier ones. It needs no
+//   joins, so it always goes up each stack.
+// So a ball that lies under the only arm that holds it on is sewn after that arm, and draped
+// before.
+import ./pattern { Part, Side, overlap }
 import ./piece { Flank, Piece }
 
-// Each flank has its own stack, and a pair has a place in both. A part that's in line is in neither.
+// Each flank has its own stack, and a pair has a place in both. A part that's in line is in
+// neither.
 pub type Stacks { near: Stack, far: Stack }
 
 pub fn Stacks.of(parts: [Part]) -> Stacks {
@@ -36,9 +38,7 @@ fn Stack.of(parts: [Part], side: Side) -> Stack {
   var overlaps = List<(Int, Int)>()
   for count, later in reverse own {
     for _, earlier in reverse own[..count] {
-      if parts[later].pillow.outline.overlaps(parts[earlier].pillow.outline) {
-        overlaps.push((later, earlier))
-      }
+      if overlap(parts, later, earlier) { overlaps.push((later, earlier)) }
     }
   }
 
@@ -64,6 +64,10 @@ fn Stack.lay(edit self, upper: Int, lower: Int) {
     for other in added { beneath.add(other) }
   }
 }
+
+// Whether a piece lies over what it overlaps, so that its face has to be kept clear. One that's in
+// line runs into it instead, even if it has followed a pair onto a flank.
+pub fn is_overlay(flank: Flank, side: Side) -> Bool { flank != :center and side != :middle }
 
 // Whether a host should lie across a part that's in line, which then stays in the center. A pair
 // only does if it would be buried, since feet may well be drawn before their legs.

@@ -238,6 +238,11 @@ pub fn Part.is_within(self, others: [Part]) -> Bool {
   corners.count(at => roomier.any(other => other.covers(at))) * 3 > corners.size * 2
 }
 
+// Whether these are two different parts, whose outlines overlap.
+pub fn overlap(parts: [Part], a: Int, b: Int) -> Bool {
+  a != b and parts[a].pillow.outline.overlaps(parts[b].pillow.outline)
+}
+
 pub fn Pattern.is_too_large(self) -> Bool {
   @parts.size > most_parts or @parts.sum(part => Int(part.pillow.spots.size)) > most_spots
 }

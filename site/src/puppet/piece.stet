@@ -16,6 +16,9 @@ pub table Flank.way(self) -> F64 {
   :far    => -1.0
 }
 
+// Whether a piece that's here has a face on that flank. One in the center has a face on both.
+pub fn Flank.has_face_on(self, flank: Flank) -> Bool { self == flank or self == :center }
+
 // There's a place for each of the pillow's spots. `cells` divides the table into squares, and lists
 // the triangles of the front that may be in each.
 pub data Piece {
@@ -105,11 +108,6 @@ pub fn Piece.cloth_around(self, at: Place) -> Anchor? {
 // Whether the anchor's whole triangle is on the sheet that faces this flank, and off the rim.
 pub fn Piece.is_on_face(self, anchor: Anchor, flank: Flank) -> Bool {
   anchor.shares().all(((corner, _)) => @pillow.spots[corner].height * flank.way() > 0.0)
-}
-
-// Whether they're of two different parts, whose outlines overlap.
-pub fn Piece.overlaps(self, other: Piece) -> Bool {
-  @part != other.part and @pillow.outline.overlaps(other.pillow.outline)
 }
 
 // Whether either piece is partly inside the other.

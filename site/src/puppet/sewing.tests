@@ -179,7 +179,7 @@ fn with_staff(x: F64, y: F64) -> Pattern {
 
 test "a staff is sewn to both arms, though one only pokes into it" {
   parts = with_staff(520.0, 360.0).parts
-  expect layering.overlap(parts, 2, 3)
+  expect pattern.overlap(parts, 2, 3)
   expect sew(parts).are_sewn(1, 3) and sew(parts).are_sewn(2, 3)
 }
 

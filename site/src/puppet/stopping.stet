@@ -2,8 +2,9 @@
 // sink in. Wherever that face is over other cloth, one of the two gets a stop.
 import ../shape/surface { Triangle }
 import ./easing
+import ./ordering
 import ./panting
-import ./pattern { Part }
+import ./pattern { Part, overlap }
 import ./rig { Anchor, Knot, Place, Stop }
 import ./sewing { Puppet }
 
@@ -26,10 +27,9 @@ pub fn stops_in(puppet: Puppet, parts: [Part]) -> List<Stop?> {
     nearest: List.filled(puppet.knots.size, F64.infinity()),
   }
 
-  lying = puppet.panels.filter(it => it.flank != :center and parts[it.part].side != :middle)
+  lying = puppet.panels.filter(it => ordering.is_overlay(it.flank, parts[it.part].side))
   for lower in puppet.panels {
-    uppers =
-      lying.filter(it => it.part != lower.part and it.pillow.outline.overlaps(lower.pillow.outline))
+    uppers = lying.filter(it => overlap(parts, it.part, lower.part))
     if uppers.is_empty() { continue }
     bed = puppet.piece_of(lower)
     for upper in uppers {
