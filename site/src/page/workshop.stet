@@ -61,8 +61,7 @@ pub fn add_part(stroke: [Point]) {
   }
 
   var next = @drawn
-  id = next.add(traced, @cloth)
-  if next.is_too_large() {
+  id = next.add(traced, @cloth) catch _ {
     toasts.show(no_cloth_left)
     return
   }

@@ -60,9 +60,8 @@ pub fn Saved.restored(self) -> Design? {
   if ids.size < @parts.size { return none }
   var parts = List<Part>()
   for part in @parts { parts.push(try part.restored()) }
-  drawn = Pattern { parts, picked: @picked }
-  if drawn.is_too_large() { return none }
-  Design { drawn, breathing: Rhythm { levels: @levels } }
+  if pattern.is_too_large(parts) { return none }
+  Design { drawn: Pattern { parts, picked: @picked }, breathing: Rhythm { levels: @levels } }
 }
 
 fn SavedPart.restored(self) -> Part? {

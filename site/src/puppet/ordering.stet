@@ -4,13 +4,11 @@
 //   up each stack if it can, but a part has to wait for one that joins it to the rest.
 // - Draping says which piece bends, since a piece is only laid over earlier ones. It needs no
 //   joins, so it always goes up each stack.
-// So a ball that lies under the only arm that holds it on is sewn after that arm, and draped
-// before.
+// So a ball under the only arm that holds it on is sewn after that arm, but draped before it.
 import ./pattern { Part, Side, overlap }
 import ./piece { Flank, Piece }
 
-// Each flank has its own stack, and a pair has a place in both. A part that's in line is in
-// neither.
+// Each flank has its own stack, and a pair has a place in both. Parts in line are in neither.
 pub type Stacks { near: Stack, far: Stack }
 
 pub fn Stacks.of(parts: [Part]) -> Stacks {

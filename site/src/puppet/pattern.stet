@@ -90,46 +90,30 @@ pub fn Pattern.chest(self) -> Int? {
 }
 
 // Adds a part, unburies any part that needs it, and returns the new one's id.
-pub fn Pattern.add(edit self, take outline: Outline, cloth: Cloth) -> ignorable Int {
-  claim @parts.size == old @parts.size + 1 and @picked == old @picked
-
-  // An earlier part keeps all that the maker has changed about it.
-  claim every at, before in old @parts {
-    part = @parts[at]
-    identical(part, Part { ..before, side: part.side, stuffing: part.stuffing })
-      and (before.side == :middle or part.side == before.side)
-      and (before.stuffing == :plump or part.stuffing == before.stuffing)
-  }
+pub fn Pattern.add(edit self, take outline: Outline, cloth: Cloth) -> ignorable Int fails NoCloth {
+  spec pillow = Frozen.of(Pillow.inflate(old outline))
+  spec placed = old @parts + [Part { id: old @next_id(), name: "", pillow, cloth }]
+  claim fails == needs_too_much(placed)
+  claim if fails { identical(self, old self) } else { is_unburied(@parts, placed, old @parts) }
+  claim @picked == old @picked
 
   id = @next_id()
-  was_within = @within_others() + [false]
-  @parts.push(Part { id, name: "", pillow: Frozen.of(Pillow.inflate(outline)), cloth })
-  @unbury(was_within)
+  @change_to(@parts + [Part { id, name: "", pillow: Frozen.of(Pillow.inflate(outline)), cloth }])
   id
 }
 
 fn Pattern.next_id(self) -> Int { (@parts.map(part => part.id).max() else 0) + 1 }
 
-// Moves the part at this position, and unburies any part that needs it.
+// Moves the part at this position, and unburies any part that needs it. It's never refused.
 pub fn Pattern.move(edit self, index: Int, offset: Point) {
-  claim @parts.size == old @parts.size and @picked == old @picked
-
   // Nothing changes but where that part lies, and the side and stuffing of those it would bury.
   spec placed = (old @parts).with_item_at(index, (old @parts)[index].moved(offset))
-  claim every at, part in placed {
-    if part.side == :middle
-        and part.is_within(placed)
-        and not (old @parts)[at].is_within(old @parts) {
-      softened: Stuffing = if part.stuffing == :thin { :thin } else { :soft }
-      identical(@parts[at], Part { ..part, side: :front, stuffing: softened })
-    } else {
-      identical(@parts[at], part)
-    }
-  }
+  claim is_unburied(@parts, placed, old @parts)
+  claim @parts.size == old @parts.size and @picked == old @picked
 
-  was_within = @within_others()
-  @parts[index] = @parts[index].moved(offset)
-  @unbury(was_within)
+  var next = copy @parts
+  next[index] = next[index].moved(offset)
+  @parts = unburied(next, @parts)
 }
 
 // Gives the part at this position another outline, and unburies any part that needs it.
@@ -148,11 +132,9 @@ pub fn Pattern.recut(edit self, index: Int, take outline: Outline) fails NoCloth
       and (at == index or identical(part.pillow.outline, before.pillow.outline))
   }
 
-  var next = copy self
-  next.parts[index].pillow = Frozen.of(Pillow.inflate(outline))
-  if next.is_too_large() { fail NoCloth {} }
-  next.unbury(@within_others())
-  self = next
+  var next = copy @parts
+  next[index].pillow = Frozen.of(Pillow.inflate(outline))
+  @change_to(next)
 }
 
 // Adds the mirror image of the part at this position, unburies any part that needs it, and returns
@@ -183,11 +165,8 @@ pub fn Pattern.add_mirror_copy(edit self, index: Int) -> Int fails NoCloth {
 
   image = @parts[index].pillow.outline.mirrored(@mirror_line(index))
   id = @next_id()
-  var next = copy self
-  next.parts.push(Part { ..@parts[index], id, name: "", pillow: Frozen.of(Pillow.inflate(image)) })
-  if next.is_too_large() { fail NoCloth {} }
-  next.unbury(@within_others() + [false])
-  self = next
+  copied = Part { ..@parts[index], id, name: "", pillow: Frozen.of(Pillow.inflate(image)) }
+  @change_to(@parts + [copied])
   id
 }
 
@@ -218,18 +197,26 @@ spec fn needs_too_much(parts: [Part]) -> Bool {
   parts.size > 24 or parts.sum(part => Int(part.pillow.spots.size)) > 18_000
 }
 
-// A part that has just come to be mostly within roomier ones, as an eye is within a head, goes in
-// front of them, since it would be buried if it were in line.
-fn Pattern.unbury(edit self, was_within: [Bool]) {
-  is_within = @within_others()
-  for at, edit part in @parts {
-    if part.side != :middle or was_within[at] or not is_within[at] { continue }
-    part.side = :front
-    if part.stuffing == :plump { part.stuffing = :soft }
-  }
+// Every change that can take more cloth goes through here.
+fn Pattern.change_to(edit self, placed: [Part]) fails NoCloth {
+  if is_too_large(placed) { fail NoCloth {} }
+  @parts = unburied(placed, @parts)
 }
 
-fn Pattern.within_others(self) -> List<Bool> { @parts.map(part => part.is_within(@parts)) }
+// A part that has just come to be mostly within roomier ones, as an eye is within a head, goes in
+// front of them, since it would be buried if it were in line. `before` lacks any part that's new.
+fn unburied(placed: [Part], before: [Part]) -> List<Part> {
+  List.filled_by(placed.size, at => {
+    part = placed[at]
+    if part.side != :middle or not part.is_within(placed) { return part }
+    if before.get(at) is some(earlier) and earlier.is_within(before) { return part }
+    Part {
+      ..part,
+      side: :front,
+      stuffing: if part.stuffing == :plump { :soft } else { part.stuffing },
+    }
+  })
+}
 
 // Whether most of its outline is inside those of `others` that are roomier.
 pub fn Part.is_within(self, others: [Part]) -> Bool {
@@ -243,8 +230,8 @@ pub fn overlap(parts: [Part], a: Int, b: Int) -> Bool {
   a != b and parts[a].pillow.outline.overlaps(parts[b].pillow.outline)
 }
 
-pub fn Pattern.is_too_large(self) -> Bool {
-  @parts.size > most_parts or @parts.sum(part => Int(part.pillow.spots.size)) > most_spots
+pub fn is_too_large(parts: [Part]) -> Bool {
+  parts.size > most_parts or parts.sum(part => Int(part.pillow.spots.size)) > most_spots
 }
 
 // A pick goes with its part, so that a later part with the same id doesn't inherit it.

@@ -70,10 +70,12 @@ test "an eye comes to the front when a head is drawn round it, and stays whereve
 
 test "there's cloth for 24 parts, or to cover the table twice" {
   (speck, whole) = (circle(50.0, 50.0, 8.0), box(0.0, 0.0, 800.0, 560.0))
-  expect not pattern_of(List.filled(24, speck)).is_too_large()
-  expect pattern_of(List.filled(25, speck)).is_too_large()
-  expect not pattern_of([whole, whole]).is_too_large()
-  expect pattern_of([whole, whole, whole]).is_too_large()
+  (stroke, count) = each((speck, 24), (whole, 2))
+  full = pattern_of(List.filled(count, stroke))
+  expect not is_too_large(full.parts) and is_too_large(full.parts + full.parts[..1])
+  var drawn = copy full
+  expect drawn.add(traced(stroke), :slate) fails NoCloth {}
+  expect drawn == full
 }
 
 test "a part that was made thin stays thin when a roomier one is drawn round it" {

@@ -3,19 +3,23 @@ import random
 import ../shape/outline { Outline }
 import ../shape/plane { Point, point }
 import ../shape/strokes { any_alteration, any_line, any_strip, box, circle, scribble, traced }
-import ./pattern { Pattern, Side, Stuffing }
+import ./pattern { Cloth, Pattern, Side, Stuffing }
 
 pub fn pattern_of(lines: [List<Point>]) -> Pattern {
   var drawn = Pattern {}
-  for stroke in lines { drawn.add(traced(stroke), :slate) }
+  for stroke in lines { add_part(edit drawn, traced(stroke), :slate) }
   drawn
+}
+
+fn add_part(edit drawn: Pattern, take outline: Outline, cloth: Cloth) {
+  _ = drawn.add(outline, cloth) catch _ { panic("there should be cloth for it") }
 }
 
 // Up to five scribbles that often overlap, on any side and with any stuffing.
 pub fn jumble(seed: Int) -> Pattern {
   var rng = random.new(seed), drawn = Pattern {}
   for _ in 0..5 {
-    drawn.add(Outline.trace(scribble(rng.below(1_000_000))) catch _ { continue }, :slate)
+    add_part(edit drawn, Outline.trace(scribble(rng.below(1_000_000))) catch _ { continue }, :slate)
   }
 
   mix_up(edit drawn, edit rng)
@@ -30,7 +34,7 @@ pub fn huddle(seed: Int) -> Pattern {
     (x, y) = (250.0 + 300.0 * rng.float(), 180.0 + 200.0 * rng.float())
     (across, down) = (8.0 + 120.0 * rng.float(), 8.0 + 120.0 * rng.float())
     shapes = [circle(x, y, across), box(x - across, y - down, x + across, y + down)]
-    drawn.add(traced(shapes[rng.below(2)]), :slate)
+    add_part(edit drawn, traced(shapes[rng.below(2)]), :slate)
   }
 
   mix_up(edit drawn, edit rng)
@@ -53,7 +57,7 @@ pub fn decorated(seed: Int, count: Int) -> Pattern {
       any_strip(at, edit rng)
     }
 
-    drawn.add(Outline.trace(stroke) catch _ { continue }, :jet)
+    add_part(edit drawn, Outline.trace(stroke) catch _ { continue }, :jet)
   }
 
   for i, edit part in drawn.parts {
@@ -72,7 +76,7 @@ pub fn patchwork(seed: Int) -> Pattern {
     (x, y) = (350.0 + 110.0 * rng.float(), 250.0 + 60.0 * rng.float())
     reach = 10.0 + 70.0 * rng.float() * rng.float()
     shapes = [circle(x, y, reach), box(x - reach, y - 0.7 * reach, x + reach, y + 0.7 * reach)]
-    drawn.add(traced(shapes[rng.below(2)]), :slate)
+    add_part(edit drawn, traced(shapes[rng.below(2)]), :slate)
   }
 
   for edit part in drawn.parts[1..] {
