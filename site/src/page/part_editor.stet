@@ -66,7 +66,7 @@ pub view PartEditor(index: Int, part: Part) {
       </div>
     </div>
     <p class="facts">
-      "Holds a circle {(part.room() / 5.0).to_fixed(0)} cm across. {seam_note(index)} {breath_note(index)}"
+      "Holds a circle {(part.pillow.room() / 5.0).to_fixed(0)} cm across. {seam_note(index)} {breath_note(index)}"
       if part.is_stiff { " It keeps its shape." }
       if @is_held_back { " A stiff part holds it back." }
     </p>

@@ -208,7 +208,7 @@ fn expect_deepest_where_widest(drawn: Pattern) {
     }
 
     // Where a roomier part lies over or under it, the body isn't narrow.
-    roomier = drawn.parts.filter(part => part.room() > radius)
+    roomier = drawn.parts.filter(part => part.pillow.room() > radius)
     is_covered = roomier.any(part => plane.is_inside(part.pillow.outline.corners, center))
     if share < (if is_covered { 0.5 } else { 0.75 }) { expect gained < deepest }
   }
@@ -378,6 +378,7 @@ test "any puppet breathes from its chest, and stays near its pattern" (seed: u32
   puppet = bring_to_life(drawn)
   expect arrival(puppet, drawn.chest() else return) is some(delay) and delay < 0.05
   for i, at in rig.pose(puppet.knots, Rhythm.of(:winded), F64(tenths) / 10.0, :whole(1.0)) {
-    expect (at - puppet.knots[i].rest).length() <= 0.14 * 2.0 * drawn.parts.sum(it => it.room())
+    expect (at - puppet.knots[i].rest).length()
+      <= 0.14 * 2.0 * drawn.parts.sum(it => it.pillow.room())
   }
 }

@@ -38,12 +38,12 @@ fn laid_on(met: [read Piece], take own: Piece, part: Part, stacks: Stacks) -> Pi
   plumpness = part.stuffing.plumpness
 
   // With nothing to lie on, the halves of a pair lie against each other.
-  apart = if part.side == :both { flank.way() * plumpness * part.room() / 2.0 } else { 0.0 }
+  apart = if part.side == :both { flank.way() * plumpness * part.pillow.room() / 2.0 } else { 0.0 }
   for i, spot in part.pillow.spots {
     base = if bed.is_empty() {
       apart
     } else {
-      drape(soundings, spot.at, (0.2 + plumpness) * part.room() + 8.0)
+      drape(soundings, spot.at, (0.2 + plumpness) * part.pillow.room() + 8.0)
     }
 
     own.places[i].z = base + spot.height * plumpness

@@ -100,7 +100,8 @@ test "any strip or patch shows on a head from its own side, stiff or not" (seed:
 
   // README.md gives this limit, which seeds 1099 and 1909 meet.
   [head, lying] = cloth.parts else panic("there are two parts")
-  may_have_holes = lying.room() < 6.0 and lying.stuffing == :thin and head.room() > 200.0
+  may_have_holes =
+    lying.pillow.room() < 6.0 and lying.stuffing == :thin and head.pillow.room() > 200.0
   for drawn in [cloth, partly_stiff(cloth, seed)] {
     puppet = life.bring_to_life(drawn)
     if lying.side != :back {

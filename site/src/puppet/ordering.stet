@@ -78,7 +78,7 @@ pub fn lies_across(host: Int, index: Int, parts: [Part]) -> Bool {
 // head it, from the roomiest down, and the rest follow as they were drawn.
 pub fn sewing_queue(parts: [Part]) -> List<Int> {
   var queue = List.filled_by(parts.size, i => Int(i))
-  queue.sort_by(i => if parts[i].side == :middle { -parts[i].room() } else { 0.0 })
+  queue.sort_by(i => if parts[i].side == :middle { -parts[i].pillow.room() } else { 0.0 })
   queue
 }
 

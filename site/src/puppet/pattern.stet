@@ -53,8 +53,6 @@ pub data Part {
   is_stiff: Bool = false,
 }
 
-pub fn Part.room(self) -> F64 { @pillow.middle.largest.radius }
-
 pub fn Part.title(self) -> Text {
   if @name.is_blank() { "Part {@id}" } else { @name.trim() }
 }
@@ -83,7 +81,7 @@ pub fn Pattern.chest(self) -> Int? {
   if @parts.find_where(part => @picked == part.id) is some(at) { return at }
   var roomiest = 0
   for at, part in @parts {
-    if part.room() > @parts[roomiest].room() { roomiest = at }
+    if part.pillow.room() > @parts[roomiest].pillow.room() { roomiest = at }
   }
 
   roomiest
@@ -176,7 +174,7 @@ fn Pattern.mirror_line(self, index: Int) -> F64 {
   met = @parts.filter(
     other => other.id != own.id and other.pillow.outline.overlaps(own.pillow.outline)
   )
-  host = met.max_by(other => other.room()) else return plane.table_width / 2.0
+  host = met.max_by(other => other.pillow.room()) else return plane.table_width / 2.0
   host.pillow.outline.center().x
 }
 
@@ -220,7 +218,7 @@ fn unburied(placed: [Part], before: [Part]) -> List<Part> {
 
 // Whether most of its outline is inside those of `others` that are roomier.
 pub fn Part.is_within(self, others: [Part]) -> Bool {
-  roomier = others.filter(other => other.room() > @room())
+  roomier = others.filter(other => other.pillow.room() > @pillow.room())
   corners = @pillow.outline.corners
   corners.count(at => roomier.any(other => other.covers(at))) * 3 > corners.size * 2
 }

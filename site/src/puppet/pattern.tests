@@ -23,7 +23,7 @@ test "a shape is just as roomy wherever it's drawn or moved" (seed: u32, across:
   offset = point(F64(across), F64(down)) * 1.07
   expect_a_tie(stroke, stroke.map(at => at + offset))
   part = pattern_of([stroke]).parts[0]
-  expect part.moved(offset).room() == part.room()
+  expect part.moved(offset).pillow.room() == part.pillow.room()
 }
 
 test "boxes of one width are just as roomy, whether long, tall or square" (size: u8, extra: u8) {
