@@ -10,7 +10,7 @@ import ./alterations { Alterations }
 import ./clock
 import ./drawing { Pen }
 import ./pad { Pad }
-import ./table_drawing
+import ./table_drawing { draw_selection }
 import ./workshop
 
 const pixels_a_millimeter = 1.6
@@ -26,6 +26,14 @@ pub table Tool | label: Str | shortcut: Str | hint: Str {
   reshape      | "Reshape"  | "R"           | "Draw from edge to edge to add or trim."
 }
 
+// What a stroke is for. A drag or a pull has gone `offset` from where it began.
+type Gesture =
+  | nothing
+  | outline
+  | reshape
+  | drag(part: Part, offset: Point)
+  | pull(grips: Handles, handle: Handle, offset: Point)
+
 var tool = Tool.draw
 var stroke: List<Point> = []
 
@@ -40,9 +48,10 @@ live grips = if @tool == :move {
   none
 }
 
+live gesture = gesture_of(@stroke)
+
 // Whether a stroke is under way that would alter the selected part.
-pub live is_altering =
-  pulled_by(@stroke) is not none or (@tool == :reshape and not @stroke.is_empty())
+pub live is_altering = @gesture is :pull(_, _, _) | :reshape
 
 live stitches = diagram.stitch_marks(workshop.puppet)
 live beads = diagram.beads_in(workshop.puppet)
@@ -51,30 +60,32 @@ pub fn take_up(chosen: Tool) { @tool = chosen }
 
 pub fn drop_stroke() { @stroke = [] }
 
-// The part that a drag began on, and how far it has been dragged.
-fn dragged_by(path: [Point]) -> (Part, Point)? {
-  (from, to) = (try path.first(), try path.last())
-  (try workshop.drawn.part_at(from), to - from)
-}
+// It goes by the tool, and with Move by what the stroke began on. A handle comes before a part.
+fn gesture_of(path: [Point]) -> Gesture {
+  from = path.first() else return :nothing
+  offset = path[path.size - 1] - from
+  if @grips is some(grips) and grips.near(from) is some(handle) {
+    return :pull(grips, handle, offset)
+  }
 
-// The handle that a drag began on, and how far it has been dragged.
-fn pulled_by(path: [Point]) -> (Handle, Point)? {
-  (from, to) = (try path.first(), try path.last())
-  (try (try @grips).near(from), to - from)
+  match @tool {
+    :draw => :outline
+    :reshape => :reshape
+    :move => :drag(workshop.drawn.part_at(from) else return :nothing, offset)
+  }
 }
 
 fn finish(path: [Point]) {
   is_tap = path.all(at => plane.distance(at, path[0]) < tap_reach)
-  if @grips is some(grips) and pulled_by(path) is some((handle, offset)) {
-    if not is_tap { workshop.alter_selected(grips.alteration(handle, offset)) }
-  } else if is_tap {
-    workshop.select(workshop.drawn.part_at(path[0])?.id)
-  } else if @tool == :draw {
-    workshop.add_part(path)
-  } else if @tool == :reshape {
-    workshop.reshape_selected(path)
-  } else if dragged_by(path) is some((part, offset)) {
-    workshop.move_part(part.id, offset)
+  match gesture_of(path) {
+    :pull(grips, handle, offset) => if not is_tap {
+      workshop.alter_selected(grips.alteration(handle, offset))
+    }
+    _ if is_tap => workshop.select(workshop.drawn.part_at(path[0])?.id)
+    :outline => workshop.add_part(path)
+    :reshape => workshop.reshape_selected(path)
+    :drag(part, offset) => workshop.move_part(part.id, offset)
+    :nothing => {}
   }
 }
 
@@ -99,15 +110,15 @@ fn animate(canvas: HTMLCanvasElement) {
     if @tool == :move { @pixel = table_width / F64(canvas.client_width) }
     pen.clear_rect(0, 0, table_width, table_height)
     table_drawing.draw_beads(pen, @beads, workshop.breathing, clock.seconds)
-    if @grips is some(grips) and pulled_by(@stroke) is some((handle, offset)) {
-      table_drawing.draw_selection(pen, grips.preview(handle, offset))
-    } else if @tool == :move and dragged_by(@stroke) is some((part, offset)) {
-      table_drawing.draw_selection(pen, part.pillow.outline.moved(offset).corners)
-    } else if @selected_edge is some(edge) {
-      table_drawing.draw_selection(pen, edge.corners)
+    match @gesture {
+      :pull(grips, handle, offset) => draw_selection(pen, grips.preview(handle, offset))
+      :drag(part, offset) => draw_selection(pen, part.pillow.outline.moved(offset).corners)
+      else => if @selected_edge is some(edge) { draw_selection(pen, edge.corners) }
     }
 
-    if @tool == :draw { table_drawing.draw_stroke(pen, @stroke) }
+    if @gesture is :outline { table_drawing.draw_stroke(pen, @stroke) }
+
+    // The band along the edge shows as soon as the tool is taken up.
     if @tool == :reshape {
       table_drawing.draw_reshaping(pen, @selected_edge?.corners else [], @stroke)
     }
@@ -176,7 +187,7 @@ pub view CuttingTable() {
 
 // It only marks the place. The pad hears the drag, whether that's a pointer's or the keyboard's.
 view Grip(handle: Handle, place: Point) {
-  live pull: Point? = if pulled_by(@stroke) is some((pulled, offset)) and pulled == handle {
+  live pull: Point? = if @gesture is :pull(_, pulled, offset) and pulled == handle {
     offset
   } else {
     none

@@ -237,6 +237,26 @@ test "the outline follows the size handle, and Escape calls that off" {
   expect part_names(tab) == []
 }
 
+test "only a handle that's pulled follows the pointer, and the outline follows a dragged part" {
+  set_time_limit(2m)
+  tab = open_on_a_bar()
+  (grip, other) = (place_of(tab, "Drag to resize"), place_of(tab, "Drag to turn"))
+  press_along(tab, [grip, grip + point(40.0, 20.0)])
+  expect plane.distance(place_of(tab, "Drag to resize"), grip + point(40.0, 20.0)) < 1.0
+  expect tab.count(css(".handle-turn.idle")) == 1 and tab.count(css(".handle-size.idle")) == 0
+  tab.press("escape")
+  tab.pointer_up()
+  expect place_of(tab, "Drag to resize") == grip and place_of(tab, "Drag to turn") == other
+
+  press_along(tab, [point(400.0, 280.0), point(400.0, 380.0)])
+  wait(400ms)
+  expect color_on(tab, "#table", 320.0, 410.0).a == 255
+    and color_on(tab, "#table", 320.0, 250.0).a == 0
+  tab.press("escape")
+  tab.pointer_up()
+  expect selected_names(tab) == [] and tab.count(css(".handle")) == 0
+}
+
 test "a finger on a phone turns a part by any angle, though it lands beside the handle" {
   set_time_limit(2m)
   tab = open_on_a_bar()
