@@ -72,8 +72,9 @@ fn bring_back(kept: Saved) {
   }
 }
 
+// Replaces the puppet, and then puts the Draw tool in hand.
 action start_from(drawn: Pattern) {
   skip if running
 
-  if await workshop.start_from(drawn) { cutting_table.take_up(:draw) }
+  if await workshop.replace_puppet(drawn) { cutting_table.take_up(:draw) }
 }

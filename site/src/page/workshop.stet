@@ -162,7 +162,7 @@ pub fn trace_rhythm(stroke: [Point]) {
 pub fn set_rhythm(take next: Rhythm) { step_to(Design { ..@made, breathing: next }) }
 
 // Returns false if the puppet on the table can't be kept, and the maker would rather not lose it.
-pub fn start_from(take next: Pattern) -> Bool {
+pub fn replace_puppet(take next: Pattern) -> Bool {
   // It can change during either wait, here or in another tab, and then it has to be kept afresh.
   loop {
     outgoing = copy @made
