@@ -197,6 +197,10 @@ spec fn needs_too_much(parts: [Part]) -> Bool {
 
 // Every change that can take more cloth goes through here.
 fn Pattern.change_to(edit self, placed: [Part]) fails NoCloth {
+  claim fails == needs_too_much(placed)
+  claim if fails { identical(self, old self) } else { is_unburied(@parts, placed, old @parts) }
+  claim @picked == old @picked
+
   if is_too_large(placed) { fail NoCloth {} }
   @parts = unburied(placed, @parts)
 }
