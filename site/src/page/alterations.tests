@@ -1,7 +1,7 @@
 import json
 import test_tabs { css, role }
 import ../puppet/design { Design }
-import ../puppet/patterns { pattern_of }
+import ../puppet/specimens { pattern_of }
 import ../puppet/rhythm { Rhythm }
 import ../puppet/samples { Sample }
 import ../shape/plane { Bounds, point }

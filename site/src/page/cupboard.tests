@@ -1,6 +1,6 @@
 import json
 import test_tabs { BrowserTab, css, wait }
-import ../puppet/patterns { pattern_of }
+import ../puppet/specimens { pattern_of }
 import ../puppet/rhythm { Rhythm }
 import ../shape/plane { Point }
 import ../shape/strokes { box }

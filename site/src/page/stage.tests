@@ -1,5 +1,5 @@
 import test_tabs { BrowserTab, css, open_blank_tab, wait }
-import ../puppet/patterns { pattern_of }
+import ../puppet/specimens { pattern_of }
 import ../puppet/rig
 import ../shape/plane { point }
 import ../shape/strokes { box }

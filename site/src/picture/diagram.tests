@@ -1,4 +1,4 @@
-import ../puppet/patterns { pattern_of }
+import ../puppet/specimens { pattern_of }
 import ../shape/strokes { box, circle }
 import ../puppet/life
 

@@ -1,4 +1,4 @@
-import ../puppet/patterns { pattern_of }
+import ../puppet/specimens { pattern_of }
 import ../shape/strokes { circle }
 
 // Two balls, which meet in a seam where x is 380.

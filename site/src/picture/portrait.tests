@@ -1,7 +1,7 @@
 import math { pi }
 import random
 import ../puppet/pattern { Pattern, Stuffing }
-import ../puppet/patterns { huddle, jumble, partly_stiff, pattern_of }
+import ../puppet/specimens { huddle, jumble, partly_stiff, pattern_of }
 import ../puppet/samples { Sample }
 import ../shape/plane { point }
 import ../shape/strokes { box, circle, traced }

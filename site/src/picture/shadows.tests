@@ -1,5 +1,5 @@
 import random
-import ../puppet/patterns { pattern_of }
+import ../puppet/specimens { pattern_of }
 import ../shape/plane { Point, point }
 import ../shape/strokes { box }
 import ./camera { Framing }

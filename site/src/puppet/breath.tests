@@ -2,7 +2,7 @@ import ../shape/plane { Point, point }
 import ../shape/strokes { box, circle }
 import ./life { bring_to_life }
 import ./pattern { Part, Pattern, Side, Stuffing }
-import ./patterns { huddle, jumble, partly_stiff, pattern_of, reworked }
+import ./specimens { huddle, jumble, partly_stiff, pattern_of, reworked }
 import ./rhythm { Mood, Rhythm }
 import ./samples { Sample }
 

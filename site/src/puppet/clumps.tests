@@ -1,5 +1,5 @@
 import ../shape/strokes { circle }
-import ./patterns { pattern_of }
+import ./specimens { pattern_of }
 
 // The clumps that each part has knots in, when these parts of a ball and three buttons are stiff.
 // The last two buttons overlap.

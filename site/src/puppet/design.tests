@@ -1,5 +1,5 @@
 import ../shape/strokes { box }
-import ./patterns { jumble, partly_stiff, pattern_of, reworked }
+import ./specimens { jumble, partly_stiff, pattern_of, reworked }
 import ./samples { Sample }
 
 test "any design comes back from its JSON just as it was" (seed: u32, picked: u8?) {

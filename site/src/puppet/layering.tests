@@ -2,7 +2,7 @@ import random
 import ../shape/plane { point }
 import ../shape/strokes { box, circle, oval }
 import ./pattern { Pattern, Side, Stuffing }
-import ./patterns { decorated, partly_stiff, patchwork, pattern_of }
+import ./specimens { decorated, partly_stiff, patchwork, pattern_of }
 import ./piece { Span }
 import ./rhythm { Rhythm }
 import ./sewing

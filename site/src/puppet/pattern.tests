@@ -1,6 +1,6 @@
 import ../shape/plane { point }
 import ../shape/strokes { box, circle, scribble, spans, traced }
-import ./patterns { pattern_of }
+import ./specimens { pattern_of }
 
 test "the chest holds the largest circle, even if another part has more cloth" {
   expect pattern_of([box(0.0, 0.0, 700.0, 80.0), circle(300.0, 300.0, 50.0)]).chest() == 1

@@ -1,7 +1,7 @@
 import ../shape/plane { point }
 import ../shape/strokes { box, circle }
 import ./pattern { Pattern, Side }
-import ./patterns { huddle, jumble, pattern_of, reworked }
+import ./specimens { huddle, jumble, pattern_of, reworked }
 
 test "two balls are sewn all round the circle where they meet" {
   puppet = sew(pattern_of([circle(300.0, 300.0, 100.0), circle(460.0, 300.0, 100.0)]).parts)

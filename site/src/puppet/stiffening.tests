@@ -3,13 +3,13 @@ import ../shape/plane { Point }
 import ../shape/strokes { box, circle, oval, traced }
 import ./gauges { all_cloth, gain_of, held_at, most_give, thickness }
 import ./pattern { Pattern, Stuffing }
-import ./patterns { decorated, huddle, jumble, partly_stiff, pattern_of, reworked }
+import ./specimens { decorated, huddle, jumble, partly_stiff, pattern_of, reworked }
 import ./piece { Piece }
 import ./rhythm { Mood, Rhythm }
 import ./samples { Sample }
 import ./life { bring_to_life }
 
-// The ticket allows 1 mm, but nothing should be left except rounding.
+// README.md allows 1 mm, but nothing should be left except rounding.
 const rounding = 1e-6
 
 // This goes from empty to full and back ten times a second.

@@ -1,5 +1,5 @@
 import ../shape/strokes { circle }
-import ./patterns { pattern_of }
+import ./specimens { pattern_of }
 
 // Two balls that are sewn together, and a loose one. A breath lifts just the second, by `lift`.
 fn lifted(lift: F64) -> Puppet {

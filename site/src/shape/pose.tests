@@ -39,7 +39,7 @@ test "a result slides back onto the table, unless it's too large, small or thin"
   expect larger.altered(:grow(-10_000 * one_size)) fails Unfit.too_thin
 }
 
-// The alteration in the ticket's words, done to the corners as they lie.
+// A slow model of each alteration, done to the corners as they lie.
 fn model(ring: [Point], alteration: Alteration) -> List<Point> {
   var total = Point.zero(), area = 0.0
   for i, at in ring {

@@ -57,7 +57,7 @@ pub fn by_hand(corners: [Point]) -> List<Point> {
   stroke
 }
 
-// The ticket's cases are measured to 2 mm.
+// Whether the ring reaches just to these edges, to the 2 mm that README.md allows a shape.
 pub fn spans(ring: [Point], left: F64, top: F64, right: F64, bottom: F64) -> Bool {
   bounds = Bounds.of(ring)
   misses = [bounds.low - point(left, top), bounds.high - point(right, bottom)]
