@@ -1,5 +1,5 @@
 import random
-import ../shape/plane { point }
+import ../shape/plane { Point, point }
 import ../shape/strokes { box, circle, oval }
 import ./pattern { Pattern, Side, Stuffing }
 import ./specimens { decorated, partly_stiff, patchwork, pattern_of }
@@ -98,7 +98,7 @@ test "any strip or patch shows on a head from its own side, stiff or not" (seed:
   set_time_limit(3m)
   cloth = decorated(seed, 1)
 
-  // README.md gives this limit, which seeds 1099 and 1909 meet.
+  // README.md gives this limit.
   [head, lying] = cloth.parts else panic("there are two parts")
   may_have_holes =
     lying.pillow.room() < 6.0 and lying.stuffing == :thin and head.pillow.room() > 200.0
@@ -254,8 +254,38 @@ test "parts that are behind don't change the order of those in front" (seed: u32
   expect_front_order_its_own(patchwork(seed))
 }
 
-test "the order holds where the top of a heap touches the head, or the flanks disagree on a bottom" {
-  drawn = patchwork(each(208, 989))
+// A round head, and these parts on it or near it.
+fn head_with(patches: [(List<Point>, Side, Stuffing)]) -> Pattern {
+  var drawn = pattern_of([circle(300.0, 280.0, 90.0)] + patches.map(patch => patch.0))
+  for i, (_, side, stuffing) in patches {
+    drawn.parts[i + 1] = Part { ..drawn.parts[i + 1], side, stuffing }
+  }
+
+  drawn
+}
+
+test "the order holds where the top of a heap touches the head" {
+  drawn = head_with([
+    (box(396.5559, 254.1592, 425.5649, 274.4655), :both, :soft),
+    (circle(361.6865, 267.2556, 17.6847), :front, :soft),
+    (circle(360.2093, 250.6064, 46.7174), :back, :thin),
+    (circle(449.9647, 261.9377, 54.2601), :front, :soft),
+    (box(340.8284, 238.8941, 400.7803, 280.8605), :front, :plump),
+    (circle(371.8636, 252.1134, 44.5445), :front, :plump),
+  ])
+  expect_stacked_by_rule(drawn)
+  expect_front_order_its_own(drawn)
+}
+
+test "the order holds where the flanks disagree on which part is at the bottom" {
+  drawn = head_with([
+    (circle(429.2651, 268.5737, 20.0791), :both, :plump),
+    (circle(359.1602, 272.8987, 17.2339), :front, :soft),
+    (box(421.5061, 256.7505, 480.6073, 298.1214), :both, :thin),
+    (box(340.6262, 278.5504, 392.879, 315.1273), :back, :plump),
+    (circle(438.6187, 284.6209, 27.4051), :both, :thin),
+    (box(391.124, 226.6832, 469.9881, 281.8881), :back, :soft),
+  ])
   expect_stacked_by_rule(drawn)
   expect_front_order_its_own(drawn)
 }

@@ -243,7 +243,8 @@ test "a cloth part is said to be held back just when it loses over half of 4 mm 
 }
 
 test "a shell that's only tacked to a body's rim pinches it, and is said to hold it back" {
-  drawn = any_stiff_pair(957)
+  (body, shell) = (oval(400.0, 300.0, 80.3307, 129.501), oval(400.0, 300.0, 87.1415, 136.3118))
+  drawn = under_stiff_pair(body, :plump, shell, :thin)
   puppet = bring_to_life(drawn)
   expect puppet.knots.count(knot => knot.stitch is not none) == 2
   expect is_held_back(puppet, drawn.parts, 0) and not is_held_back(puppet, drawn.parts, 1)
