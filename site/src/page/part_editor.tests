@@ -1,6 +1,6 @@
 import json
 import test_tabs { BrowserTab, css, open_blank_tab, role, wait }
-import ../puppet/gauges { gain_of, held_at, most_give, thickness }
+import ../puppet/gauges { held_at, most_give, whole_depth, whole_gain }
 import ../puppet/rhythm { Mood, Rhythm }
 import ../puppet/sewing { Puppet }
 import ../shape/plane { point }
@@ -96,7 +96,7 @@ test "a box keeps its shape once it's stiff, and Undo and Redo take that back an
   tab = open_with([square])
   soft = puppet_in(tab)
   expect not tab.is_checked("Stiff") and facts(tab).ends_with("Breath starts here.")
-  expect thickness(soft, 0, 1.0) - thickness(soft, 0, 0.0) > 20.0
+  expect whole_gain(soft, 0) > 20.0
   wait(2s)
   expect is_seen_to_swell(tab)
 
@@ -163,12 +163,12 @@ test "the keyboard makes a part stiff, its stuffing can still be chosen, and it'
   set_time_limit(3m)
   tab = open_with([square])
   tab.click("Thin")
-  thin = thickness(puppet_in(tab), 0, 0.0)
+  thin = whole_depth(puppet_in(tab), 0, 0.0)
   tab.focus("Plump")
   tab.press("tab")
   tab.press("space")
   expect tab.is_checked("Stiff") and tab.is_focused("Stiff")
-  expect thickness(puppet_in(tab), 0, 0.0) == thin
+  expect whole_depth(puppet_in(tab), 0, 0.0) == thin
 
   // The shortcuts work from the switch too.
   tab.press("ctrl+z")
@@ -176,7 +176,7 @@ test "the keyboard makes a part stiff, its stuffing can still be chosen, and it'
   tab.press("ctrl+shift+z")
 
   tab.click("Plump")
-  expect thickness(puppet_in(tab), 0, 0.0) > 2.0 * thin and tab.is_checked("Stiff")
+  expect whole_depth(puppet_in(tab), 0, 0.0) > 2.0 * thin and tab.is_checked("Stiff")
   tab.click("New puppet")
   wait(400ms)
   for button in ["Examples", "Your puppet 1 (1 part)", "Part 1"] { tab.click(button) }
@@ -218,18 +218,18 @@ test "a body that breathes under a close stiff shell isn't said to be held back"
   set_time_limit(3m)
   tab = open_with([box(200.0, 200.0, 500.0, 250.0), box(201.0, 201.0, 499.0, 249.0)])
   for button in ["A pair", "Thin", "Stiff", "Part 1", "Soft"] { tab.click(button) }
-  expect facts(tab).ends_with("Breath starts here.") and gain_of(puppet_in(tab), 0) > 3.3
+  expect facts(tab).ends_with("Breath starts here.") and whole_gain(puppet_in(tab), 0) > 3.3
 }
 
 test "a belt that can't swell with a stiff body says so, until the switch is off again" {
   set_time_limit(3m)
   tab = open_with([square, box(205.0, 260.0, 445.0, 280.0)])
-  (before, full) = (facts(tab), gain_of(puppet_in(tab), 1))
+  (before, full) = (facts(tab), whole_gain(puppet_in(tab), 1))
   for button in ["Part 1", "Stiff"] { tab.click(button) }
   expect facts(tab).ends_with("It keeps its shape.")
   tab.click("Part 2")
   expect facts(tab) == "{before} A stiff part holds it back."
-  expect full > 4.0 and gain_of(puppet_in(tab), 1) < full / 2.0
+  expect full > 4.0 and whole_gain(puppet_in(tab), 1) < full / 2.0
   tab.click("Undo")
   expect facts(tab) == before
 }

@@ -1,5 +1,6 @@
 import ../shape/plane { Point, point }
 import ../shape/strokes { box, circle }
+import ./gauges { gain_at, held_at, panel_of }
 import ./life { bring_to_life }
 import ./pattern { Part, Pattern, Side, Stuffing }
 import ./specimens { huddle, jumble, partly_stiff, pattern_of, reworked }
@@ -27,28 +28,14 @@ fn creature_with(choices: [(Side, Stuffing); 3]) -> Pattern {
   drawn
 }
 
-fn posed(puppet: Puppet, level: F64) -> List<Place> {
-  rig.pose(puppet.knots, Rhythm { levels: [level] }, 0.0, :whole(1.0))
-}
-
-// How much a full breath adds to the distance from the front to the back, near a point.
-fn gain(puppet: Puppet, x: F64, y: F64) -> F64 {
-  numbers = List.filled_by(puppet.knots.size, i => Int(i))
-  rests = puppet.knots.map(knot => knot.rest)
-  front =
-    numbers.min_by(i => plane.distance(rests[i].xy(), plane.point(x, y))) else panic("no knots")
-  back = rests.find(Place { ..rests[front], z: -rests[front].z }) else panic("it has a twin")
-  (empty, full) = (posed(puppet, 0.0), posed(puppet, 1.0))
-  (full[front] - full[back]).length() - (empty[front] - empty[back]).length()
-}
-
 test "breath travels out from the roomiest part, and doesn't reach a loose one" {
   puppet = bring_to_life(creature())
   for (part, seconds) in [(0, 0.0), (1, 0.25), (2, 0.75)] {
     expect arrival(puppet, part) is some(delay) and delay.is_near(seconds, 0.05)
   }
 
-  expect arrival(puppet, 3) is none and gain(puppet, 700.0, 100.0) == 0.0
+  expect arrival(puppet, 3) is none
+  expect gain_at(puppet, panel_of(puppet, 3), point(700.0, 100.0)) == 0.0
 }
 
 test "breath starts from a picked chest" {
@@ -88,7 +75,7 @@ test "a part breathes if it's joined to the chest, and otherwise keeps still" (s
   for drawn in [jumble(seed), huddle(seed)] {
     joined = joined_to(drawn.chest() else continue, drawn)
     puppet = bring_to_life(drawn)
-    (empty, full) = (posed(puppet, 0.0), posed(puppet, 1.0))
+    (empty, full) = (held_at(puppet, 0.0), held_at(puppet, 1.0))
     expect empty == puppet.knots.map(knot => knot.rest)
     for panel in puppet.panels {
       is_still = empty[panel.start..panel.end()] == full[panel.start..panel.end()]
@@ -150,22 +137,12 @@ test "breath isn't early at a knot of the chest that a stitch has moved" {
 
 test "the breath is deepest where the body is widest, whichever part is the chest" {
   puppet = bring_to_life(Pattern { ..creature(), picked: each(1, 2, 3) })
-  (body, head, neck) =
-    (gain(puppet, 200.0, 300.0), gain(puppet, 550.0, 300.0), gain(puppet, 420.0, 300.0))
+  body = gain_at(puppet, panel_of(puppet, 0), point(200.0, 300.0))
+  neck = gain_at(puppet, panel_of(puppet, 1), point(420.0, 300.0))
+  head = gain_at(puppet, panel_of(puppet, 2), point(550.0, 300.0))
   expect body.is_near(2.0 * 14.0, 0.5)
   expect head.is_near(2.0 * 4.9, 0.5)
   expect neck.is_near(2.0 * 1.46, 0.5)
-}
-
-// How much thicker a full breath makes a piece, at its spot that's nearest to a point.
-fn thickening(puppet: Puppet, panel: Panel, near: Point) -> F64 {
-  spots = panel.pillow.spots
-  fronts = List.filled_by(spots.size, i => Int(i)).filter(i => spots[i].height > 0.0)
-  front = fronts.min_by(i => plane.distance(spots[i].at, near)) else panic("it has a front")
-  back = spots.find_last_where(spot => spot.at == spots[front].at) else panic("it has a twin")
-  (a, b) = (panel.start + front, panel.start + back)
-  full = posed(puppet, 1.0)
-  (full[a].z - full[b].z) - (puppet.knots[a].rest.z - puppet.knots[b].rest.z)
 }
 
 test "sides and stuffing hardly change how deep the breath is" (choices: [(Side, Stuffing); 3]) {
@@ -177,14 +154,14 @@ test "sides and stuffing hardly change how deep the breath is" (choices: [(Side,
 
     // A neck that climbs onto a body that isn't in line swells aslant, so it gains less in depth.
     share = if panel.part == 1 and choices[0].0 != :middle { 0.75 } else { 1.0 }
-    expect share * least <= thickening(puppet, panel, middles[panel.part]) <= most
+    expect share * least <= gain_at(puppet, panel, middles[panel.part]) <= most
   }
 }
 
 test "a pair of necks doesn't pull a pair of heads open" {
   puppet = bring_to_life(creature_with([(:both, :thin), (:both, :soft), (:both, :plump)]))
   for head in puppet.panels.filter(panel => panel.part == 2) {
-    expect 8.4 <= thickening(puppet, head, point(550.0, 300.0)) <= 10.0
+    expect 8.4 <= gain_at(puppet, head, point(550.0, 300.0)) <= 10.0
   }
 }
 
@@ -194,12 +171,11 @@ fn expect_deepest_where_widest(drawn: Pattern) {
   panels = puppet.panels.filter(panel => puppet.breathing.has(panel.part))
   widest = panels.max_by(panel => panel.pillow.room()) else return
   halves = panels.filter(panel => panel.part == widest.part)
-  deepest =
-    halves.map(it => thickening(puppet, it, it.pillow.middle.largest.center)).max() else return
+  deepest = halves.map(it => gain_at(puppet, it, it.pillow.middle.largest.center)).max() else return
   stitches = puppet.knots.filter(knot => knot.stitch is not none)
   for panel in panels {
     (center, radius) = (panel.pillow.middle.largest.center, panel.pillow.room())
-    (gained, share) = (thickening(puppet, panel, center), radius / widest.pillow.room())
+    (gained, share) = (gain_at(puppet, panel, center), radius / widest.pillow.room())
 
     // Near a seam a piece goes along with the cloth that it's sewn to.
     if stitches.all(knot => plane.distance(knot.rest.xy(), center) > 45.0) {
@@ -232,14 +208,15 @@ test "within one part, the wide end breathes more deeply than the narrow one" {
   var drawn = pattern_of([corners.map(((x, y)) => point(x, y))])
   drawn.parts[0].stuffing = each(Stuffing.thin, :soft, :plump)
   puppet = bring_to_life(drawn)
-  expect gain(puppet, 200.0, 300.0).is_near(2.0 * 14.0, 0.5)
-  expect gain(puppet, 450.0, 300.0).is_near(2.0 * 1.46, 0.5)
+  expect gain_at(puppet, panel_of(puppet, 0), point(200.0, 300.0)).is_near(2.0 * 14.0, 0.5)
+  expect gain_at(puppet, panel_of(puppet, 0), point(450.0, 300.0)).is_near(2.0 * 1.46, 0.5)
 }
 
 test "a loose part doesn't count as the widest" {
   drawn = pattern_of([circle(200.0, 300.0, 150.0), circle(600.0, 300.0, 50.0)])
   puppet = bring_to_life(Pattern { ..drawn, picked: 2 })
-  expect gain(puppet, 600.0, 300.0).is_near(2.0 * 7.0, 0.5) and gain(puppet, 200.0, 300.0) == 0.0
+  expect gain_at(puppet, panel_of(puppet, 1), point(600.0, 300.0)).is_near(2.0 * 7.0, 0.5)
+  expect gain_at(puppet, panel_of(puppet, 0), point(200.0, 300.0)) == 0.0
 }
 
 // Each edge of cloth, in both directions, and the way from each stitch to its triangle's corners.
@@ -264,7 +241,7 @@ fn expect_no_stretch(puppet: Puppet, mood: Mood, shares: [F64]) {
   breathing = Rhythm.of(mood)
   poses = shares.map(it => rig.pose(puppet.knots, breathing, it * breathing.seconds(), :whole(1.0)))
   edges = edges_in(puppet).filter(((from, _)) => puppet.knots[from].stitch is not none)
-  for places in poses + [posed(puppet, 1.0)] {
+  for places in poses + [held_at(puppet, 1.0)] {
     for (from, to) in edges {
       at_rest = (puppet.knots[from].rest - puppet.knots[to].rest).length()
       expect (places[from] - places[to]).length() < 1.2 * at_rest + 2.0
@@ -291,7 +268,7 @@ fn gripped() -> Pattern {
 test "a thin part doesn't stretch a plump one that grips it, and still takes a full breath" {
   puppet = bring_to_life(gripped())
   for mood in Mood.all { expect_no_stretch(puppet, mood, twentieths) }
-  expect gain(puppet, 300.0, 300.0).is_near(2.0 * 14.0, 0.5)
+  expect gain_at(puppet, panel_of(puppet, 0), point(300.0, 300.0)).is_near(2.0 * 14.0, 0.5)
 }
 
 // These swell so far that it matters which end of an edge gets the breath first.
@@ -354,8 +331,7 @@ test "cloth that's caught between large stiff parts doesn't stretch as it pants"
   for mood in Mood.all { expect_no_stretch(puppet, mood, twentieths) }
 
   // It's the stiff parts that slide less far. The cloth still takes a deep breath.
-  soft = puppet.panels.first_where(panel => panel.part == 1) else panic("it has a panel")
-  expect thickening(puppet, soft, point(620.0, 335.0)) > 20.0
+  expect gain_at(puppet, panel_of(puppet, 1), point(620.0, 335.0)) > 20.0
 }
 
 test "stiff parts don't stop the others swelling as far as their widths say" (seed: u32) {
@@ -367,8 +343,8 @@ test "stiff parts don't stop the others swelling as far as their widths say" (se
     for panel in puppet.panels.filter(it => not drawn.parts[it.part].is_stiff) {
       center = panel.pillow.middle.largest.center
       if seams.any(knot => plane.distance(knot.rest.xy(), center) <= 45.0) { continue }
-      expected = thickening(soft, panel, center)
-      expect thickening(puppet, panel, center).is_near(expected, expected / 4.0 + 2.0)
+      expected = gain_at(soft, panel, center)
+      expect gain_at(puppet, panel, center).is_near(expected, expected / 4.0 + 2.0)
     }
   }
 }

@@ -1,8 +1,10 @@
-// Measurements of a breathing puppet, for other tests.
+// Measurements of a breathing puppet, for other tests. Those named `whole_` take in all of a piece,
+// from its nearest point to its furthest. Those named `_at` go between its two sheets at one point.
+import ../shape/plane { Point }
 import ./pattern { Part, Pattern }
 import ./rhythm { Rhythm }
 import ./rig { Place }
-import ./sewing { Puppet }
+import ./sewing { Panel, Puppet }
 
 pub fn all_cloth(drawn: Pattern) -> Pattern {
   Pattern { ..drawn, parts: drawn.parts.map(part => Part { ..part, is_stiff: false }) }
@@ -12,16 +14,36 @@ pub fn held_at(puppet: Puppet, level: F64) -> List<Place> {
   rig.pose(puppet.knots, Rhythm { levels: [level] }, 0.0, :whole(1.0))
 }
 
+// The far half of a pair is its half 1.
+pub fn panel_of(puppet: Puppet, part: Int, half: Int = 0) -> Panel {
+  puppet.panels.filter(it => it.part == part)[half]
+}
+
 // How far a part reaches from front to back, while the breath is held at this level.
-pub fn thickness(puppet: Puppet, part: Int, level: F64) -> F64 {
-  panel = puppet.panels.first_where(it => it.part == part) else panic("it has a panel")
+pub fn whole_depth(puppet: Puppet, part: Int, level: F64, half: Int = 0) -> F64 {
+  panel = panel_of(puppet, part, half: half)
   heights = held_at(puppet, level)[panel.start..panel.end()].map(at => at.z)
   (heights.max() else 0.0) - (heights.min() else 0.0)
 }
 
-// How much thicker a full breath makes it.
-pub fn gain_of(puppet: Puppet, part: Int) -> F64 {
-  thickness(puppet, part, 1.0) - thickness(puppet, part, 0.0)
+// How much a full breath adds to that.
+pub fn whole_gain(puppet: Puppet, part: Int, half: Int = 0) -> F64 {
+  whole_depth(puppet, part, 1.0, half: half) - whole_depth(puppet, part, 0.0, half: half)
+}
+
+// How thick a piece is in this pose, at its spot that's nearest to a point of the table.
+pub fn thickness_at(places: [Place], panel: Panel, near: Point) -> F64 {
+  spots = panel.pillow.spots
+  fronts = List.filled_by(spots.size, i => Int(i)).filter(i => spots[i].height > 0.0)
+  front = fronts.min_by(i => plane.distance(spots[i].at, near)) else panic("it has a front")
+  back = spots.find_last_where(spot => spot.at == spots[front].at) else panic("it has a twin")
+  places[panel.start + front].z - places[panel.start + back].z
+}
+
+// How much a full breath adds to that.
+pub fn gain_at(puppet: Puppet, panel: Panel, near: Point) -> F64 {
+  rests = puppet.knots.map(knot => knot.rest)
+  thickness_at(held_at(puppet, 1.0), panel, near) - thickness_at(rests, panel, near)
 }
 
 // No distance between two points of one of the part's pieces changes by more than this, at twenty

@@ -1,7 +1,7 @@
 import random
-import ../shape/plane { Point }
+import ../shape/plane { Point, point }
 import ../shape/strokes { box, circle, oval, traced }
-import ./gauges { all_cloth, gain_of, held_at, most_give, thickness }
+import ./gauges { all_cloth, held_at, most_give, panel_of, thickness_at, whole_depth, whole_gain }
 import ./pattern { Pattern, Stuffing }
 import ./specimens { decorated, huddle, jumble, partly_stiff, pattern_of, reworked }
 import ./piece { Piece }
@@ -53,7 +53,7 @@ test "stiff tusks and eyes ride on the head, which breathes as deeply as before"
 
   // Of the 24 mm that the head gains, the tusks' seams hold back a little.
   for part in [0, 1] {
-    expect thickness(puppet, part, 1.0).is_near(thickness(soft, part, 1.0), 1.0)
+    expect whole_depth(puppet, part, 1.0).is_near(whole_depth(soft, part, 1.0), 1.0)
   }
 
   // Each eye goes out with its own cheek, and doesn't sink into it.
@@ -95,20 +95,12 @@ test "a stiff chest stays put, and a limb on it swells as far as it did" {
   drawn =
     with_stiff(pattern_of([box(100.0, 200.0, 300.0, 400.0), box(280.0, 250.0, 480.0, 350.0)]), [0])
   (puppet, soft) = (bring_to_life(drawn), bring_to_life(all_cloth(drawn)))
-  expect thickness(puppet, 1, 1.0) - thickness(puppet, 1, 0.0) > 9.0
-  expect thickness(puppet, 1, 1.0).is_near(thickness(soft, 1, 1.0), 1.0)
+  expect whole_gain(puppet, 1) > 9.0
+  expect whole_depth(puppet, 1, 1.0).is_near(whole_depth(soft, 1, 1.0), 1.0)
   full = held_at(puppet, 1.0)
   for i, knot in puppet.knots {
     if knot.part == 0 { expect full[i] == knot.rest }
   }
-}
-
-// From front to back, at the part's knots that stand out furthest with the breath out.
-fn girth(puppet: Puppet, part: Int, places: [Place]) -> F64 {
-  own = List.filled_by(places.size, i => Int(i)).filter(i => puppet.knots[i].part == part)
-  front = own.max_by(i => puppet.knots[i].rest.z) else panic("it has knots")
-  back = own.min_by(i => puppet.knots[i].rest.z) else panic("it has knots")
-  places[front].z - places[back].z
 }
 
 test "a head beyond a stiff neck is carried along, and swells just when it did" {
@@ -119,7 +111,8 @@ test "a head beyond a stiff neck is carried along, and swells just when it did" 
   expect held_at(puppet, 1.0)[neck].x - puppet.knots[neck].rest.x > 10.0
   for tenths in 0..10 {
     [now, before] = [puppet, soft].map(it => {
-      girth(it, 2, rig.pose(it.knots, Rhythm.of(:winded), F64(tenths) / 10.0, :whole(1.0)))
+      places = rig.pose(it.knots, Rhythm.of(:winded), F64(tenths) / 10.0, :whole(1.0))
+      thickness_at(places, panel_of(it, 2), point(480.0, 300.0))
     }) else panic("there are two")
 
     expect now.is_near(before, 0.5)
@@ -155,7 +148,7 @@ test "a body goes on breathing under a stiff shell, however much of it that cove
   drawn.parts[0] = Part { ..drawn.parts[0], side: :middle, stuffing: :plump }
   drawn.parts[1] = Part { ..drawn.parts[1], side: :both, stuffing: :thin, is_stiff: true }
   puppet = bring_to_life(drawn)
-  expect thickness(puppet, 0, 1.0) - thickness(puppet, 0, 0.0) > 15.0
+  expect whole_gain(puppet, 0) > 15.0
 }
 
 fn under_stiff_pair(
@@ -171,21 +164,23 @@ fn under_stiff_pair(
 }
 
 // What the first part gains with the switch on, and with it off.
-fn gains_of(drawn: Pattern) -> (F64, F64) {
-  (gain_of(bring_to_life(drawn), 0), gain_of(bring_to_life(all_cloth(drawn)), 0))
+fn kept_and_full(drawn: Pattern) -> (F64, F64) {
+  (whole_gain(bring_to_life(drawn), 0), whole_gain(bring_to_life(all_cloth(drawn)), 0))
 }
 
 test "a body keeps half of its breath under a close-fitting stiff shell" {
   inset = each(1.0, 5.0)
   shell = box(200.0 + inset, 200.0 + inset, 500.0 - inset, 250.0 - inset)
-  (kept, full) = gains_of(under_stiff_pair(box(200.0, 200.0, 500.0, 250.0), :soft, shell, :thin))
+  (kept, full) =
+    kept_and_full(under_stiff_pair(box(200.0, 200.0, 500.0, 250.0), :soft, shell, :thin))
   expect full.is_near(6.5, 0.3) and kept > full / 2.0
 }
 
 test "a body keeps half of its breath between stiff arms, even if they stick out past its side" {
   left = each(380.0, 280.0)
   arms = box(left, 280.0, left + 240.0, 320.0)
-  (kept, full) = gains_of(under_stiff_pair(oval(400.0, 300.0, 300.0, 360.0), :plump, arms, :thin))
+  (kept, full) =
+    kept_and_full(under_stiff_pair(oval(400.0, 300.0, 300.0, 360.0), :plump, arms, :thin))
   expect full.is_near(41.9, 0.3) and kept > full / 2.0
 }
 
@@ -208,20 +203,11 @@ fn any_stiff_pair(seed: Int) -> Pattern {
 test "a body keeps half of its breath under any stiff pair" (seed: u32) {
   set_time_limit(3m)
   drawn = any_stiff_pair(seed)
-  (kept, full) = gains_of(drawn)
+  (kept, full) = kept_and_full(drawn)
 
   // README.md gives this limit, and the last test here has such a pair.
   is_only_tacked = sewing.sew(drawn.parts).knots.count(knot => knot.stitch is not none) == 2
   expect full > 4.0 and (kept >= full / 2.0 or is_only_tacked)
-}
-
-fn panel_gain(puppet: Puppet, panel: Panel) -> F64 {
-  [empty, full] = [0.0, 1.0].map(level => {
-    heights = held_at(puppet, level)[panel.start..panel.end()].map(at => at.z)
-    (heights.max() else 0.0) - (heights.min() else 0.0)
-  }) else panic("there are two")
-
-  full - empty
 }
 
 test "a cloth part is said to be held back just when it loses over half of 4 mm or more" (
@@ -232,8 +218,9 @@ test "a cloth part is said to be held back just when it loses over half of 4 mm 
     drawn = partly_stiff(cloth, seed)
     (puppet, soft) = (bring_to_life(drawn), bring_to_life(cloth))
     for index, part in drawn.parts {
-      has_lost = puppet.panels.filter(panel => panel.part == index).any(panel => {
-        (kept, full) = (panel_gain(puppet, panel), panel_gain(soft, panel))
+      halves = List.filled_by(puppet.panels.count(panel => panel.part == index), i => Int(i))
+      has_lost = halves.any(half => {
+        (kept, full) = (whole_gain(puppet, index, half: half), whole_gain(soft, index, half: half))
         full >= 4.0 and kept < full / 2.0
       })
 
