@@ -65,3 +65,20 @@ pub fn most_give(puppet: Puppet, part: Int, breathing: Rhythm) -> F64 {
 
   most
 }
+
+// Each edge of cloth, in both directions, and the way from each stitch to its triangle's corners.
+pub fn edges_in(puppet: Puppet) -> List<(Int, Int)> {
+  var edges = List<(Int, Int)>()
+  for panel in puppet.panels {
+    for triangle in panel.pillow.surface.triangles {
+      edges.extend(triangle.shifted(panel.start).edges())
+    }
+  }
+
+  for i, knot in puppet.knots {
+    triangle = knot.stitch?.triangle else continue
+    edges.extend([(i, triangle.a), (i, triangle.b), (i, triangle.c)])
+  }
+
+  edges
+}

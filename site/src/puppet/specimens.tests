@@ -15,6 +15,16 @@ fn add_part(edit drawn: Pattern, take outline: Outline, cloth: Cloth) {
   _ = drawn.add(outline, cloth) catch _ { panic("there should be cloth for it") }
 }
 
+// A body, a long neck, a head, and a ball that touches none of them.
+pub fn creature() -> Pattern {
+  pattern_of([
+    circle(200.0, 300.0, 100.0),
+    box(270.0, 280.0, 530.0, 320.0),
+    circle(550.0, 300.0, 50.0),
+    circle(700.0, 100.0, 40.0),
+  ])
+}
+
 // Up to five scribbles that often overlap, on any side and with any stuffing.
 pub fn jumble(seed: Int) -> Pattern {
   var rng = random.new(seed), drawn = Pattern {}

@@ -1,7 +1,9 @@
 import random
 import ../shape/plane { Point, point }
 import ../shape/strokes { box, circle, oval, traced }
-import ./gauges { all_cloth, held_at, most_give, panel_of, thickness_at, whole_depth, whole_gain }
+import ./gauges {
+  all_cloth, gain_at, held_at, most_give, panel_of, thickness_at, whole_depth, whole_gain,
+}
 import ./pattern { Pattern, Stuffing }
 import ./specimens { decorated, huddle, jumble, partly_stiff, pattern_of, reworked }
 import ./piece { Piece }
@@ -100,6 +102,21 @@ test "a stiff chest stays put, and a limb on it swells as far as it did" {
   full = held_at(puppet, 1.0)
   for i, knot in puppet.knots {
     if knot.part == 0 { expect full[i] == knot.rest }
+  }
+}
+
+test "stiff parts don't stop the others swelling as far as their widths say" (seed: u32) {
+  set_time_limit(2m)
+  for pattern in [jumble(seed), huddle(seed)] {
+    drawn = partly_stiff(pattern, seed)
+    (puppet, soft) = (bring_to_life(drawn), bring_to_life(pattern))
+    seams = puppet.knots.filter(knot => knot.stitch is not none)
+    for panel in puppet.panels.filter(it => not drawn.parts[it.part].is_stiff) {
+      center = panel.pillow.middle.largest.center
+      if seams.any(knot => plane.distance(knot.rest.xy(), center) <= 45.0) { continue }
+      expected = gain_at(soft, panel, center)
+      expect gain_at(puppet, panel, center).is_near(expected, expected / 4.0 + 2.0)
+    }
   }
 }
 
