@@ -1,5 +1,5 @@
-import test_tabs { BoundingBox, BrowserTab, css, open_blank_tab, wait }
-import ./page/maker { color_on, draw, open_page, part_names }
+import test_tabs { BoundingBox, BrowserTab, css, wait }
+import ./page/maker { color_on, draw, open_on_touch_screen, open_page, part_names }
 import ./shape/plane { Point, point }
 import ./shape/strokes { box }
 
@@ -103,16 +103,6 @@ test "a puppet that an earlier version saved is taken up, until there's a newer 
   tab.click("Asleep")
   tab.reload()
   expect part_names(tab) == [] and tab.is_visible("Asleep, at 10 breaths a minute.")
-}
-
-fn open_on_touch_screen(width: Int, height: Int) -> BrowserTab {
-  tab = open_blank_tab()
-  tab.set_frame_rate(5)
-  tab.add_touch_screen()
-  tab.resize(width, height)
-  tab.visit("/")
-  wait(400ms)
-  tab
 }
 
 // Slides a finger along a path, which is in pixels from the screen's top left corner.

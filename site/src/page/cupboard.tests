@@ -42,8 +42,7 @@ fn expect_listed(tab: BrowserTab, part_counts: [Int]) {
 
 test "a puppet is kept last, after an earlier version's and any from a clock that was fast" {
   set_time_limit(2m)
-  tab = open_page()
-  tab.click("New puppet")
+  tab = open_with([])
   store_puppet(tab, "000010 a", 3)
   store_puppet(tab, "000009 b", 4)
   keep_puppet(tab, 2)
@@ -54,8 +53,7 @@ test "a puppet is kept last, after an earlier version's and any from a clock tha
 
 // The table is empty, and puppets of one, two and three parts are kept.
 fn open_with_three_kept() -> BrowserTab {
-  tab = open_page()
-  tab.click("New puppet")
+  tab = open_with([])
   for part_count in 1..=3 { keep_puppet(tab, part_count) }
   tab
 }
@@ -209,15 +207,6 @@ test "a kept puppet that's damaged can't be opened, and the one on the table is 
   expect_listed(tab, [1])
 }
 
-// The numbers of parts of the puppets that the menu lists.
-fn listed(tab: BrowserTab) -> List<Int> {
-  wait(400ms)
-  tab.click("Examples")
-  names = tab.texts(css(".kept [role=menuitem]:not(.bin)"))
-  tab.press("escape")
-  names.filter_map(name => (try name.cut('(').1).cut(' ').0.to_int())
-}
-
 // Puppets are told apart by their numbers of parts. One of two is kept, and one of three is on the
 // table. It's replaced twice over, and the room on the device may come and go in between.
 test "whatever replaces a puppet, only a yes can lose it, and what's listed outlasts a reload" {
@@ -230,6 +219,7 @@ test "whatever replaces a puppet, only a yes can lose it, and what's listed outl
   has_room = each([true][..], [false, false][..], [false, true][..])
   tab = open_with(boxes(3))
   store_puppet(tab, "000000 a", 2)
+  var kept: List<Int> = [2]
   for is_roomy in has_room {
     tab.set_storage_full(not is_roomy)
     for button in buttons { tab.click(button) }
@@ -237,12 +227,14 @@ test "whatever replaces a puppet, only a yes can lose it, and what's listed outl
     expect tab.is_visible(question) == not is_roomy
     if not is_roomy { tab.press("escape") }
     expect part_names(tab).size == if is_roomy { new_count } else { 3 }
-    expect listed(tab) == if is_roomy { [2, 3] } else { [2] }
+    if is_roomy { kept.push(3) }
+    expect_listed(tab, kept)
   }
 
-  (on_table, kept) = (part_names(tab), listed(tab))
+  on_table = part_names(tab)
   tab.reload()
-  expect part_names(tab) == on_table and listed(tab) == kept
+  expect part_names(tab) == on_table
+  expect_listed(tab, kept)
 }
 
 test "a yes doesn't lose what another tab has made since the question was asked" {
@@ -254,5 +246,6 @@ test "a yes doesn't lose what another tab has made since the question was asked"
   draw(open_page(), box(20.0, 20.0, 90.0, 90.0))
   wait(400ms)
   asking.click("Replace")
-  expect listed(asking) == [2] and part_names(asking) == []
+  expect_listed(asking, [2])
+  expect part_names(asking) == []
 }

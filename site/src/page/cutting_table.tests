@@ -148,10 +148,7 @@ test "a part can be drawn with the keyboard alone" {
 
 // A large box and a small black one, which is selected, with the Move tool in hand.
 fn open_on_two_boxes() -> BrowserTab {
-  tab = open_page()
-  tab.click("New puppet")
-  draw(tab, box(200.0, 150.0, 450.0, 400.0))
-  draw(tab, box(600.0, 100.0, 630.0, 130.0))
+  tab = open_with([box(200.0, 150.0, 450.0, 400.0), box(600.0, 100.0, 630.0, 130.0)])
   tab.click("Black satin")
   tab.click("Move")
   tab

@@ -5,9 +5,17 @@ import ../puppet/design { Design, Saved }
 import ../puppet/pattern { Pattern }
 import ../shape/plane { Point, point }
 
-// Each frame paints the whole puppet, so the tests get few of them.
-pub fn open_page() -> BrowserTab {
+pub fn open_page() -> BrowserTab { visited(open_blank_tab()) }
+
+pub fn open_on_touch_screen(width: Int, height: Int) -> BrowserTab {
   tab = open_blank_tab()
+  tab.add_touch_screen()
+  tab.resize(width, height)
+  visited(tab)
+}
+
+// Each frame paints the whole puppet, so the tests get few of them.
+fn visited(take tab: BrowserTab) -> BrowserTab {
   tab.set_frame_rate(5)
   tab.visit("/")
   wait(400ms)

@@ -1,13 +1,13 @@
 import json
-import test_tabs { BrowserTab, css, open_blank_tab, role, wait }
+import test_tabs { BrowserTab, css, role, wait }
 import ../puppet/gauges { held_at, most_give, whole_depth, whole_gain }
 import ../puppet/rhythm { Mood, Rhythm }
 import ../puppet/sewing { Puppet }
 import ../shape/plane { point }
 import ../shape/strokes { box, traced }
 import ./maker {
-  color_on, draw, draw_line, open_page, open_with, part_names, saved_design, saved_pattern,
-  settings,
+  color_on, draw, draw_line, open_on_touch_screen, open_page, open_with, part_names, saved_design,
+  saved_pattern, settings,
 }
 import ../puppet/life
 
@@ -196,11 +196,7 @@ test "no part of the elephant is stiff, nor of a puppet that was saved before th
 
 test "on a phone, the switch is beside the stuffing, and a finger turns it on and off" {
   set_time_limit(2m)
-  tab = open_blank_tab()
-  tab.set_frame_rate(5)
-  tab.add_touch_screen()
-  tab.resize(360, 740)
-  tab.visit("/")
+  tab = open_on_touch_screen(360, 740)
   tab.tap("Eyes")
   (plump, switch) = (tab.bounding_box("Plump"), tab.bounding_box(role(:switch, "Stiff")))
   expect 0.0 < switch.x - (plump.x + plump.width) < 20.0

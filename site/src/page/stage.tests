@@ -3,7 +3,7 @@ import ../puppet/specimens { pattern_of }
 import ../puppet/rig
 import ../shape/plane { point }
 import ../shape/strokes { box }
-import ./maker { color_on, draw, is_back_raised, open_page, press_keys }
+import ./maker { color_on, draw, is_back_raised, open_page, open_with, press_keys }
 import ../puppet/life
 
 with test_tabs
@@ -68,9 +68,7 @@ test "the floor is shaded all along a box or a bar, level or askew, as it's turn
   stroke[3].y += left_drop
   framed = Framing.of(life.bring_to_life(pattern_of([stroke])))
 
-  tab = open_page()
-  tab.click("New puppet")
-  draw(tab, stroke)
+  tab = open_with([stroke])
   tab.focus(css("#stage"))
   for angle in [0.4, 1.15, 1.9, 2.65] {
     wait(400ms)
