@@ -1,7 +1,10 @@
 import test_tabs { BoundingBox, BrowserTab, css, wait }
-import ./page/maker { color_on, draw, open_on_touch_screen, open_page, part_names }
+import ./page/maker {
+  color_on, draw, open_on_touch_screen, open_page, open_with, part_names, saved_pattern,
+}
+import ./puppet/life
 import ./shape/plane { Point, point }
-import ./shape/strokes { box }
+import ./shape/strokes { box, circle }
 
 with test_tabs
 
@@ -10,6 +13,26 @@ test "the page opens on an elephant, with a pink ear on the table and on the sta
   for ear in [color_on(tab, "#pattern", 390.0, 120.0), color_on(tab, "#stage", 400.0, 180.0)] {
     expect ear.r > 150 and ear.r > ear.b + 20
   }
+}
+
+// Each point of a stroke is a step of the browser's, so this has few.
+fn rough_loop(x: F64, y: F64, radius: F64) -> List<Point> {
+  round = circle(x, y, radius)
+  List.filled_by(round.size / 6, i => round[6 * i])
+}
+
+test "the first puppet in README.md comes out as it says" {
+  set_time_limit(2m)
+  tab = open_with([rough_loop(450.0, 320.0, 130.0)])
+  expect tab.is_visible("The chest is Part 1, for holding the largest circle.")
+  draw(tab, rough_loop(300.0, 210.0, 80.0))
+  expect tab.has_text(css(".editor .facts"), "Sewn to Part 1.")
+  draw(tab, rough_loop(275.0, 190.0, 12.0))
+  for button in ["Black satin", "A pair", "Trotting"] { tab.click(button) }
+  expect tab.is_visible("Trotting, at 30 breaths a minute.")
+  drawn = saved_pattern(tab)
+  expect drawn.parts.map(part => part.cloth) == [:slate, :slate, :jet]
+  expect life.bring_to_life(drawn).panels.count(panel => panel.part == 2) == 2
 }
 
 test "the parts, the chest and the rhythm are still there after a reload" {
