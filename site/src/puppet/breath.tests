@@ -1,5 +1,5 @@
 import ../shape/plane { point }
-import ../shape/strokes { box, circle }
+import ../shape/strokes { circle }
 import ./gauges { edges_in, gain_at, held_at, panel_of }
 import ./life { bring_to_life }
 import ./pattern { Pattern, Side, Stuffing }
