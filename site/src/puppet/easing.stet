@@ -16,9 +16,9 @@ const overpull = 1.5
 // that aren't tried and the corrections that aren't made.
 fn allowance(at_rest: F64) -> F64 { 1.18 * at_rest + 1.5 }
 
-// An edge that's longer than this wasn't left so by easing. That lets an edge end up a tolerance
-// over its allowance, and each of its ends a tolerance off its stitch. Five are clear of all three,
-// and still short of what's promised.
+// The longest that an edge is once easing has settled. It can end up a tolerance over its
+// allowance, and each of its ends a tolerance off its stitch. Five are clear of those three, and
+// still short of what's promised.
 pub fn longest_eased(at_rest: F64) -> F64 { allowance(at_rest) + 5.0 * tolerance }
 
 // How a breath moves one knot. Easing may change its `swell`, unless it's rigid. Its `slide` comes
