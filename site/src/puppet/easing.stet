@@ -35,14 +35,15 @@ pub data Motion {
 // How full a knot is at one of the trials, and how far it has slid.
 data Phase { level: F64 = 1.0, slid: Place = Place.zero() }
 
-// `motions` keep the swells that they came with. `moved` has the knots whose swells have changed in
-// this round.
+// `motions` keep the swells that they came with. `moved` lists the knots whose swells have changed
+// in this round, once each. With `is_listed` beside it, that's quicker than a Set.
 type Easing {
   motions: [Motion],
   phases: List<[Phase; rough_count]>,
   least_sway: F64,
   swells: List<Place>,
-  moved: Set<Int> = Set(),
+  moved: List<Int> = [],
+  is_listed: List<Bool>,
 }
 
 // Gives each knot's new swell. `neighbors` lists the knots that cloth or thread joins to each. The
@@ -50,15 +51,17 @@ type Easing {
 // taken to have at least `least_sway`, where each full end counts for 1.
 pub fn eased(motions: [Motion], neighbors: [List<Int>], least_sway: F64) -> List<Place> {
   swells = motions.map(motion => motion.swell)
-  var easing = Easing { motions, phases: phases_of(motions), least_sway, swells }
+  is_listed = List.filled(motions.size, false)
+  var easing = Easing { motions, phases: phases_of(motions), least_sway, swells, is_listed }
   for i, motion in motions {
-    if motion.is_rigid { easing.moved.add(i) }
+    if motion.is_rigid { easing.list_as_moved(i) }
     anchor = motion.stitch else continue
     easing.nudge(i, anchor.among(easing.swells) - motion.swell)
   }
 
   for _ in 0..most_rounds {
-    for i in replace(edit easing.moved, Set()) {
+    easing.is_listed.fill(false)
+    for i in replace(edit easing.moved, []) {
       for other in neighbors[i] {
         easing.shorten(i, other)
         easing.hold(other)
@@ -154,5 +157,11 @@ fn Easing.hold(edit self, knot: Int) {
 fn Easing.nudge(edit self, knot: Int, by: Place) {
   if @motions[knot].is_rigid { return }
   @swells[knot] += by
-  @moved.add(knot)
+  @list_as_moved(knot)
+}
+
+fn Easing.list_as_moved(edit self, knot: Int) {
+  if @is_listed[knot] { return }
+  @is_listed[knot] = true
+  @moved.push(knot)
 }
